@@ -1,0 +1,106 @@
+// A vessel that's waiting for a fill: how fast it's falling, and how soon it needs its turn.
+import ./site { Litres, Name, Runs, Vessel }
+
+// Levels are whole litres, so two that are closer together than this say little about the rate.
+const shortest_trend = 1h
+
+const ms_per_hour = 3_600_000
+
+pub data Reading { litres: Litres, at: Moment }
+
+pub data Request {
+  name: Name,
+  vessel: Vessel,
+  asked_at: Moment,
+  latest: Reading,
+  trend_from: Reading,  // The first reading since the level last rose.
+  measured_ml_per_hour: Size = 0,
+}
+
+// A request is due from `overdue` on, and is then worth a run of its own.
+pub table Stage | words: Str {
+  waiting       | "waiting"
+  overdue       | "overdue"
+  urgent        | "urgent"
+  low           | "at or below its minimum"
+}
+
+pub fn Request.new(name: Name, vessel: Vessel, reading: Reading) -> Request {
+  Request { name, vessel, asked_at: reading.at, latest: reading, trend_from: reading }
+}
+
+pub fn Request.report(edit self, reading: Reading) {
+  if reading.litres > @latest.litres or reading.at < @trend_from.at { @trend_from = reading }
+  @latest = reading
+
+  elapsed = reading.at - @trend_from.at
+  if elapsed >= shortest_trend {
+    // One litre of the fall may be only rounding.
+    fall = max(@trend_from.litres - reading.litres - 1, 0)
+    @measured_ml_per_hour = fall * 1000 * ms_per_hour / elapsed.ms()
+  }
+}
+
+// Adds a fill that left the vessel short. The reading keeps its time, so that what has boiled off
+// since then still counts.
+pub fn Request.top_up(edit self, litres: Litres) {
+  @latest.litres = min(@latest.litres + litres, @vessel.capacity)
+  @trend_from = @latest
+}
+
+// Goes by the last report and not by a forecast, so that a fill of this size can't overflow.
+pub fn Request.room(self) -> Litres { max(@vessel.capacity - @latest.litres, 0) }
+
+// Returns when the vessel is expected to reach its minimum, or none if it isn't falling.
+pub fn Request.low_at(self) -> Moment? {
+  spare = @latest.litres - @vessel.minimum
+  if spare <= 0 { return @latest.at }
+  rate = max(@vessel.boil_off_ml_per_hour, @measured_ml_per_hour)
+  if rate == 0 { return none }
+  @latest.at + Duration.from_ms(spare * 1000 * ms_per_hour / rate)
+}
+
+pub fn Request.is_urgent(self, runs: Runs, now: Moment) -> Bool {
+  // Whatever the clock says, a vessel that was reported at its minimum is urgent.
+  claim if @latest.litres <= @vessel.minimum { result }
+
+  @is_low(now + runs.urgent_within.duration())
+}
+
+fn Request.is_low(self, by: Moment) -> Bool {
+  @latest.litres <= @vessel.minimum or (@low_at() is some(low_at) and low_at <= by)
+}
+
+pub fn Request.is_urgent_magnet(self, runs: Runs, now: Moment) -> Bool {
+  @vessel.kind is :magnet and @is_urgent(runs, now)
+}
+
+// Returns when the vessel turns urgent or has waited for as long as it should, whichever is first.
+pub fn Request.due_at(self, runs: Runs) -> Moment {
+  overdue_at = @asked_at + runs.longest_wait.duration()
+  low_at = @low_at() else return overdue_at
+  min(overdue_at, low_at - runs.urgent_within.duration())
+}
+
+pub fn Request.is_due(self, runs: Runs, now: Moment) -> Bool {
+  @is_urgent(runs, now) or @due_at(runs) <= now
+}
+
+pub fn Request.stage(self, runs: Runs, now: Moment) -> Stage {
+  if @is_low(now) { return :low }
+  if @is_urgent(runs, now) { return :urgent }
+  if @is_due(runs, now) { :overdue } else { :waiting }
+}
+
+// The lowest goes first. Urgent magnets lead, and then other urgent vessels, each by when they'll
+// be low. The rest follow by when they're due.
+pub fn Request.priority(self, runs: Runs, now: Moment) -> (Int, Moment) {
+  if not @is_urgent(runs, now) { return (2, @due_at(runs)) }
+  low_at = @low_at() else panic("a vessel that isn't falling is urgent only if it's low")
+  (if @vessel.kind is :magnet { 0 } else { 1 }, low_at)
+}
+
+// Returns the requests in the order of their turns. In a tie, the earlier in the list goes first.
+pub fn in_order(waiting: [Request], runs: Runs, now: Moment) -> List<Request> {
+  waiting.sorted_by(request => request.priority(runs, now))
+}

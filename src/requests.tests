@@ -1,0 +1,66 @@
+import ./fixtures { asked, example, start }
+
+fn Request.after(take self, time: Duration, litres: Litres) -> Request {
+  @report(Reading { litres, at: start + time })
+  self
+}
+
+fn stage_after(request: Request, time: Duration) -> Stage {
+  request.stage(example().runs, start + time)
+}
+
+test "a vessel turns urgent four hours before it's expected to be low" {
+  squid = asked("squid", 25)
+  expect squid.low_at() == start + 10h
+  expect stage_after(squid, 6h - 1ms) == :waiting and stage_after(squid, 6h) == :urgent
+  expect stage_after(squid, 10h - 1ms) == :urgent and stage_after(squid, 10h) == :low
+}
+
+test "a vessel that isn't falling is overdue after a day, and never urgent" {
+  dewar = asked("dewar-3", 5)
+  expect dewar.low_at() is none
+  expect stage_after(dewar, 24h - 1ms) == :waiting and stage_after(dewar, 24h) == :overdue
+  expect stage_after(dewar, 24h * 365_000) == :overdue
+  expect stage_after(asked("dewar-3", 0), 0s) == :low
+}
+
+test "a vessel that's reported low stays low if the clock is set back" {
+  expect stage_after(asked("squid", 20), -48h) == :low
+}
+
+test "a fall that's faster than usual brings the forecast forward" {
+  // Eleven litres in two hours are at least 5 L an hour, and there are 20 L to spare.
+  expect asked("squid", 51).after(2h, 40).low_at() == start + 6h
+}
+
+test "a slow fall, or a step between two close readings, leaves the usual rate" {
+  expect asked("squid", 30).after(10h, 30).low_at() == start + 30h
+  expect asked("squid", 30).after(1m, 27).low_at() == start + 1m + 14h
+}
+
+test "a level that rises starts the trend again" {
+  expect asked("squid", 30).after(1h, 51).after(3h, 40).low_at() == start + 7h
+}
+
+test "a part fill doesn't forget what has boiled off since the last report" {
+  var squid = asked("squid", 21)
+  squid.top_up(4)
+  expect squid.low_at() == start + 10h and squid.room() == 35
+}
+
+test "urgent magnets go first, then other urgent vessels, and then the rest as they fall due" {
+  waiting = [
+    asked("dewar-3", 5),
+    asked("dewar-2", 50, start - 30h),
+    asked("dewar-1", 11),
+    asked("squid", 30),
+    asked("nmr-600", 41),
+  ]
+  expect in_order(waiting, example().runs, start).map(request => request.name)
+    == ["nmr-600", "dewar-1", "dewar-2", "squid", "dewar-3"]
+}
+
+test "in a tie, the first to ask goes first" {
+  waiting = [asked("dewar-3", 5), asked("dewar-2", 50)]
+  expect in_order(waiting, example().runs, start) == waiting
+}
