@@ -1,0 +1,102 @@
+// What's known of the tank and the recovery bag, and how large a fill they allow.
+import ./requests { Request }
+import ./site { Kind, Litres, Site, gas_per_litre }
+
+// `litres` is the last reading, plus the gas of the fills that have ended since.
+pub data BagLevel { litres: Size, read_at: Moment, is_paused: Bool }
+
+// Each is none until its first reading.
+pub data Supply { tank: Litres? = none, bag: BagLevel? = none }
+
+// Why a vessel can't be filled now.
+pub table Hold    | words: Str {
+  vessel_full     | "it's reported full, so cancel its request or correct its level"
+  no_tank_reading | "the tank has no reading"
+  no_bag_reading  | "the bag has no recent reading"
+  reserve         | "its fill would draw on the reserve"
+  tank_low        | "the tank has too little"
+  bag_nearly_full | "the bag is nearly full"
+  no_room_in_bag  | "its gas wouldn't fit in the bag"
+}
+
+pub type Offer = fill(Litres) | held(Hold)
+
+// The next three state the rules apart from the code. They count in hundredths of a litre, so that
+// no rounding can hide anything.
+spec fn boiled_hundredths(site: Site, litres: Int, cooling: Int) -> Int {
+  cooling * 100 + litres * site.transfer.flash_percent
+}
+
+pub spec fn Supply.can_spare(self, site: Site, kind: Kind, litres: Int, cooling: Int) -> Bool {
+  kept = if kind is :routine { site.tank.reserve } else { 0 }
+  @tank is some(tank)
+    and (tank - litres) * 100 - boiled_hundredths(site, litres, cooling) >= kept * 100
+}
+
+pub spec fn Supply.can_recover(self, site: Site, litres: Int, cooling: Int, now: Moment) -> Bool {
+  @bag is some(bag)
+    and bag.read_at <= now
+    and now - bag.read_at <= site.bag.reading_lasts.duration()
+    and not bag.is_paused
+    and bag.litres < site.bag.pause_at
+    and bag.litres * 100 + boiled_hundredths(site, litres, cooling) * 750 <= site.bag.capacity * 100
+}
+
+// A pause lasts until the bag is well down again, so that the pump doesn't start and stop at the
+// limit. Only a reading begins one, since an estimate may count a fill's gas twice.
+pub fn Supply.read_bag(edit self, site: Site, litres: Litres, now: Moment) {
+  claim if litres >= site.bag.pause_at { @is_paused() }
+  claim if litres <= site.bag.resume_at { not @is_paused() }
+  claim if site.bag.resume_at < litres < site.bag.pause_at {
+    @is_paused() == (old self).is_paused()
+  }
+
+  is_paused = litres >= site.bag.pause_at or (@is_paused() and litres > site.bag.resume_at)
+  @bag = BagLevel { litres, read_at: now, is_paused }
+}
+
+pub fn Supply.is_paused(self) -> Bool { @bag is some(bag) and bag.is_paused }
+
+// Takes a fill out of the tank, and puts its gas in the bag. A reading that came during the fill
+// already had some of that, so until the next one this errs on the safe side. It's also why the
+// tank can seem to give more than it had.
+pub fn Supply.draw(edit self, site: Site, litres: Litres, cooling: Litres) {
+  boiled = cooling + site.transfer.flash(litres)
+  if @tank is some(tank) { @tank = max(tank - litres - boiled, 0) }
+  if edit @bag is some(bag) { bag.litres += boiled * gas_per_litre }
+}
+
+// Says how much a vessel may be given now, where `cooling` is what the hose will lose first. A
+// vessel gets all that it has room for or nothing, but an urgent magnet gets whatever there is.
+pub fn Supply.offer(self, site: Site, request: Request, cooling: Litres, now: Moment) -> Offer {
+  claim if result is :fill(litres) {
+    0 < litres <= request.vessel.capacity - request.latest.litres
+      and @can_spare(site, request.vessel.kind, litres, cooling)
+      and @can_recover(site, litres, cooling, now)
+  }
+
+  room = request.room()
+  if room == 0 { return :held(:vessel_full) }
+  least = if request.is_urgent_magnet(site.runs, now) { 1 } else { room }
+
+  tank = @tank else return :held(:no_tank_reading)
+  kept = if request.vessel.kind is :routine { site.tank.reserve } else { 0 }
+  percent = site.transfer.flash_percent
+  tank_allows = (tank - kept - cooling) * 100 / (100 + percent)
+  if tank_allows < least {
+    return :held(if kept > 0 { :reserve } else { :tank_low })
+  }
+
+  bag = @bag else return :held(:no_bag_reading)
+  if now < bag.read_at or now - bag.read_at > site.bag.reading_lasts.duration() {
+    return :held(:no_bag_reading)
+  }
+
+  if bag.is_paused or bag.litres >= site.bag.pause_at { return :held(:bag_nearly_full) }
+  may_flash = (site.bag.capacity - bag.litres) / gas_per_litre - cooling
+  if may_flash < 0 { return :held(:no_room_in_bag) }
+  bag_allows = if percent == 0 { room } else { may_flash * 100 / percent }
+  if bag_allows < least { return :held(:no_room_in_bag) }
+
+  :fill(min(room, min(tank_allows, bag_allows)))
+}
