@@ -1,0 +1,55 @@
+// The lines that laboratories, meters and the pump send, and the reasons for refusing one.
+import ./site { Litres, Name }
+
+pub type Message =
+  | request(vessel: Name, level: Litres)
+  | level(vessel: Name, level: Litres)
+  | cancel(vessel: Name)
+  | tank(Litres)
+  | bag(Litres)
+  | done(fill: Size, delivered: Litres)
+  | failed(fill: Size, delivered: Litres)
+  | ready
+
+pub table Refusal | words: Str {
+  not_a_message   | "expected request VESSEL LEVEL, level VESSEL LEVEL, cancel VESSEL, tank LITRES, bag LITRES, done FILL LITRES, failed FILL LITRES or ready"
+  bad_litres      | "litres must be a whole number from 0 to 1000000000"
+  unknown_vessel  | "site.json has no such vessel"
+  above_capacity  | "that's more than it can hold"
+  already_full    | "that vessel is full"
+  being_filled    | "that vessel is being filled"
+  not_waiting     | "that vessel isn't waiting"
+  not_under_way   | "that fill isn't under way"
+  not_stopped     | "the pump isn't stopped"
+}
+
+pub Refusal is Shown {
+  fn text(self) -> Text { @words }
+}
+
+pub fn parse(line: [u8]) -> Message {
+  text = line.utf8() else fail Refusal.not_a_message
+  match text.words().list() {
+    ["request", vessel, level] => :request(parse_name(vessel), parse_litres(level))
+    ["level", vessel, level] => :level(parse_name(vessel), parse_litres(level))
+    ["cancel", vessel] => :cancel(parse_name(vessel))
+    ["tank", litres] => :tank(parse_litres(litres))
+    ["bag", litres] => :bag(parse_litres(litres))
+    ["done", fill, litres] => :done(parse_fill(fill), parse_litres(litres))
+    ["failed", fill, litres] => :failed(parse_fill(fill), parse_litres(litres))
+    ["ready"] => :ready
+    else => fail Refusal.not_a_message
+  }
+}
+
+fn parse_name(word: Str) -> Name { Name.of(word) else fail Refusal.unknown_vessel }
+
+fn parse_litres(word: Str) -> Litres {
+  number = word.parse_digits(10) else fail Refusal.bad_litres
+  Litres.of(number) else fail Refusal.bad_litres
+}
+
+fn parse_fill(word: Str) -> Size {
+  number = word.parse_digits(10) else fail Refusal.not_under_way
+  Size.of(number) else fail Refusal.not_under_way
+}
