@@ -1,0 +1,43 @@
+// What the worker announces, a line for each.
+import ./requests { Stage }
+import ./site { Litres, Name }
+
+pub data Order { number: Size, vessel: Name, litres: Litres }
+pub data Share { group: Name, litres: Litres }
+
+pub type Notice =
+  | queued(vessel: Name, room: Litres)
+  | canceled(vessel: Name)
+  | paused
+  | resumed
+  | run_began(run: Size, first: Name, Stage)
+  | order(Order)
+  | done(Order, delivered: Litres)
+  | failed(Order, delivered: Litres)
+  | pump_ready
+  | run_ended(run: Size, cooling_loss: Litres, List<Share>)
+
+pub Notice is Shown {
+  fn text(self) -> Text {
+    match self {
+      :queued(vessel, room) => "{vessel} is waiting for {room} L"
+      :canceled(vessel) => "{vessel} is no longer waiting"
+      :paused => "paused: the bag is nearly full"
+      :resumed => "resumed: the bag has room again"
+      :run_began(run, _, :waiting) => "run {run} begins: a batch is ready"
+      :run_began(run, first, stage) => "run {run} begins: {first} is {stage.words}"
+      :order(order) => "ORDER {order.number}: pump {order.litres} L into {order.vessel}"
+      :done(order, delivered) => outcome(order, "is done", delivered)
+      :failed(order, delivered) => outcome(order, "failed", delivered)
+      :pump_ready => "the pump is ready"
+      :run_ended(run, loss, shares) => {
+        parts = shares.map(share => "{share.group} {share.litres}").join(", ")
+        "run {run} ends: its cooling loss of {loss} L goes to {parts}"
+      }
+    }
+  }
+}
+
+fn outcome(order: Order, what: Str, delivered: Litres) -> Text {
+  "fill {order.number} {what}: {delivered} of {order.litres} L went into {order.vessel}"
+}

@@ -1,0 +1,208 @@
+// The whole state of the filling station. Messages change it by `apply`, and only `advance` orders
+// a fill. Neither uses a port, so the worker passes in the time.
+import ./messages { Message, Refusal }
+import ./notices { Notice, Order, Share }
+import ./planner { Hose }
+import ./requests { Reading, Request }
+import ./site { Litres, Name, Site }
+import ./supply { Supply }
+import ./usage { Ledger, Received }
+
+pub data Fill {
+  number: Size,
+  request: Request,
+  litres: Litres,
+  cooling: Litres,
+  ordered_at: Moment,
+}
+
+// Fills that follow each other closely enough to share one cooling of the hose.
+pub data Run { number: Size, cooling_loss: Litres, groups: List<Received> = [] }
+
+pub type Pump =
+  | idle
+  | filling(Run, Fill)
+  | resting(Run, since: Moment)  // The hose is still cold, so another fill may join the run.
+  | stopped                      // A fill failed, and nobody has said `ready` yet.
+
+pub type Station {
+  pub readonly supply: Supply = Supply {},
+  pub readonly waiting: List<Request> = [],  // In order of arrival, without the one being filled.
+  pub readonly pump: Pump = :idle,
+  pub readonly ledger: Ledger = Ledger.new(),
+  pub readonly fill_count: Size = 0,
+  run_count: Size = 0,
+}
+
+pub fn Station.new() -> Station { Station {} }
+
+pub fn Fill.order(self) -> Order {
+  Order { number: @number, vessel: @request.name, litres: @litres }
+}
+
+pub fn Fill.is_late(self, site: Site, now: Moment) -> Bool {
+  now - @ordered_at > site.transfer.longest_fill.duration()
+}
+
+pub fn Station.apply(edit self, site: Site, message: Message, now: Moment) -> List<Notice> {
+  match message {
+    :request(name, litres) => @request(site, name, Reading { litres, at: now })
+    :level(name, litres) => @report_level(site, name, Reading { litres, at: now })
+    :cancel(name) => @cancel(name)
+    :tank(litres) => @read_tank(site, litres)
+    :bag(litres) => @read_bag(site, litres, now)
+    :done(number, delivered) => @confirm(site, number, delivered, is_done: true, now)
+    :failed(number, delivered) => @confirm(site, number, delivered, is_done: false, now)
+    :ready => @restart_pump()
+  }
+}
+
+fn Station.is_filling(self, name: Name) -> Bool {
+  @pump is :filling(_, fill) and fill.request.name == name
+}
+
+fn measured_vessel(site: Site, name: Name, reading: Reading) -> site.Vessel {
+  vessel = site.vessels.get(name) else fail Refusal.unknown_vessel
+  if reading.litres > vessel.capacity { fail Refusal.above_capacity }
+  vessel
+}
+
+// Asking again only reports the level, so it's safe to repeat a request that got no answer.
+fn Station.request(edit self, site: Site, name: Name, reading: Reading) -> List<Notice> {
+  vessel = measured_vessel(site, name, reading)
+  if @is_filling(name) { fail Refusal.being_filled }
+  if reading.litres == vessel.capacity { fail Refusal.already_full }
+
+  match @waiting.find_where(request => request.name == name) {
+    some(at) => @waiting[at].report(reading)
+    none => @waiting.push(Request.new(name, vessel, reading))
+  }
+
+  [:queued(name, vessel.capacity - reading.litres)]
+}
+
+// A meter can't know whether its vessel is waiting, so the others' reports aren't refused.
+fn Station.report_level(edit self, site: Site, name: Name, reading: Reading) -> List<Notice> {
+  _ = measured_vessel(site, name, reading)
+  if @waiting.find_where(request => request.name == name) is some(at) {
+    @waiting[at].report(reading)
+  }
+
+  []
+}
+
+fn Station.cancel(edit self, name: Name) -> List<Notice> {
+  if @is_filling(name) { fail Refusal.being_filled }
+  at = @waiting.find_where(request => request.name == name) else fail Refusal.not_waiting
+  _ = @waiting.remove(at)
+  [:canceled(name)]
+}
+
+fn Station.read_tank(edit self, site: Site, litres: Litres) -> List<Notice> {
+  if litres > site.tank.capacity { fail Refusal.above_capacity }
+  @supply.tank = litres
+  []
+}
+
+// Even a reading above the bag's capacity is taken, since the older one would be less safe.
+fn Station.read_bag(edit self, site: Site, litres: Litres, now: Moment) -> List<Notice> {
+  was_paused = @supply.is_paused()
+  @supply.read_bag(site, litres, now)
+  if @supply.is_paused() == was_paused { [] } else if was_paused { [:resumed] } else { [:paused] }
+}
+
+fn Station.restart_pump(edit self) -> List<Notice> {
+  if @pump is not :stopped { fail Refusal.not_stopped }
+  @pump = :idle
+  [:pump_ready]
+}
+
+// What the pump says that it delivered is booked, even if that's more than was ordered.
+fn Station.confirm(
+  edit self,
+  site: Site,
+  number: Size,
+  delivered: Litres,
+  is_done: Bool,
+  now: Moment,
+) -> List<Notice> {
+  :filling(begun, fill) = copy @pump else fail Refusal.not_under_way
+  if fill.number != number { fail Refusal.not_under_way }
+  vessel = fill.request.vessel
+  if delivered > vessel.capacity { fail Refusal.above_capacity }
+
+  @supply.draw(site, delivered, fill.cooling)
+  @ledger.book_fill(usage.account_of(vessel.group, now), delivered, site.transfer.flash(delivered))
+  run = begun.after_fill(vessel.group, delivered)
+
+  if not is_done or fill.litres < fill.request.room() {
+    var rest = copy fill.request
+    rest.top_up(delivered)
+    if rest.room() > 0 { @waiting.insert(0, rest) }
+  }
+
+  if not is_done {
+    @pump = :stopped
+    return [:failed(fill.order(), delivered), run.end(edit @ledger, now)]
+  }
+
+  // A late confirmation doesn't say when the fill ended, so the hose may be warm by now.
+  if fill.is_late(site, now) {
+    @pump = :idle
+    return [:done(fill.order(), delivered), run.end(edit @ledger, now)]
+  }
+
+  @pump = :resting(run, now)
+  [:done(fill.order(), delivered)]
+}
+
+fn Run.after_fill(take self, group: Name, litres: Litres) -> Run {
+  match @groups.find_where(each => each.group == group) {
+    some(at) => @groups[at].litres += litres
+    none => @groups.push(Received { group, litres })
+  }
+
+  self
+}
+
+fn Run.end(self, edit ledger: Ledger, now: Moment) -> Notice {
+  litres = ledger.book_cooling(@cooling_loss, @groups, now)
+  shares =
+    List.filled_by(@groups.size, at => Share { group: @groups[at].group, litres: litres[at] })
+  :run_ended(@number, @cooling_loss, shares)
+}
+
+// Does what's due by `now`: ends a run whose hose has warmed up, and orders the next fill.
+pub fn Station.advance(edit self, site: Site, now: Moment) -> List<Notice> {
+  var notices = List<Notice>()
+  if @pump is :resting(run, since)
+      and not (since <= now < since + site.transfer.stays_cold.duration()) {
+    notices.push(run.end(edit @ledger, now))
+    @pump = :idle
+  }
+
+  if @pump is :filling(_, _) | :stopped { return notices }
+  hose: Hose = if @pump is :resting(_, _) { :cold } else { :warm }
+  choice = planner.choose(site, @supply, @waiting, hose, now) else return notices
+
+  @fill_count += 1
+  fill = Fill {
+    number: @fill_count,
+    request: @waiting.remove(choice.position),
+    litres: choice.litres,
+    cooling: hose.cooling(site),
+    ordered_at: now,
+  }
+
+  run = if @pump is :resting(open, _) {
+    open
+  } else {
+    @run_count += 1
+    notices.push(:run_began(@run_count, fill.request.name, fill.request.stage(site.runs, now)))
+    Run { number: @run_count, cooling_loss: fill.cooling }
+  }
+
+  notices.push(:order(fill.order()))
+  @pump = :filling(run, fill)
+  notices
+}

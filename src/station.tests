@@ -1,0 +1,130 @@
+import ./fixtures { example, start }
+
+// A station at the example site, with a clock of its own.
+type Bench { station: Station = Station.new(), now: Moment = start }
+
+fn supplied(tank: Litres = 2000, bag: Litres = 0) -> Bench {
+  var bench = Bench {}
+  bench.tell(["tank {tank}", "bag {bag}"])
+  bench
+}
+
+// Sends one message, and returns what's announced or why it's refused.
+fn Bench.say(edit self, line: Str) -> Text {
+  notices = @station.apply(example(), messages.parse(line), @now) catch e { return e.name }
+  (notices + @station.advance(example(), @now)).map(notice => "{notice}").join("; ")
+}
+
+fn Bench.tell(edit self, lines: [Str]) {
+  for line in lines { _ = @say(line) }
+}
+
+fn Bench.wait(edit self, time: Duration) -> Text {
+  @now = @now + time
+  @station.advance(example(), @now).map(notice => "{notice}").join("; ")
+}
+
+test "three requests make one run, whose groups share its cooling loss" {
+  var bench = supplied()
+  expect bench.say("request dewar-3 10") == "dewar-3 is waiting for 40 L"
+  expect bench.say("request nmr-600 60") == "nmr-600 is waiting for 60 L"
+  expect bench.say("request squid 30")
+    == "squid is waiting for 30 L; run 1 begins: a batch is ready; ORDER 1: pump 30 L into squid"
+  expect bench.say("done 1 30")
+    == "fill 1 is done: 30 of 30 L went into squid; ORDER 2: pump 40 L into dewar-3"
+  expect bench.say("done 2 38").ends_with("ORDER 3: pump 60 L into nmr-600")
+  expect bench.say("done 3 60") == "fill 3 is done: 60 of 60 L went into nmr-600"
+  expect bench.wait(15m - 1ms) == ""
+  expect bench.wait(1ms) == "run 1 ends: its cooling loss of 7 L goes to spins 4, nmr 3"
+  expect bench.station.supply.tank == 2000 - 128 - 13 - 7
+}
+
+test "a latecomer joins the run while the hose is cold, and not after" {
+  var bench = supplied()
+  bench.tell(["request squid 20", "done 1 40"])
+  _ = bench.wait(14m)
+  expect bench.say("request dewar-3 10").ends_with("40 L; ORDER 2: pump 40 L into dewar-3")
+  bench.tell(["done 2 40"])
+  _ = bench.wait(15m)
+  expect bench.say("request dewar-2 50") == "dewar-2 is waiting for 50 L"
+}
+
+test "a level report can begin a run" {
+  var bench = supplied()
+  bench.tell(["request squid 40"])
+  expect bench.say("level nmr-600 1") == "" and bench.say("level squid 23") == ""
+  expect bench.say("level squid 22")
+    == "run 1 begins: squid is urgent; ORDER 1: pump 38 L into squid"
+}
+
+test "a nearly full bag pauses the run, which goes on when the bag has drained" {
+  var bench = supplied()
+  bench.tell(["request squid 20", "request dewar-3 49"])
+  expect bench.say("bag 36000") == "paused: the bag is nearly full"
+  expect bench.say("done 1 40") == "fill 1 is done: 40 of 40 L went into squid"
+  expect bench.say("bag 24001") == ""
+  expect bench.say("bag 24000") == "resumed: the bag has room again; ORDER 2: pump 1 L into dewar-3"
+}
+
+test "a magnet that got part of a fill waits for the rest" {
+  var bench = supplied(tank: 29)
+  expect bench.say("request nmr-600 40").ends_with("ORDER 1: pump 20 L into nmr-600")
+  expect bench.say("done 1 20") == "fill 1 is done: 20 of 20 L went into nmr-600"
+  expect bench.say("tank 2000") == "ORDER 2: pump 60 L into nmr-600"
+}
+
+test "a failed fill ends the run and stops the pump, and its vessel keeps waiting" {
+  var bench = supplied()
+  bench.tell(["request squid 10"])
+  expect bench.say("failed 1 5")
+    == "fill 1 failed: 5 of 50 L went into squid; run 1 ends: its cooling loss of 7 L goes to spins 7"
+  expect bench.wait(1m) == ""
+  expect bench.say("ready").ends_with("ORDER 2: pump 45 L into squid")
+}
+
+test "the hose counts as warm after a late confirmation, or if the clock is set back" {
+  var bench = supplied()
+  bench.tell(["request squid 20"])
+  _ = bench.wait(61m)
+  expect bench.say("done 1 40").contains("run 1 ends")
+  bench.tell(["bag 0", "request squid 20", "done 2 40"])
+  expect bench.wait(-1s).starts_with("run 2 ends")
+}
+
+test "asking again keeps one request, and its place" {
+  var bench = supplied()
+  bench.tell(["request dewar-3 10"])
+  _ = bench.wait(24h)
+  expect bench.say("request dewar-3 9") == "dewar-3 is waiting for 41 L"
+  expect bench.say("bag 0") == "run 1 begins: dewar-3 is overdue; ORDER 1: pump 41 L into dewar-3"
+  expect bench.station.waiting.is_empty()
+}
+
+test "what can't be so is refused, and changes nothing" {
+  var bench = supplied()
+  bench.tell(["request squid 20", "done 1 40", "request dewar-3 10"])
+  before = copy bench.station
+  for (line, reason) in [
+    ("request flask 1", "unknown_vessel"),
+    ("level flask 1", "unknown_vessel"),
+    ("request squid 60", "already_full"),
+    ("level squid 61", "above_capacity"),
+    ("tank 2001", "above_capacity"),
+    ("done 2 51", "above_capacity"),
+    ("request dewar-3 10", "being_filled"),
+    ("cancel dewar-3", "being_filled"),
+    ("cancel squid", "not_waiting"),
+    ("done 1 40", "not_under_way"),
+    ("failed 3 0", "not_under_way"),
+    ("ready", "not_stopped"),
+  ] {
+    expect bench.say(line) == reason and bench.station == before
+  }
+}
+
+test "a canceled request is never filled" {
+  var bench = supplied(tank: 0)
+  bench.tell(["request squid 20"])
+  expect bench.say("cancel squid") == "squid is no longer waiting"
+  expect bench.say("tank 2000") == ""
+}
