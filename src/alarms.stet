@@ -1,0 +1,85 @@
+// What needs a person's attention. Alarms are worked out from the state, and never stored.
+import ./notices { Order }
+import ./planner { Hose }
+import ./requests { Request, Stage }
+import ./site { Name, Site }
+import ./station { Station }
+import ./supply { Hold }
+
+// What keeps a vessel from its fill.
+pub type Obstacle = supply(Hold) | pump_busy | pump_stopped | turn
+
+pub type Alarm = vessel(Name, Stage, Obstacle) | unconfirmed(Order) | bag_full(Order) | pump_stopped
+
+pub fn Obstacle.words(self) -> Str {
+  match self {
+    :supply(hold) => hold.words
+    :pump_busy => "the pump is busy"
+    :pump_stopped => "the pump is stopped"
+    :turn => "it's waiting for its turn"
+  }
+}
+
+pub Alarm is Shown {
+  fn text(self) -> Text {
+    problem = match self {
+      :vessel(name, stage, obstacle) => "{name} is {stage.words}, but {obstacle.words()}"
+      :unconfirmed(order) => "fill {order.number} of {order.vessel} still isn't confirmed"
+      :bag_full(order) => "the bag is full, so stop fill {order.number} of {order.vessel}"
+      :pump_stopped => "the pump is stopped until someone says ready"
+    }
+
+    "ALARM: {problem}"
+  }
+}
+
+pub fn obstacle(site: Site, state: Station, request: Request, now: Moment) -> Obstacle {
+  hose: Hose = if state.pump is :idle | :stopped { :warm } else { :cold }
+  if state.supply.offer(site, request, hose.cooling(site), now) is :held(hold) {
+    return :supply(hold)
+  }
+
+  match state.pump {
+    :filling(_, _) => :pump_busy
+    :stopped => :pump_stopped
+    :idle | :resting(_, _) => :turn
+  }
+}
+
+fn vessel_alarm(site: Site, state: Station, request: Request, now: Moment) -> Alarm? {
+  stage = request.stage(site.runs, now)
+  if stage is :waiting { return none }
+  cause = obstacle(site, state, request, now)
+
+  // Waiting for the fills ahead is normal, unless the vessel is already low.
+  is_on_time = state.pump is :filling(_, fill) and not fill.is_late(site, now)
+  if is_on_time and cause is :pump_busy and stage is not :low { return none }
+  :vessel(request.name, stage, cause)
+}
+
+fn pump_alarms(site: Site, state: Station, now: Moment) -> List<Alarm> {
+  var alarms = List<Alarm>()
+  if state.pump is :stopped { alarms.push(:pump_stopped) }
+  if state.pump is :filling(_, fill) {
+    if fill.is_late(site, now) { alarms.push(:unconfirmed(fill.order())) }
+    if state.supply.bag is some(bag) and bag.litres >= site.bag.capacity {
+      alarms.push(:bag_full(fill.order()))
+    }
+  }
+
+  alarms
+}
+
+pub fn current(site: Site, state: Station, now: Moment) -> List<Alarm> {
+  // An urgent vessel has an alarm of its own, unless a fill is under way and on time.
+  claim every request in state.waiting {
+    if request.is_urgent(site.runs, now) {
+      (state.pump is :filling(_, fill)
+          and now - fill.ordered_at <= site.transfer.longest_fill.duration())
+        or any alarm in result { alarm is :vessel(name, _, _) and name == request.name }
+    }
+  }
+
+  pump_alarms(site, state, now)
+    + state.waiting.filter_map(request => vessel_alarm(site, state, request, now))
+}
