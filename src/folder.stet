@@ -1,6 +1,8 @@
 // The folder that a worker is given, and the files in it.
 import io
+import json
 import ./site { Site }
+import ./station { Station }
 
 pub data Folder { path: Path }
 
@@ -14,4 +16,26 @@ pub Invalid is Shown {
 pub fn Folder.read_site(self) -> Site {
   source = io.read("{@path}/site.json")
   site.parse(source) catch e { fail Invalid { file: "site.json", problem: "{e}" } }
+}
+
+// A damaged file is a failure and not an empty station, since the next save would erase it.
+pub fn Folder.read_station(self) -> Station {
+  source = io.read("{@path}/state.json") catch io.Error { reason: :missing, .. } {
+    return Station.new()
+  }
+
+  json.decode_saved<Station>(source) catch e { fail Invalid { file: "state.json", problem: "{e}" } }
+}
+
+pub fn Folder.save(self, state: Station) { io.save("{@path}/state.json", json.encode(state)) }
+
+pub data InUse {}
+
+pub InUse is Shown {
+  fn text(self) -> Text { "another worker is using that folder" }
+}
+
+// The system releases the lock however the worker ends, so it's never left stale.
+pub fn Folder.lock(self) -> io.Lock {
+  io.lock("{@path}/", 0s) catch io.Error { reason: :busy, .. } { fail InUse {} }
 }

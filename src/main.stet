@@ -1,10 +1,13 @@
 import cli
 import io
+import sockets
 import system
 import ./folder { Folder }
+import ./worker
 
 // Groups liquid helium refills into runs. FOLDER holds site.json, which describes the equipment.
 type Command =
+  | run(folder: cli.File)    // run the worker, which also reads messages from standard input
   | check(folder: cli.File)  // check site.json
 
 Command is cli.Cli
@@ -16,6 +19,11 @@ fn check(home: Folder) {
 
 fn perform(command: Command) {
   match command {
+    :run(home) => {
+      _ = sockets.until_signal([:int, :term, :hup], 5s, () => worker.run(Folder {
+        path: home.path(),
+      }))
+    }
     :check(home) => check(Folder { path: home.path() })
   }
 }

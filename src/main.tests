@@ -1,5 +1,8 @@
 // These tests run the real main on a simulated machine.
-import server/scenarios { CommandResult, run_command, write_file }
+import server/scenarios {
+  CommandResult, HostProcess, power_loss, read_file, run_command, set_disk_fault, start_command,
+  wait, write_file,
+}
 import ./fixtures { example_json }
 
 with scenarios
@@ -19,5 +22,122 @@ test "check says whether site.json is valid" {
       exit_code: 2,
       stderr: "helium: site.json: \"tank\": the reserve can't be above the capacity\n",
     }
+  })
+}
+
+fn start_worker() -> HostProcess { start_command("run lab") }
+
+fn enter(process: HostProcess, lines: [Str]) {
+  process.type_text("{lines.join("\n")}\n")
+  wait(500ms)
+}
+
+// Returns what a worker has printed, without the times.
+fn announced(process: HostProcess) -> List<Text> {
+  process.stdout().lines().map(line => line.cut(' ').1 else panic("each line has a time"))
+}
+
+fn stop(process: HostProcess) {
+  process.signal(:term)
+  expect process.wait_for_exit(5s) == 0
+}
+
+test "the worker takes messages from its input, and goes on when that ends" {
+  at_site(() => {
+    process = start_worker()
+    enter(process, ["tank 900", "bag 0", "", "fill it up", "request squid 20", "done 1 40"])
+    process.close_input()
+    wait(16m)
+    stop(process)
+    expect process.stdout().starts_with("2027-03-01T09:00:0")
+    expect announced(process) == [
+      "squid is waiting for 40 L",
+      "run 1 begins: squid is at or below its minimum",
+      "ORDER 1: pump 40 L into squid",
+      "fill 1 is done: 40 of 40 L went into squid",
+      "run 1 ends: its cooling loss of 7 L goes to spins 7",
+    ]
+    expect process.stderr().starts_with("helium: line 4 is refused: expected request VESSEL")
+  })
+}
+
+test "the worker notices a falling level by itself, and raises each alarm once" {
+  at_site(() => {
+    process = start_worker()
+    enter(process, ["tank 900", "bag 0", "request squid 23"])
+    wait(3h)
+    enter(process, ["bag 0"])
+    expect announced(process) == [
+      "squid is waiting for 37 L",
+      "ALARM: squid is urgent, but the bag has no recent reading",
+      "run 1 begins: squid is urgent",
+      "ORDER 1: pump 37 L into squid",
+    ]
+  })
+}
+
+test "after a power cut, the queue is kept and the open order isn't given again" {
+  at_site(() => {
+    enter(start_worker(), ["tank 900", "bag 0", "request dewar-3 10", "request squid 20"])
+    power_loss()
+    process = start_worker()
+    enter(process, ["done 1 40"])
+    expect announced(process) == [
+      "fill 1 of squid was ordered before this start, and needs done or failed",
+      "fill 1 is done: 40 of 40 L went into squid",
+      "ORDER 2: pump 40 L into dewar-3",
+    ]
+  })
+}
+
+test "a waiting vessel follows an edit of site.json, and can't be removed from it" {
+  at_site(() => {
+    first = start_worker()
+    enter(first, ["bag 0", "request squid 20"])
+    stop(first)
+
+    write_file("lab/site.json", example_json.replace("squid", "octopus"))
+    expect run_command("run lab") == CommandResult {
+      exit_code: 2,
+      stderr: "helium: squid is in the queue, so it has to stay in site.json until it's out\n",
+    }
+
+    write_file("lab/site.json", example_json.replace("magnet", "routine"))
+    second = start_worker()
+    enter(second, ["tank 300"])
+    expect second.stdout().ends_with("but its fill would draw on the reserve\n")
+  })
+}
+
+test "a worker won't start beside another, or on a damaged state" {
+  at_site(() => {
+    first = start_worker()
+    wait(1s)
+    expect run_command("run lab")
+      == CommandResult { exit_code: 2, stderr: "helium: another worker is using that folder\n" }
+    stop(first)
+
+    write_file("lab/state.json", `{"waiting":[`)
+    expect run_command("run lab").stderr.starts_with("helium: state.json: ")
+    expect read_file("lab/state.json") == `{"waiting":[`
+  })
+}
+
+test "a worker that can't save stops, and orders nothing" {
+  at_site(() => {
+    process = start_worker()
+    enter(process, ["tank 900", "bag 0"])
+    set_disk_fault(:full)
+    enter(process, ["request squid 20"])
+    expect process.wait_for_exit(5s) == 2 and process.stdout() == ""
+  })
+}
+
+test "a worker whose orders can't be printed stops" {
+  at_site(() => {
+    process = start_worker()
+    process.close_output()
+    enter(process, ["request squid 20"])
+    expect process.wait_for_exit(5s) == 2
   })
 }

@@ -14,6 +14,7 @@ pub type Notice =
   | order(Order)
   | done(Order, delivered: Litres)
   | failed(Order, delivered: Litres)
+  | still_under_way(Order)
   | pump_ready
   | run_ended(run: Size, cooling_loss: Litres, List<Share>)
 
@@ -29,6 +30,7 @@ pub Notice is Shown {
       :order(order) => "ORDER {order.number}: pump {order.litres} L into {order.vessel}"
       :done(order, delivered) => outcome(order, "is done", delivered)
       :failed(order, delivered) => outcome(order, "failed", delivered)
+      :still_under_way(order) => "fill {order.number} of {order.vessel} was ordered before this start, and needs done or failed"
       :pump_ready => "the pump is ready"
       :run_ended(run, loss, shares) => {
         parts = shares.map(share => "{share.group} {share.litres}").join(", ")

@@ -1,5 +1,6 @@
 // The whole state of the filling station. Messages change it by `apply`, and only `advance` orders
 // a fill. Neither uses a port, so the worker passes in the time.
+import json { Json }
 import ./messages { Message, Refusal }
 import ./notices { Notice, Order, Share }
 import ./planner { Hose }
@@ -34,7 +35,27 @@ pub type Station {
   run_count: Size = 0,
 }
 
+pub Station is Json { is_saved = true }
+
 pub fn Station.new() -> Station { Station {} }
+
+pub data VesselRemoved { name: Name }
+
+pub VesselRemoved is Shown {
+  fn text(self) -> Text {
+    "{@name} is in the queue, so it has to stay in site.json until it's out"
+  }
+}
+
+// Brings a saved station into line with site.json, which may have been edited since.
+pub fn Station.adopt(edit self, site: Site) {
+  for edit request in @waiting { request.vessel = described(site, request.name) }
+  if edit @pump is :filling(_, fill) { fill.request.vessel = described(site, fill.request.name) }
+}
+
+fn described(site: Site, name: Name) -> site.Vessel {
+  site.vessels.get(name) else fail VesselRemoved { name }
+}
 
 pub fn Fill.order(self) -> Order {
   Order { number: @number, vessel: @request.name, litres: @litres }
@@ -129,7 +150,7 @@ fn Station.confirm(
   :filling(begun, fill) = copy @pump else fail Refusal.not_under_way
   if fill.number != number { fail Refusal.not_under_way }
   vessel = fill.request.vessel
-  if delivered > vessel.capacity { fail Refusal.above_capacity }
+  if delivered > max(vessel.capacity, fill.litres) { fail Refusal.above_capacity }
 
   @supply.draw(site, delivered, fill.cooling)
   @ledger.book_fill(usage.account_of(vessel.group, now), delivered, site.transfer.flash(delivered))

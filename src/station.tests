@@ -128,3 +128,11 @@ test "a canceled request is never filled" {
   expect bench.say("cancel squid") == "squid is no longer waiting"
   expect bench.say("tank 2000") == ""
 }
+
+test "an order can be confirmed even if site.json has since made its vessel smaller" {
+  var bench = supplied(), edited = example()
+  bench.tell(["request squid 10"])
+  edited.vessels["squid"].capacity = 30
+  bench.station.adopt(edited)
+  expect bench.say("done 1 50") == "fill 1 is done: 50 of 50 L went into squid"
+}

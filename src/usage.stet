@@ -1,4 +1,5 @@
 // What each group has used, by month, and how a run's cooling loss is shared.
+import json { Json }
 import time
 import unicode
 import ./site { Litres, Name }
@@ -12,6 +13,7 @@ pub data Use { fills: Size = 0, delivered: Size = 0, flash: Size = 0, cooling: S
 pub data Received { group: Name, litres: Size }
 
 pub type Ledger { pub readonly accounts: Map<Account, Use> = Map() }
+pub Ledger is Json
 
 pub fn Ledger.new() -> Ledger { Ledger {} }
 

@@ -1,0 +1,102 @@
+// The running worker. One task, the keeper, owns the station. Each source of messages has a task
+// of its own, which hands them to the keeper and waits for the answer.
+import io
+import tasks
+import time
+import server/mailbox
+import ./alarms
+import ./folder { Folder }
+import ./messages { Message, Refusal }
+import ./notices { Notice }
+import ./site { Site }
+import ./station { Station }
+
+// Levels fall and hoses warm up without any message, so the keeper also looks this often.
+const tick = 1s
+
+shared port Inbox = mailbox.Mailbox<Message, Refusal?>
+
+type Keeper { home: Folder, site: Site, state: Station, raised: Set<Text> = Set() }
+
+// Works until it's canceled, or until it can't save or print.
+pub fn run(home: Folder) {
+  plant = home.read_site()
+  _lock = home.lock()
+  var state = home.read_station()
+  state.adopt(plant)
+
+  // The last worker may have been killed just before its save was safe on the disk.
+  home.save(state)
+
+  // The bag may have filled since that order, and the pump may have obeyed it, so it isn't
+  // repeated.
+  if state.pump is :filling(_, fill) {
+    announce(["{Notice.still_under_way(fill.order())}"], Clock.now())
+  }
+
+  var keeper = Keeper { home, site: plant, state }
+  with Inbox = mailbox.new() { _ = tasks.all(() => keeper.work(), () => follow_input()) }
+}
+
+fn Keeper.work(edit self) {
+  while not tasks.is_canceled() {
+    // Messages that arrive together share one save.
+    var calls = List<(mailbox.Ticket, Message)>()
+    if tasks.limit_waits(tick, () => mailbox.receive(Inbox)) is some(call) { calls.push(call) }
+    if tasks.is_canceled() { return }
+    while Inbox.try_receive() is some(call) { calls.push(call) }
+
+    // A signal mustn't come between saving an order and printing it.
+    tasks.uncanceled(forever, () => @take_turn(calls))
+  }
+}
+
+// Nothing is answered or announced until it's saved.
+fn Keeper.take_turn(edit self, calls: [(mailbox.Ticket, Message)]) {
+  now = Clock.now()
+  before = copy @state
+  var news = List<Notice>(), refusals = List<Refusal?>()
+  for (_, message) in calls { refusals.push(@hear(message, now, edit news)) }
+  news.append(@state.advance(@site, now))
+  if @state != before { @home.save(@state) }
+
+  announce(news.map(notice => "{notice}") + @new_alarms(now), now)
+  for at, (ticket, _) in calls { Inbox.reply(ticket, refusals[at]) }
+}
+
+fn Keeper.hear(edit self, message: Message, now: Moment, edit news: List<Notice>) -> Refusal? {
+  news.append(@state.apply(@site, message, now) catch refusal { return refusal })
+  none
+}
+
+fn Keeper.new_alarms(edit self, now: Moment) -> List<Text> {
+  lines = alarms.current(@site, @state, now).map(alarm => "{alarm}")
+  fresh = lines.filter(line => not @raised.has(line))
+  @raised = Set.of(lines)
+  fresh
+}
+
+fn announce(lines: [Text], now: Moment) {
+  if lines.is_empty() { return }
+  io.write_stdout(lines.map(line => "{time.format_ms(now)} {line}\n").join(""))
+}
+
+// Returns none once the message is accepted and saved. Fails if the worker is stopping.
+fn submit(line: [u8]) -> Refusal? {
+  message = messages.parse(line) catch refusal { return refusal }
+  mailbox.call(Inbox, message)
+}
+
+// The worker outlasts its input, since levels go on falling.
+fn follow_input() {
+  var number = 0
+  io.each_stdin_line(line => {
+    number += 1
+    if line.trim().is_empty() { return }
+    if submit(line) is some(refusal) {
+      io.print_error("helium: line {number} is refused: {refusal}")
+    }
+  }) catch e {
+    if not tasks.is_canceled() { io.print_error("helium: no more input can be read: {e}") }
+  }
+}
