@@ -29,6 +29,8 @@ pub fn Folder.read_station(self) -> Station {
 
 pub fn Folder.save(self, state: Station) { io.save("{@path}/state.json", json.encode(state)) }
 
+pub fn Folder.socket(self) -> Path { "{@path}/socket" }
+
 pub data InUse {}
 
 pub InUse is Shown {

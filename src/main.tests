@@ -1,4 +1,5 @@
 // These tests run the real main on a simulated machine.
+import tasks
 import server/scenarios {
   CommandResult, HostProcess, power_loss, read_file, run_command, set_disk_fault, start_command,
   wait, write_file,
@@ -139,5 +140,43 @@ test "a worker whose orders can't be printed stops" {
     process.close_output()
     enter(process, ["request squid 20"])
     expect process.wait_for_exit(5s) == 2
+  })
+}
+
+fn send(message: Str) -> Int { run_command("send lab {message}").exit_code }
+
+fn listening_worker() -> HostProcess {
+  process = start_worker()
+  wait(1s)
+  process
+}
+
+test "send says whether the worker took the message" {
+  at_site(() => {
+    expect run_command("send lab tank 900").stderr.contains("the message wasn't sent")
+    expect send("tank 900") == 3
+
+    process = listening_worker()
+    expect run_command("send lab request squid 30") == CommandResult {}
+    expect run_command("send lab request flask 30")
+      == CommandResult { exit_code: 1, stderr: "helium: refused: site.json has no such vessel\n" }
+    expect send("bag -5") == 1 and send("") == 2
+    expect announced(process) == ["squid is waiting for 30 L"]
+  })
+}
+
+test "laboratories that ask at the same time get one run, and one of two confirmations counts" {
+  at_site(() => {
+    process = listening_worker()
+    simulate(only: [], () => {
+      lines = ["request squid 30", "request dewar-2 40", "request dewar-3 10", "tank 900", "bag 0"]
+      expect tasks.map(lines, line => send(line)) == [0, 0, 0, 0, 0]
+      expect tasks.map_index(2, _ => send("done 1 30")).sorted() == [0, 1]
+    })
+
+    lines = announced(process)
+    expect lines.count(line => line.starts_with("run ")) == 1
+    expect lines.count(line => line.starts_with("ORDER")) == 2
+    expect lines.has("ORDER 1: pump 30 L into squid")
   })
 }

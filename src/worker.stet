@@ -1,11 +1,13 @@
 // The running worker. One task, the keeper, owns the station. Each source of messages has a task
 // of its own, which hands them to the keeper and waits for the answer.
 import io
+import net
 import tasks
 import time
 import server/mailbox
 import ./alarms
 import ./folder { Folder }
+import ./line_protocol
 import ./messages { Message, Refusal }
 import ./notices { Notice }
 import ./site { Site }
@@ -34,8 +36,11 @@ pub fn run(home: Folder) {
     announce(["{Notice.still_under_way(fill.order())}"], Clock.now())
   }
 
+  listener = net.listen_at(home.socket())
   var keeper = Keeper { home, site: plant, state }
-  with Inbox = mailbox.new() { _ = tasks.all(() => keeper.work(), () => follow_input()) }
+  with Inbox = mailbox.new() {
+    _ = tasks.all(() => keeper.work(), () => follow_input(), () => serve(listener))
+  }
 }
 
 fn Keeper.work(edit self) {
@@ -99,4 +104,12 @@ fn follow_input() {
   }) catch e {
     if not tasks.is_canceled() { io.print_error("helium: no more input can be read: {e}") }
   }
+}
+
+// Each caller has its own task, so a meter that stays connected or stalls holds up nobody else.
+fn serve(listener: net.Conn) {
+  tasks.workers(
+    () => listener.next_client(),
+    caller => line_protocol.answer(caller, line => submit(line)),
+  )
 }
