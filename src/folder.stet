@@ -19,12 +19,17 @@ pub fn Folder.read_site(self) -> Site {
 }
 
 // A damaged file is a failure and not an empty station, since the next save would erase it.
-pub fn Folder.read_station(self) -> Station {
+pub fn Folder.read_station(self, plant: Site) -> Station {
   source = io.read("{@path}/state.json") catch io.Error { reason: :missing, .. } {
     return Station.new()
   }
 
-  json.decode_saved<Station>(source) catch e { fail Invalid { file: "state.json", problem: "{e}" } }
+  var state = json.decode_saved<Station>(source) catch e {
+    fail Invalid { file: "state.json", problem: "{e}" }
+  }
+
+  state.adopt(plant)
+  state
 }
 
 pub fn Folder.save(self, state: Station) { io.save("{@path}/state.json", json.encode(state)) }

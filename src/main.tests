@@ -180,3 +180,47 @@ test "laboratories that ask at the same time get one run, and one of two confirm
     expect lines.has("ORDER 1: pump 30 L into squid")
   })
 }
+
+test "status shows the supplies, the queue in order and the alarms" {
+  at_site(() => {
+    expect run_command("status lab").stdout
+      == "tank: no reading\nbag: no reading\npump: idle\nnobody is waiting\n"
+
+    process = start_worker()
+    enter(process, ["tank 320", "bag 0", "request dewar-3 45", "request dewar-1 5"])
+    enter(process, ["request squid 20", "request nmr-600 60"])
+    wait(5m)
+    expect run_command("status lab").stdout == """
+      tank: 320 L, with a reserve of 300 L
+      bag: 0 of 40000 L, read 5m ago
+      pump: run 1, fill 1: 40 L into squid
+      vessel   group   kind     level  wants  low in  stage    note
+      dewar-1  optics  routine      5     95     now  low      its fill would draw on the reserve
+      dewar-3  spins   routine     45      5   never  waiting  the pump is busy
+      nmr-600  nmr     magnet      60     60  79h54m  waiting  the pump is busy
+      ALARM: dewar-1 is at or below its minimum, but its fill would draw on the reserve
+
+      """
+  })
+}
+
+test "report shows each group's use, with the cooling loss once the run has ended" {
+  at_site(() => {
+    process = start_worker()
+    enter(process, ["tank 900", "bag 0", "request squid 20", "request dewar-1 40", "done 1 40"])
+    enter(process, ["done 2 60"])
+    expect run_command("report lab").stdout.ends_with("100     10        0    110\n")
+    wait(16m)
+    stop(process)
+    expect run_command("report lab --month 2027-03").stdout == """
+      group       fills  delivered  flash  cooling  total
+      optics          1         60      6        4     70
+      spins           1         40      4        3     47
+      all groups      2        100     10        7    117
+
+      """
+    expect run_command("report lab --month 2027-04").stdout.lines().size == 2
+    expect run_command("report lab --month March").exit_code == 2
+    expect run_command("report nowhere").exit_code == 2
+  })
+}

@@ -24,8 +24,7 @@ type Keeper { home: Folder, site: Site, state: Station, raised: Set<Text> = Set(
 pub fn run(home: Folder) {
   plant = home.read_site()
   _lock = home.lock()
-  var state = home.read_station()
-  state.adopt(plant)
+  state = home.read_station(plant)
 
   // The last worker may have been killed just before its save was safe on the disk.
   home.save(state)
