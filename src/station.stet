@@ -65,7 +65,35 @@ pub fn Fill.is_late(self, site: Site, now: Moment) -> Bool {
   now - @ordered_at > site.transfer.longest_fill.duration()
 }
 
+// The cooling loss of every run so far: what the groups have been charged, and the open run's.
+spec fn Station.cooling_lost(self) -> Int {
+  @ledger.total_cooling() + match @pump {
+    :filling(run, _) | :resting(run, _) => run.cooling_loss
+    :idle | :stopped => 0
+  }
+}
+
 pub fn Station.apply(edit self, site: Site, message: Message, now: Moment) -> List<Notice> {
+  claim if fails { identical(self, old self) }
+  claim @cooling_lost() == (old self).cooling_lost()
+
+  // No message starts a fill, or changes the one that's under way.
+  claim if succeeds { result.all(notice => notice is not :order(_)) }
+  claim if @pump is :filling(_, _) { @pump == old @pump }
+  claim @fill_count == old @fill_count
+
+  // Only a confirmation of the fill that's under way is booked, and that ends the fill.
+  claim if succeeds {
+    match message {
+      :done(number, litres) | :failed(number, litres) => old @pump is :filling(_, fill)
+        and fill.number == number
+        and @pump is not :filling(_, _)
+        and @ledger.total_delivered() == (old @ledger).total_delivered() + litres
+      else =>
+        identical(@ledger, old @ledger) and (old @pump is not :filling(_, _) or @pump == old @pump)
+    }
+  }
+
   match message {
     :request(name, litres) => @request(site, name, Reading { litres, at: now })
     :level(name, litres) => @report_level(site, name, Reading { litres, at: now })
@@ -195,9 +223,51 @@ fn Run.end(self, edit ledger: Ledger, now: Moment) -> Notice {
 
 // Does what's due by `now`: ends a run whose hose has warmed up, and orders the next fill.
 pub fn Station.advance(edit self, site: Site, now: Moment) -> List<Notice> {
+  spec was_free = old @pump is :idle | :resting(_, _)
+  spec was_cold = old @pump is :resting(_, ended)
+    and ended <= now
+    and now - ended < site.transfer.stays_cold.duration()
+  spec cooling = if was_cold { 0 } else { site.transfer.cooling_loss }
+
+  // An order is only given to a free pump, has a new number, and is the fill that's then under way.
+  claim result.count(notice => notice is :order(_)) <= 1
+  claim every notice in result {
+    if notice is :order(order) {
+      was_free
+        and @pump is :filling(_, fill)
+        and order == Order { number: fill.number, vessel: fill.request.name, litres: fill.litres }
+    }
+  }
+
+  claim if not was_free { identical(self, old self) }
+
+  // A new fill leaves the reserve alone unless it's a magnet's, and its gas fits in the bag.
+  claim if was_free and @pump is :filling(_, fill) {
+    (old @supply).can_spare(site, fill.request.vessel.kind, fill.litres, cooling)
+      and (old @supply).can_recover(site, fill.litres, cooling, now)
+      and 0 < fill.litres <= fill.request.vessel.capacity - fill.request.latest.litres
+      and (old @waiting).has(fill.request)
+      and fill.cooling == cooling
+      and fill.number == @fill_count == old @fill_count + 1
+  }
+
+  // No cooling loss is dropped or charged twice.
+  claim @cooling_lost()
+    == (old self).cooling_lost() + if was_free and @pump is :filling(_, _) { cooling } else { 0 }
+  claim @ledger.total_delivered() == (old @ledger).total_delivered()
+
+  // If an urgent magnet has room, and a single litre could safely go to it, then one is filled now.
+  claim every request in old @waiting {
+    if was_free
+        and request.is_urgent_magnet(site.runs, now)
+        and (old @supply).allows_a_litre(site, request, cooling, now) {
+      @pump is :filling(_, fill) and fill.request.is_urgent_magnet(site.runs, now)
+    }
+  }
+
   var notices = List<Notice>()
   if @pump is :resting(run, since)
-      and not (since <= now < since + site.transfer.stays_cold.duration()) {
+      and not (0s <= now - since < site.transfer.stays_cold.duration()) {
     notices.push(run.end(edit @ledger, now))
     @pump = :idle
   }

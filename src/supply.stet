@@ -42,6 +42,19 @@ pub spec fn Supply.can_recover(self, site: Site, litres: Int, cooling: Int, now:
     and bag.litres * 100 + boiled_hundredths(site, litres, cooling) * 750 <= site.bag.capacity * 100
 }
 
+// The flash of the smallest fill is counted as a whole litre.
+pub spec fn Supply.allows_a_litre(
+  self,
+  site: Site,
+  request: Request,
+  cooling: Int,
+  now: Moment,
+) -> Bool {
+  request.latest.litres < request.vessel.capacity
+    and @can_spare(site, request.vessel.kind, 1, cooling)
+    and @can_recover(site, 0, cooling + 1, now)
+}
+
 // A pause lasts until the bag is well down again, so that the pump doesn't start and stop at the
 // limit. Only a reading begins one, since an estimate may count a fill's gas twice.
 pub fn Supply.read_bag(edit self, site: Site, litres: Litres, now: Moment) {
@@ -73,6 +86,11 @@ pub fn Supply.offer(self, site: Site, request: Request, cooling: Litres, now: Mo
     0 < litres <= request.vessel.capacity - request.latest.litres
       and @can_spare(site, request.vessel.kind, litres, cooling)
       and @can_recover(site, litres, cooling, now)
+  }
+
+  claim if request.is_urgent_magnet(site.runs, now)
+      and @allows_a_litre(site, request, cooling, now) {
+    result is :fill(_)
   }
 
   room = request.room()
