@@ -224,3 +224,36 @@ test "report shows each group's use, with the cooling loss once the run has ende
     expect run_command("report nowhere").exit_code == 2
   })
 }
+
+test "whatever fails, no accepted message is lost, and no order or booking is repeated" {
+  at_site(() => {
+    first = listening_worker()
+    expect send("tank 900") == 0 and send("bag 0") == 0
+    var was_requested = false, was_confirmed = false
+    simulate(() => {
+      was_requested = send("request squid 20") == 0
+      was_confirmed = send("done 1 40") == 0
+    })
+
+    first.signal(:kill)
+    power_loss()
+    second = listening_worker()
+
+    // If the clock was set back, the old reading isn't trusted, and the request is still waiting.
+    expect send("bag 0") == 0
+    has_booking = run_command("report lab").stdout.contains("spins")
+    is_under_way = run_command("status lab").stdout.contains("fill 1: 40 L into squid")
+    if was_confirmed { expect has_booking }
+    if was_requested or first.stdout().contains("ORDER 1") { expect has_booking or is_under_way }
+
+    // Whoever got no answer tries again.
+    if not has_booking {
+      if not is_under_way { expect send("request squid 20") == 0 }
+      expect send("done 1 40") == 0
+    }
+
+    expect send("done 1 40") == 1
+    expect (first.stdout() + second.stdout()).count("ORDER") <= 1
+    expect run_command("report lab").stdout.ends_with("1         40      4        0     44\n")
+  })
+}

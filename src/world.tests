@@ -1,0 +1,219 @@
+// Plays laboratories, meters and a pump against the station in any order, and checks the rules in
+// NOTES.md from outside. The auditor keeps books of its own, from what was sent and announced, and
+// has the example's numbers written in.
+import random
+import ./alarms
+import ./fixtures { example, start }
+import ./messages
+import ./notices { Notice, Order }
+import ./station { Station }
+
+table Flask | title: Str | group: Str | capacity: Int | minimum: Int | is_magnet: Bool {
+  nmr       | "nmr-600"  | "nmr"      | 120           | 40           | true
+  squid     | "squid"    | "spins"    | 60            | 20           | true
+  first     | "dewar-1"  | "optics"   | 100           | 10           | false
+  second    | "dewar-2"  | "optics"   | 100           | 10           | false
+  third     | "dewar-3"  | "spins"    | 50            | 0            | false
+}
+
+type Tenths = Int where 0 <= it <= 11
+type TankLevel = Int where 0 <= it <= 600
+type BagLevel = Int where 0 <= it <= 41
+
+table Gap | length: Duration {
+  short   | 5m
+  hose    | 15m
+  long    | 90m
+  day     | 24h
+  back    | -10m
+}
+
+type Step =
+  | request(Flask, Tenths)
+  | level(Flask, Tenths)
+  | cancel(Flask)
+  | tank(TankLevel)
+  | bag(thousands: BagLevel)
+  | done(Tenths)
+  | failed(Tenths)
+  | done_again
+  | ready
+  | wait(Gap)
+
+type Auditor {
+  state: Station = Station.new(),
+  now: Moment = start,
+  tank: Int = 0,
+  bag: Int = 0,
+  bag_read_at: Moment = start,
+  is_paused: Bool = false,
+  levels: Map<Text, Int> = Map(),  // Of the vessels that are owed a fill.
+  order: Order? = none,
+  ordered_at: Moment = start,
+  order_count: Int = 0,
+  cold_since: Moment? = none,
+  cooling: Int = 0,  // What the open order loses to the hose.
+  in_run: Map<Text, Int> = Map(),
+  used: Map<Text, Int> = Map(),
+}
+
+fn flask_of(title: Str) -> Flask {
+  Flask.all.first_where(flask => flask.title == title) else panic("it's one of the five")
+}
+
+fn boiled(litres: Int, cooling: Int) -> Int { (litres + 9) / 10 + cooling }
+
+// Returns whether the message was accepted.
+fn Auditor.send(edit self, line: Str, edit news: List<Notice>) -> Bool {
+  news.append(@state.apply(example(), messages.parse(line), @now) catch _ { return false })
+  true
+}
+
+fn Auditor.take_step(edit self, step: Step) {
+  var news = List<Notice>()
+  match step {
+    :request(flask, tenths) => {
+      level = flask.capacity * tenths / 10
+      is_fair = tenths < 10 and @order?.vessel != flask.title
+      expect @send("request {flask.title} {level}", edit news) == is_fair
+      if is_fair { @levels[flask.title] = level }
+    }
+    :level(flask, tenths) => {
+      level = flask.capacity * tenths / 10
+      expect @send("level {flask.title} {level}", edit news) == (tenths <= 10)
+      if tenths <= 10 and @is_waiting(flask) { @levels[flask.title] = level }
+    }
+    :cancel(flask) => {
+      expect @send("cancel {flask.title}", edit news) == @is_waiting(flask)
+      if @is_waiting(flask) { _ = @levels.swap_remove(flask.title) }
+    }
+    :tank(litres) => {
+      expect @send("tank {litres}", edit news)
+      @tank = litres
+    }
+    :bag(thousands) => {
+      expect @send("bag {thousands * 1000}", edit news)
+      (@bag, @bag_read_at) = (thousands * 1000, @now)
+      if thousands >= 36 { @is_paused = true } else if thousands <= 24 { @is_paused = false }
+    }
+    :done(tenths) => @confirm(true, tenths, edit news)
+    :failed(tenths) => @confirm(false, tenths, edit news)
+    :done_again => {
+      confirmed = if @order is none { @order_count } else { @order_count - 1 }
+      expect not @send("done {confirmed} 1", edit news)
+    }
+    :ready => _ = @send("ready", edit news)
+    :wait(gap) => @now = @now + gap.length
+  }
+
+  if @cold_since is some(since) and (@now < since or @now >= since + 15m) { @cold_since = none }
+  for notice in news + @state.advance(example(), @now) { @hear(notice) }
+  @check_books()
+}
+
+fn Auditor.is_waiting(self, flask: Flask) -> Bool {
+  @levels.has(flask.title) and @order?.vessel != flask.title
+}
+
+fn Auditor.confirm(edit self, is_done: Bool, tenths: Int, edit news: List<Notice>) {
+  order = @order.take() else return
+  flask = flask_of(order.vessel)
+  litres = min(order.litres * tenths / 10, flask.capacity)
+  expect @send("{if is_done { "done" } else { "failed" }} {order.number} {litres}", edit news)
+
+  @tank = max(@tank - litres - boiled(litres, @cooling), 0)
+  @bag += boiled(litres, @cooling) * 750
+  @used.get_or_insert(flask.group, 0) += litres + boiled(litres, 0)
+  @in_run.get_or_insert(flask.group, 0) += litres
+  @cold_since = if is_done and @now - @ordered_at <= 1h { @now } else { none }
+
+  level = @levels[flask.title]
+  if level + litres >= flask.capacity or (is_done and level + order.litres == flask.capacity) {
+    _ = @levels.swap_remove(flask.title)
+  } else {
+    @levels[flask.title] = level + litres
+  }
+}
+
+fn Auditor.hear(edit self, notice: Notice) {
+  if notice is :order(order) {
+    expect @order is none and order.number == @order_count + 1
+    flask = flask_of(order.vessel)
+    @cooling = if @cold_since is none { 7 } else { 0 }
+    gas = boiled(order.litres, @cooling)
+    expect @tank - order.litres - gas >= if flask.is_magnet { 0 } else { 300 }
+    expect @bag + gas * 750 <= 40_000 and @bag < 36_000 and not @is_paused
+    expect @bag_read_at <= @now <= @bag_read_at + 30m
+    room = flask.capacity - @levels[flask.title]
+    expect order.litres == room or (flask.is_magnet and order.litres < room)
+    (@order, @ordered_at, @order_count, @cold_since) = (order, @now, order.number, none)
+  }
+
+  if notice is :run_ended(_, _, shares) {
+    expect shares.sum(share => share.litres) == 7 and shares.size == @in_run.size
+    total = @in_run.values().sum()
+    for share in shares {
+      if total > 0 {
+        expect (share.litres * total - 7 * @in_run[share.group]).abs() < total
+      }
+
+      @used[share.group] += share.litres
+    }
+
+    @in_run.clear()
+  }
+}
+
+fn Auditor.check_books(self) {
+  var booked = Map<Text, Int>()
+  for account, use in @state.ledger.accounts {
+    booked.get_or_insert(account.group, 0) += use.delivered + use.flash + use.cooling
+  }
+
+  expect booked == @used
+  expect @in_run.is_empty() or @order is not none or @cold_since is not none
+
+  // Nobody drops out of the queue or is in it twice, and a low vessel is never left in silence.
+  waiting = Flask.all.filter(flask => @is_waiting(flask))
+  expect @state.waiting.map(request => request.name).sorted()
+    == waiting.map(flask => "{flask.title}").sorted()
+  raised = alarms.current(example(), @state, @now).map(alarm => "{alarm}")
+  for flask in waiting {
+    if @levels[flask.title] <= flask.minimum {
+      expect raised.any(line => line.contains(flask.title))
+    }
+  }
+}
+
+fn supplied() -> Auditor {
+  var auditor = Auditor {}
+  for step in [Step.tank(600), :bag(0)] { auditor.take_step(step) }
+  auditor
+}
+
+test "the rules hold whatever happens" (steps: List<Step>) {
+  var auditor = supplied()
+  for step in steps { auditor.take_step(step) }
+}
+
+test "the rules hold over a long and busy stretch" {
+  var auditor = supplied(), rng = random.new(1)
+  for _ in 0..3000 {
+    flask = Flask.all[rng.below(5)]
+    auditor.take_step(match rng.below(16) {
+      0..=2 => :request(flask, rng.below(12))
+      3 => :level(flask, rng.below(12))
+      4 => :cancel(flask)
+      5 => :tank(rng.below(601))
+      6..=8 => :bag(rng.below(42))
+      9 | 10 => :done(10)
+      11 => :done(rng.below(12))
+      12 => :failed(rng.below(12))
+      13 => :ready
+      14 => :done_again
+      else => :wait(Gap.all[rng.below(5)])
+    })
+  }
+
+  expect auditor.order_count > 100
+}
