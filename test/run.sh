@@ -1,7 +1,48 @@
 #!/bin/sh
-# Tests the built program, $PROGRAM. It runs in an empty folder.
+# Runs a day at the example site through the built program, $PROGRAM, with real processes, a real
+# socket and real signals. It runs in an empty folder.
 set -eu
 
+# Waits up to ten seconds for a command to succeed.
+wait_for() {
+  for _ in $(seq 100); do
+    if "$@" 2> /dev/null; then return; fi
+    sleep 0.1
+  done
+  echo "still not true: $*"
+  cat log
+  exit 1
+}
+
+start_worker() {
+  "$PROGRAM" run lab < /dev/null >> log &
+  worker=$!
+  wait_for "$PROGRAM" send lab bag 0
+}
+
 mkdir lab
-cp "$(dirname "$0")/../example/site.json" lab/
+sed 's/"15m"/"1s"/' "$(dirname "$0")/../example/site.json" > lab/site.json
 "$PROGRAM" check lab | grep -q 'has 5 vessels'
+
+trap 'kill $worker 2> /dev/null || true' EXIT
+start_worker
+if "$PROGRAM" run lab < /dev/null 2> err; then echo "a second worker started"; exit 1; fi
+grep -q 'another worker' err
+
+"$PROGRAM" send lab tank 900
+"$PROGRAM" send lab request dewar-2 40
+"$PROGRAM" send lab request squid 20
+grep -q 'ORDER 1: pump 40 L into squid' log
+
+kill -KILL $worker
+wait $worker || true
+start_worker
+"$PROGRAM" send lab done 1 40
+"$PROGRAM" send lab done 2 60
+wait_for grep -q 'run 1 ends: its cooling loss of 7 L goes to spins 3, optics 4' log
+test "$(grep -c ORDER log)" = 2
+
+kill -TERM $worker
+wait $worker
+trap - EXIT
+"$PROGRAM" report lab | grep -Eq '^all groups +2 +100 +10 +7 +117$'
