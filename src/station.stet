@@ -184,13 +184,16 @@ fn Station.confirm(
   @ledger.book_fill(usage.account_of(vessel.group, now), delivered, site.transfer.flash(delivered))
   run = begun.after_fill(vessel.group, delivered)
 
-  if not is_done or fill.litres < fill.request.room() {
-    var rest = copy fill.request
-    rest.top_up(delivered)
-    if rest.room() > 0 { @waiting.insert(0, rest) }
-  }
+  var rest = copy fill.request
+  rest.top_up(delivered)
 
-  if not is_done {
+  // An urgent vessel mustn't leave the queue with little in it, whatever the pump calls that.
+  is_far_short = delivered * 10 < fill.litres * 9
+  has_failed = not is_done or (is_far_short and rest.is_urgent(site.runs, now))
+  is_part_fill = fill.litres < fill.request.room()
+  if (has_failed or is_part_fill) and rest.room() > 0 { @waiting.insert(0, rest) }
+
+  if has_failed {
     @pump = :stopped
     return [:failed(fill.order(), delivered), run.end(edit @ledger, now)]
   }

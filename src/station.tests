@@ -82,6 +82,15 @@ test "a failed fill ends the run and stops the pump, and its vessel keeps waitin
   expect bench.say("ready").ends_with("ORDER 2: pump 45 L into squid")
 }
 
+test "a fill that's done far short of its order has failed, if its vessel is still urgent" {
+  var bench = supplied()
+  bench.tell(["request squid 20"])
+  expect bench.say("done 1 2").starts_with("fill 1 failed: 2 of 40 L")
+  expect bench.say("ready").ends_with("ORDER 2: pump 38 L into squid")
+  expect bench.say("done 2 1") == "fill 2 is done: 1 of 38 L went into squid"
+  expect bench.station.waiting.is_empty()
+}
+
 test "the hose counts as warm after a late confirmation, or if the clock is set back" {
   var bench = supplied()
   bench.tell(["request squid 20"])

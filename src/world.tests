@@ -115,11 +115,18 @@ fn Auditor.is_waiting(self, flask: Flask) -> Bool {
   @levels.has(flask.title) and @order?.vessel != flask.title
 }
 
-fn Auditor.confirm(edit self, is_done: Bool, tenths: Int, edit news: List<Notice>) {
+fn Auditor.confirm(edit self, says_done: Bool, tenths: Int, edit news: List<Notice>) {
   order = @order.take() else return
   flask = flask_of(order.vessel)
   litres = min(order.litres * tenths / 10, flask.capacity)
-  expect @send("{if is_done { "done" } else { "failed" }} {order.number} {litres}", edit news)
+  expect @send("{if says_done { "done" } else { "failed" }} {order.number} {litres}", edit news)
+
+  // The auditor makes no forecast, so between these two bounds it takes the station's word.
+  level = @levels[flask.title]
+  is_done = news[0] is :done(_, _)
+  is_far_short = litres * 10 < order.litres * 9
+  if not says_done or (is_far_short and level + litres <= flask.minimum) { expect not is_done }
+  if says_done and not is_far_short { expect is_done }
 
   @tank = max(@tank - litres - boiled(litres, @cooling), 0)
   @bag += boiled(litres, @cooling) * 750
@@ -127,7 +134,6 @@ fn Auditor.confirm(edit self, is_done: Bool, tenths: Int, edit news: List<Notice
   @in_run.get_or_insert(flask.group, 0) += litres
   @cold_since = if is_done and @now - @ordered_at <= 1h { @now } else { none }
 
-  level = @levels[flask.title]
   if level + litres >= flask.capacity or (is_done and level + order.litres == flask.capacity) {
     _ = @levels.swap_remove(flask.title)
   } else {
