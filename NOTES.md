@@ -17,3 +17,33 @@ SPEC.md is a short brief, so these were decided without the owner.
 5. Every litre that the pump confirms is booked once, to the group that owns the vessel.
 6. The pump has one order at a time, and is never given the same order twice.
 7. What the worker has accepted is never lost, even if the power fails.
+
+## Other rules
+- A fill is for all the room in the vessel at its last report. Only an urgent magnet gets a part
+  fill, of whatever the tank and the bag allow, and it then waits for the rest.
+- A vessel that can't be filled is passed over, unless it's due and only lacks room in the bag. Then
+  those behind it wait too.
+- A vessel is expected to fall at its usual rate, or at the rate measured over an hour or more of
+  its wait if that's faster. Levels of vessels that aren't waiting are accepted and not kept.
+- Asking again keeps a request's place. A waiting vessel that's reported full is passed over, and
+  isn't dropped, in case its meter is wrong.
+- An alarm is printed when it arises or changes, and again after a restart.
+- A pause doesn't stop the fill that's under way. If the bag reaches its capacity, an alarm says to.
+- Each confirmation is taken off the tank and added to the bag until their next readings, even if a
+  reading came during the fill. The tank's own boil-off only shows in its readings.
+- A bag reading from later than now, as after the clock is set back, counts as stale.
+- What the pump confirms is booked even if it's more than was ordered, up to the vessel's capacity.
+  Flash is booked as expected, rounded up, since nothing measures it.
+- A `done` for under nine tenths of the order counts as `failed` if the vessel is still urgent.
+- A confirmation after `longest_fill` ends the run, since the hose may have warmed up.
+- Litres left over from sharing a cooling loss go to the largest remainders, and in a tie to the
+  group that was filled first. If a run delivered nothing, its groups share the loss evenly.
+- A fill is booked in the month (UTC) of its confirmation, and cooling in the month its run ends.
+- After a restart, an open order is mentioned and not given again. If the pump never got it, send
+  `failed FILL 0` and `ready`.
+- site.json is read when the worker starts. It's refused if it lacks a vessel that's in the queue, or
+  has one whose whole fill wouldn't fit in an empty bag.
+- The worker stops if it can't save or print, and waits while nobody reads its output.
+- Anyone who may write to FOLDER/socket may send any message, so limit who can reach the folder.
+- A number of litres is at most a billion. A line on the socket is at most 64 KB, and is dropped if
+  it doesn't end with a newline.
