@@ -40,7 +40,8 @@ A run begins when `batch_size` vessels can be filled back to back, or when one t
 *due*. That means that it has waited for `longest_wait`, or is *urgent*: expected to fall to its
 `minimum` within `urgent_within`. Urgent magnets go first, then other urgent vessels, then the rest as
 they fall due. Any vessel may join until the hose has been idle for `stays_cold`. The run then ends,
-and its `cooling_loss` is shared among its groups by the litres that they received.
+and its `cooling_loss` is shared among its groups by the litres that they received. Only then does
+that loss show in the report.
 
 [example/site.json](example/site.json) has every setting, and `tmp/main check FOLDER` checks yours.
 

@@ -49,6 +49,10 @@ pub VesselRemoved is Shown {
 
 // Brings a saved station into line with site.json, which may have been edited since.
 pub fn Station.adopt(edit self, site: Site) {
+  claim identical(@ledger, old @ledger) and @cooling_lost() == (old self).cooling_lost()
+  claim @fill_count == old @fill_count
+  claim (@pump is :filling(_, _)) == (old @pump is :filling(_, _))
+
   for edit request in @waiting { request.vessel = described(site, request.name) }
   if edit @pump is :filling(_, fill) { fill.request.vessel = described(site, fill.request.name) }
 }
@@ -243,6 +247,7 @@ pub fn Station.advance(edit self, site: Site, now: Moment) -> List<Notice> {
   }
 
   claim if not was_free { identical(self, old self) }
+  claim @fill_count >= old @fill_count
 
   // A new fill leaves the reserve alone unless it's a magnet's, and its gas fits in the bag.
   claim if was_free and @pump is :filling(_, fill) {
