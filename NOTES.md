@@ -8,6 +8,9 @@ SPEC.md is a short brief, so these were decided without the owner.
   an alarm, and never orders a fill whose gas would be vented.
 - **How is a run's cooling loss shared?** Among its groups, by the litres that each received. Equal
   shares for each fill would be as easy to defend.
+- **Should a fill be sized by the forecast?** It goes by the last report, so that it can't overflow.
+  A vessel whose report is old then gets less than it could hold, and leaves the queue unless it's
+  still urgent.
 
 ## Rules that must always hold
 1. A routine fill never draws on the reserve that's kept for magnets.
@@ -35,6 +38,9 @@ SPEC.md is a short brief, so these were decided without the owner.
 - What the pump confirms is booked even if it's more than was ordered, up to the vessel's capacity.
   Flash is booked as expected, rounded up, since nothing measures it.
 - A `done` for under nine tenths of the order counts as `failed` if the vessel is still urgent.
+- A vessel that's still urgent after its fill stays in the queue. If its last report and the fill
+  leave no room, an alarm asks for its level. One that falls so fast that it's urgent even when full
+  is topped up at each lower report, until it slows or is canceled.
 - A confirmation after `longest_fill` ends the run, since the hose may have warmed up.
 - Litres left over from sharing a cooling loss go to the largest remainders, and in a tie to the
   group that was filled first. If a run delivered nothing, its groups share the loss evenly.

@@ -191,11 +191,13 @@ fn Station.confirm(
   var rest = copy fill.request
   rest.top_up(delivered)
 
-  // An urgent vessel mustn't leave the queue with little in it, whatever the pump calls that.
+  // An urgent vessel mustn't leave the queue with little in it, whatever the pump calls that. Even
+  // a whole order can be too little, if the level that it went by was old.
+  is_urgent = rest.is_urgent(site.runs, now)
   is_far_short = delivered * 10 < fill.litres * 9
-  has_failed = not is_done or (is_far_short and rest.is_urgent(site.runs, now))
+  has_failed = not is_done or (is_far_short and is_urgent)
   is_part_fill = fill.litres < fill.request.room()
-  if (has_failed or is_part_fill) and rest.room() > 0 { @waiting.insert(0, rest) }
+  if is_urgent or ((has_failed or is_part_fill) and rest.room() > 0) { @waiting.insert(0, rest) }
 
   if has_failed {
     @pump = :stopped

@@ -1,3 +1,4 @@
+import ./alarms
 import ./fixtures { example, start }
 
 // A station at the example site, with a clock of its own.
@@ -89,6 +90,32 @@ test "a fill that's done far short of its order has failed, if its vessel is sti
   expect bench.say("ready").ends_with("ORDER 2: pump 38 L into squid")
   expect bench.say("done 2 1") == "fill 2 is done: 1 of 38 L went into squid"
   expect bench.station.waiting.is_empty()
+}
+
+test "a vessel that's still urgent after all of its order stays, and is filled by its next level" {
+  var bench = supplied(tank: 900)
+  bench.tell(["request squid 55"])
+  _ = bench.wait(100h)
+  expect bench.say("bag 0").ends_with("ORDER 1: pump 5 L into squid")
+  _ = bench.say("{each("done", "failed")} 1 5")
+  bench.tell(["ready"])
+  expect alarms.current(example(), bench.station, bench.now).map(alarm => "{alarm}") == [
+    "ALARM: squid is at or below its minimum, but its last level leaves no room, so send a new one or cancel",
+  ]
+  expect bench.say("level squid 10").ends_with("ORDER 2: pump 50 L into squid")
+  bench.tell(["done 2 50"])
+  expect bench.station.waiting.is_empty()
+}
+
+test "a filled vessel leaves the queue up to the moment that the forecast makes it urgent" {
+  // The 40 L above its minimum last for 80 hours from the report.
+  for (time, staying) in [(76h - 1ms, 0), (76h, 1)] {
+    var bench = supplied()
+    bench.tell(["request squid 55"])
+    _ = bench.wait(time)
+    bench.tell(["bag 0", "done 1 5"])
+    expect bench.station.fill_count == 1 and bench.station.waiting.size == staying
+  }
 }
 
 test "the hose counts as warm after a late confirmation, or if the clock is set back" {

@@ -11,6 +11,7 @@ pub data Supply { tank: Litres? = none, bag: BagLevel? = none }
 // Why a vessel can't be filled now.
 pub table Hold    | words: Str {
   vessel_full     | "it's reported full, so cancel its request or correct its level"
+  level_too_old   | "its last level leaves no room, so send a new one or cancel"
   no_tank_reading | "the tank has no reading"
   no_bag_reading  | "the bag has no recent reading"
   reserve         | "its fill would draw on the reserve"
@@ -94,7 +95,10 @@ pub fn Supply.offer(self, site: Site, request: Request, cooling: Litres, now: Mo
   }
 
   room = request.room()
-  if room == 0 { return :held(:vessel_full) }
+  if room == 0 {
+    return :held(if request.is_urgent(site.runs, now) { :level_too_old } else { :vessel_full })
+  }
+
   least = if request.is_urgent_magnet(site.runs, now) { 1 } else { room }
 
   tank = @tank else return :held(:no_tank_reading)

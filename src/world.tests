@@ -8,13 +8,55 @@ import ./messages
 import ./notices { Notice, Order }
 import ./station { Station }
 
-table Flask | title: Str | group: Str | capacity: Int | minimum: Int | is_magnet: Bool {
-  nmr       | "nmr-600"  | "nmr"      | 120           | 40           | true
-  squid     | "squid"    | "spins"    | 60            | 20           | true
-  first     | "dewar-1"  | "optics"   | 100           | 10           | false
-  second    | "dewar-2"  | "optics"   | 100           | 10           | false
-  third     | "dewar-3"  | "spins"    | 50            | 0            | false
+table Flask | title: Str | group: Str | capacity: Int | minimum: Int | is_magnet: Bool
+    | ml_per_hour: Int {
+  nmr    | "nmr-600" | "nmr"    | 120 | 40 | true  | 250
+  squid  | "squid"   | "spins"  | 60  | 20 | true  | 500
+  first  | "dewar-1" | "optics" | 100 | 10 | false | 1000
+  second | "dewar-2" | "optics" | 100 | 10 | false | 100
+  third  | "dewar-3" | "spins"  | 50  | 0  | false | 0
 }
+
+// A vessel that's owed a fill, with the auditor's own forecast of it.
+type Owed {
+  flask: Flask,
+  level: Int,
+  read_at: Moment,
+  peak: Int,
+  peak_at: Moment,
+  seen_ml_per_hour: Int = 0,
+}
+
+fn Owed.new(flask: Flask, level: Int, now: Moment) -> Owed {
+  Owed { flask, level, read_at: now, peak: level, peak_at: now }
+}
+
+fn Owed.read(edit self, level: Int, now: Moment) {
+  if level > @level or now < @peak_at { (@peak, @peak_at) = (level, now) }
+  (@level, @read_at) = (level, now)
+  minutes = (now - @peak_at) / 1m
+  if minutes >= 60 {
+    @seen_ml_per_hour = max(@peak - level - 1, 0) * 60_000 / minutes
+  }
+}
+
+fn Owed.pour(edit self, litres: Int) {
+  @level = min(@level + litres, @flask.capacity)
+  (@peak, @peak_at) = (@level, @read_at)
+}
+
+fn Owed.low_at(self) -> Moment? {
+  spare_ml = (@level - @flask.minimum) * 1000
+  rate = max(@flask.ml_per_hour, @seen_ml_per_hour)
+  if spare_ml <= 0 { return @read_at }
+  if rate == 0 { none } else { @read_at + 1ms * (spare_ml * (1h / 1ms) / rate) }
+}
+
+fn Owed.is_low(self, by: Moment) -> Bool {
+  @level <= @flask.minimum or (@low_at() is some(at) and at <= by)
+}
+
+fn Owed.is_urgent(self, now: Moment) -> Bool { @is_low(now + 4h) }
 
 type Tenths = Int where 0 <= it <= 11
 type TankLevel = Int where 0 <= it <= 600
@@ -47,7 +89,7 @@ type Auditor {
   bag: Int = 0,
   bag_read_at: Moment = start,
   is_paused: Bool = false,
-  levels: Map<Text, Int> = Map(),  // Of the vessels that are owed a fill.
+  owed: Map<Text, Owed> = Map(),
   order: Order? = none,
   ordered_at: Moment = start,
   order_count: Int = 0,
@@ -76,16 +118,18 @@ fn Auditor.take_step(edit self, step: Step) {
       level = flask.capacity * tenths / 10
       is_fair = tenths < 10 and @order?.vessel != flask.title
       expect @send("request {flask.title} {level}", edit news) == is_fair
-      if is_fair { @levels[flask.title] = level }
+      if is_fair {
+        @owed.get_or_insert(flask.title, Owed(flask, level, @now)).read(level, @now)
+      }
     }
     :level(flask, tenths) => {
       level = flask.capacity * tenths / 10
       expect @send("level {flask.title} {level}", edit news) == (tenths <= 10)
-      if tenths <= 10 and @is_waiting(flask) { @levels[flask.title] = level }
+      if tenths <= 10 and @is_waiting(flask) { @owed[flask.title].read(level, @now) }
     }
     :cancel(flask) => {
       expect @send("cancel {flask.title}", edit news) == @is_waiting(flask)
-      if @is_waiting(flask) { _ = @levels.swap_remove(flask.title) }
+      if @is_waiting(flask) { _ = @owed.swap_remove(flask.title) }
     }
     :tank(litres) => {
       expect @send("tank {litres}", edit news)
@@ -112,7 +156,7 @@ fn Auditor.take_step(edit self, step: Step) {
 }
 
 fn Auditor.is_waiting(self, flask: Flask) -> Bool {
-  @levels.has(flask.title) and @order?.vessel != flask.title
+  @owed.has(flask.title) and @order?.vessel != flask.title
 }
 
 fn Auditor.confirm(edit self, says_done: Bool, tenths: Int, edit news: List<Notice>) {
@@ -121,12 +165,11 @@ fn Auditor.confirm(edit self, says_done: Bool, tenths: Int, edit news: List<Noti
   litres = min(order.litres * tenths / 10, flask.capacity)
   expect @send("{if says_done { "done" } else { "failed" }} {order.number} {litres}", edit news)
 
-  // The auditor makes no forecast, so between these two bounds it takes the station's word.
-  level = @levels[flask.title]
-  is_done = news[0] is :done(_, _)
-  is_far_short = litres * 10 < order.litres * 9
-  if not says_done or (is_far_short and level + litres <= flask.minimum) { expect not is_done }
-  if says_done and not is_far_short { expect is_done }
+  level = @owed[flask.title].level
+  @owed[flask.title].pour(litres)
+  is_urgent = @owed[flask.title].is_urgent(@now)
+  is_done = says_done and not (is_urgent and litres * 10 < order.litres * 9)
+  expect (news[0] is :done(_, _)) == is_done
 
   @tank = max(@tank - litres - boiled(litres, @cooling), 0)
   @bag += boiled(litres, @cooling) * 750
@@ -134,11 +177,9 @@ fn Auditor.confirm(edit self, says_done: Bool, tenths: Int, edit news: List<Noti
   @in_run.get_or_insert(flask.group, 0) += litres
   @cold_since = if is_done and @now - @ordered_at <= 1h { @now } else { none }
 
-  if level + litres >= flask.capacity or (is_done and level + order.litres == flask.capacity) {
-    _ = @levels.swap_remove(flask.title)
-  } else {
-    @levels[flask.title] = level + litres
-  }
+  is_served =
+    level + litres >= flask.capacity or (is_done and level + order.litres == flask.capacity)
+  if is_served and not is_urgent { _ = @owed.swap_remove(flask.title) }
 }
 
 fn Auditor.hear(edit self, notice: Notice) {
@@ -150,8 +191,10 @@ fn Auditor.hear(edit self, notice: Notice) {
     expect @tank - order.litres - gas >= if flask.is_magnet { 0 } else { 300 }
     expect @bag + gas * 750 <= 40_000 and @bag < 36_000 and not @is_paused
     expect @bag_read_at <= @now <= @bag_read_at + 30m
-    room = flask.capacity - @levels[flask.title]
-    expect order.litres == room or (flask.is_magnet and order.litres < room)
+    owed = @owed[flask.title]
+    room = flask.capacity - owed.level
+    expect order.litres == room
+      or (flask.is_magnet and owed.is_urgent(@now) and order.litres < room)
     (@order, @ordered_at, @order_count, @cold_since) = (order, @now, order.number, none)
   }
 
@@ -179,13 +222,15 @@ fn Auditor.check_books(self) {
   expect booked == @used
   expect @in_run.is_empty() or @order is not none or @cold_since is not none
 
-  // Nobody drops out of the queue or is in it twice, and a low vessel is never left in silence.
+  // Nobody drops out of the queue or is in it twice, and an urgent vessel is never left in silence.
   waiting = Flask.all.filter(flask => @is_waiting(flask))
   expect @state.waiting.map(request => request.name).sorted()
     == waiting.map(flask => "{flask.title}").sorted()
   raised = alarms.current(example(), @state, @now).map(alarm => "{alarm}")
   for flask in waiting {
-    if @levels[flask.title] <= flask.minimum {
+    owed = @owed[flask.title]
+    is_pump_working = @order is not none and @now - @ordered_at <= 1h
+    if owed.is_low(@now) or (owed.is_urgent(@now) and not is_pump_working) {
       expect raised.any(line => line.contains(flask.title))
     }
   }
