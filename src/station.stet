@@ -1,5 +1,7 @@
 // The whole state of the filling station. Messages change it by `apply`, and only `advance` orders
 // a fill. Neither uses a port, so the worker passes in the time.
+part station_rules
+
 import json { Json }
 import ./messages { Message, Refusal }
 import ./notices { Notice, Order, Share }
@@ -34,6 +36,8 @@ pub type Station {
   pub readonly fill_count: Size = 0,
   run_count: Size = 0,
 }
+  // Only a message changes the figures for the tank and the bag.
+  claim every pub method except [apply] { @supply == old @supply }
 
 pub Station is Json { is_saved = true }
 
@@ -78,7 +82,9 @@ spec fn Station.cooling_lost(self) -> Int {
 }
 
 pub fn Station.apply(edit self, site: Site, message: Message, now: Moment) -> List<Notice> {
+  claim succeeds == (old self).accepts(site, message)
   claim if fails { identical(self, old self) }
+  claim if succeeds { keeps_figures(old self, @supply, site, message, now) }
   claim @cooling_lost() == (old self).cooling_lost()
 
   // No message starts a fill, or changes the one that's under way.

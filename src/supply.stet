@@ -56,6 +56,43 @@ pub spec fn Supply.allows_a_litre(
     and @can_recover(site, 0, cooling + 1, now)
 }
 
+pub spec fn flash_of(site: Site, litres: Int) -> Int {
+  (litres * site.transfer.flash_percent + 99) / 100
+}
+
+pub spec fn Supply.is_after_bag_reading(
+  self,
+  was: Supply,
+  site: Site,
+  litres: Int,
+  now: Moment,
+) -> Bool {
+  was_paused = was.bag is some(bag) and bag.is_paused
+  @tank == was.tank
+    and @bag is some(bag)
+    and bag.litres == litres
+    and bag.read_at == now
+    and bag.is_paused
+      == if was_paused { litres > site.bag.resume_at } else { litres >= site.bag.pause_at }
+}
+
+// A fill doesn't make the bag's reading any newer, or end a pause.
+pub spec fn Supply.is_after_fill(self, was: Supply, site: Site, litres: Int, cooling: Int) -> Bool {
+  boiled = cooling + flash_of(site, litres)
+  is_tank_right = match was.tank {
+    some(before) => @tank is some(tank) and tank == max(before - litres - boiled, 0)
+    none => @tank is none
+  }
+
+  is_tank_right and match was.bag {
+    some(before) => @bag is some(bag)
+      and bag.litres == before.litres + boiled * 750
+      and bag.read_at == before.read_at
+      and bag.is_paused == before.is_paused
+    none => @bag is none
+  }
+}
+
 // A pause lasts until the bag is well down again, so that the pump doesn't start and stop at the
 // limit. Only a reading begins one, since an estimate may count a fill's gas twice.
 pub fn Supply.read_bag(edit self, site: Site, litres: Litres, now: Moment) {

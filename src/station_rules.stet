@@ -1,0 +1,43 @@
+// The terms that the station's claims use. They restate NOTES.md apart from the code, so keep them
+// free of the helpers that they judge.
+part of station
+
+spec fn Station.is_waiting(self, name: Name) -> Bool {
+  any request in @waiting { request.name == name }
+}
+
+spec fn Station.is_at_pump(self, name: Name) -> Bool {
+  @pump is :filling(_, fill) and fill.request.name == name
+}
+
+spec fn Station.accepts(self, site: Site, message: Message) -> Bool {
+  match message {
+    :request(name, litres) =>
+      site.vessels.get(name) is some(vessel) and litres < vessel.capacity and not @is_at_pump(name)
+    :level(name, litres) => site.vessels.get(name) is some(vessel) and litres <= vessel.capacity
+    :cancel(name) => @is_waiting(name) and not @is_at_pump(name)
+    :tank(litres) => litres <= site.tank.capacity
+    :bag(_) => true
+    :done(number, litres) | :failed(number, litres) => @pump is :filling(_, fill)
+      and fill.number == number
+      and (litres <= fill.litres or litres <= fill.request.vessel.capacity)
+    :ready => @pump is :stopped
+  }
+}
+
+// A reading replaces its figure, a confirmation is taken off both, and nothing else touches them.
+spec fn keeps_figures(
+  was: Station,
+  after: Supply,
+  site: Site,
+  message: Message,
+  now: Moment,
+) -> Bool {
+  match message {
+    :tank(litres) => after.tank == litres and after.bag == was.supply.bag
+    :bag(litres) => after.is_after_bag_reading(was.supply, site, litres, now)
+    :done(_, litres) | :failed(_, litres) =>
+      was.pump is :filling(_, fill) and after.is_after_fill(was.supply, site, litres, fill.cooling)
+    :request(_, _) | :level(_, _) | :cancel(_) | :ready => after == was.supply
+  }
+}
