@@ -20,6 +20,13 @@ pub fn Folder.read_site(self) -> Site {
 
 // A damaged file is a failure and not an empty station, since the next save would erase it.
 pub fn Folder.read_station(self, plant: Site) -> Station {
+  claim if succeeds { result.follows(plant) }
+  claim if succeeds {
+    io.read failed io.Error { reason: :missing, .. } or any io.read(_, _) returned source {
+      json.decode_saved<Station>(source) returns saved and result.resumes(saved)
+    }
+  }
+
   source = io.read("{@path}/state.json") catch io.Error { reason: :missing, .. } {
     return Station.new()
   }
@@ -32,7 +39,17 @@ pub fn Folder.read_station(self, plant: Site) -> Station {
   state
 }
 
-pub fn Folder.save(self, state: Station) { io.save("{@path}/state.json", json.encode(state)) }
+pub fn Folder.save(self, state: Station) {
+  claim if succeeds {
+    any io.save(_, saved, durable) returned _ { durable and saved == json.encode(state).bytes }
+  }
+
+  io.save("{@path}/state.json", json.encode(state))
+}
+
+pub proof fn a_saved_station_reads_back(state: Station) {
+  claim json.decode_saved<Station>(json.encode(state)) == state
+}
 
 pub fn Folder.socket(self) -> Path { "{@path}/socket" }
 

@@ -55,7 +55,8 @@ pub VesselRemoved is Shown {
 pub fn Station.adopt(edit self, site: Site) {
   claim identical(@ledger, old @ledger) and @cooling_lost() == (old self).cooling_lost()
   claim @fill_count == old @fill_count
-  claim (@pump is :filling(_, _)) == (old @pump is :filling(_, _))
+  claim if succeeds { @follows(site) }
+  claim @resumes(old self)
 
   for edit request in @waiting { request.vessel = described(site, request.name) }
   if edit @pump is :filling(_, fill) { fill.request.vessel = described(site, fill.request.name) }
@@ -84,6 +85,7 @@ spec fn Station.cooling_lost(self) -> Int {
 pub fn Station.apply(edit self, site: Site, message: Message, now: Moment) -> List<Notice> {
   claim succeeds == (old self).accepts(site, message)
   claim if fails { identical(self, old self) }
+  claim if (old self).follows(site) { @follows(site) }
   claim if succeeds { keeps_figures(old self, @supply, site, message, now) }
   claim @cooling_lost() == (old self).cooling_lost()
 
@@ -256,6 +258,7 @@ pub fn Station.advance(edit self, site: Site, now: Moment) -> List<Notice> {
 
   claim if not was_free { identical(self, old self) }
   claim @fill_count >= old @fill_count
+  claim if (old self).follows(site) { @follows(site) }
 
   // A new fill leaves the reserve alone unless it's a magnet's, and its gas fits in the bag.
   claim if was_free and @pump is :filling(_, fill) {

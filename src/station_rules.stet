@@ -41,3 +41,30 @@ spec fn keeps_figures(
     :request(_, _) | :level(_, _) | :cancel(_) | :ready => after == was.supply
   }
 }
+
+// Every vessel that's waiting or being filled has the group, kind and size that site.json gives it.
+pub spec fn Station.follows(self, site: Site) -> Bool {
+  (every request in @waiting { site.vessels.get(request.name) == request.vessel })
+    and (@pump is not :filling(_, fill)
+      or site.vessels.get(fill.request.name) == fill.request.vessel)
+}
+
+// Only what site.json says of the vessels differs from the station that was saved.
+pub spec fn Station.resumes(self, saved: Station) -> Bool {
+  is_same_pump = match saved.pump {
+    :filling(run, was) => @pump is :filling(same_run, fill)
+      and same_run == run
+      and is_same_request(fill.request, was.request)
+      and fill == Fill { ..was, request: fill.request }
+    else => @pump == saved.pump
+  }
+
+  is_same_pump
+    and identical(self, Station { ..saved, waiting: @waiting, pump: @pump })
+    and @waiting.size == saved.waiting.size
+    and every at, request in @waiting { is_same_request(request, saved.waiting[at]) }
+}
+
+spec fn is_same_request(request: Request, was: Request) -> Bool {
+  request == Request { ..was, vessel: request.vessel }
+}

@@ -19,6 +19,7 @@ const tick = 1s
 shared port Inbox = mailbox.Mailbox<Message, Refusal?>
 
 type Keeper { home: Folder, site: Site, state: Station, raised: Set<Text> = Set() }
+  claim @state.follows(@site)
 
 // Works until it's canceled, or until it can't save or print.
 pub fn run(home: Folder) {
