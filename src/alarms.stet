@@ -73,10 +73,26 @@ fn pump_alarms(site: Site, state: Station, now: Moment) -> List<Alarm> {
 pub fn current(site: Site, state: Station, now: Moment) -> List<Alarm> {
   // An urgent vessel has an alarm of its own, unless a fill is under way and on time.
   claim every request in state.waiting {
-    if request.is_urgent(site.runs, now) {
+    if request.is_urgent(site.runs, now)
+        or request.is_in_danger(request.latest.litres, site.runs, now) {
       (state.pump is :filling(_, fill)
           and now - fill.ordered_at <= site.transfer.longest_fill.duration())
         or any alarm in result { alarm is :vessel(name, _, _) and name == request.name }
+    }
+  }
+
+  // No fill excuses silence about a vessel that's already low.
+  claim every request in state.waiting {
+    if request.runs_low(request.latest.litres, now, 0) {
+      any alarm in result { alarm is :vessel(name, :low, _) and name == request.name }
+    }
+  }
+
+  // The vessel at the pump isn't forgotten either.
+  claim if state.pump is :filling(_, fill)
+      and now - fill.ordered_at > site.transfer.longest_fill.duration() {
+    any alarm in result {
+      alarm is :unconfirmed(order) and order.vessel == fill.request.name
     }
   }
 

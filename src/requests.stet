@@ -25,6 +25,20 @@ pub table Stage | words: Str {
   low           | "at or below its minimum"
 }
 
+// The forecast, stated apart from the code: whether a vessel that held `litres` at its last report
+// is down to its minimum `micros` after `now`, by either its usual rate or its measured one.
+pub spec fn Request.runs_low(self, litres: Int, now: Moment, micros: Int) -> Bool {
+  elapsed = now.micros() + micros - @latest.at.micros()
+  spare = (litres - @vessel.minimum) * 1000 * 1h.micros()
+  spare <= 0
+    or @vessel.boil_off_ml_per_hour * elapsed >= spare
+    or @measured_ml_per_hour * elapsed >= spare
+}
+
+pub spec fn Request.is_in_danger(self, litres: Int, runs: Runs, now: Moment) -> Bool {
+  @runs_low(litres, now, runs.urgent_within.duration().micros())
+}
+
 pub fn Request.new(name: Name, vessel: Vessel, reading: Reading) -> Request {
   Request { name, vessel, asked_at: reading.at, latest: reading, trend_from: reading }
 }
@@ -64,10 +78,19 @@ pub fn Request.is_urgent(self, runs: Runs, now: Moment) -> Bool {
   // Whatever the clock says, a vessel that was reported at its minimum is urgent.
   claim if @latest.litres <= @vessel.minimum { result }
 
+  // It's never later than the forecast, and until the clock's last moment, at most 1 ms earlier.
+  claim if @is_in_danger(@latest.litres, runs, now) { result }
+  spec notice = runs.urgent_within.duration().micros()
+  claim if result and now.micros() + notice < 1 << 59 {
+    @runs_low(@latest.litres, now, notice + 1000)
+  }
+
   @is_low(now + runs.urgent_within.duration())
 }
 
 fn Request.is_low(self, by: Moment) -> Bool {
+  claim if @runs_low(@latest.litres, by, 0) { result }
+
   @latest.litres <= @vessel.minimum or (@low_at() is some(low_at) and low_at <= by)
 }
 
@@ -87,6 +110,8 @@ pub fn Request.is_due(self, runs: Runs, now: Moment) -> Bool {
 }
 
 pub fn Request.stage(self, runs: Runs, now: Moment) -> Stage {
+  claim if @runs_low(@latest.litres, now, 0) { result is :low }
+
   if @is_low(now) { return :low }
   if @is_urgent(runs, now) { return :urgent }
   if @is_due(runs, now) { :overdue } else { :waiting }
