@@ -39,11 +39,31 @@ pub spec fn Request.is_in_danger(self, litres: Int, runs: Runs, now: Moment) -> 
   @runs_low(litres, now, runs.urgent_within.duration().micros())
 }
 
+pub spec fn Request.is_after_report(self, was: Request, litres: Int, now: Moment) -> Bool {
+  is_new_trend = litres > was.latest.litres or now < was.trend_from.at
+  elapsed = now - @trend_from.at
+  fall = max(@trend_from.litres - litres - 1, 0)
+  (@name, @vessel, @asked_at) == (was.name, was.vessel, was.asked_at)
+    and @latest.litres == litres
+    and @latest.at == now
+    and @trend_from == (if is_new_trend { @latest } else { was.trend_from })
+    and @measured_ml_per_hour
+      == if elapsed >= 1h { fall * 1000 * 1h.ms() / elapsed.ms() } else { was.measured_ml_per_hour }
+}
+
+pub spec fn Request.is_after_fill(self, was: Request, litres: Int) -> Bool {
+  self == Request { ..was, latest: @latest, trend_from: @latest }
+    and @latest.litres == min(was.latest.litres + litres, was.vessel.capacity)
+    and @latest.at == was.latest.at
+}
+
 pub fn Request.new(name: Name, vessel: Vessel, reading: Reading) -> Request {
   Request { name, vessel, asked_at: reading.at, latest: reading, trend_from: reading }
 }
 
 pub fn Request.report(edit self, reading: Reading) {
+  claim @is_after_report(old self, reading.litres, reading.at)
+
   if reading.litres > @latest.litres or reading.at < @trend_from.at { @trend_from = reading }
   @latest = reading
 

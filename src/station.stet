@@ -39,9 +39,22 @@ pub type Station {
   // Only a message changes the figures for the tank and the bag.
   claim every pub method except [apply] { @supply == old @supply }
 
+  // Only a message takes a vessel out of the queue or puts one in, and none is ever in it twice.
+  claim every pub method except [apply] {
+    every name: Name { @owes(name) == (old self).owes(name) }
+  }
+
+  claim every pub method {
+    if (old self).has_each_once() { @has_each_once() }
+  }
+
 pub Station is Json { is_saved = true }
 
-pub fn Station.new() -> Station { Station {} }
+pub fn Station.new() -> Station {
+  claim result.has_each_once()
+
+  Station {}
+}
 
 pub data VesselRemoved { name: Name }
 
@@ -87,6 +100,11 @@ pub fn Station.apply(edit self, site: Site, message: Message, now: Moment) -> Li
   claim if fails { identical(self, old self) }
   claim if (old self).follows(site) { @follows(site) }
   claim if succeeds { keeps_figures(old self, @supply, site, message, now) }
+  claim if succeeds { keeps_queue(old self, @waiting, site, message, now) }
+  claim every name: Name {
+    if (old self).owes(name) and not @owes(name) { (old self).lets_go(name, site, message, now) }
+  }
+
   claim @cooling_lost() == (old self).cooling_lost()
 
   // No message starts a fill, or changes the one that's under way.
@@ -259,6 +277,15 @@ pub fn Station.advance(edit self, site: Site, now: Moment) -> List<Notice> {
   claim if not was_free { identical(self, old self) }
   claim @fill_count >= old @fill_count
   claim if (old self).follows(site) { @follows(site) }
+
+  // The vessel that goes to the pump is all that leaves the line.
+  claim if was_free and @pump is :filling(_, fill) {
+    any at, request in old @waiting {
+      request == fill.request and @waiting == (old @waiting).without(at)
+    }
+  } else {
+    @waiting == old @waiting
+  }
 
   // A new fill leaves the reserve alone unless it's a magnet's, and its gas fits in the bag.
   claim if was_free and @pump is :filling(_, fill) {

@@ -10,6 +10,15 @@ spec fn Station.is_at_pump(self, name: Name) -> Bool {
   @pump is :filling(_, fill) and fill.request.name == name
 }
 
+spec fn Station.owes(self, name: Name) -> Bool { @is_waiting(name) or @is_at_pump(name) }
+
+spec fn Station.has_each_once(self) -> Bool {
+  every at, request in @waiting {
+    not @is_at_pump(request.name)
+      and every earlier in 0..at { @waiting[earlier].name != request.name }
+  }
+}
+
 spec fn Station.accepts(self, site: Site, message: Message) -> Bool {
   match message {
     :request(name, litres) =>
@@ -67,4 +76,53 @@ pub spec fn Station.resumes(self, saved: Station) -> Bool {
 
 spec fn is_same_request(request: Request, was: Request) -> Bool {
   request == Request { ..was, vessel: request.vessel }
+}
+
+// A vessel leaves the queue only if it's canceled, or if it has had its fill and is out of danger.
+spec fn Station.lets_go(self, name: Name, site: Site, message: Message, now: Moment) -> Bool {
+  match message {
+    :cancel(canceled) => canceled == name
+    :done(_, litres) | :failed(_, litres) => {
+      :filling(_, fill) = @pump else return false
+      request = fill.request
+      room = request.vessel.capacity - request.latest.litres
+      level = min(request.latest.litres + litres, request.vessel.capacity)
+      request.name == name
+        and (litres >= room or (message is :done(_, _) and fill.litres >= room))
+        and not request.is_in_danger(level, site.runs, now)
+    }
+    else => false
+  }
+}
+
+// What each message does to the line of waiting vessels. The others keep their levels and places.
+spec fn keeps_queue(
+  was: Station,
+  after: [Request],
+  site: Site,
+  message: Message,
+  now: Moment,
+) -> Bool {
+  line = was.waiting
+  match message {
+    :request(name, litres) | :level(name, litres)
+      if was.is_waiting(name) => any at, request in line {
+        request.name == name
+          and after.size == line.size
+          and after[at].is_after_report(request, litres, now)
+          and after == line.with_item_at(at, after[at])
+      }
+    :request(name, litres) => {
+      vessel = site.vessels.get(name) else return false
+      latest = Reading { litres, at: now }
+      after == line + [Request { name, vessel, asked_at: now, latest, trend_from: latest }]
+    }
+    :cancel(name) => any at, request in line { request.name == name and after == line.without(at) }
+    :done(_, litres) | :failed(_, litres) => after == line
+      or (was.pump is :filling(_, fill)
+        and after.size > 0
+        and after[0].is_after_fill(fill.request, litres)
+        and after[1..] == line)
+    :level(_, _) | :tank(_) | :bag(_) | :ready => after == line
+  }
 }
