@@ -12,6 +12,22 @@ pub fn Hose.cooling(self, site: Site) -> Litres {
   if self is :warm { site.transfer.cooling_loss } else { 0 }
 }
 
+// Whether a vessel that's due, and no later in turn than `request`, is waiting for room in the bag.
+pub spec fn is_behind_bag_wait(
+  site: Site,
+  supply: Supply,
+  waiting: [Request],
+  request: Request,
+  cooling: Int,
+  now: Moment,
+) -> Bool {
+  any ahead in waiting {
+    ahead.is_due(site.runs, now)
+      and ahead.priority(site.runs, now) <= request.priority(site.runs, now)
+      and supply.lacks_only_bag_room(site, ahead, cooling, now)
+  }
+}
+
 // A cold hose costs nothing to use, so any vessel may have it. A warm one is only cooled for a
 // vessel that's due, or for a whole batch.
 pub fn choose(site: Site, supply: Supply, waiting: [Request], hose: Hose, now: Moment) -> Choice? {
@@ -27,6 +43,29 @@ pub fn choose(site: Site, supply: Supply, waiting: [Request], hose: Hose, now: M
         and supply.offer(site, request, hose.cooling(site), now) is :fill(_) {
       result is some(choice) and waiting[choice.position].is_urgent_magnet(site.runs, now)
     }
+  }
+
+  spec cooling = hose.cooling(site)
+  claim every request in waiting {
+    if (hose is :cold or request.is_due(site.runs, now))
+        and supply.allows_whole_fill(site, request, cooling, now) {
+      result is not none or is_behind_bag_wait(site, supply, waiting, request, cooling, now)
+    }
+  }
+
+  // A vessel that can wait never goes ahead of a due one that can be filled.
+  claim every request in waiting {
+    if result is some(choice) and supply.allows_whole_fill(site, request, cooling, now) {
+      chosen = waiting[choice.position]
+      (chosen.is_due(site.runs, now) or not request.is_due(site.runs, now))
+        and (chosen.is_urgent(site.runs, now) or not request.is_urgent(site.runs, now))
+    }
+  }
+
+  spec has_enough = waiting.size >= site.runs.batch_size
+  claim if has_enough and supply.allows_all(site, waiting, cooling, now) { result is not none }
+  claim if result is some(choice) {
+    hose is :cold or has_enough or waiting[choice.position].is_due(site.runs, now)
   }
 
   choice = next_in_turn(site, supply, waiting, hose.cooling(site), now) else return none
@@ -68,9 +107,27 @@ fn next_in_turn(
 
 // Whether enough vessels could be filled back to back, even if the bag didn't drain meanwhile.
 fn has_batch(site: Site, supply: Supply, waiting: [Request], now: Moment) -> Bool {
+  claim if result { waiting.size >= site.runs.batch_size }
+  claim if waiting.size >= site.runs.batch_size
+      and supply.allows_all(site, waiting, site.transfer.cooling_loss, now) {
+    result
+  }
+
   var left = copy supply, hose = Hose.warm, count = 0
-  for request in requests.in_order(waiting, site.runs, now) {
+  line = requests.in_order(waiting, site.runs, now)
+  for at, request in line {
+    invariant count <= at and count < site.runs.batch_size
+    invariant if supply.allows_all(site, waiting, site.transfer.cooling_loss, now) {
+      count == at and left.allows_all(site, line[at..], hose.cooling(site), now)
+    }
+
     cooling = hose.cooling(site)
+    prove if supply.allows_all(site, waiting, site.transfer.cooling_loss, now) {
+      left.allows_whole_fill(site, request, cooling, now)
+    } by {
+      first_of_all(site, left, line[at..], cooling, now)
+    }
+
     if not holds_its_turn(site, left, request, cooling, now) { continue }
     :fill(litres) = left.offer(site, request, cooling, now) else return false
     count += 1
@@ -80,4 +137,9 @@ fn has_batch(site: Site, supply: Supply, waiting: [Request], now: Moment) -> Boo
   }
 
   false
+}
+
+proof fn first_of_all(site: Site, stock: Supply, line: [Request], cooling: Int, now: Moment) {
+  require line.size > 0 and cooling >= 0 and stock.allows_all(site, line, cooling, now)
+  claim stock.allows_whole_fill(site, line[0], cooling, now)
 }

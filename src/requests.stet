@@ -115,6 +115,9 @@ fn Request.is_low(self, by: Moment) -> Bool {
 }
 
 pub fn Request.is_urgent_magnet(self, runs: Runs, now: Moment) -> Bool {
+  claim if @vessel.kind is :magnet and @is_in_danger(@latest.litres, runs, now) { result }
+  claim if result { @vessel.kind is :magnet and @is_urgent(runs, now) }
+
   @vessel.kind is :magnet and @is_urgent(runs, now)
 }
 
@@ -126,11 +129,14 @@ pub fn Request.due_at(self, runs: Runs) -> Moment {
 }
 
 pub fn Request.is_due(self, runs: Runs, now: Moment) -> Bool {
+  claim result == (@is_urgent(runs, now) or @asked_at + runs.longest_wait.duration() <= now)
+
   @is_urgent(runs, now) or @due_at(runs) <= now
 }
 
 pub fn Request.stage(self, runs: Runs, now: Moment) -> Stage {
   claim if @runs_low(@latest.litres, now, 0) { result is :low }
+  claim (result is :waiting) == not @is_due(runs, now)
 
   if @is_low(now) { return :low }
   if @is_urgent(runs, now) { return :urgent }

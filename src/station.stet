@@ -274,6 +274,10 @@ pub fn Station.advance(edit self, site: Site, now: Moment) -> List<Notice> {
     }
   }
 
+  claim if was_free and @pump is :filling(_, fill) {
+    fill.ordered_at == now and result.any(notice => notice is :order(_))
+  }
+
   claim if not was_free { identical(self, old self) }
   claim @fill_count >= old @fill_count
   claim if (old self).follows(site) { @follows(site) }
@@ -309,6 +313,26 @@ pub fn Station.advance(edit self, site: Site, now: Moment) -> List<Notice> {
         and (old @supply).allows_a_litre(site, request, cooling, now) {
       @pump is :filling(_, fill) and fill.request.is_urgent_magnet(site.runs, now)
     }
+  }
+
+  // A vessel that can have its whole fill gets the pump going, if it's due or the hose is cold.
+  claim every request in old @waiting {
+    if was_free
+        and (was_cold or request.is_due(site.runs, now))
+        and (old @supply).allows_whole_fill(site, request, cooling, now) {
+      @pump is :filling(_, _)
+        or planner.is_behind_bag_wait(site, old @supply, old @waiting, request, cooling, now)
+    }
+  }
+
+  // So does a batch, and a warm hose is cooled for nothing less.
+  spec has_enough = (old @waiting).size >= site.runs.batch_size
+  claim if was_free and has_enough and (old @supply).allows_all(site, old @waiting, cooling, now) {
+    @pump is :filling(_, _)
+  }
+
+  claim if was_free and @pump is :filling(_, fill) {
+    was_cold or has_enough or fill.request.is_due(site.runs, now)
   }
 
   var notices = List<Notice>()

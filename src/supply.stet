@@ -60,6 +60,53 @@ pub spec fn flash_of(site: Site, litres: Int) -> Int {
   (litres * site.transfer.flash_percent + 99) / 100
 }
 
+pub spec fn room_in(request: Request) -> Int { request.vessel.capacity - request.latest.litres }
+
+pub spec fn Supply.allows_whole_fill(
+  self,
+  site: Site,
+  request: Request,
+  cooling: Int,
+  now: Moment,
+) -> Bool {
+  room = room_in(request)
+  room > 0
+    and @can_spare(site, request.vessel.kind, room, cooling)
+    and @can_recover(site, 0, cooling + flash_of(site, room), now)
+}
+
+// The tank and the bag's reading allow a fill, but the gas of the least that it may get won't fit.
+pub spec fn Supply.lacks_only_bag_room(
+  self,
+  site: Site,
+  request: Request,
+  cooling: Int,
+  now: Moment,
+) -> Bool {
+  least = if request.is_urgent_magnet(site.runs, now) { 1 } else { room_in(request) }
+  room_in(request) > 0
+    and @can_spare(site, request.vessel.kind, least, cooling)
+    and @can_recover(site, 0, 0, now)
+    and not @can_recover(site, 0, cooling + flash_of(site, least), now)
+}
+
+// Whether the tank and the bag could take whole fills of all these vessels, without
+// touching the reserve or coming up to a pause.
+pub spec fn Supply.allows_all(
+  self,
+  site: Site,
+  waiting: [Request],
+  cooling: Int,
+  now: Moment,
+) -> Bool {
+  boiled = cooling + waiting.sum(request => flash_of(site, room_in(request)))
+  (every request in waiting { room_in(request) > 0 })
+    and @can_spare(site, :routine, 0, boiled + waiting.sum(request => room_in(request)))
+    and @can_recover(site, 0, 0, now)
+    and @bag is some(bag)
+    and bag.litres + boiled * 750 < site.bag.pause_at
+}
+
 pub spec fn Supply.is_after_bag_reading(
   self,
   was: Supply,
@@ -112,6 +159,8 @@ pub fn Supply.is_paused(self) -> Bool { @bag is some(bag) and bag.is_paused }
 // already had some of that, so until the next one this errs on the safe side. It's also why the
 // tank can seem to give more than it had.
 pub fn Supply.draw(edit self, site: Site, litres: Litres, cooling: Litres) {
+  claim @is_after_fill(old self, site, litres, cooling)
+
   boiled = cooling + site.transfer.flash(litres)
   if @tank is some(tank) { @tank = max(tank - litres - boiled, 0) }
   if edit @bag is some(bag) { bag.litres += boiled * gas_per_litre }
@@ -130,6 +179,16 @@ pub fn Supply.offer(self, site: Site, request: Request, cooling: Litres, now: Mo
       and @allows_a_litre(site, request, cooling, now) {
     result is :fill(_)
   }
+
+  claim if @allows_whole_fill(site, request, cooling, now) {
+    result is :fill(litres) and litres == room_in(request)
+  }
+
+  claim if result is :fill(litres) {
+    litres == room_in(request) or request.is_urgent_magnet(site.runs, now)
+  }
+
+  claim if result == :held(:no_room_in_bag) { @lacks_only_bag_room(site, request, cooling, now) }
 
   room = request.room()
   if room == 0 {
