@@ -100,6 +100,7 @@ pub fn Station.apply(edit self, site: Site, message: Message, now: Moment) -> Li
   claim if fails { identical(self, old self) }
   claim if (old self).follows(site) { @follows(site) }
   claim if succeeds { keeps_figures(old self, @supply, site, message, now) }
+  claim if succeeds { keeps_pump(old @pump, @pump, site, message, now) }
   claim if succeeds { keeps_queue(old self, @waiting, site, message, now) }
   claim every name: Name {
     if (old self).owes(name) and not @owes(name) { (old self).lets_go(name, site, message, now) }
@@ -281,6 +282,11 @@ pub fn Station.advance(edit self, site: Site, now: Moment) -> List<Notice> {
   claim if not was_free { identical(self, old self) }
   claim @fill_count >= old @fill_count
   claim if (old self).follows(site) { @follows(site) }
+
+  // A run stays open for as long as its hose is cold, and no longer.
+  claim if was_free and @pump is not :filling(_, _) {
+    @pump == if was_cold { old @pump } else { :idle }
+  }
 
   // The vessel that goes to the pump is all that leaves the line.
   claim if was_free and @pump is :filling(_, fill) {

@@ -51,6 +51,25 @@ spec fn keeps_figures(
   }
 }
 
+// The hose only counts as cold, and so costs nothing, after a fill that's done on time.
+spec fn keeps_pump(was: Pump, after: Pump, site: Site, message: Message, now: Moment) -> Bool {
+  match message {
+    :done(_, litres) => {
+      :filling(_, fill) = was else return false
+      is_on_time = now - fill.ordered_at <= site.transfer.longest_fill.duration()
+      match after {
+        :resting(_, since) => is_on_time and since == now
+        :idle => not is_on_time
+        :stopped => litres * 10 < fill.litres * 9
+        :filling(_, _) => false
+      }
+    }
+    :failed(_, _) => after is :stopped
+    :ready => after is :idle
+    :request(_, _) | :level(_, _) | :cancel(_) | :tank(_) | :bag(_) => after == was
+  }
+}
+
 // Every vessel that's waiting or being filled has the group, kind and size that site.json gives it.
 pub spec fn Station.follows(self, site: Site) -> Bool {
   (every request in @waiting { site.vessels.get(request.name) == request.vessel })
