@@ -3,13 +3,14 @@
 part station_rules
 
 import json { Json }
+import time
 import ./messages { Message, Refusal }
-import ./notices { Notice, Order, Share }
+import ./notices { Notice, Order }
 import ./planner { Hose }
 import ./requests { Reading, Request }
 import ./site { Litres, Name, Site }
 import ./supply { Supply }
-import ./usage { Ledger, Received }
+import ./usage { Account, Ledger, Received, Use }
 
 pub data Fill {
   number: Size,
@@ -123,6 +124,28 @@ pub fn Station.apply(edit self, site: Site, message: Message, now: Moment) -> Li
       else =>
         identical(@ledger, old @ledger) and (old @pump is not :filling(_, _) or @pump == old @pump)
     }
+  }
+
+  // It goes to the vessel's own group, and so does its weight in the sharing of the run's loss.
+  claim if succeeds
+      and message is :done(_, litres) | :failed(_, litres)
+      and old @pump is :filling(begun, fill) {
+    group = fill.request.vessel.group
+    run = begun.after_fill(group, litres)
+    (if @pump is :resting(open, _) {
+      open == run and ended_runs(result) == 0
+    } else {
+      run.is_ended_by(result)
+    })
+      and every account: Account {
+        is_booked(
+          (old @ledger).use_of(account),
+          @ledger.use_of(account),
+          account == usage.account_of(group, now),
+          litres,
+          site,
+        ) and is_charged(old @ledger, @ledger, account, result, now)
+      }
   }
 
   match message {
@@ -242,6 +265,8 @@ fn Station.confirm(
 }
 
 fn Run.after_fill(take self, group: Name, litres: Litres) -> Run {
+  claim result.is_after_fill(old self, group, litres)
+
   match @groups.find_where(each => each.group == group) {
     some(at) => @groups[at].litres += litres
     none => @groups.push(Received { group, litres })
@@ -251,10 +276,7 @@ fn Run.after_fill(take self, group: Name, litres: Litres) -> Run {
 }
 
 fn Run.end(self, edit ledger: Ledger, now: Moment) -> Notice {
-  litres = ledger.book_cooling(@cooling_loss, @groups, now)
-  shares =
-    List.filled_by(@groups.size, at => Share { group: @groups[at].group, litres: litres[at] })
-  :run_ended(@number, @cooling_loss, shares)
+  :run_ended(@number, @cooling_loss, ledger.book_cooling(@cooling_loss, @groups, now))
 }
 
 // Does what's due by `now`: ends a run whose hose has warmed up, and orders the next fill.
@@ -311,6 +333,22 @@ pub fn Station.advance(edit self, site: Site, now: Moment) -> List<Notice> {
   claim @cooling_lost()
     == (old self).cooling_lost() + if was_free and @pump is :filling(_, _) { cooling } else { 0 }
   claim @ledger.total_delivered() == (old @ledger).total_delivered()
+
+  // A run keeps its tally until it ends, and then each group is charged the share that's announced.
+  claim if old @pump is :resting(run, _) and not was_cold {
+    run.is_ended_by(result)
+  } else {
+    ended_runs(result) == 0
+  }
+
+  claim if was_free and @pump is :filling(run, _) {
+    if was_cold { old @pump is :resting(open, _) and run == open } else { run.groups.is_empty() }
+  }
+
+  claim every account: Account {
+    is_booked((old @ledger).use_of(account), @ledger.use_of(account), false, 0, site)
+      and is_charged(old @ledger, @ledger, account, result, now)
+  }
 
   // If an urgent magnet has room, and a single litre could safely go to it, then one is filled now.
   claim every request in old @waiting {

@@ -145,3 +145,57 @@ spec fn keeps_queue(
     :level(_, _) | :tank(_) | :bag(_) | :ready => after == line
   }
 }
+
+// A group has one entry in a run's tally, from its first fill on.
+spec fn Run.is_after_fill(self, was: Run, group: Name, litres: Int) -> Bool {
+  is_counted = if was.groups.any(each => each.group == group) {
+    any at, each in was.groups {
+      each.group == group
+        and @groups.size == was.groups.size
+        and @groups[at].group == group
+        and @groups[at].litres == each.litres + litres
+        and @groups == was.groups.with_item_at(at, @groups[at])
+    }
+  } else {
+    @groups.last() is some(last)
+      and last.group == group
+      and last.litres == litres
+      and @groups == was.groups + [last]
+  }
+
+  is_counted and @number == was.number and @cooling_loss == was.cooling_loss
+}
+
+spec fn ended_runs(news: [Notice]) -> Int { news.count(notice => notice is :run_ended(_, _, _)) }
+
+spec fn Run.is_ended_by(self, news: [Notice]) -> Bool {
+  ended_runs(news) == 1 and every notice in news {
+    if notice is :run_ended(number, loss, shares) {
+      number == @number and loss == @cooling_loss and usage.is_fair_split(shares, loss, @groups)
+    }
+  }
+}
+
+// A fill is added to its owner's account, and to no other.
+spec fn is_booked(before: Use, after: Use, is_owner: Bool, litres: Int, site: Site) -> Bool {
+  (after.fills - before.fills, after.delivered - before.delivered, after.flash - before.flash)
+    == if is_owner { (1, litres, supply.flash_of(site, litres)) } else { (0, 0, 0) }
+}
+
+// An account is charged for cooling just what the news says of its group, in this month.
+spec fn is_charged(
+  was: Ledger,
+  after: Ledger,
+  account: Account,
+  news: [Notice],
+  now: Moment,
+) -> Bool {
+  announced = news.sum(notice => if notice is :run_ended(_, _, shares) {
+    usage.owed_by(account.group, shares)
+  } else {
+    0
+  })
+
+  after.use_of(account).cooling - was.use_of(account).cooling
+    == if account.month == time.date(now).year_month() { announced } else { 0 }
+}

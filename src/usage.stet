@@ -2,6 +2,7 @@
 import json { Json }
 import time
 import unicode
+import ./notices { Share }
 import ./site { Litres, Name }
 
 pub data Account { month: time.YearMonth, group: Name }
@@ -18,11 +19,21 @@ pub Ledger is Json
 pub fn Ledger.new() -> Ledger { Ledger {} }
 
 pub fn account_of(group: Name, now: Moment) -> Account {
+  claim result.group == group and result.month == time.date(now).year_month()
+
   Account { month: time.date(now).year_month(), group }
 }
 
 pub spec fn Ledger.total_delivered(self) -> Int { @accounts.values().sum(use => use.delivered) }
 pub spec fn Ledger.total_cooling(self) -> Int { @accounts.values().sum(use => use.cooling) }
+
+pub spec fn Ledger.use_of(self, account: Account) -> Use { @accounts.get(account) else Use {} }
+
+// Whether `share` is within a litre of the exact part of `loss` that falls to `received` of
+// `total`.
+pub spec fn is_fair_share(share: Int, loss: Int, received: Int, total: Int) -> Bool {
+  total == 0 or (share * total - loss * received).abs() < total
+}
 
 pub fn Ledger.book_fill(edit self, account: Account, delivered: Litres, flash: Litres) {
   claim @total_delivered() == (old self).total_delivered() + delivered
@@ -39,24 +50,56 @@ pub fn Ledger.book_fill(edit self, account: Account, delivered: Litres, flash: L
   use.flash += flash
 }
 
+pub spec fn owed_by(group: Name, shares: [Share]) -> Int {
+  shares.sum(share => if share.group == group { share.litres } else { 0 })
+}
+
+// Whether each of a run's groups has a share, and the shares are fair and add up to `loss`.
+pub spec fn is_fair_split(shares: [Share], loss: Int, groups: [Received]) -> Bool {
+  total = groups.sum(each => each.litres)
+  shares.size == groups.size
+    and shares.sum(share => share.litres) == loss
+    and every at, each in groups {
+      shares[at].group == each.group and is_fair_share(shares[at].litres, loss, each.litres, total)
+    }
+}
+
+spec fn Ledger.is_after_shares(
+  self,
+  was: Ledger,
+  account: Account,
+  shares: [Share],
+  now: Moment,
+) -> Bool {
+  before = was.use_of(account)
+  after = @use_of(account)
+  is_this_month = account.month == time.date(now).year_month()
+  after == Use { ..before, cooling: after.cooling }
+    and after.cooling
+      == before.cooling + if is_this_month { owed_by(account.group, shares) } else { 0 }
+}
+
 // Books a run's cooling loss to its groups, and returns their shares.
 pub fn Ledger.book_cooling(
   edit self,
   loss: Litres,
   groups: [Received],
   now: Moment,
-) -> List<Litres> {
+) -> List<Share> {
   require not groups.is_empty()
-  claim result.size == groups.size and result.sum() == loss
+  claim is_fair_split(result, loss, groups)
   claim @total_cooling() == (old self).total_cooling() + loss
   claim @total_delivered() == (old self).total_delivered()
+  claim every account: Account { @is_after_shares(old self, account, result, now) }
 
-  shares = share(loss, groups.map(each => each.litres))
-  for at, each in groups {
-    invariant @total_cooling() == (old self).total_cooling() + shares[..at].sum()
+  litres = share(loss, groups.map(each => each.litres))
+  shares = List.filled_by(groups.size, at => Share { group: groups[at].group, litres: litres[at] })
+  for at, each in shares {
+    invariant @total_cooling() == (old self).total_cooling() + shares[..at].sum(done => done.litres)
     invariant @total_delivered() == (old self).total_delivered()
+    invariant every account: Account { @is_after_shares(old self, account, shares[..at], now) }
 
-    @accounts.get_or_insert(account_of(each.group, now), Use {}).cooling += shares[at]
+    @accounts.get_or_insert(account_of(each.group, now), Use {}).cooling += each.litres
   }
 
   shares

@@ -25,7 +25,8 @@ test "the report adds up each group's use, for a month or for all time" {
   ledger.book_fill(account_of("optics", march), 60, 6)
   ledger.book_fill(account_of("nmr", march), 80, 8)
   groups = [Received { group: "optics", litres: 60 }, Received { group: "nmr", litres: 80 }]
-  expect ledger.book_cooling(7, groups, march) == [3, 4]
+  expect ledger.book_cooling(7, groups, march)
+    == [Share { group: "optics", litres: 3 }, Share { group: "nmr", litres: 4 }]
   ledger.book_fill(account_of("optics", april), 10, 1)
 
   expect ledger.report(none) == """
