@@ -58,6 +58,14 @@ fn Keeper.work(edit self) {
 
 // Nothing is answered or announced until it's saved.
 fn Keeper.take_turn(edit self, calls: [(mailbox.Ticket, Message)]) {
+  claim if succeeds {
+    @state == old @state or (last Folder.save(_, saved) returned _ and identical(saved, @state))
+  }
+
+  claim before Folder.save(_, _) { io.write_stdout never called and Inbox.reply never called }
+  claim before io.write_stdout(_) { Folder.save never failed }
+  claim before Inbox.reply(_, _) { Folder.save never failed }
+
   now = Clock.now()
   before = copy @state
   var news = List<Notice>(), refusals = List<Refusal?>()
