@@ -1,21 +1,14 @@
 // Plays laboratories, meters and a pump against the station in any order, and checks the rules in
 // NOTES.md from outside. The auditor keeps books of its own, from what was sent and announced, and
-// has the example's numbers written in.
+// has its own copy of the site's numbers.
 import random
 import ./alarms
-import ./fixtures { example, start }
+import ./fixtures { start }
 import ./messages
 import ./notices { Notice, Order }
+import ./plants { Flask, Plant, flask_count }
+import ./site { Site }
 import ./station { Station }
-
-table Flask | title: Str | group: Str | capacity: Int | minimum: Int | is_magnet: Bool
-    | ml_per_hour: Int {
-  nmr    | "nmr-600" | "nmr"    | 120 | 40 | true  | 250
-  squid  | "squid"   | "spins"  | 60  | 20 | true  | 500
-  first  | "dewar-1" | "optics" | 100 | 10 | false | 1000
-  second | "dewar-2" | "optics" | 100 | 10 | false | 100
-  third  | "dewar-3" | "spins"  | 50  | 0  | false | 0
-}
 
 // A vessel that's owed a fill, with the auditor's own forecast of it.
 type Owed {
@@ -56,8 +49,7 @@ fn Owed.is_low(self, by: Moment) -> Bool {
   @level <= @flask.minimum or (@low_at() is some(at) and at <= by)
 }
 
-fn Owed.is_urgent(self, now: Moment) -> Bool { @is_low(now + 4h) }
-
+type Slot = Int where 0 <= it < flask_count
 type Tenths = Int where 0 <= it <= 11
 type TankLevel = Int where 0 <= it <= 600
 type BagLevel = Int where 0 <= it <= 41
@@ -71,11 +63,11 @@ table Gap | length: Duration {
 }
 
 type Step =
-  | request(Flask, Tenths)
-  | level(Flask, Tenths)
-  | cancel(Flask)
+  | request(Slot, Tenths)
+  | level(Slot, Tenths)
+  | cancel(Slot)
   | tank(TankLevel)
-  | bag(thousands: BagLevel)
+  | bag(fortieths: BagLevel)
   | done(Tenths)
   | failed(Tenths)
   | done_again
@@ -83,6 +75,8 @@ type Step =
   | wait(Gap)
 
 type Auditor {
+  plant: Plant,
+  site: Site,
   state: Station = Station.new(),
   now: Moment = start,
   tank: Int = 0,
@@ -99,22 +93,19 @@ type Auditor {
   used: Map<Text, Int> = Map(),
 }
 
-fn flask_of(title: Str) -> Flask {
-  Flask.all.first_where(flask => flask.title == title) else panic("it's one of the five")
-}
-
-fn boiled(litres: Int, cooling: Int) -> Int { (litres + 9) / 10 + cooling }
+fn Auditor.is_urgent(self, owed: Owed) -> Bool { owed.is_low(@now + @plant.urgent_within) }
 
 // Returns whether the message was accepted.
 fn Auditor.send(edit self, line: Str, edit news: List<Notice>) -> Bool {
-  news.append(@state.apply(example(), messages.parse(line), @now) catch _ { return false })
+  news.append(@state.apply(@site, messages.parse(line), @now) catch _ { return false })
   true
 }
 
 fn Auditor.take_step(edit self, step: Step) {
   var news = List<Notice>()
   match step {
-    :request(flask, tenths) => {
+    :request(slot, tenths) => {
+      flask = @plant.flasks[slot]
       level = flask.capacity * tenths / 10
       is_fair = tenths < 10 and @order?.vessel != flask.title
       expect @send("request {flask.title} {level}", edit news) == is_fair
@@ -122,12 +113,14 @@ fn Auditor.take_step(edit self, step: Step) {
         @owed.get_or_insert(flask.title, Owed(flask, level, @now)).read(level, @now)
       }
     }
-    :level(flask, tenths) => {
+    :level(slot, tenths) => {
+      flask = @plant.flasks[slot]
       level = flask.capacity * tenths / 10
-      expect @send("level {flask.title} {level}", edit news) == (tenths <= 10)
-      if tenths <= 10 and @is_waiting(flask) { @owed[flask.title].read(level, @now) }
+      expect @send("level {flask.title} {level}", edit news) == (level <= flask.capacity)
+      if level <= flask.capacity and @is_waiting(flask) { @owed[flask.title].read(level, @now) }
     }
-    :cancel(flask) => {
+    :cancel(slot) => {
+      flask = @plant.flasks[slot]
       expect @send("cancel {flask.title}", edit news) == @is_waiting(flask)
       if @is_waiting(flask) { _ = @owed.swap_remove(flask.title) }
     }
@@ -135,10 +128,11 @@ fn Auditor.take_step(edit self, step: Step) {
       expect @send("tank {litres}", edit news)
       @tank = litres
     }
-    :bag(thousands) => {
-      expect @send("bag {thousands * 1000}", edit news)
-      (@bag, @bag_read_at) = (thousands * 1000, @now)
-      if thousands >= 36 { @is_paused = true } else if thousands <= 24 { @is_paused = false }
+    :bag(fortieths) => {
+      (@bag, @bag_read_at) = (@plant.bag_capacity * fortieths / 40, @now)
+      expect @send("bag {@bag}", edit news)
+      if @bag >= @plant.pause_at { @is_paused = true }
+      if @bag <= @plant.resume_at { @is_paused = false }
     }
     :done(tenths) => @confirm(true, tenths, edit news)
     :failed(tenths) => @confirm(false, tenths, edit news)
@@ -150,8 +144,11 @@ fn Auditor.take_step(edit self, step: Step) {
     :wait(gap) => @now = @now + gap.length
   }
 
-  if @cold_since is some(since) and (@now < since or @now >= since + 15m) { @cold_since = none }
-  for notice in news + @state.advance(example(), @now) { @hear(notice) }
+  if @cold_since is some(since) and (@now < since or @now >= since + @plant.stays_cold) {
+    @cold_since = none
+  }
+
+  for notice in news + @state.advance(@site, @now) { @hear(notice) }
   @check_books()
 }
 
@@ -161,21 +158,22 @@ fn Auditor.is_waiting(self, flask: Flask) -> Bool {
 
 fn Auditor.confirm(edit self, says_done: Bool, tenths: Int, edit news: List<Notice>) {
   order = @order.take() else return
-  flask = flask_of(order.vessel)
+  flask = @owed[order.vessel].flask
   litres = min(order.litres * tenths / 10, flask.capacity)
   expect @send("{if says_done { "done" } else { "failed" }} {order.number} {litres}", edit news)
 
   level = @owed[flask.title].level
   @owed[flask.title].pour(litres)
-  is_urgent = @owed[flask.title].is_urgent(@now)
+  is_urgent = @is_urgent(@owed[flask.title])
   is_done = says_done and not (is_urgent and litres * 10 < order.litres * 9)
   expect (news[0] is :done(_, _)) == is_done
 
-  @tank = max(@tank - litres - boiled(litres, @cooling), 0)
-  @bag += boiled(litres, @cooling) * 750
-  @used.get_or_insert(flask.group, 0) += litres + boiled(litres, 0)
+  boiled = @plant.flash(litres) + @cooling
+  @tank = max(@tank - litres - boiled, 0)
+  @bag += boiled * 750
+  @used.get_or_insert(flask.group, 0) += litres + @plant.flash(litres)
   @in_run.get_or_insert(flask.group, 0) += litres
-  @cold_since = if is_done and @now - @ordered_at <= 1h { @now } else { none }
+  @cold_since = if is_done and @now - @ordered_at <= @plant.longest_fill { @now } else { none }
 
   is_served =
     level + litres >= flask.capacity or (is_done and level + order.litres == flask.capacity)
@@ -185,25 +183,24 @@ fn Auditor.confirm(edit self, says_done: Bool, tenths: Int, edit news: List<Noti
 fn Auditor.hear(edit self, notice: Notice) {
   if notice is :order(order) {
     expect @order is none and order.number == @order_count + 1
-    flask = flask_of(order.vessel)
-    @cooling = if @cold_since is none { 7 } else { 0 }
-    gas = boiled(order.litres, @cooling)
-    expect @tank - order.litres - gas >= if flask.is_magnet { 0 } else { 300 }
-    expect @bag + gas * 750 <= 40_000 and @bag < 36_000 and not @is_paused
-    expect @bag_read_at <= @now <= @bag_read_at + 30m
+    flask = @owed[order.vessel].flask
+    @cooling = if @cold_since is none { @plant.cooling_loss } else { 0 }
+    gas = @plant.flash(order.litres) + @cooling
+    expect @tank - order.litres - gas >= if flask.is_magnet { 0 } else { @plant.reserve }
+    expect @bag + gas * 750 <= @plant.bag_capacity and @bag < @plant.pause_at and not @is_paused
+    expect @bag_read_at <= @now <= @bag_read_at + @plant.reading_lasts
     owed = @owed[flask.title]
     room = flask.capacity - owed.level
-    expect order.litres == room
-      or (flask.is_magnet and owed.is_urgent(@now) and order.litres < room)
+    expect order.litres == room or (flask.is_magnet and @is_urgent(owed) and order.litres < room)
     (@order, @ordered_at, @order_count, @cold_since) = (order, @now, order.number, none)
   }
 
   if notice is :run_ended(_, _, shares) {
-    expect shares.sum(share => share.litres) == 7 and shares.size == @in_run.size
+    expect shares.sum(share => share.litres) == @plant.cooling_loss and shares.size == @in_run.size
     total = @in_run.values().sum()
     for share in shares {
       if total > 0 {
-        expect (share.litres * total - 7 * @in_run[share.group]).abs() < total
+        expect (share.litres * total - @plant.cooling_loss * @in_run[share.group]).abs() < total
       }
 
       @used[share.group] += share.litres
@@ -223,38 +220,32 @@ fn Auditor.check_books(self) {
   expect @in_run.is_empty() or @order is not none or @cold_since is not none
 
   // Nobody drops out of the queue or is in it twice, and an urgent vessel is never left in silence.
-  waiting = Flask.all.filter(flask => @is_waiting(flask))
+  waiting = @plant.flasks.filter(flask => @is_waiting(flask))
   expect @state.waiting.map(request => request.name).sorted()
     == waiting.map(flask => "{flask.title}").sorted()
-  raised = alarms.current(example(), @state, @now).map(alarm => "{alarm}")
+  raised = alarms.current(@site, @state, @now).map(alarm => "{alarm}")
   for flask in waiting {
     owed = @owed[flask.title]
-    is_pump_working = @order is not none and @now - @ordered_at <= 1h
-    if owed.is_low(@now) or (owed.is_urgent(@now) and not is_pump_working) {
+    is_pump_working = @order is not none and @now - @ordered_at <= @plant.longest_fill
+    if owed.is_low(@now) or (@is_urgent(owed) and not is_pump_working) {
       expect raised.any(line => line.contains(flask.title))
     }
   }
 }
 
-fn supplied() -> Auditor {
-  var auditor = Auditor {}
+fn supplied(plant: Plant) -> Auditor {
+  var auditor = Auditor { plant, site: plant.site() }
   for step in [Step.tank(600), :bag(0)] { auditor.take_step(step) }
   auditor
 }
 
-test "the rules hold whatever happens" (steps: List<Step>) {
-  var auditor = supplied()
-  for step in steps { auditor.take_step(step) }
-}
-
-test "the rules hold over a long and busy stretch" {
-  var auditor = supplied(), rng = random.new(1)
-  for _ in 0..3000 {
-    flask = Flask.all[rng.below(5)]
-    auditor.take_step(match rng.below(16) {
-      0..=2 => :request(flask, rng.below(12))
-      3 => :level(flask, rng.below(12))
-      4 => :cancel(flask)
+fn Auditor.play(edit self, count: Int, edit rng: random.Rng) {
+  for _ in 0..count {
+    slot = rng.below(flask_count)
+    @take_step(match rng.below(16) {
+      0..=2 => :request(slot, rng.below(12))
+      3 => :level(slot, rng.below(12))
+      4 => :cancel(slot)
       5 => :tank(rng.below(601))
       6..=8 => :bag(rng.below(42))
       9 | 10 => :done(10)
@@ -262,9 +253,26 @@ test "the rules hold over a long and busy stretch" {
       12 => :failed(rng.below(12))
       13 => :ready
       14 => :done_again
-      else => :wait(Gap.all[rng.below(5)])
+      else => :wait(Gap.all[rng.below(Gap.all.size)])
     })
   }
+}
 
+expect plants.example().site() == fixtures.example()
+
+test "the rules hold whatever happens" (steps: List<Step>) {
+  var auditor = supplied(plants.example())
+  for step in steps { auditor.take_step(step) }
+}
+
+test "the rules hold over a long and busy stretch" {
+  var auditor = supplied(plants.example()), rng = random.new(1)
+  auditor.play(3000, edit rng)
   expect auditor.order_count > 100
+}
+
+test "the rules hold at any site" (seed: u32) {
+  var rng = random.new(seed)
+  var auditor = supplied(plants.generated(edit rng))
+  auditor.play(300, edit rng)
 }

@@ -1,0 +1,116 @@
+// Sites as the auditor in world.tests knows them. They're plain numbers, which reach the station
+// only by way of site.json.
+import random
+import ./site { Site }
+
+pub data Flask {
+  title: Text,
+  group: Text,
+  is_magnet: Bool,
+  capacity: Int,
+  minimum: Int,
+  ml_per_hour: Int,
+}
+
+pub data Plant {
+  reserve: Int = 300,
+  bag_capacity: Int = 40_000,
+  pause_at: Int = 36_000,
+  resume_at: Int = 24_000,
+  reading_lasts: Duration = 30m,
+  cooling_loss: Int = 7,
+  flash_percent: Int = 10,
+  stays_cold: Duration = 15m,
+  longest_fill: Duration = 1h,
+  batch_size: Int = 3,
+  longest_wait: Duration = 24h,
+  urgent_within: Duration = 4h,
+  flasks: List<Flask>,
+}
+
+pub const flask_count = 5
+
+pub fn example() -> Plant {
+  rows = [
+    ("nmr-600", "nmr", true, 120, 40, 250),
+    ("squid", "spins", true, 60, 20, 500),
+    ("dewar-1", "optics", false, 100, 10, 1000),
+    ("dewar-2", "optics", false, 100, 10, 100),
+    ("dewar-3", "spins", false, 50, 0, 0),
+  ]
+
+  Plant {
+    flasks: rows.map(((title, group, is_magnet, capacity, minimum, ml_per_hour)) => Flask {
+      title,
+      group,
+      is_magnet,
+      capacity,
+      minimum,
+      ml_per_hour,
+    }),
+  }
+}
+
+fn pick<T: Copy>(edit rng: random.Rng, choices: [T]) -> T { choices[rng.below(choices.size)] }
+
+// The choices include the ends of each setting's range, and vessels that are urgent even when full.
+pub fn generated(edit rng: random.Rng) -> Plant {
+  var flasks = List<Flask>()
+  for at in 0..flask_count {
+    capacity = pick(edit rng, [1, 10, 50, 60, 100, 137])
+    flasks.push(Flask {
+      title: "flask-{at}",
+      group: "group-{rng.below(3)}",
+      is_magnet: rng.below(2) == 0,
+      capacity,
+      minimum: rng.below(capacity) / pick(edit rng, [1, 3]),
+      ml_per_hour: pick(edit rng, [0, 0, 7, 100, 500, 1000, 30_000]),
+    })
+  }
+
+  cooling_loss = pick(edit rng, [0, 1, 7, 20])
+  flash_percent = pick(edit rng, [0, 1, 10, 33, 100])
+  largest = flasks.map(flask => flask.capacity).max() else panic("there are five")
+  most_gas = (cooling_loss + (largest * flash_percent + 99) / 100) * 750
+  fortieth = max(most_gas, 1).ceil_div(40) * pick(edit rng, [1, 2, 5])
+  pause = pick(edit rng, [20, 36, 40])
+  Plant {
+    reserve: pick(edit rng, [0, 1, 150, 300, 550]),
+    bag_capacity: fortieth * 40,
+    pause_at: fortieth * pause,
+    resume_at: fortieth * pick(edit rng, [0, 15, pause - 1]),
+    reading_lasts: pick(edit rng, [5m, 30m, 48h]),
+    cooling_loss,
+    flash_percent,
+    stays_cold: pick(edit rng, [5m, 15m, 2h]),
+    longest_fill: pick(edit rng, [15m, 1h, 24h]),
+    batch_size: 1 + rng.below(6),
+    longest_wait: pick(edit rng, [90m, 24h, 1000h]),
+    urgent_within: pick(edit rng, [5m, 4h, 30h]),
+    flasks,
+  }
+}
+
+// What's lost to the bag while `litres` are delivered.
+pub fn Plant.flash(self, litres: Int) -> Int { (litres * @flash_percent + 99) / 100 }
+
+pub fn Plant.site(self) -> Site {
+  vessels = @flasks.map(flask => """
+    "{flask.title}": \{ "group": "{flask.group}", "capacity": {flask.capacity},
+      "kind": "{if flask.is_magnet { "magnet" } else { "routine" }}", "minimum": {flask.minimum},
+      "boil_off_ml_per_hour": {flask.ml_per_hour} }
+    """)
+  source = """
+    \{
+      "tank": \{ "capacity": 2000, "reserve": {@reserve} },
+      "bag": \{ "capacity": {@bag_capacity}, "pause_at": {@pause_at}, "resume_at": {@resume_at},
+        "reading_lasts": "{@reading_lasts}" },
+      "transfer": \{ "cooling_loss": {@cooling_loss}, "flash_percent": {@flash_percent},
+        "stays_cold": "{@stays_cold}", "longest_fill": "{@longest_fill}" },
+      "runs": \{ "batch_size": {@batch_size}, "longest_wait": "{@longest_wait}",
+        "urgent_within": "{@urgent_within}" },
+      "vessels": \{ {vessels.join(", ")} }
+    }
+    """
+  site.parse(source) catch e { panic("every plant is valid: {e}") }
+}
