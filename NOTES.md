@@ -26,6 +26,7 @@ SPEC.md is a short brief, so these were decided without the owner.
   fill, of whatever the tank and the bag allow, and it then waits for the rest.
 - A vessel that can't be filled is passed over, unless it's due and only lacks room in the bag. Then
   those behind it wait too.
+- In a tie for a turn, the first to ask goes first, but one that stays after its fill goes ahead.
 - A vessel is expected to fall at its usual rate, or at the rate measured over an hour or more of
   its wait if that's faster. Levels of vessels that aren't waiting are accepted and not kept.
 - Asking again keeps a request's place. A waiting vessel that's reported full is passed over, and

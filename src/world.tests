@@ -13,6 +13,8 @@ import ./station { Station }
 // A vessel that's owed a fill, with the auditor's own forecast of it.
 type Owed {
   flask: Flask,
+  asked_at: Moment,
+  place: Int,  // The lowest wins a tie.
   level: Int,
   read_at: Moment,
   peak: Int,
@@ -20,8 +22,8 @@ type Owed {
   seen_ml_per_hour: Int = 0,
 }
 
-fn Owed.new(flask: Flask, level: Int, now: Moment) -> Owed {
-  Owed { flask, level, read_at: now, peak: level, peak_at: now }
+fn Owed.new(flask: Flask, place: Int, level: Int, now: Moment) -> Owed {
+  Owed { flask, asked_at: now, place, level, read_at: now, peak: level, peak_at: now }
 }
 
 fn Owed.read(edit self, level: Int, now: Moment) {
@@ -59,6 +61,7 @@ table Gap | length: Duration {
   hose    | 15m
   long    | 90m
   day     | 24h
+  days    | 100h
   back    | -10m
 }
 
@@ -79,11 +82,13 @@ type Auditor {
   site: Site,
   state: Station = Station.new(),
   now: Moment = start,
+  step_count: Int = 0,
   tank: Int = 0,
   bag: Int = 0,
   bag_read_at: Moment = start,
   is_paused: Bool = false,
   owed: Map<Text, Owed> = Map(),
+  is_stopped: Bool = false,
   order: Order? = none,
   ordered_at: Moment = start,
   order_count: Int = 0,
@@ -102,6 +107,7 @@ fn Auditor.send(edit self, line: Str, edit news: List<Notice>) -> Bool {
 }
 
 fn Auditor.take_step(edit self, step: Step) {
+  @step_count += 1
   var news = List<Notice>()
   match step {
     :request(slot, tenths) => {
@@ -110,7 +116,7 @@ fn Auditor.take_step(edit self, step: Step) {
       is_fair = tenths < 10 and @order?.vessel != flask.title
       expect @send("request {flask.title} {level}", edit news) == is_fair
       if is_fair {
-        @owed.get_or_insert(flask.title, Owed(flask, level, @now)).read(level, @now)
+        @owed.get_or_insert(flask.title, Owed(flask, @step_count, level, @now)).read(level, @now)
       }
     }
     :level(slot, tenths) => {
@@ -140,7 +146,10 @@ fn Auditor.take_step(edit self, step: Step) {
       confirmed = if @order is none { @order_count } else { @order_count - 1 }
       expect not @send("done {confirmed} 1", edit news)
     }
-    :ready => _ = @send("ready", edit news)
+    :ready => {
+      expect @send("ready", edit news) == @is_stopped
+      @is_stopped = false
+    }
     :wait(gap) => @now = @now + gap.length
   }
 
@@ -148,8 +157,66 @@ fn Auditor.take_step(edit self, step: Step) {
     @cold_since = none
   }
 
-  for notice in news + @state.advance(@site, @now) { @hear(notice) }
+  owed_order = @owed_order()
+  news.append(@state.advance(@site, @now))
+  expect news.filter_map(notice => if notice is :order(order) { order } else { none }).first()
+    == owed_order
+  for notice in news { @hear(notice) }
   @check_books()
+}
+
+fn Auditor.is_due(self, owed: Owed) -> Bool {
+  @is_urgent(owed) or @now - owed.asked_at >= @plant.longest_wait
+}
+
+fn Auditor.turn(self, owed: Owed) -> (Int, Moment, Int) {
+  overdue_at = owed.asked_at + @plant.longest_wait
+  low_at = owed.low_at() else return (2, overdue_at, owed.place)
+  if not @is_urgent(owed) {
+    return (2, min(overdue_at, low_at - @plant.urgent_within), owed.place)
+  }
+
+  (if owed.flask.is_magnet { 0 } else { 1 }, low_at, owed.place)
+}
+
+// Returns the orders that could be given back to back. Each size is found by trying them all.
+fn Auditor.possible_orders(self) -> List<Order> {
+  var orders = List<Order>(), tank = @tank, bag = @bag
+  var cooling = if @cold_since is none { @plant.cooling_loss } else { 0 }
+  for owed in @owed.values().sorted_by(each => @turn(each)) {
+    if bag >= @plant.pause_at { break }
+    room = owed.flask.capacity - owed.level
+    kept = if owed.flask.is_magnet { 0 } else { @plant.reserve }
+    var is_in_tank = false, largest = 0
+    for litres in 1..=room {
+      if litres < room and not (owed.flask.is_magnet and @is_urgent(owed)) { continue }
+      boiled = cooling + @plant.flash(litres)
+      if tank - litres - boiled < kept { continue }
+      is_in_tank = true
+      if bag + boiled * 750 <= @plant.bag_capacity { largest = litres }
+    }
+
+    if largest > 0 {
+      orders.push(Order { number: @order_count + 1, vessel: owed.flask.title, litres: largest })
+      boiled = cooling + @plant.flash(largest)
+      (tank, bag, cooling) = (tank - largest - boiled, bag + boiled * 750, 0)
+    } else if is_in_tank and @is_due(owed) {
+      break
+    }
+  }
+
+  orders
+}
+
+// Returns the order that the worker has to give now, or none if it has to wait.
+fn Auditor.owed_order(self) -> Order? {
+  is_bag_known = @bag_read_at <= @now <= @bag_read_at + @plant.reading_lasts
+  if @order is not none or @is_stopped or @is_paused or not is_bag_known { return none }
+  orders = @possible_orders()
+  first = try orders.first()
+  is_worth_it =
+    @cold_since is not none or @is_due(@owed[first.vessel]) or orders.size >= @plant.batch_size
+  if is_worth_it { first } else { none }
 }
 
 fn Auditor.is_waiting(self, flask: Flask) -> Bool {
@@ -167,6 +234,8 @@ fn Auditor.confirm(edit self, says_done: Bool, tenths: Int, edit news: List<Noti
   is_urgent = @is_urgent(@owed[flask.title])
   is_done = says_done and not (is_urgent and litres * 10 < order.litres * 9)
   expect (news[0] is :done(_, _)) == is_done
+  @is_stopped = not is_done
+  @owed[flask.title].place = -@step_count
 
   boiled = @plant.flash(litres) + @cooling
   @tank = max(@tank - litres - boiled, 0)
@@ -219,18 +288,31 @@ fn Auditor.check_books(self) {
   expect booked == @used
   expect @in_run.is_empty() or @order is not none or @cold_since is not none
 
-  // Nobody drops out of the queue or is in it twice, and an urgent vessel is never left in silence.
+  // Nobody drops out of the queue or is in it twice, and a due vessel is never left in silence.
   waiting = @plant.flasks.filter(flask => @is_waiting(flask))
   expect @state.waiting.map(request => request.name).sorted()
     == waiting.map(flask => "{flask.title}").sorted()
   raised = alarms.current(@site, @state, @now).map(alarm => "{alarm}")
+  is_pump_working = @order is not none and @now - @ordered_at <= @plant.longest_fill
   for flask in waiting {
     owed = @owed[flask.title]
-    is_pump_working = @order is not none and @now - @ordered_at <= @plant.longest_fill
-    if owed.is_low(@now) or (@is_urgent(owed) and not is_pump_working) {
-      expect raised.any(line => line.contains(flask.title))
+    alarm = raised.first_where(line => line.starts_with("ALARM: {flask.title} is "))
+    stage = if owed.is_low(@now) {
+      "at or below"
+    } else if @is_urgent(owed) {
+      "urgent"
+    } else {
+      "overdue"
+    }
+
+    if owed.is_low(@now) or (@is_due(owed) and not is_pump_working) { expect alarm is not none }
+    if alarm is some(line) {
+      expect @is_due(owed) and line.contains("{flask.title} is {stage}")
     }
   }
+
+  expect raised.any(line => line.contains("still isn't confirmed"))
+    == (@order is not none and not is_pump_working)
 }
 
 fn supplied(plant: Plant) -> Auditor {
