@@ -1,7 +1,9 @@
 // Plays laboratories, meters and a pump against the station in any order, and checks the rules in
 // NOTES.md from outside. The auditor keeps books of its own, from what was sent and announced, and
 // has its own copy of the site's numbers.
+import json
 import random
+import time
 import ./alarms
 import ./fixtures { start }
 import ./messages
@@ -9,6 +11,7 @@ import ./notices { Notice, Order }
 import ./plants { Flask, Plant, flask_count }
 import ./site { Site }
 import ./station { Station }
+import ./usage { Account, Use }
 
 // A vessel that's owed a fill, with the auditor's own forecast of it.
 type Owed {
@@ -75,6 +78,7 @@ type Step =
   | failed(Tenths)
   | done_again
   | ready
+  | restart
   | wait(Gap)
 
 type Auditor {
@@ -95,7 +99,7 @@ type Auditor {
   cold_since: Moment? = none,
   cooling: Int = 0,  // What the open order loses to the hose.
   in_run: Map<Text, Int> = Map(),
-  used: Map<Text, Int> = Map(),
+  used: Map<Account, Use> = Map(),
 }
 
 fn Auditor.is_urgent(self, owed: Owed) -> Bool { owed.is_low(@now + @plant.urgent_within) }
@@ -149,6 +153,10 @@ fn Auditor.take_step(edit self, step: Step) {
     :ready => {
       expect @send("ready", edit news) == @is_stopped
       @is_stopped = false
+    }
+    :restart => {
+      @state = json.decode_saved<Station>(json.encode(@state))
+      @state.adopt(@site)
     }
     :wait(gap) => @now = @now + gap.length
   }
@@ -240,7 +248,10 @@ fn Auditor.confirm(edit self, says_done: Bool, tenths: Int, edit news: List<Noti
   boiled = @plant.flash(litres) + @cooling
   @tank = max(@tank - litres - boiled, 0)
   @bag += boiled * 750
-  @used.get_or_insert(flask.group, 0) += litres + @plant.flash(litres)
+  edit use = @used.get_or_insert(@account(flask.group), Use {})
+  use.fills += 1
+  use.delivered += litres
+  use.flash += @plant.flash(litres)
   @in_run.get_or_insert(flask.group, 0) += litres
   @cold_since = if is_done and @now - @ordered_at <= @plant.longest_fill { @now } else { none }
 
@@ -251,6 +262,7 @@ fn Auditor.confirm(edit self, says_done: Bool, tenths: Int, edit news: List<Noti
 
 fn Auditor.hear(edit self, notice: Notice) {
   if notice is :order(order) {
+    expect "{notice}" == "ORDER {order.number}: pump {order.litres} L into {order.vessel}"
     expect @order is none and order.number == @order_count + 1
     flask = @owed[order.vessel].flask
     @cooling = if @cold_since is none { @plant.cooling_loss } else { 0 }
@@ -271,21 +283,43 @@ fn Auditor.hear(edit self, notice: Notice) {
       if total > 0 {
         expect (share.litres * total - @plant.cooling_loss * @in_run[share.group]).abs() < total
       }
-
-      @used[share.group] += share.litres
     }
 
+    var parts = List<Text>()
+    for group, litres in @cooling_shares() {
+      parts.push("{group} {litres}")
+      @used.get_or_insert(@account(group), Use {}).cooling += litres
+    }
+
+    expect "{notice}".ends_with("loss of {@plant.cooling_loss} L goes to {parts.join(", ")}")
     @in_run.clear()
   }
 }
 
-fn Auditor.check_books(self) {
-  var booked = Map<Text, Int>()
-  for account, use in @state.ledger.accounts {
-    booked.get_or_insert(account.group, 0) += use.delivered + use.flash + use.cooling
+fn Auditor.account(self, group: Str) -> Account {
+  Account { month: time.date(@now).year_month(), group }
+}
+
+// Hands out the loss a litre at a time, each to the group that's furthest below its exact part.
+fn Auditor.cooling_shares(self) -> Map<Text, Int> {
+  groups = @in_run.keys()
+  is_even = @in_run.values().sum() == 0
+  weights: List<Int> = @in_run.values().map(litres => if is_even { 1 } else { litres })
+  var shares = Map.of(groups, group => (group, 0))
+  for _ in 0..@plant.cooling_loss {
+    surplus = List.filled_by(
+      groups.size,
+      at => shares[groups[at]] * weights.sum() - @plant.cooling_loss * weights[at],
+    )
+    at = surplus.find_min_by(each => each) else panic("a run has a group")
+    shares[groups[at]] += 1
   }
 
-  expect booked == @used
+  shares
+}
+
+fn Auditor.check_books(self) {
+  expect @state.ledger.accounts == @used
   expect @in_run.is_empty() or @order is not none or @cold_since is not none
 
   // Nobody drops out of the queue or is in it twice, and a due vessel is never left in silence.
@@ -324,7 +358,7 @@ fn supplied(plant: Plant) -> Auditor {
 fn Auditor.play(edit self, count: Int, edit rng: random.Rng) {
   for _ in 0..count {
     slot = rng.below(flask_count)
-    @take_step(match rng.below(16) {
+    @take_step(match rng.below(17) {
       0..=2 => :request(slot, rng.below(12))
       3 => :level(slot, rng.below(12))
       4 => :cancel(slot)
@@ -335,6 +369,7 @@ fn Auditor.play(edit self, count: Int, edit rng: random.Rng) {
       12 => :failed(rng.below(12))
       13 => :ready
       14 => :done_again
+      15 => :restart
       else => :wait(Gap.all[rng.below(Gap.all.size)])
     })
   }
