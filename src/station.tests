@@ -118,6 +118,19 @@ test "a filled vessel leaves the queue up to the moment that the forecast makes 
   }
 }
 
+test "a vessel that fell so fast that it's urgent even when full stays until it has slowed" {
+  var bench = supplied()
+  bench.tell(["request squid 24"])
+  _ = bench.wait(90m)
+  bench.tell(["request squid 0", "bag 0", "done 1 60"])
+  expect alarms.current(example(), bench.station, bench.now)
+    == [:vessel("squid", :urgent, :supply(:level_too_old))]
+  _ = bench.wait(2h)
+  bench.tell(["level squid 59"])
+  expect alarms.current(example(), bench.station, bench.now).is_empty()
+  expect bench.say("bag 0") == "" and bench.station.waiting.size == 1
+}
+
 test "the hose counts as warm after a late confirmation, or if the clock is set back" {
   var bench = supplied()
   bench.tell(["request squid 20"])
