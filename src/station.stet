@@ -369,7 +369,19 @@ pub fn Station.advance(edit self, site: Site, now: Moment) -> List<Notice> {
     }
   }
 
-  // So does a batch, and a warm hose is cooled for nothing less.
+  // It isn't kept waiting for one that's less pressed, and only an urgent magnet gets a part fill.
+  claim if was_free and @pump is :filling(_, fill) {
+    chosen = fill.request
+    (fill.litres == supply.room_in(chosen) or chosen.is_urgent_magnet(site.runs, now))
+      and every request in old @waiting {
+        if (old @supply).allows_whole_fill(site, request, cooling, now) {
+          (chosen.is_due(site.runs, now) or not request.is_due(site.runs, now))
+            and (chosen.is_urgent(site.runs, now) or not request.is_urgent(site.runs, now))
+        }
+      }
+  }
+
+  // A batch gets the pump going too, and a warm hose is cooled for nothing less.
   spec has_enough = (old @waiting).size >= site.runs.batch_size
   claim if was_free and has_enough and (old @supply).allows_all(site, old @waiting, cooling, now) {
     @pump is :filling(_, _)
