@@ -17,6 +17,7 @@ SPEC.md is a short brief, so these were decided without the owner.
 2. No fill starts unless its expected gas fits in the recovery bag, or while the bag is nearly full.
 3. A run's cooling loss is shared in whole litres that add up exactly.
 4. My vessel never runs low in silence: once it's urgent, the pump is working or there's an alarm.
+   It doesn't leave the queue while it's urgent, unless it's canceled.
 5. Every litre that the pump confirms is booked once, to the group that owns the vessel.
 6. The pump has one order at a time, and is never given the same order twice.
 7. What the worker has accepted is never lost, even if the power fails.

@@ -54,17 +54,55 @@ that loss show in the report.
 | `longest_fill` | How long an order may go unconfirmed before there's an alarm |
 
 ## What's proved
-These go by the worker's own figures for the tank, the bag and each vessel.
+These hold for any site.json and any messages, at any times. The proofs begin at a message that has
+been parsed, and end at what the worker has to announce. They take the readings to be true.
+
+**The tank and the bag**
 - A routine fill's order, with its flash and any cooling, leaves the reserve in the tank.
 - No fill is ordered unless its gas fits in the bag, by a recent reading, with no pause in force.
-- No order is for more than the vessel has room for.
-- A run's cooling loss is booked once, in whole litres that add up exactly.
-- Only a free pump gets an order, and each has the next number. Only a confirmation of that order
-  adds to the litres delivered, by exactly what it says, and it ends the fill.
-- If the pump is free and an urgent magnet can safely have a litre, an urgent magnet is filled.
-- An urgent vessel in the queue has an alarm, unless a fill is under way and on time.
+- A reading replaces the figure for the tank or the bag. A confirmation takes its litres, flash and
+  cooling from the tank, and adds the gas of the last two to the bag. Nothing else changes them.
+- Cooling is only left out of an order within `stays_cold` of a fill that was done on time.
+- Each waiting vessel has the group, kind and size that site.json gave it when the worker started.
 
-These are only tested: keeping the figures up to date, the forecast that makes a vessel urgent, the
-rest of the order of fills, when a batch is ready, which group is charged, reading messages, the
-reports, and printing orders and alarms. So is saving: under simulated kills, power cuts and disk
-faults, no accepted message is lost and no order is repeated. site.json is checked when it's read.
+**The queue**
+- A valid message is accepted, and a refused one changes nothing. A request or a level report only
+  changes its own vessel, and never puts it in the queue twice.
+- A vessel is urgent, to within a millisecond, from when its last level and the faster of its usual
+  and measured rates say so.
+- An urgent vessel in the queue has an alarm, unless a fill is under way and on time. One that's
+  expected to be at its minimum always has one, and so does a fill that's late.
+- A vessel only leaves the queue when it's canceled, or when it has had its fill and is no longer in
+  danger by that forecast. After that, nobody watches its level.
+
+**Orders**
+- Only a free pump gets an order, and each has the next number. It's for all the room that the vessel
+  had at its last report, less any fills since. Only an urgent magnet's can be for less.
+- If the pump is free and an urgent magnet can safely have a litre, an urgent magnet is filled.
+- If the pump is free and a vessel can have its whole fill, an order is given once it's due, or at
+  once if the hose is cold. The exception is when a due vessel ahead of it lacks only room in the bag.
+  If it's due or urgent, the vessel that's filled is too.
+- A run begins if `batch_size` vessels are waiting, and the whole queue could be filled without
+  reaching the reserve or `pause_at`. None begins for fewer, unless its first vessel is due.
+
+**The books**
+- Only a confirmation of the open order adds to the litres delivered, and it ends the fill. Just
+  what it says is booked, with its flash, to the vessel's own group in that month.
+- A run's cooling loss is booked once, in whole litres that add up exactly. Each group is charged the
+  share that's announced for it, which is within a litre of its part of the litres delivered.
+
+**Saving**
+- A change is saved before it's announced or answered.
+- What's saved reads back the same, and a restart changes only what site.json says of the vessels.
+
+## What's only tested
+- An auditor (src/world.tests) plays the laboratories, the meters and the pump, at the example site
+  and at generated ones, with a forecast, a planner and books of its own. It's what checks the rest
+  of the order of fills, a batch that's only part of the queue, the size of a part fill, who gets the
+  litres left over from sharing, a run that delivered nothing, and alarms for overdue vessels.
+- Reading messages, the status and the reports, the words of each line, and that the running worker
+  looks every second and prints each order, share and alarm.
+- That a save lasts: under simulated kills, power cuts and disk faults, no accepted message is lost
+  and no order is repeated.
+
+site.json and the form of state.json are checked when they're read.
