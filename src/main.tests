@@ -62,6 +62,18 @@ test "the worker takes messages from its input, and goes on when that ends" {
   })
 }
 
+test "a reading that's cut off by the end of the input doesn't make room in the bag" {
+  at_site(() => {
+    process = start_worker()
+    enter(process, ["tank 900", "bag 39000", "request dewar-1 5"])
+    process.type_text("bag 39")
+    process.close_input()
+    wait(1s)
+    expect not process.stdout().contains("ORDER")
+    expect process.stderr() == "helium: line 4 is refused: it doesn't end with a newline\n"
+  })
+}
+
 test "the worker notices a falling level by itself, and raises each alarm once" {
   at_site(() => {
     process = start_worker()
