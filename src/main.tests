@@ -74,6 +74,40 @@ test "a reading that's cut off by the end of the input doesn't make room in the 
   })
 }
 
+fn status_after(input: Str) -> Text {
+  write_file("lab/state.json", "\{}")
+  process = start_worker()
+  process.type_text(input)
+  process.close_input()
+  wait(1s)
+  stop(process)
+  run_command("status lab").stdout
+}
+
+const script = "tank 900\r\nbag 12000\nrequest squid 20\ndone 1 40\n"
+
+test "wherever the input is cut off, only its whole lines count" {
+  input = script[..each(0..=script.size)]
+  whole_lines = if input.find_last('\n') is some(at) { input[..at + 1] } else { "" }
+  at_site(() => { expect status_after(input) == status_after(whole_lines) })
+}
+
+test "a line that's too long is refused, and the lines after it count" {
+  at_site(() => {
+    process = start_worker()
+    enter(process, ["bag {"0".repeat(65_536)}", "tank 900"])
+    expect process.stderr() == "helium: line 1 is refused: it's longer than 64 KB\n"
+    expect run_command("status lab").stdout
+      .starts_with("tank: 900 L, with a reserve of 300 L\nbag: no")
+  })
+}
+
+test "the input may begin with a byte-order mark" {
+  at_site(() => {
+    expect status_after("\u{feff}tank 900\n").starts_with("tank: 900 L")
+  })
+}
+
 test "the worker notices a falling level by itself, and raises each alarm once" {
   at_site(() => {
     process = start_worker()
