@@ -53,5 +53,5 @@ SPEC.md is a short brief, so these were decided without the owner.
   has one whose whole fill wouldn't fit in an empty bag.
 - The worker stops if it can't save or print, and waits while nobody reads its output.
 - Anyone who may write to FOLDER/socket may send any message, so limit who can reach the folder.
-- A number of litres is at most a billion. A line on the socket is at most 64 KB, and is dropped if
-  it doesn't end with a newline.
+- A number of litres is at most a billion. A line is at most 64 KB and has to end with a newline.
+  Any other is refused on standard input, and closes the connection on the socket.

@@ -6,7 +6,7 @@ import tasks
 import ./messages { Refusal }
 
 // This only keeps a faulty meter from filling the worker's memory.
-const max_line_bytes = 65_536
+pub const max_line_bytes = 65_536
 
 const answer_within = 30s
 

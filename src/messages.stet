@@ -13,6 +13,8 @@ pub type Message =
 
 pub table Refusal | words: Str {
   not_a_message   | "expected request VESSEL LEVEL, level VESSEL LEVEL, cancel VESSEL, tank LITRES, bag LITRES, done FILL LITRES, failed FILL LITRES or ready"
+  cut_off         | "it doesn't end with a newline"
+  too_long        | "it's longer than 64 KB"
   bad_litres      | "litres must be a whole number from 0 to 1000000000"
   unknown_vessel  | "site.json has no such vessel"
   above_capacity  | "that's more than it can hold"

@@ -2,6 +2,7 @@
 // of its own, which hands them to the keeper and waits for the answer.
 import io
 import net
+import streams
 import tasks
 import time
 import server/mailbox
@@ -15,6 +16,8 @@ import ./station { Station }
 
 // Levels fall and hoses warm up without any message, so the keeper also looks this often.
 const tick = 1s
+
+const byte_order_mark = "\u{feff}"
 
 shared port Inbox = mailbox.Mailbox<Message, Refusal?>
 
@@ -102,16 +105,33 @@ fn submit(line: [u8]) -> Refusal? {
 
 // The worker outlasts its input, since levels go on falling.
 fn follow_input() {
-  var number = 0
-  io.each_stdin_line(line => {
-    number += 1
-    if line.trim().is_empty() { return }
-    if submit(line) is some(refusal) {
-      io.print_error("helium: line {number} is refused: {refusal}")
+  var lines = streams.LineReader.new(line_protocol.max_line_bytes)
+  {
+    loop {
+      has_line = lines.next(() => io.read_stdin_chunk()) catch streams.LineTooLong(long) {
+        refuse_line(long.number, :too_long)
+        continue
+      }
+
+      if not has_line { return }
+      if submit_input(lines) is some(refusal) { refuse_line(lines.number, refusal) }
     }
-  }) catch e {
+  } catch e {
     if not tasks.is_canceled() { io.print_error("helium: no more input can be read: {e}") }
   }
+}
+
+fn submit_input(lines: streams.LineReader) -> Refusal? {
+  line = lines.line().strip_prefix(byte_order_mark) else lines.line()
+  if line.trim().is_empty() { return none }
+
+  // As on the socket, `bag 36` may be all that came of `bag 36000` before its writer died.
+  if not lines.line_with_ending().ends_with("\n") { return :cut_off }
+  submit(line)
+}
+
+fn refuse_line(number: Size, refusal: Refusal) {
+  io.print_error("helium: line {number} is refused: {refusal}")
 }
 
 // Each caller has its own task, so a meter that stays connected or stalls holds up nobody else.
