@@ -107,6 +107,28 @@ test "a vessel that's still urgent after all of its order stays, and is filled b
   expect bench.station.waiting.is_empty()
 }
 
+// The order is for 10 L, and by now the magnet is expected to hold 38 L.
+fn filling_an_overdue_magnet() -> Bench {
+  var bench = supplied()
+  bench.tell(["request squid 50"])
+  _ = bench.wait(24h)
+  expect bench.say("bag 0").ends_with("ORDER 1: pump 10 L into squid")
+  bench
+}
+
+test "a vessel that's reported nearly dry during its fill doesn't leave the queue that way" {
+  var bench = filling_an_overdue_magnet()
+  bench.tell(["level squid 5"])
+  expect bench.say("done 1 10").ends_with("ORDER 2: pump 45 L into squid")
+}
+
+test "a level that came during a failed fill raises its alarm" {
+  var bench = filling_an_overdue_magnet()
+  bench.tell(["level squid 5", "failed 1 0"])
+  expect alarms.current(example(), bench.station, bench.now)
+    .has(:vessel("squid", :low, :pump_stopped))
+}
+
 test "a filled vessel leaves the queue up to the moment that the forecast makes it urgent" {
   // The 40 L above its minimum last for 80 hours from the report.
   for (time, staying) in [(76h - 1ms, 0), (76h, 1)] {
