@@ -39,6 +39,15 @@ pub spec fn Request.is_in_danger(self, litres: Int, runs: Runs, now: Moment) -> 
   @runs_low(litres, now, runs.urgent_within.duration().micros())
 }
 
+// Whether the forecast, by either rate, has the vessel at `litres` or less by now.
+pub spec fn Request.is_down_to(self, litres: Int, now: Moment) -> Bool {
+  elapsed = now.micros() - @latest.at.micros()
+  above = (@latest.litres - litres) * 1000 * 1h.micros()
+  above <= 0
+    or @vessel.boil_off_ml_per_hour * elapsed >= above
+    or @measured_ml_per_hour * elapsed >= above
+}
+
 pub spec fn Request.is_after_report(self, was: Request, litres: Int, now: Moment) -> Bool {
   is_new_trend = litres > was.latest.litres or now < was.trend_from.at
   elapsed = now - @trend_from.at

@@ -107,6 +107,11 @@ pub fn Station.apply(edit self, site: Site, message: Message, now: Moment) -> Li
     if (old self).owes(name) and not @owes(name) { (old self).lets_go(name, site, message, now) }
   }
 
+  // Wherever a vessel is in the queue, it isn't thought to hold over a litre more than it reports.
+  claim if succeeds and message is :request(name, litres) | :level(name, litres) and @owes(name) {
+    @expects_at_most(name, litres + 1, now)
+  }
+
   claim @cooling_lost() == (old self).cooling_lost()
 
   // No message starts a fill, or changes the one that's under way.

@@ -12,6 +12,13 @@ spec fn Station.is_at_pump(self, name: Name) -> Bool {
 
 spec fn Station.owes(self, name: Name) -> Bool { @is_waiting(name) or @is_at_pump(name) }
 
+spec fn Station.expects_at_most(self, name: Name, litres: Int, now: Moment) -> Bool {
+  (any request in @waiting { request.name == name and request.is_down_to(litres, now) })
+    or (@pump is :filling(_, fill)
+      and fill.request.name == name
+      and fill.request.is_down_to(litres, now))
+}
+
 spec fn Station.has_each_once(self) -> Bool {
   every at, request in @waiting {
     not @is_at_pump(request.name)
