@@ -29,7 +29,9 @@ SPEC.md is a short brief, so these were decided without the owner.
   those behind it wait too.
 - In a tie for a turn, the first to ask goes first, but one that stays after its fill goes ahead.
 - A vessel is expected to fall at its usual rate, or at the rate measured over an hour or more of
-  its wait if that's faster. Levels of vessels that aren't waiting are accepted and not kept.
+  its wait if that's faster. Levels of vessels that aren't in the queue are accepted and not kept.
+- A level that comes during a vessel's own fill counts only if it's over a litre below the forecast.
+  The whole fill is then added to it, and the vessel waits for the rest.
 - Asking again keeps a request's place. A waiting vessel that's reported full is passed over, and
   isn't dropped, in case its meter is wrong.
 - An alarm is printed when it arises or changes, and again after a restart.

@@ -84,6 +84,21 @@ pub fn Request.report(edit self, reading: Reading) {
   }
 }
 
+// A level that's read during a fill may already hold some of it, and the whole fill is added later.
+// So it only counts if it's bad news: below the forecast by more than rounding could explain.
+pub fn Request.report_during_fill(edit self, reading: Reading) {
+  claim if (old self).is_down_to(reading.litres + 1, reading.at) {
+    self == old self
+  } else {
+    @is_after_report(old self, reading.litres, reading.at)
+  }
+
+  // Both sides are in millilitres times microseconds.
+  fall = i128(@latest.litres - reading.litres - 1) * 1000 * 1h.micros()
+  expected_fall = i128(@ml_per_hour()) * (reading.at.micros() - @latest.at.micros())
+  if fall > max(expected_fall, 0) { @report(reading) }
+}
+
 // Adds a fill that left the vessel short. The reading keeps its time, so that what has boiled off
 // since then still counts.
 pub fn Request.top_up(edit self, litres: Litres) {
@@ -94,11 +109,13 @@ pub fn Request.top_up(edit self, litres: Litres) {
 // Goes by the last report and not by a forecast, so that a fill of this size can't overflow.
 pub fn Request.room(self) -> Litres { max(@vessel.capacity - @latest.litres, 0) }
 
+fn Request.ml_per_hour(self) -> Size { max(@vessel.boil_off_ml_per_hour, @measured_ml_per_hour) }
+
 // Returns when the vessel is expected to reach its minimum, or none if it isn't falling.
 pub fn Request.low_at(self) -> Moment? {
   spare = @latest.litres - @vessel.minimum
   if spare <= 0 { return @latest.at }
-  rate = max(@vessel.boil_off_ml_per_hour, @measured_ml_per_hour)
+  rate = @ml_per_hour()
   if rate == 0 { return none }
   @latest.at + Duration.from_ms(spare * 1000 * ms_per_hour / rate)
 }

@@ -114,9 +114,12 @@ pub fn Station.apply(edit self, site: Site, message: Message, now: Moment) -> Li
 
   claim @cooling_lost() == (old self).cooling_lost()
 
-  // No message starts a fill, or changes the one that's under way.
+  // No message starts a fill, or changes the order that's under way.
   claim if succeeds { result.all(notice => notice is not :order(_)) }
-  claim if @pump is :filling(_, _) { @pump == old @pump }
+  claim if @pump is :filling(run, fill) {
+    old @pump is :filling(same_run, was) and run == same_run and is_same_order(fill, was)
+  }
+
   claim @fill_count == old @fill_count
 
   // Only a confirmation of the fill that's under way is booked, and that ends the fill.
@@ -126,8 +129,8 @@ pub fn Station.apply(edit self, site: Site, message: Message, now: Moment) -> Li
         and fill.number == number
         and @pump is not :filling(_, _)
         and @ledger.total_delivered() == (old @ledger).total_delivered() + litres
-      else =>
-        identical(@ledger, old @ledger) and (old @pump is not :filling(_, _) or @pump == old @pump)
+      else => identical(@ledger, old @ledger)
+        and (old @pump is not :filling(_, _) or @pump is :filling(_, _))
     }
   }
 
@@ -196,6 +199,10 @@ fn Station.report_level(edit self, site: Site, name: Name, reading: Reading) -> 
     @waiting[at].report(reading)
   }
 
+  if edit @pump is :filling(_, fill) and fill.request.name == name {
+    fill.request.report_during_fill(reading)
+  }
+
   []
 }
 
@@ -251,6 +258,8 @@ fn Station.confirm(
   is_urgent = rest.is_urgent(site.runs, now)
   is_far_short = delivered * 10 < fill.litres * 9
   has_failed = not is_done or (is_far_short and is_urgent)
+
+  // An order is also only part of a fill if a lower level has come since it was given.
   is_part_fill = fill.litres < fill.request.room()
   if is_urgent or ((has_failed or is_part_fill) and rest.room() > 0) { @waiting.insert(0, rest) }
 

@@ -122,6 +122,15 @@ test "a vessel that's reported nearly dry during its fill doesn't leave the queu
   expect bench.say("done 1 10").ends_with("ORDER 2: pump 45 L into squid")
 }
 
+test "a level during a fill changes nothing unless it's over a litre below the forecast" {
+  var bench = filling_an_overdue_magnet()
+  before = copy bench.station
+  bench.tell(["level squid {each(37, 38, 49, 60)}"])
+  expect bench.station == before
+  bench.tell(["level squid 36"])
+  expect bench.say("done 1 10").ends_with("ORDER 2: pump 14 L into squid")
+}
+
 test "a level that came during a failed fill raises its alarm" {
   var bench = filling_an_overdue_magnet()
   bench.tell(["level squid 5", "failed 1 0"])

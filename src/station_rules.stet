@@ -73,8 +73,19 @@ spec fn keeps_pump(was: Pump, after: Pump, site: Site, message: Message, now: Mo
     }
     :failed(_, _) => after is :stopped
     :ready => after is :idle
+    :level(name, litres) if was is :filling(_, fill) and fill.request.name == name => after
+        is :filling(_, same)
+      and if fill.request.is_down_to(litres + 1, now) {
+        same.request == fill.request
+      } else {
+        same.request.is_after_report(fill.request, litres, now)
+      }
     :request(_, _) | :level(_, _) | :cancel(_) | :tank(_) | :bag(_) => after == was
   }
+}
+
+spec fn is_same_order(fill: Fill, was: Fill) -> Bool {
+  fill == Fill { ..was, request: fill.request } and fill.request.name == was.request.name
 }
 
 // Every vessel that's waiting or being filled has the group, kind and size that site.json gives it.

@@ -38,6 +38,12 @@ fn Owed.read(edit self, level: Int, now: Moment) {
   }
 }
 
+// Whether a reading is more than a litre below both the last one and the forecast.
+fn Owed.is_bad_news(self, level: Int, now: Moment) -> Bool {
+  minutes = max((now - @read_at) / 1m, 0)
+  (level + 1) * 60_000 < @level * 60_000 - max(@flask.ml_per_hour, @seen_ml_per_hour) * minutes
+}
+
 fn Owed.pour(edit self, litres: Int) {
   @level = min(@level + litres, @flask.capacity)
   (@peak, @peak_at) = (@level, @read_at)
@@ -127,7 +133,10 @@ fn Auditor.take_step(edit self, step: Step) {
       flask = @plant.flasks[slot]
       level = flask.capacity * tenths / 10
       expect @send("level {flask.title} {level}", edit news) == (level <= flask.capacity)
-      if level <= flask.capacity and @is_waiting(flask) { @owed[flask.title].read(level, @now) }
+      if level <= flask.capacity and @owed.has(flask.title) {
+        is_heard = @is_waiting(flask) or @owed[flask.title].is_bad_news(level, @now)
+        if is_heard { @owed[flask.title].read(level, @now) }
+      }
     }
     :cancel(slot) => {
       flask = @plant.flasks[slot]
