@@ -42,6 +42,24 @@ test "a level that rises starts the trend again" {
   expect asked("squid", 30).after(1h, 51).after(3h, 40).low_at() == start + 7h
 }
 
+test "a meter that flickers by a litre doesn't hide a fast fall" {
+  var squid = asked("squid", 50)
+  for (time, litres) in [
+    (30m, 47),
+    (31m, 48),
+    (60m, 45),
+    (90m, 42),
+    (91m, 43),
+    (2h, 40),
+    (150m, 37),
+  ] {
+    squid = squid.after(time, litres)
+  }
+
+  // It loses 5 L an hour, and has 17 L to spare.
+  expect squid.measured_ml_per_hour >= 4000
+}
+
 test "a part fill doesn't forget what has boiled off since the last report" {
   var squid = asked("squid", 21)
   squid.top_up(4)

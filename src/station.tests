@@ -162,6 +162,21 @@ test "a vessel that fell so fast that it's urgent even when full stays until it 
   expect bench.say("bag 0") == "" and bench.station.waiting.size == 1
 }
 
+test "the top-ups of a vessel that fell fast end once it has slowed" {
+  var bench = supplied()
+  bench.tell(["request squid 24"])
+  _ = bench.wait(90m)
+  bench.tell(["request squid 0", "bag 0", "done 1 60"])
+
+  // From here on it loses 2 L an hour, at which a fill lasts for 20 hours.
+  for number in 2..50 {
+    _ = bench.wait(30m)
+    bench.tell(["bag 0", "level squid 59", "done {number} 1"])
+  }
+
+  expect bench.station.fill_count == 3 and bench.station.waiting.is_empty()
+}
+
 test "the hose counts as warm after a late confirmation, or if the clock is set back" {
   var bench = supplied()
   bench.tell(["request squid 20"])
