@@ -1,3 +1,4 @@
+import random
 import ./fixtures { asked, example, start }
 
 fn Request.after(take self, time: Duration, litres: Litres) -> Request {
@@ -58,6 +59,39 @@ test "a meter that flickers by a litre doesn't hide a fast fall" {
 
   // It loses 5 L an hour, and has 17 L to spare.
   expect squid.measured_ml_per_hour >= 4000
+}
+
+type LitresPerHour = Int where 0 <= it <= 40
+type LongestGap = Int where 1 <= it <= 45
+
+// This plays the vessel itself, and knows nothing of how the rate is worked out.
+test "the measured rate finds the true one, whatever fills and flickers come between" (
+  true_rate: LitresPerHour,
+  earlier_rate: LitresPerHour,
+  longest_gap: LongestGap,
+  has_fills: Bool,
+  has_flicker: Bool,
+  seed: u32,
+) {
+  var request = asked("squid", 500), rng = random.new(seed)
+  request.vessel.capacity = 10_000
+  request.measured_ml_per_hour = earlier_rate * 1000
+  var minutes = 0, poured = 0
+  while minutes < 6 * 60 {
+    minutes += 1 + rng.below(longest_gap)
+    flicker = if has_flicker { rng.below(2) } else { 0 }
+    request = request.after(1m * minutes, 500 + poured - true_rate * minutes / 60 + flicker)
+    if has_fills and rng.below(2) == 0 {
+      litres = rng.below(10)
+      request.top_up(litres)
+      poured += litres
+    }
+
+    // Rounding and flicker can each be out by a litre, and a third is left out on purpose.
+    if minutes >= 3 * 60 {
+      expect (true_rate - 3) * 1000 <= request.measured_ml_per_hour <= (true_rate + 1) * 1000
+    }
+  }
 }
 
 test "a part fill doesn't forget what has boiled off since the last report" {
