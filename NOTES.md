@@ -30,6 +30,8 @@ SPEC.md is a short brief, so these were decided without the owner.
 - In a tie for a turn, the first to ask goes first, but one that stays after its fill goes ahead.
 - A vessel is expected to fall at its usual rate, or at the rate measured over an hour or more of
   its wait if that's faster. Levels of vessels that aren't in the queue are accepted and not kept.
+- A fill or a rise in the level begins a new measurement of the rate, but only once the current one
+  has lasted an hour, or if the level is above where that began.
 - A level that comes during a vessel's own fill counts only if it's over a litre below the forecast.
   The whole fill is then added to it, and the vessel waits for the rest.
 - Asking again keeps a request's place. A waiting vessel that's reported full is passed over, and

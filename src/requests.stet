@@ -13,7 +13,7 @@ pub data Request {
   vessel: Vessel,
   asked_at: Moment,
   latest: Reading,
-  trend_from: Reading,  // The first reading since the level last rose.
+  trend_from: Reading,  // Where the measured fall begins, plus any fills since.
   measured_ml_per_hour: Size = 0,
 }
 
@@ -49,7 +49,9 @@ pub spec fn Request.is_down_to(self, litres: Int, now: Moment) -> Bool {
 }
 
 pub spec fn Request.is_after_report(self, was: Request, litres: Int, now: Moment) -> Bool {
-  is_new_trend = litres > was.latest.litres or now < was.trend_from.at
+  is_young = was.latest.at - was.trend_from.at < 1h
+  is_new_trend = now < was.trend_from.at
+    or litres > (if is_young { was.trend_from.litres } else { was.latest.litres })
   elapsed = now - @trend_from.at
   fall = max(@trend_from.litres - litres - 1, 0)
   (@name, @vessel, @asked_at) == (was.name, was.vessel, was.asked_at)
@@ -61,7 +63,11 @@ pub spec fn Request.is_after_report(self, was: Request, litres: Int, now: Moment
 }
 
 pub spec fn Request.is_after_fill(self, was: Request, litres: Int) -> Bool {
-  self == Request { ..was, latest: @latest, trend_from: @latest }
+  fall = was.trend_from.litres - was.latest.litres
+  goes_on = was.latest.at - was.trend_from.at < 1h and 0 <= @latest.litres + fall <= 1_000_000_000
+  keeps_fall = @trend_from.at == was.trend_from.at and @trend_from.litres == @latest.litres + fall
+  self == Request { ..was, latest: @latest, trend_from: @trend_from }
+    and (if goes_on { keeps_fall } else { @trend_from == @latest })
     and @latest.litres == min(was.latest.litres + litres, was.vessel.capacity)
     and @latest.at == was.latest.at
 }
@@ -70,10 +76,15 @@ pub fn Request.new(name: Name, vessel: Vessel, reading: Reading) -> Request {
   Request { name, vessel, asked_at: reading.at, latest: reading, trend_from: reading }
 }
 
+// A fill or a flicker mustn't end a trend before it has given a rate, or frequent ones would keep
+// the rate from ever being measured.
+fn Request.has_measured_trend(self) -> Bool { @latest.at - @trend_from.at >= shortest_trend }
+
 pub fn Request.report(edit self, reading: Reading) {
   claim @is_after_report(old self, reading.litres, reading.at)
 
-  if reading.litres > @latest.litres or reading.at < @trend_from.at { @trend_from = reading }
+  highest = if @has_measured_trend() { @latest.litres } else { @trend_from.litres }
+  if reading.litres > highest or reading.at < @trend_from.at { @trend_from = reading }
   @latest = reading
 
   elapsed = reading.at - @trend_from.at
@@ -102,8 +113,13 @@ pub fn Request.report_during_fill(edit self, reading: Reading) {
 // Adds a fill that left the vessel short. The reading keeps its time, so that what has boiled off
 // since then still counts.
 pub fn Request.top_up(edit self, litres: Litres) {
+  fall = @trend_from.litres - @latest.litres
   @latest.litres = min(@latest.litres + litres, @vessel.capacity)
-  @trend_from = @latest
+  if not @has_measured_trend() and Litres.of(@latest.litres + fall) is some(raised) {
+    @trend_from.litres = raised
+  } else {
+    @trend_from = @latest
+  }
 }
 
 // Goes by the last report and not by a forecast, so that a fill of this size can't overflow.

@@ -30,7 +30,8 @@ fn Owed.new(flask: Flask, place: Int, level: Int, now: Moment) -> Owed {
 }
 
 fn Owed.read(edit self, level: Int, now: Moment) {
-  if level > @level or now < @peak_at { (@peak, @peak_at) = (level, now) }
+  is_rise = level > @peak or (level > @level and @read_at >= @peak_at + 1h)
+  if is_rise or now < @peak_at { (@peak, @peak_at) = (level, now) }
   (@level, @read_at) = (level, now)
   minutes = (now - @peak_at) / 1m
   if minutes >= 60 {
@@ -45,8 +46,10 @@ fn Owed.is_bad_news(self, level: Int, now: Moment) -> Bool {
 }
 
 fn Owed.pour(edit self, litres: Int) {
-  @level = min(@level + litres, @flask.capacity)
-  (@peak, @peak_at) = (@level, @read_at)
+  added = min(litres, @flask.capacity - @level)
+  @level += added
+  @peak += added
+  if @read_at >= @peak_at + 1h { (@peak, @peak_at) = (@level, @read_at) }
 }
 
 fn Owed.low_at(self) -> Moment? {
