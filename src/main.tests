@@ -123,6 +123,43 @@ test "the worker notices a falling level by itself, and raises each alarm once" 
   })
 }
 
+test "an alarm is printed again when it comes back, and after a restart" {
+  at_site(() => {
+    alarm = "ALARM: the bag is full, so stop fill 1 of squid"
+    first = start_worker()
+    enter(first, ["tank 900", "bag 0", "request squid 20", "bag 40000", "bag 39000", "bag 40000"])
+    stop(first)
+    expect announced(first).count(line => line == alarm) == 2
+
+    second = start_worker()
+    wait(2s)
+    expect announced(second).has(alarm)
+  })
+}
+
+test "the worker looks every second" {
+  at_site(() => {
+    process = start_worker()
+    enter(process, ["tank 900", "bag 0", "request squid 20"])
+    wait(1h - 1s)
+    enter(process, ["level dewar-1 50"])  // The seconds count from the last message.
+    wait(1s)
+    expect announced(process).last() == "ALARM: fill 1 of squid still isn't confirmed"
+  })
+}
+
+test "a signal never comes between saving an order and printing it" {
+  at_site(() => {
+    process = start_worker()
+    enter(process, ["tank 900", "bag 0"])
+    process.type_text("request squid 20\n")
+    wait(1ms * each(0..20))
+    stop(process)
+    expect process.stdout().contains("ORDER 1")
+      == run_command("status lab").stdout.contains("fill 1: 40 L")
+  })
+}
+
 test "after a power cut, the queue is kept and the open order isn't given again" {
   at_site(() => {
     enter(start_worker(), ["tank 900", "bag 0", "request dewar-3 10", "request squid 20"])
