@@ -395,6 +395,11 @@ pub fn Station.advance(edit self, site: Site, now: Moment) -> List<Notice> {
       }
   }
 
+  // A part fill is all that can safely be given.
+  claim if was_free and @pump is :filling(_, fill) {
+    (old @supply).allows_no_more(site, fill.request, fill.litres, cooling, now)
+  }
+
   // A batch gets the pump going too, and a warm hose is cooled for nothing less.
   spec has_enough = (old @waiting).size >= site.runs.batch_size
   claim if was_free and has_enough and (old @supply).allows_all(site, old @waiting, cooling, now) {

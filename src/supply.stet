@@ -75,6 +75,20 @@ pub spec fn Supply.allows_whole_fill(
     and @can_recover(site, 0, cooling + flash_of(site, room), now)
 }
 
+// Whether one more litre would be too much for the vessel, the tank or the bag.
+pub spec fn Supply.allows_no_more(
+  self,
+  site: Site,
+  request: Request,
+  litres: Int,
+  cooling: Int,
+  now: Moment,
+) -> Bool {
+  litres == room_in(request)
+    or not @can_spare(site, request.vessel.kind, litres + 1, cooling)
+    or not @can_recover(site, 0, cooling + flash_of(site, litres + 1), now)
+}
+
 // The tank and the bag's reading allow a fill, but the gas of the least that it may get won't fit.
 pub spec fn Supply.lacks_only_bag_room(
   self,
@@ -188,6 +202,7 @@ pub fn Supply.offer(self, site: Site, request: Request, cooling: Litres, now: Mo
     litres == room_in(request) or request.is_urgent_magnet(site.runs, now)
   }
 
+  claim if result is :fill(litres) { @allows_no_more(site, request, litres, cooling, now) }
   claim if result == :held(:no_room_in_bag) { @lacks_only_bag_room(site, request, cooling, now) }
 
   room = request.room()

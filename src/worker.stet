@@ -26,6 +26,14 @@ type Keeper { home: Folder, site: Site, state: Station, raised: Set<Text> = Set(
 
 // Works until it's canceled, or until it can't save or print.
 pub fn run(home: Folder) {
+  // It goes on from the station that was saved, and only once that's safe on the disk.
+  claim before Keeper.work(keeper) {
+    last Folder.read_station returned loaded
+      and identical(keeper.state, loaded)
+      and last Folder.save(_, saved) returned _
+      and identical(saved, loaded)
+  }
+
   plant = home.read_site()
   _lock = home.lock()
   state = home.read_station(plant)
