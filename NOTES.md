@@ -10,7 +10,23 @@ SPEC.md is a short brief, so these were decided without the owner.
   shares for each fill would be as easy to defend.
 - **Should a fill be sized by the forecast?** It goes by the last report, so that it can't overflow.
   A vessel whose report is old then gets less than it could hold, and leaves the queue unless it's
-  still urgent.
+  still urgent. In the example, dewar-1 asks at 90 L, gets 10 L after 50 hours, and leaves half full.
+- **Should a tank reading go stale, as the bag's does?** It never does, so a routine fill is ordered on
+  a reading that's months old, although the tank's own boil-off may have reached the reserve by then.
+  A limit would protect the reserve, and would stop routine fills whenever the tank's meter is silent.
+- **Should `done` be believed when little or nothing went in?** It's taken to mean that the vessel is
+  full, so one that isn't urgent leaves the queue even after `done FILL 0`. It could wait for a level.
+- **Should a sudden fall count for more?** The rate is the average since its measurement began. If
+  nmr-600 is steady at 100 L for 20 hours and then loses 20 L an hour, it's urgent only within the
+  last hour before its minimum. Going by the last hour alone would warn sooner, and cry wolf more.
+- **Should there be a smallest fill?** There's none, so a vessel that's urgent even when full can have
+  a run, and its whole cooling loss, for a single litre. So can an overdue one that's all but full.
+- **Who pays for cooling when the pump never began?** `failed FILL 0` charges the vessel's group the
+  whole loss, since the hose may have been cooled. The pump would need a way to say that it wasn't.
+- **What if the clock is set back a long way?** Forecasts, waits and the alarm for a late fill are
+  put off by as much. A new level mends only the forecast. An alarm could say that the clock is wrong.
+- **Should an idle caller be disconnected?** It isn't, so that meters can stay connected. One that
+  leaks connections can then use up every place, and keep the pump's confirmations out.
 
 ## Rules that must always hold
 1. A routine fill never draws on the reserve that's kept for magnets.
@@ -55,7 +71,8 @@ SPEC.md is a short brief, so these were decided without the owner.
   `failed FILL 0` and `ready`.
 - site.json is read when the worker starts. It's refused if it lacks a vessel that's in the queue, or
   has one whose whole fill wouldn't fit in an empty bag.
-- The worker stops if it can't save or print, and waits while nobody reads its output.
+- The worker stops if it can't save or print, and waits, with no alarms, while nobody reads its output
+  or its errors. A message counts from when it's taken, even if it was sent during such a wait.
 - Anyone who may write to FOLDER/socket may send any message, so limit who can reach the folder.
 - A number of litres is at most a billion. A line is at most 64 KB and has to end with a newline.
   Any other is refused on standard input, and closes the connection on the socket.

@@ -20,8 +20,9 @@ the pump what to fill, and keeps account of each group's use.
     kill $!
 
 The worker prints orders, alarms and other news, each on a line that begins with the time. It takes
-messages from `send`, from its standard input and from any number of callers on FOLDER/socket, all at
-once, and runs until it gets a signal. A caller on the socket gets `ok` or `refused: WHY` for each line.
+messages from `send`, from its standard input and from callers on FOLDER/socket, all at once, and runs
+until it gets a signal. A caller on the socket gets `ok` or `refused: WHY` for each line. About half of
+`ulimit -n` callers can be connected at a time, and any more wait until one leaves.
 
 | Message | Meaning, in whole litres |
 |-|-|
@@ -36,12 +37,12 @@ once, and runs until it gets a signal. A caller on the socket gets `ok` or `refu
 The exit code is 1 if `send` was refused, 3 if it got no answer, and 2 for any other trouble.
 
 ## How it decides
-A run begins when `batch_size` vessels can be filled back to back, or when one that can be filled is
-*due*. That means that it has waited for `longest_wait`, or is *urgent*: expected to fall to its
-`minimum` within `urgent_within`. Urgent magnets go first, then other urgent vessels, then the rest as
-they fall due. Any vessel may join until the hose has been idle for `stays_cold`. The run then ends,
-and its `cooling_loss` is shared among its groups by the litres that they received. Only then does
-that loss show in the report.
+A run begins when `batch_size` vessels can be filled back to back in their turns, or when one that
+can be filled is *due*. That means that it has waited for `longest_wait`, or is *urgent*: expected to
+fall to its `minimum` within `urgent_within`. Urgent magnets go first, then other urgent vessels,
+then the rest as they fall due. Any vessel may join until the hose has been idle for `stays_cold`.
+The run then ends, and its `cooling_loss` is shared among its groups by the litres that they
+received. Only then does that loss show in the report.
 
 [example/site.json](example/site.json) has every setting, and `tmp/main check FOLDER` checks yours.
 
@@ -55,10 +56,12 @@ that loss show in the report.
 
 ## What's proved
 These hold for any site.json and any messages, at any times. The proofs begin at a message that has
-been parsed, and end at what the worker has to announce. They take the readings to be true.
+been parsed, and end at what the worker has to announce. They take the readings and the clock to
+be true.
 
 **The tank and the bag**
-- A routine fill's order, with its flash and any cooling, leaves the reserve in the tank.
+- A routine fill's order, with its flash and any cooling, leaves the reserve in the tank. That goes
+  by the tank's last reading, however old, less the fills since.
 - No fill is ordered unless its gas fits in the bag, by a recent reading, with no pause in force.
 - A reading replaces the figure for the tank or the bag. A confirmation takes its litres, flash and
   cooling from the tank, and adds the gas of the last two to the bag. Nothing else changes them.
@@ -68,16 +71,20 @@ been parsed, and end at what the worker has to announce. They take the readings 
 **The queue**
 - A valid message is accepted, and a refused one changes nothing. A request or a level report only
   changes its own vessel, and never puts it in the queue twice.
+- After a report, a vessel that's waiting or being filled is never thought to hold over a litre more
+  than it said.
 - A vessel is urgent, to within a millisecond, from when its last level and the faster of its usual
   and measured rates say so.
-- An urgent vessel in the queue has an alarm, unless a fill is under way and on time. One that's
+- An urgent vessel that's waiting has an alarm, unless a fill is under way and on time. One that's
   expected to be at its minimum always has one, and so does a fill that's late.
-- A vessel only leaves the queue when it's canceled, or when it has had its fill and is no longer in
-  danger by that forecast. After that, nobody watches its level.
+- A vessel only leaves the queue when it's canceled, or when its fill has ended and it's no longer in
+  danger by that forecast. The pump has then delivered all its room, or said `done` to an order for
+  all of it, however little went in. After that, nobody watches its level.
 
 **Orders**
 - Only a free pump gets an order, and each has the next number. It's for all the room that the vessel
-  had at its last report, less any fills since. Only an urgent magnet's can be for less.
+  had at its last report, less any fills since. Only an urgent magnet's can be for less, and then
+  it's for all that the tank and the bag allow.
 - If the pump is free and an urgent magnet can safely have a litre, an urgent magnet is filled.
 - If the pump is free and a vessel can have its whole fill, an order is given once it's due, or at
   once if the hose is cold. The exception is when a due vessel ahead of it lacks only room in the bag.
@@ -94,12 +101,14 @@ been parsed, and end at what the worker has to announce. They take the readings 
 **Saving**
 - A change is saved before it's announced or answered.
 - What's saved reads back the same, and a restart changes only what site.json says of the vessels.
+  A worker begins from what it read, and saves that before it takes a message.
 
 ## What's only tested
 - An auditor (src/world.tests) plays the laboratories, the meters and the pump, at the example site
   and at generated ones, with a forecast, a planner and books of its own. It's what checks the rest
-  of the order of fills, a batch that's only part of the queue, the size of a part fill, who gets the
-  litres left over from sharing, a run that delivered nothing, and alarms for overdue vessels.
+  of the order of fills, and so who is ahead of whom, a batch that's only part of the queue, who gets
+  the litres left over from sharing, a run that delivered nothing, and alarms for overdue vessels.
+- That the measured rate comes close to a steady true one, through fills and a flickering meter.
 - Reading messages, the status and the reports, the words of each line, and that the running worker
   looks every second and prints each order, share and alarm.
 - That a save lasts: under simulated kills, power cuts and disk faults, no accepted message is lost

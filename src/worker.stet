@@ -142,7 +142,8 @@ fn refuse_line(number: Size, refusal: Refusal) {
   io.print_error("helium: line {number} is refused: {refusal}")
 }
 
-// Each caller has its own task, so a meter that stays connected or stalls holds up nobody else.
+// Each caller has its own task, so a meter that stays connected or stalls holds up nobody else. The
+// pool's default size leaves file descriptors spare for saving.
 fn serve(listener: net.Conn) {
   tasks.workers(
     () => listener.next_client(),
