@@ -71,8 +71,8 @@ be true.
 **The queue**
 - A valid message is accepted, and a refused one changes nothing. A request or a level report only
   changes its own vessel, and never puts it in the queue twice.
-- After a report, a vessel that's waiting or being filled is never thought to hold over a litre more
-  than it said.
+- When a vessel that's waiting or being filled reports its level, its forecast for that moment is
+  left at most a litre above what it said.
 - A vessel is urgent, to within a millisecond, from when its last level and the faster of its usual
   and measured rates say so.
 - An urgent vessel that's waiting has an alarm, unless a fill is under way and on time. One that's

@@ -73,13 +73,14 @@ spec fn keeps_pump(was: Pump, after: Pump, site: Site, message: Message, now: Mo
     }
     :failed(_, _) => after is :stopped
     :ready => after is :idle
-    :level(name, litres) if was is :filling(_, fill) and fill.request.name == name => after
-        is :filling(_, same)
-      and if fill.request.is_down_to(litres + 1, now) {
+    :level(name, litres) if was is :filling(_, fill) and fill.request.name == name => {
+      :filling(_, same) = after else return false
+      if fill.request.is_down_to(litres + 1, now) {
         same.request == fill.request
       } else {
         same.request.is_after_report(fill.request, litres, now)
       }
+    }
     :request(_, _) | :level(_, _) | :cancel(_) | :tank(_) | :bag(_) => after == was
   }
 }
