@@ -25,6 +25,10 @@ fn Bench.wait(edit self, time: Duration) -> Text {
   @station.advance(example(), @now).map(notice => "{notice}").join("; ")
 }
 
+fn Bench.raised(self) -> List<Text> {
+  alarms.current(example(), @station, @now).map(alarm => "{alarm}")
+}
+
 test "three requests make one run, whose groups share its cooling loss" {
   var bench = supplied()
   expect bench.say("request dewar-3 10") == "dewar-3 is waiting for 40 L"
@@ -90,6 +94,24 @@ test "a fill that's done far short of its order has failed, if its vessel is sti
   expect bench.say("ready").ends_with("ORDER 2: pump 38 L into squid")
   expect bench.say("done 2 1") == "fill 2 is done: 1 of 38 L went into squid"
   expect bench.station.waiting.is_empty()
+}
+
+// The order is for 72 L, and the magnet turns urgent in another four hours.
+fn after_a_day_and(confirmation: Str) -> Bench {
+  var bench = supplied(tank: 900)
+  bench.tell(["request nmr-600 48"])
+  _ = bench.wait(24h)
+  expect bench.say("bag 0").ends_with("ORDER 1: pump 72 L into nmr-600")
+  expect not bench.say(confirmation).contains("ORDER")
+  bench
+}
+
+const short_fill_note = "it got a short fill, so request it again or cancel"
+
+test "a magnet that got nothing stays in the queue, with an alarm" {
+  bench = after_a_day_and("done 1 0")
+  expect bench.station.waiting.size == 1 and bench.station.pump is :resting(_, _)
+  expect bench.raised() == ["ALARM: nmr-600 is overdue, but {short_fill_note}"]
 }
 
 test "a vessel that's still urgent after all of its order stays, and is filled by its next level" {
