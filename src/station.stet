@@ -107,6 +107,13 @@ pub fn Station.apply(edit self, site: Site, message: Message, now: Moment) -> Li
     if (old self).owes(name) and not @owes(name) { (old self).lets_go(name, site, message, now) }
   }
 
+  // However its fill ends, a vessel that got under nine tenths of its order is still waiting.
+  claim if succeeds
+      and message is :done(_, litres) | :failed(_, litres)
+      and old @pump is :filling(_, fill) {
+    litres * 10 >= fill.litres * 9 or @is_waiting(fill.request.name)
+  }
+
   // Wherever a vessel is in the queue, it isn't thought to hold over a litre more than it reports.
   claim if succeeds and message is :request(name, litres) | :level(name, litres) and @owes(name) {
     @expects_at_most(name, litres + 1, now)
