@@ -2,6 +2,8 @@
 
 ## Open questions
 SPEC.md is a short brief, so these were decided without the owner.
+- **Does a held vessel keep its note while it's urgent?** It doesn't, since it's then "treated like
+  any urgent vessel". Its note and alarm say what really keeps it from its fill, such as the bag.
 - **May a magnet draw on the reserve before it's urgent?** It may. The other reading keeps the
   reserve for emergencies, and would make magnets wait until they have one.
 - **Who wins when a magnet is about to run dry and the bag has no room?** The bag. The worker raises
@@ -14,8 +16,6 @@ SPEC.md is a short brief, so these were decided without the owner.
 - **Should a tank reading go stale, as the bag's does?** It never does, so a routine fill is ordered on
   a reading that's months old, although the tank's own boil-off may have reached the reserve by then.
   A limit would protect the reserve, and would stop routine fills whenever the tank's meter is silent.
-- **Should `done` be believed when little or nothing went in?** It's taken to mean that the vessel is
-  full, so one that isn't urgent leaves the queue even after `done FILL 0`. It could wait for a level.
 - **Should a sudden fall count for more?** The rate is the average since its measurement began. If
   nmr-600 is steady at 100 L for 20 hours and then loses 20 L an hour, it's urgent only within the
   last hour before its minimum. Going by the last hour alone would warn sooner, and cry wolf more.
@@ -37,6 +37,7 @@ SPEC.md is a short brief, so these were decided without the owner.
 5. Every litre that the pump confirms is booked once, to the group that owns the vessel.
 6. The pump has one order at a time, and is never given the same order twice.
 7. What the worker has accepted is never lost, even if the power fails.
+8. My vessel never leaves the queue with under nine tenths of its order, unless it's canceled.
 
 ## Other rules
 - A fill is for all the room in the vessel at its last report. Only an urgent magnet gets a part
@@ -59,7 +60,10 @@ SPEC.md is a short brief, so these were decided without the owner.
 - A bag reading from later than now, as after the clock is set back, counts as stale.
 - What the pump confirms is booked even if it's more than was ordered, up to the vessel's capacity.
   Flash is booked as expected, rounded up, since nothing measures it.
-- A `done` for under nine tenths of the order counts as `failed` if the vessel is still urgent.
+- A `done` for under nine tenths of the order counts as `failed` if the vessel is still urgent, and
+  then it isn't held. Otherwise the fill is booked and the run goes on.
+- A held vessel's note comes ahead of any other. Its alarm names its stage, even if that's `waiting`.
+  If it turns urgent, and a level then shows that it isn't, it's held again.
 - A vessel that's still urgent after its fill stays in the queue. If its last report and the fill
   leave no room, an alarm asks for its level. One that falls so fast that it's urgent even when full
   is topped up at each lower report, until it slows or is canceled.

@@ -44,6 +44,10 @@ then the rest as they fall due. Any vessel may join until the hose has been idle
 The run then ends, and its `cooling_loss` is shared among its groups by the litres that they
 received. Only then does that loss show in the report.
 
+After a `done` for under nine tenths of its order, a vessel stays in the queue. It may really be
+full, so unless it's urgent it's *held*: it has an alarm, gets no order, counts toward no batch and
+holds up nobody. A `request`, a `cancel` or its next fill ends the hold, and a `level` doesn't.
+
 [example/site.json](example/site.json) has every setting, and `tmp/main check FOLDER` checks yours.
 
 | Setting | Meaning |
@@ -76,10 +80,12 @@ be true.
 - A vessel is urgent, to within a millisecond, from when its last level and the faster of its usual
   and measured rates say so.
 - An urgent vessel that's waiting has an alarm, unless a fill is under way and on time. One that's
-  expected to be at its minimum always has one, and so does a fill that's late.
+  expected to be at its minimum always has one, and so do one that's held and a fill that's late.
 - A vessel only leaves the queue when it's canceled, or when its fill has ended and it's no longer in
   danger by that forecast. The pump has then delivered all its room, or said `done` to an order for
-  all of it, however little went in. After that, nobody watches its level.
+  all of it. Either way it got at least nine tenths of its order. After that, nobody watches its level.
+- A `done` for less holds the vessel if it isn't urgent. Only a request, a cancel or its next fill
+  ends that, and until then it gets no order unless it's urgent.
 
 **Orders**
 - Only a free pump gets an order, and each has the next number. It's for all the room that the vessel
@@ -88,9 +94,11 @@ be true.
 - If the pump is free and an urgent magnet can safely have a litre, an urgent magnet is filled.
 - If the pump is free and a vessel can have its whole fill, an order is given once it's due, or at
   once if the hose is cold. The exception is when a due vessel ahead of it lacks only room in the bag.
+  A held vessel can't have a fill, and is never that exception.
   If it's due or urgent, the vessel that's filled is too.
 - A run begins if `batch_size` vessels are waiting, and the whole queue could be filled without
-  reaching the reserve or `pause_at`. None begins for fewer, unless its first vessel is due.
+  reaching the reserve or `pause_at`. None begins for fewer, not counting those that are held,
+  unless its first vessel is due.
 
 **The books**
 - Only a confirmation of the open order adds to the litres delivered, and it ends the fill. Just

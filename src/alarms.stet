@@ -48,7 +48,7 @@ pub fn obstacle(site: Site, state: Station, request: Request, now: Moment) -> Ob
 
 fn vessel_alarm(site: Site, state: Station, request: Request, now: Moment) -> Alarm? {
   stage = request.stage(site.runs, now)
-  if stage is :waiting { return none }
+  if stage is :waiting and not request.is_on_hold(site.runs, now) { return none }
   cause = obstacle(site, state, request, now)
 
   // Waiting for the fills ahead is normal, unless the vessel is already low.
@@ -85,6 +85,15 @@ pub fn current(site: Site, state: Station, now: Moment) -> List<Alarm> {
   claim every request in state.waiting {
     if request.runs_low(request.latest.litres, now, 0) {
       any alarm in result { alarm is :vessel(name, :low, _) and name == request.name }
+    }
+  }
+
+  // Nor about one that's on hold, which only a person can help before it's urgent.
+  claim every request in state.waiting {
+    if request.is_on_hold(site.runs, now) {
+      any alarm in result {
+        alarm is :vessel(name, _, :supply(:short_fill)) and name == request.name
+      }
     }
   }
 

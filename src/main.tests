@@ -174,6 +174,20 @@ test "after a power cut, the queue is kept and the open order isn't given again"
   })
 }
 
+test "the hold after a short fill survives a restart" {
+  at_site(() => {
+    note = "it got a short fill, so request it again or cancel"
+    enter(start_worker(), ["tank 900", "bag 0", "request squid 20", "done 1 20"])
+    power_loss()
+    process = start_worker()
+    enter(process, ["bag 0"])
+    expect announced(process) == ["ALARM: squid is waiting, but {note}"]
+    expect run_command("status lab").stdout.contains("waiting  {note}\n")
+    enter(process, ["request squid 40"])
+    expect announced(process).last() == "ORDER 2: pump 20 L into squid"
+  })
+}
+
 test "a waiting vessel follows an edit of site.json, and can't be removed from it" {
   at_site(() => {
     first = start_worker()

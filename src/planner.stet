@@ -28,6 +28,10 @@ pub spec fn is_behind_bag_wait(
   }
 }
 
+pub spec fn count_not_on_hold(site: Site, waiting: [Request], now: Moment) -> Int {
+  waiting.count(request => not request.is_on_hold(site.runs, now))
+}
+
 // A cold hose costs nothing to use, so any vessel may have it. A warm one is only cooled for a
 // vessel that's due, or for a whole batch.
 pub fn choose(site: Site, supply: Supply, waiting: [Request], hose: Hose, now: Moment) -> Choice? {
@@ -65,7 +69,9 @@ pub fn choose(site: Site, supply: Supply, waiting: [Request], hose: Hose, now: M
   spec has_enough = waiting.size >= site.runs.batch_size
   claim if has_enough and supply.allows_all(site, waiting, cooling, now) { result is not none }
   claim if result is some(choice) {
-    hose is :cold or has_enough or waiting[choice.position].is_due(site.runs, now)
+    hose is :cold
+      or count_not_on_hold(site, waiting, now) >= site.runs.batch_size
+      or waiting[choice.position].is_due(site.runs, now)
   }
 
   choice = next_in_turn(site, supply, waiting, hose.cooling(site), now) else return none
@@ -107,7 +113,10 @@ fn next_in_turn(
 
 // Whether enough vessels could be filled back to back, even if the bag didn't drain meanwhile.
 fn has_batch(site: Site, supply: Supply, waiting: [Request], now: Moment) -> Bool {
-  claim if result { waiting.size >= site.runs.batch_size }
+  claim if result {
+    count_not_on_hold(site, waiting, now) >= site.runs.batch_size
+  }
+
   claim if waiting.size >= site.runs.batch_size
       and supply.allows_all(site, waiting, site.transfer.cooling_loss, now) {
     result
@@ -116,7 +125,7 @@ fn has_batch(site: Site, supply: Supply, waiting: [Request], now: Moment) -> Boo
   var left = copy supply, hose = Hose.warm, count = 0
   line = requests.in_order(waiting, site.runs, now)
   for at, request in line {
-    invariant count <= at and count < site.runs.batch_size
+    invariant count <= count_not_on_hold(site, line[..at], now) and count < site.runs.batch_size
     invariant if supply.allows_all(site, waiting, site.transfer.cooling_loss, now) {
       count == at and left.allows_all(site, line[at..], hose.cooling(site), now)
     }

@@ -15,6 +15,7 @@ pub data Request {
   latest: Reading,
   trend_from: Reading,  // Where the measured fall begins, plus any fills since.
   measured_ml_per_hour: Size = 0,
+  got_short_fill: Bool = false,  // Its last fill was done far short, and it hasn't asked again.
 }
 
 // A request is due from `overdue` on, and is then worth a run of its own.
@@ -55,6 +56,7 @@ pub spec fn Request.is_after_report(self, was: Request, litres: Int, now: Moment
   elapsed = now - @trend_from.at
   fall = max(@trend_from.litres - litres - 1, 0)
   (@name, @vessel, @asked_at) == (was.name, was.vessel, was.asked_at)
+    and @got_short_fill == was.got_short_fill
     and @latest.litres == litres
     and @latest.at == now
     and @trend_from == (if is_new_trend { @latest } else { was.trend_from })
@@ -161,6 +163,17 @@ pub fn Request.is_urgent_magnet(self, runs: Runs, now: Moment) -> Bool {
   claim if result { @vessel.kind is :magnet and @is_urgent(runs, now) }
 
   @vessel.kind is :magnet and @is_urgent(runs, now)
+}
+
+// A vessel that got a short fill may really be full, so only urgency is worth another try.
+pub fn Request.is_on_hold(self, runs: Runs, now: Moment) -> Bool {
+  claim if result {
+    @got_short_fill and not @is_in_danger(@latest.litres, runs, now)
+  }
+
+  claim if @got_short_fill { result != @is_urgent(runs, now) }
+
+  @got_short_fill and not @is_urgent(runs, now)
 }
 
 // Returns when the vessel turns urgent or has waited for as long as it should, whichever is first.

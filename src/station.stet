@@ -185,14 +185,18 @@ fn measured_vessel(site: Site, name: Name, reading: Reading) -> site.Vessel {
   vessel
 }
 
-// Asking again only reports the level, so it's safe to repeat a request that got no answer.
+// Asking again only reports the level and ends any hold, so it's safe to repeat a request that got
+// no answer.
 fn Station.request(edit self, site: Site, name: Name, reading: Reading) -> List<Notice> {
   vessel = measured_vessel(site, name, reading)
   if @is_filling(name) { fail Refusal.being_filled }
   if reading.litres == vessel.capacity { fail Refusal.already_full }
 
   match @waiting.find_where(request => request.name == name) {
-    some(at) => @waiting[at].report(reading)
+    some(at) => {
+      @waiting[at].got_short_fill = false
+      @waiting[at].report(reading)
+    }
     none => @waiting.push(Request.new(name, vessel, reading))
   }
 
@@ -265,10 +269,13 @@ fn Station.confirm(
   is_urgent = rest.is_urgent(site.runs, now)
   is_far_short = delivered * 10 < fill.litres * 9
   has_failed = not is_done or (is_far_short and is_urgent)
+  rest.got_short_fill = is_far_short and not has_failed
 
   // An order is also only part of a fill if a lower level has come since it was given.
   is_part_fill = fill.litres < fill.request.room()
-  if is_urgent or ((has_failed or is_part_fill) and rest.room() > 0) { @waiting.insert(0, rest) }
+  if is_urgent or is_far_short or ((has_failed or is_part_fill) and rest.room() > 0) {
+    @waiting.insert(0, rest)
+  }
 
   if has_failed {
     @pump = :stopped
@@ -350,6 +357,11 @@ pub fn Station.advance(edit self, site: Site, now: Moment) -> List<Notice> {
       and fill.number == @fill_count == old @fill_count + 1
   }
 
+  // A vessel that got a short fill gets no other unless it's urgent.
+  claim if was_free and @pump is :filling(_, fill) {
+    not fill.request.got_short_fill or fill.request.is_urgent(site.runs, now)
+  }
+
   // No cooling loss is dropped or charged twice.
   claim @cooling_lost()
     == (old self).cooling_lost() + if was_free and @pump is :filling(_, _) { cooling } else { 0 }
@@ -414,7 +426,9 @@ pub fn Station.advance(edit self, site: Site, now: Moment) -> List<Notice> {
   }
 
   claim if was_free and @pump is :filling(_, fill) {
-    was_cold or has_enough or fill.request.is_due(site.runs, now)
+    was_cold
+      or planner.count_not_on_hold(site, old @waiting, now) >= site.runs.batch_size
+      or fill.request.is_due(site.runs, now)
   }
 
   var notices = List<Notice>()

@@ -145,9 +145,10 @@ spec fn keeps_queue(
   match message {
     :request(name, litres) | :level(name, litres)
       if was.is_waiting(name) => any at, request in line {
+        got_short_fill = request.got_short_fill and message is :level(_, _)
         request.name == name
           and after.size == line.size
-          and after[at].is_after_report(request, litres, now)
+          and after[at].is_after_report(Request { ..request, got_short_fill }, litres, now)
           and after == line.with_item_at(at, after[at])
       }
     :request(name, litres) => {
@@ -156,11 +157,15 @@ spec fn keeps_queue(
       after == line + [Request { name, vessel, asked_at: now, latest, trend_from: latest }]
     }
     :cancel(name) => any at, request in line { request.name == name and after == line.without(at) }
-    :done(_, litres) | :failed(_, litres) => after == line
-      or (was.pump is :filling(_, fill)
-        and after.size > 0
-        and after[0].is_after_fill(fill.request, litres)
-        and after[1..] == line)
+    :done(_, litres) | :failed(_, litres) => {
+      if after == line { return true }
+      :filling(_, fill) = was.pump else return false
+      rest = after.first() else return false
+      got_short_fill = message is :done(_, _)
+        and litres * 10 < fill.litres * 9
+        and not rest.is_urgent(site.runs, now)
+      rest.is_after_fill(Request { ..fill.request, got_short_fill }, litres) and after[1..] == line
+    }
     :level(_, _) | :tank(_) | :bag(_) | :ready => after == line
   }
 }

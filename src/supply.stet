@@ -10,6 +10,7 @@ pub data Supply { tank: Litres? = none, bag: BagLevel? = none }
 
 // Why a vessel can't be filled now.
 pub table Hold    | words: Str {
+  short_fill      | "it got a short fill, so request it again or cancel"
   vessel_full     | "it's reported full, so cancel its request or correct its level"
   level_too_old   | "its last level leaves no room, so send a new one or cancel"
   no_tank_reading | "the tank has no reading"
@@ -71,6 +72,7 @@ pub spec fn Supply.allows_whole_fill(
 ) -> Bool {
   room = room_in(request)
   room > 0
+    and not request.is_on_hold(site.runs, now)
     and @can_spare(site, request.vessel.kind, room, cooling)
     and @can_recover(site, 0, cooling + flash_of(site, room), now)
 }
@@ -99,6 +101,7 @@ pub spec fn Supply.lacks_only_bag_room(
 ) -> Bool {
   least = if request.is_urgent_magnet(site.runs, now) { 1 } else { room_in(request) }
   room_in(request) > 0
+    and not request.is_on_hold(site.runs, now)
     and @can_spare(site, request.vessel.kind, least, cooling)
     and @can_recover(site, 0, 0, now)
     and not @can_recover(site, 0, cooling + flash_of(site, least), now)
@@ -114,7 +117,9 @@ pub spec fn Supply.allows_all(
   now: Moment,
 ) -> Bool {
   boiled = cooling + waiting.sum(request => flash_of(site, room_in(request)))
-  (every request in waiting { room_in(request) > 0 })
+  (every request in waiting {
+    room_in(request) > 0 and not request.is_on_hold(site.runs, now)
+  })
     and @can_spare(site, :routine, 0, boiled + waiting.sum(request => room_in(request)))
     and @can_recover(site, 0, 0, now)
     and @bag is some(bag)
@@ -204,7 +209,9 @@ pub fn Supply.offer(self, site: Site, request: Request, cooling: Litres, now: Mo
 
   claim if result is :fill(litres) { @allows_no_more(site, request, litres, cooling, now) }
   claim if result == :held(:no_room_in_bag) { @lacks_only_bag_room(site, request, cooling, now) }
+  claim (result == :held(:short_fill)) == request.is_on_hold(site.runs, now)
 
+  if request.is_on_hold(site.runs, now) { return :held(:short_fill) }
   room = request.room()
   if room == 0 {
     return :held(if request.is_urgent(site.runs, now) { :level_too_old } else { :vessel_full })

@@ -23,6 +23,7 @@ type Owed {
   peak: Int,
   peak_at: Moment,
   seen_ml_per_hour: Int = 0,
+  was_short: Bool = false,
 }
 
 fn Owed.new(flask: Flask, place: Int, level: Int, now: Moment) -> Owed {
@@ -113,6 +114,8 @@ type Auditor {
 
 fn Auditor.is_urgent(self, owed: Owed) -> Bool { owed.is_low(@now + @plant.urgent_within) }
 
+fn Auditor.is_held(self, owed: Owed) -> Bool { owed.was_short and not @is_urgent(owed) }
+
 // Returns whether the message was accepted.
 fn Auditor.send(edit self, line: Str, edit news: List<Notice>) -> Bool {
   news.append(@state.apply(@site, messages.parse(line), @now) catch _ { return false })
@@ -130,6 +133,7 @@ fn Auditor.take_step(edit self, step: Step) {
       expect @send("request {flask.title} {level}", edit news) == is_fair
       if is_fair {
         @owed.get_or_insert(flask.title, Owed(flask, @step_count, level, @now)).read(level, @now)
+        @owed[flask.title].was_short = false
       }
     }
     :level(slot, tenths) => {
@@ -205,6 +209,7 @@ fn Auditor.possible_orders(self) -> List<Order> {
   var cooling = if @cold_since is none { @plant.cooling_loss } else { 0 }
   for owed in @owed.values().sorted_by(each => @turn(each)) {
     if bag >= @plant.pause_at { break }
+    if @is_held(owed) { continue }
     room = owed.flask.capacity - owed.level
     kept = if owed.flask.is_magnet { 0 } else { @plant.reserve }
     var is_in_tank = false, largest = 0
@@ -256,6 +261,8 @@ fn Auditor.confirm(edit self, says_done: Bool, tenths: Int, edit news: List<Noti
   expect (news[0] is :done(_, _)) == is_done
   @is_stopped = not is_done
   @owed[flask.title].place = -@step_count
+  is_short = litres * 10 < order.litres * 9
+  @owed[flask.title].was_short = is_done and is_short
 
   boiled = @plant.flash(litres) + @cooling
   @tank = max(@tank - litres - boiled, 0)
@@ -269,7 +276,7 @@ fn Auditor.confirm(edit self, says_done: Bool, tenths: Int, edit news: List<Noti
 
   is_served =
     level + litres >= flask.capacity or (is_done and level + order.litres == flask.capacity)
-  if is_served and not is_urgent { _ = @owed.swap_remove(flask.title) }
+  if is_served and not is_urgent and not is_short { _ = @owed.swap_remove(flask.title) }
 }
 
 fn Auditor.hear(edit self, notice: Notice) {
@@ -347,14 +354,18 @@ fn Auditor.check_books(self) {
       "at or below"
     } else if @is_urgent(owed) {
       "urgent"
-    } else {
+    } else if @is_due(owed) {
       "overdue"
+    } else {
+      "waiting"
     }
 
     if owed.is_low(@now) or (@is_due(owed) and not is_pump_working) { expect alarm is not none }
     if alarm is some(line) {
-      expect @is_due(owed) and line.contains("{flask.title} is {stage}")
+      expect (@is_due(owed) or @is_held(owed)) and line.contains("{flask.title} is {stage}")
     }
+
+    expect @is_held(owed) == (alarm is some(line) and line.contains("it got a short fill"))
   }
 
   expect raised.any(line => line.contains("still isn't confirmed"))
