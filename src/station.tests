@@ -71,6 +71,15 @@ test "a nearly full bag pauses the run, which goes on when the bag has drained" 
   expect bench.say("bag 24000") == "resumed: the bag has room again; ORDER 2: pump 1 L into dewar-3"
 }
 
+test "a routine vessel waits, with an alarm, if the tank's reading is months old" {
+  var bench = supplied(tank: 410)
+  _ = bench.wait(24h * 90)
+  bench.tell(["bag 0"])
+  expect bench.say("request dewar-1 14") == "dewar-1 is waiting for 86 L"
+  expect bench.raised() == ["ALARM: dewar-1 is urgent, but the tank has no recent reading"]
+  expect bench.say("tank 410").ends_with("ORDER 1: pump 86 L into dewar-1")
+}
+
 test "a magnet that got part of a fill waits for the rest" {
   var bench = supplied(tank: 29)
   expect bench.say("request nmr-600 40").ends_with("ORDER 1: pump 20 L into nmr-600")
