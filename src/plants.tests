@@ -14,6 +14,7 @@ pub data Flask {
 
 pub data Plant {
   reserve: Int = 300,
+  tank_reading_lasts: Duration = 24h,
   bag_capacity: Int = 40_000,
   pause_at: Int = 36_000,
   resume_at: Int = 24_000,

@@ -98,6 +98,7 @@ type Auditor {
   now: Moment = start,
   step_count: Int = 0,
   tank: Int = 0,
+  tank_read_at: Moment = start,
   bag: Int = 0,
   bag_read_at: Moment = start,
   is_paused: Bool = false,
@@ -113,6 +114,10 @@ type Auditor {
 }
 
 fn Auditor.is_urgent(self, owed: Owed) -> Bool { owed.is_low(@now + @plant.urgent_within) }
+
+fn Auditor.is_tank_known(self) -> Bool {
+  @tank_read_at <= @now <= @tank_read_at + @plant.tank_reading_lasts
+}
 
 fn Auditor.is_held(self, owed: Owed) -> Bool { owed.was_short and not @is_urgent(owed) }
 
@@ -152,7 +157,7 @@ fn Auditor.take_step(edit self, step: Step) {
     }
     :tank(litres) => {
       expect @send("tank {litres}", edit news)
-      @tank = litres
+      (@tank, @tank_read_at) = (litres, @now)
     }
     :bag(fortieths) => {
       (@bag, @bag_read_at) = (@plant.bag_capacity * fortieths / 40, @now)
@@ -287,6 +292,7 @@ fn Auditor.hear(edit self, notice: Notice) {
     @cooling = if @cold_since is none { @plant.cooling_loss } else { 0 }
     gas = @plant.flash(order.litres) + @cooling
     expect @tank - order.litres - gas >= if flask.is_magnet { 0 } else { @plant.reserve }
+    expect flask.is_magnet or @is_tank_known()
     expect @bag + gas * 750 <= @plant.bag_capacity and @bag < @plant.pause_at and not @is_paused
     expect @bag_read_at <= @now <= @bag_read_at + @plant.reading_lasts
     owed = @owed[flask.title]
