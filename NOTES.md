@@ -13,9 +13,6 @@ SPEC.md is a short brief, so these were decided without the owner.
 - **Should a fill be sized by the forecast?** It goes by the last report, so that it can't overflow.
   A vessel whose report is old then gets less than it could hold, and leaves the queue unless it's
   still urgent. In the example, dewar-1 asks at 90 L, gets 10 L after 50 hours, and leaves half full.
-- **Should a tank reading go stale, as the bag's does?** It never does, so a routine fill is ordered on
-  a reading that's months old, although the tank's own boil-off may have reached the reserve by then.
-  A limit would protect the reserve, and would stop routine fills whenever the tank's meter is silent.
 - **Should a sudden fall count for more?** The rate is the average since its measurement began. If
   nmr-600 is steady at 100 L for 20 hours and then loses 20 L an hour, it's urgent only within the
   last hour before its minimum. Going by the last hour alone would warn sooner, and cry wolf more.
@@ -38,6 +35,7 @@ SPEC.md is a short brief, so these were decided without the owner.
 6. The pump has one order at a time, and is never given the same order twice.
 7. What the worker has accepted is never lost, even if the power fails.
 8. My vessel never leaves the queue with under nine tenths of its order, unless it's canceled.
+9. No routine fill is ordered on a stale tank reading.
 
 ## Other rules
 - A fill is for all the room in the vessel at its last report. Only an urgent magnet gets a part
@@ -57,7 +55,10 @@ SPEC.md is a short brief, so these were decided without the owner.
 - A pause doesn't stop the fill that's under way. If the bag reaches its capacity, an alarm says to.
 - Each confirmation is taken off the tank and added to the bag until their next readings, even if a
   reading came during the fill. The tank's own boil-off only shows in its readings.
-- A bag reading from later than now, as after the clock is set back, counts as stale.
+- A reading of the tank or the bag from later than now, as after the clock is set back, is stale. So
+  is a tank figure that was saved with no time. Only a `tank` message renews the tank's.
+- The note `the tank has no recent reading` comes ahead of those on the reserve and the bag. While a
+  reading is stale, the status's tank line ends in `, reading too old`.
 - What the pump confirms is booked even if it's more than was ordered, up to the vessel's capacity.
   Flash is booked as expected, rounded up, since nothing measures it.
 - A `done` for under nine tenths of the order counts as `failed` if the vessel is still urgent, and

@@ -48,13 +48,15 @@ After a `done` for under nine tenths of its order, a vessel stays in the queue. 
 full, so unless it's urgent it's *held*: it has an alarm, gets no order, counts toward no batch and
 holds up nobody. A `request`, a `cancel` or its next fill ends the hold, and a `level` doesn't.
 
-[example/site.json](example/site.json) has every setting, and `tmp/main check FOLDER` checks yours.
+[example/site.json](example/site.json) has every setting that's required, and
+`tmp/main check FOLDER` checks yours.
 
 | Setting | Meaning |
 |-|-|
 | `reserve` | The litres in the tank that only a vessel of kind `magnet` may draw on |
 | `pause_at`, `resume_at` | No fill starts from a bag reading of `pause_at` until one of `resume_at` |
-| `reading_lasts` | No fill starts on a bag reading that's older than this |
+| The bag's `reading_lasts` | No fill starts on a bag reading that's older than this |
+| The tank's `reading_lasts` | On an older tank reading, routine vessels are passed over, even urgent ones, and magnets are filled by the old figure. It's `24h` if it's left out |
 | `flash_percent` | What a fill boils off, on top of what it delivers. Each litre makes 750 L of gas |
 | `longest_fill` | How long an order may go unconfirmed before there's an alarm |
 
@@ -65,10 +67,11 @@ be true.
 
 **The tank and the bag**
 - A routine fill's order, with its flash and any cooling, leaves the reserve in the tank. That goes
-  by the tank's last reading, however old, less the fills since.
+  by the tank's last reading, less the fills since. None is ordered if that reading is stale.
 - No fill is ordered unless its gas fits in the bag, by a recent reading, with no pause in force.
 - A reading replaces the figure for the tank or the bag. A confirmation takes its litres, flash and
-  cooling from the tank, and adds the gas of the last two to the bag. Nothing else changes them.
+  cooling from the tank, and adds the gas of the last two to the bag. Nothing else changes them, and
+  only a reading renews one.
 - Cooling is only left out of an order within `stays_cold` of a fill that was done on time.
 - Each waiting vessel has the group, kind and size that site.json gave it when the worker started.
 
@@ -94,7 +97,8 @@ be true.
 - If the pump is free and an urgent magnet can safely have a litre, an urgent magnet is filled.
 - If the pump is free and a vessel can have its whole fill, an order is given once it's due, or at
   once if the hose is cold. The exception is when a due vessel ahead of it lacks only room in the bag.
-  A held vessel can't have a fill, and is never that exception.
+  A held vessel, or a routine one on a stale tank reading, can't have a fill and is never that
+  exception.
   If it's due or urgent, the vessel that's filled is too.
 - A run begins if `batch_size` vessels are waiting, and the whole queue could be filled without
   reaching the reserve or `pause_at`. None begins for fewer, not counting those that are held,

@@ -16,9 +16,12 @@ fn alarms_after(lines: [Str], time: Duration = 0s) -> List<Text> {
 test "a vessel that can't be filled has an alarm once it's due, which changes as it gets worse" {
   lines = ["tank 300", "bag 0", "request dewar-1 50"]
   expect alarms_after(lines, 23h).is_empty()
-  for (time, stage) in [(24h, "overdue"), (36h, "urgent"), (40h, "at or below its minimum")] {
-    expect alarms_after(lines, time)
-      == ["dewar-1 is {stage}, but its fill would draw on the reserve"]
+  for (time, stage, cause) in [
+    (24h, "overdue", "its fill would draw on the reserve"),
+    (36h, "urgent", "the tank has no recent reading"),
+    (40h, "at or below its minimum", "the tank has no recent reading"),
+  ] {
+    expect alarms_after(lines, time) == ["dewar-1 is {stage}, but {cause}"]
   }
 }
 

@@ -1,4 +1,5 @@
 // These tests run the real main on a simulated machine.
+import json
 import tasks
 import server/scenarios {
   CommandResult, HostProcess, power_loss, read_file, run_command, set_disk_fault, start_command,
@@ -23,6 +24,23 @@ test "check says whether site.json is valid" {
       exit_code: 2,
       stderr: "helium: site.json: \"tank\": the reserve can't be above the capacity\n",
     }
+  })
+}
+
+fn set_tank_reading_lasts(period: Str) {
+  setting = "\"reserve\": 300, \"reading_lasts\": \"{period}\""
+  write_file("lab/site.json", example_json.replace(`"reserve": 300`, setting))
+}
+
+test "the tank's reading_lasts has to be longer than 0s" {
+  at_site(() => {
+    set_tank_reading_lasts("12h")
+    expect run_command("check lab")
+      == CommandResult { stdout: "site.json is valid, and has 5 vessels\n" }
+    set_tank_reading_lasts("0s")
+    refusal = run_command("check lab")
+    expect refusal.exit_code == 2 and refusal.stdout == ""
+    expect refusal.stderr.contains("reading_lasts")
   })
 }
 
@@ -296,6 +314,89 @@ test "status shows the supplies, the queue in order and the alarms" {
       dewar-3  spins   routine     45      5   never  waiting  the pump is busy
       nmr-600  nmr     magnet      60     60  79h54m  waiting  the pump is busy
       ALARM: dewar-1 is at or below its minimum, but its fill would draw on the reserve
+
+      """
+  })
+}
+
+test "status says when the tank's reading has gone stale, even with no worker running" {
+  at_site(() => {
+    set_tank_reading_lasts("12h")
+    line = "tank: 900 L, with a reserve of 300 L"
+    expect status_after("tank 900\n").starts_with("{line}\n")
+    wait(12h - 1m)
+    expect run_command("status lab").stdout.starts_with("{line}\n")
+    wait(1m)
+    expect run_command("status lab").stdout.starts_with("{line}, reading too old\n")
+  })
+}
+
+// Returns the status of a state.json from before the tank's reading had a time.
+fn status_of_old_state(supply: Str, levels: [(Str, Int)]) -> Text {
+  waiting = levels.map(((name, litres)) => {
+    vessel = json.parse(example_json).at("vessels").at(name).json()
+    reading = "\{ \"litres\": {litres}, \"at\": \"2020-03-02T09:00:00Z\" }"
+    """
+      \{ "name": "{name}", "vessel": {vessel}, "asked_at": "2020-03-02T09:00:00Z",
+        "latest": {reading}, "trend_from": {reading}, "measured_ml_per_hour": 0 }
+      """
+  })
+
+  write_file(
+    "lab/state.json",
+    """
+      \{ "supply": {supply}, "waiting": [{waiting.join(", ")}], "pump": "idle",
+        "ledger": \{ "accounts": [] }, "fill_count": 0, "run_count": 0 }
+      """,
+  )
+  run_command("status lab").stdout
+}
+
+test "a tank figure that was saved with no time is stale" {
+  at_site(() => {
+    expect status_of_old_state(`{"tank": 410}`, []) == """
+      tank: 410 L, with a reserve of 300 L, reading too old
+      bag: no reading
+      pump: idle
+      nobody is waiting
+
+      """
+    expect status_of_old_state(`{"tank": 900}`, [("dewar-3", 20), ("squid", 15)]) == """
+      tank: 900 L, with a reserve of 300 L, reading too old
+      bag: no reading
+      pump: idle
+      vessel   group  kind     level  wants  low in  stage    note
+      squid    spins  magnet      15     45     now  low      the bag has no recent reading
+      dewar-3  spins  routine     20     30   never  overdue  the tank has no recent reading
+      ALARM: dewar-3 is overdue, but the tank has no recent reading
+      ALARM: squid is at or below its minimum, but the bag has no recent reading
+
+      """
+
+    set_tank_reading_lasts("1000h")
+    expect status_of_old_state(`{"tank": 5}`, [("squid", 15), ("dewar-1", 8)]) == """
+      tank: 5 L, with a reserve of 300 L, reading too old
+      bag: no reading
+      pump: idle
+      vessel   group   kind     level  wants  low in  stage  note
+      squid    spins   magnet      15     45     now  low    the tank has too little
+      dewar-1  optics  routine      8     92     now  low    the tank has no recent reading
+      ALARM: squid is at or below its minimum, but the tank has too little
+      ALARM: dewar-1 is at or below its minimum, but the tank has no recent reading
+
+      """
+  })
+}
+
+test "a tank with no reading at all isn't called stale" {
+  at_site(() => {
+    expect status_of_old_state(`{}`, [("dewar-3", 20)]) == """
+      tank: no reading
+      bag: no reading
+      pump: idle
+      vessel   group  kind     level  wants  low in  stage    note
+      dewar-3  spins  routine     20     30   never  overdue  the tank has no reading
+      ALARM: dewar-3 is overdue, but the tank has no reading
 
       """
   })

@@ -2,7 +2,7 @@ import ./fixtures { asked, example, start }
 
 // Says what the planner would do with these readings, taken just now.
 fn chosen(waiting: [Request], hose: Hose, tank: Litres = 2000, bag: Litres = 0) -> Text {
-  var stock = Supply { tank }
+  var stock = Supply { tank, tank_read_at: start }
   stock.read_bag(example(), bag, start)
   choice = choose(example(), stock, waiting, hose, start) else return "wait"
   "{waiting[choice.position].name} {choice.litres}"

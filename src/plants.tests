@@ -77,6 +77,7 @@ pub fn generated(edit rng: random.Rng) -> Plant {
   pause = pick(edit rng, [20, 36, 40])
   Plant {
     reserve: pick(edit rng, [0, 1, 150, 300, 550]),
+    tank_reading_lasts: pick(edit rng, [15m, 24h, 100h, 100_000h]),
     bag_capacity: fortieth * 40,
     pause_at: fortieth * pause,
     resume_at: fortieth * pick(edit rng, [0, 15, pause - 1]),
@@ -103,7 +104,8 @@ pub fn Plant.site(self) -> Site {
     """)
   source = """
     \{
-      "tank": \{ "capacity": 2000, "reserve": {@reserve} },
+      "tank": \{ "capacity": 2000, "reserve": {@reserve},
+        "reading_lasts": "{@tank_reading_lasts}" },
       "bag": \{ "capacity": {@bag_capacity}, "pause_at": {@pause_at}, "resume_at": {@resume_at},
         "reading_lasts": "{@reading_lasts}" },
       "transfer": \{ "cooling_loss": {@cooling_loss}, "flash_percent": {@flash_percent},

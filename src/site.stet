@@ -29,8 +29,11 @@ pub data Vessel {
   boil_off_ml_per_hour: Size,
 } where minimum < capacity, "the minimum must be below the capacity"
 
-pub data Tank { capacity: Litres, reserve: Litres }
-  where reserve <= capacity, "the reserve can't be above the capacity"
+pub data Tank {
+  capacity: Litres,
+  reserve: Litres,
+  reading_lasts: Period = time.NanoDuration.of(24h),  // The tank boils off too.
+} where reserve <= capacity, "the reserve can't be above the capacity"
 
 pub data Bag {
   capacity: Litres,

@@ -167,7 +167,7 @@ pub fn Station.apply(edit self, site: Site, message: Message, now: Moment) -> Li
     :request(name, litres) => @request(site, name, Reading { litres, at: now })
     :level(name, litres) => @report_level(site, name, Reading { litres, at: now })
     :cancel(name) => @cancel(name)
-    :tank(litres) => @read_tank(site, litres)
+    :tank(litres) => @read_tank(site, litres, now)
     :bag(litres) => @read_bag(site, litres, now)
     :done(number, delivered) => @confirm(site, number, delivered, is_done: true, now)
     :failed(number, delivered) => @confirm(site, number, delivered, is_done: false, now)
@@ -224,9 +224,10 @@ fn Station.cancel(edit self, name: Name) -> List<Notice> {
   [:canceled(name)]
 }
 
-fn Station.read_tank(edit self, site: Site, litres: Litres) -> List<Notice> {
+fn Station.read_tank(edit self, site: Site, litres: Litres, now: Moment) -> List<Notice> {
   if litres > site.tank.capacity { fail Refusal.above_capacity }
   @supply.tank = litres
+  @supply.tank_read_at = now
   []
 }
 
@@ -355,6 +356,11 @@ pub fn Station.advance(edit self, site: Site, now: Moment) -> List<Notice> {
       and (old @waiting).has(fill.request)
       and fill.cooling == cooling
       and fill.number == @fill_count == old @fill_count + 1
+  }
+
+  // No routine fill is ordered on a stale tank reading.
+  claim if was_free and @pump is :filling(_, fill) {
+    fill.request.vessel.kind is :magnet or (old @supply).knows_tank(site, now)
   }
 
   // A vessel that got a short fill gets no other unless it's urgent.

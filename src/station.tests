@@ -80,6 +80,17 @@ test "a routine vessel waits, with an alarm, if the tank's reading is months old
   expect bench.say("tank 410").ends_with("ORDER 1: pump 86 L into dewar-1")
 }
 
+test "a fill doesn't renew the tank's reading, and a vessel that's passed over holds up nobody" {
+  var bench = supplied()
+  _ = bench.wait(25h)
+  bench.tell(["bag 30000", "request dewar-1 0"])
+  expect bench.say("request squid 22").ends_with("ORDER 1: pump 38 L into squid")
+  bench.tell(["done 1 38", "bag 35000"])
+  expect bench.say("request nmr-600 110").ends_with("ORDER 2: pump 10 L into nmr-600")
+  expect bench.raised()
+    == ["ALARM: dewar-1 is at or below its minimum, but the tank has no recent reading"]
+}
+
 test "a magnet that got part of a fill waits for the rest" {
   var bench = supplied(tank: 29)
   expect bench.say("request nmr-600 40").ends_with("ORDER 1: pump 20 L into nmr-600")

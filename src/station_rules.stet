@@ -50,7 +50,8 @@ spec fn keeps_figures(
   now: Moment,
 ) -> Bool {
   match message {
-    :tank(litres) => after.tank == litres and after.bag == was.supply.bag
+    :tank(litres) =>
+      after.tank == litres and after.tank_read_at == now and after.bag == was.supply.bag
     :bag(litres) => after.is_after_bag_reading(was.supply, site, litres, now)
     :done(_, litres) | :failed(_, litres) =>
       was.pump is :filling(_, fill) and after.is_after_fill(was.supply, site, litres, fill.cooling)

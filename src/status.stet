@@ -6,7 +6,7 @@ import ./site { Site }
 import ./station { Station }
 
 pub fn describe(site: Site, state: Station, now: Moment) -> Text {
-  var text = "tank: {tank(site, state)}\nbag: {bag(site, state, now)}\npump: {pump(state)}\n"
+  var text = "tank: {tank(site, state, now)}\nbag: {bag(site, state, now)}\npump: {pump(state)}\n"
   if state.waiting.is_empty() {
     text.add("nobody is waiting\n")
   } else {
@@ -24,9 +24,10 @@ pub fn describe(site: Site, state: Station, now: Moment) -> Text {
   text
 }
 
-fn tank(site: Site, state: Station) -> Text {
+fn tank(site: Site, state: Station, now: Moment) -> Text {
   litres = state.supply.tank else return "no reading"
-  "{litres} L, with a reserve of {site.tank.reserve} L"
+  age = if state.supply.is_tank_stale(site, now) { ", reading too old" } else { "" }
+  "{litres} L, with a reserve of {site.tank.reserve} L{age}"
 }
 
 fn bag(site: Site, state: Station, now: Moment) -> Text {

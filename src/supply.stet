@@ -1,12 +1,16 @@
 // What's known of the tank and the recovery bag, and how large a fill they allow.
 import ./requests { Request }
-import ./site { Kind, Litres, Site, gas_per_litre }
+import ./site { Kind, Litres, Period, Site, gas_per_litre }
 
 // `litres` is the last reading, plus the gas of the fills that have ended since.
 pub data BagLevel { litres: Size, read_at: Moment, is_paused: Bool }
 
 // Each is none until its first reading.
-pub data Supply { tank: Litres? = none, bag: BagLevel? = none }
+pub data Supply {
+  tank: Litres? = none,
+  tank_read_at: Moment? = none,  // An older state.json may have the figure without this.
+  bag: BagLevel? = none,
+}
 
 // Why a vessel can't be filled now.
 pub table Hold    | words: Str {
@@ -14,6 +18,7 @@ pub table Hold    | words: Str {
   vessel_full     | "it's reported full, so cancel its request or correct its level"
   level_too_old   | "its last level leaves no room, so send a new one or cancel"
   no_tank_reading | "the tank has no reading"
+  tank_too_old    | "the tank has no recent reading"
   no_bag_reading  | "the bag has no recent reading"
   reserve         | "its fill would draw on the reserve"
   tank_low        | "the tank has too little"
@@ -44,6 +49,18 @@ pub spec fn Supply.can_recover(self, site: Site, litres: Int, cooling: Int, now:
     and bag.litres * 100 + boiled_hundredths(site, litres, cooling) * 750 <= site.bag.capacity * 100
 }
 
+pub spec fn Supply.knows_tank(self, site: Site, now: Moment) -> Bool {
+  @tank_read_at is some(read_at)
+    and read_at <= now
+    and now - read_at <= site.tank.reading_lasts.duration()
+}
+
+// Whether a vessel may have a fill at all, however much the tank and the bag could take.
+spec fn Supply.may_serve(self, site: Site, request: Request, now: Moment) -> Bool {
+  not request.is_on_hold(site.runs, now)
+    and (request.vessel.kind is :magnet or @knows_tank(site, now))
+}
+
 // The flash of the smallest fill is counted as a whole litre.
 pub spec fn Supply.allows_a_litre(
   self,
@@ -72,7 +89,7 @@ pub spec fn Supply.allows_whole_fill(
 ) -> Bool {
   room = room_in(request)
   room > 0
-    and not request.is_on_hold(site.runs, now)
+    and @may_serve(site, request, now)
     and @can_spare(site, request.vessel.kind, room, cooling)
     and @can_recover(site, 0, cooling + flash_of(site, room), now)
 }
@@ -101,7 +118,7 @@ pub spec fn Supply.lacks_only_bag_room(
 ) -> Bool {
   least = if request.is_urgent_magnet(site.runs, now) { 1 } else { room_in(request) }
   room_in(request) > 0
-    and not request.is_on_hold(site.runs, now)
+    and @may_serve(site, request, now)
     and @can_spare(site, request.vessel.kind, least, cooling)
     and @can_recover(site, 0, 0, now)
     and not @can_recover(site, 0, cooling + flash_of(site, least), now)
@@ -117,9 +134,7 @@ pub spec fn Supply.allows_all(
   now: Moment,
 ) -> Bool {
   boiled = cooling + waiting.sum(request => flash_of(site, room_in(request)))
-  (every request in waiting {
-    room_in(request) > 0 and not request.is_on_hold(site.runs, now)
-  })
+  (every request in waiting { room_in(request) > 0 and @may_serve(site, request, now) })
     and @can_spare(site, :routine, 0, boiled + waiting.sum(request => room_in(request)))
     and @can_recover(site, 0, 0, now)
     and @bag is some(bag)
@@ -135,6 +150,7 @@ pub spec fn Supply.is_after_bag_reading(
 ) -> Bool {
   was_paused = was.bag is some(bag) and bag.is_paused
   @tank == was.tank
+    and @tank_read_at == was.tank_read_at
     and @bag is some(bag)
     and bag.litres == litres
     and bag.read_at == now
@@ -142,7 +158,7 @@ pub spec fn Supply.is_after_bag_reading(
       == if was_paused { litres > site.bag.resume_at } else { litres >= site.bag.pause_at }
 }
 
-// A fill doesn't make the bag's reading any newer, or end a pause.
+// A fill doesn't make either reading any newer, or end a pause.
 pub spec fn Supply.is_after_fill(self, was: Supply, site: Site, litres: Int, cooling: Int) -> Bool {
   boiled = cooling + flash_of(site, litres)
   is_tank_right = match was.tank {
@@ -150,7 +166,7 @@ pub spec fn Supply.is_after_fill(self, was: Supply, site: Site, litres: Int, coo
     none => @tank is none
   }
 
-  is_tank_right and match was.bag {
+  is_tank_right and @tank_read_at == was.tank_read_at and match was.bag {
     some(before) => @bag is some(bag)
       and bag.litres == before.litres + boiled * 750
       and bag.read_at == before.read_at
@@ -174,6 +190,15 @@ pub fn Supply.read_bag(edit self, site: Site, litres: Litres, now: Moment) {
 
 pub fn Supply.is_paused(self) -> Bool { @bag is some(bag) and bag.is_paused }
 
+fn is_stale(read_at: Moment, lasts: Period, now: Moment) -> Bool {
+  now < read_at or now - read_at > lasts.duration()
+}
+
+pub fn Supply.is_tank_stale(self, site: Site, now: Moment) -> Bool {
+  read_at = @tank_read_at else return true
+  is_stale(read_at, site.tank.reading_lasts, now)
+}
+
 // Takes a fill out of the tank, and puts its gas in the bag. A reading that came during the fill
 // already had some of that, so until the next one this errs on the safe side. It's also why the
 // tank can seem to give more than it had.
@@ -192,6 +217,7 @@ pub fn Supply.offer(self, site: Site, request: Request, cooling: Litres, now: Mo
     0 < litres <= request.vessel.capacity - request.latest.litres
       and @can_spare(site, request.vessel.kind, litres, cooling)
       and @can_recover(site, litres, cooling, now)
+      and @may_serve(site, request, now)
   }
 
   claim if request.is_urgent_magnet(site.runs, now)
@@ -220,6 +246,7 @@ pub fn Supply.offer(self, site: Site, request: Request, cooling: Litres, now: Mo
   least = if request.is_urgent_magnet(site.runs, now) { 1 } else { room }
 
   tank = @tank else return :held(:no_tank_reading)
+  if request.vessel.kind is :routine and @is_tank_stale(site, now) { return :held(:tank_too_old) }
   kept = if request.vessel.kind is :routine { site.tank.reserve } else { 0 }
   percent = site.transfer.flash_percent
   tank_allows = (tank - kept - cooling) * 100 / (100 + percent)
@@ -228,10 +255,7 @@ pub fn Supply.offer(self, site: Site, request: Request, cooling: Litres, now: Mo
   }
 
   bag = @bag else return :held(:no_bag_reading)
-  if now < bag.read_at or now - bag.read_at > site.bag.reading_lasts.duration() {
-    return :held(:no_bag_reading)
-  }
-
+  if is_stale(bag.read_at, site.bag.reading_lasts, now) { return :held(:no_bag_reading) }
   if bag.is_paused or bag.litres >= site.bag.pause_at { return :held(:bag_nearly_full) }
   may_flash = (site.bag.capacity - bag.litres) / gas_per_litre - cooling
   if may_flash < 0 { return :held(:no_room_in_bag) }

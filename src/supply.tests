@@ -1,7 +1,7 @@
 import ./fixtures { asked, example, start }
 
 fn supply_of(tank: Litres, bag: Litres) -> Supply {
-  var supply = Supply { tank }
+  var supply = Supply { tank, tank_read_at: start }
   supply.read_bag(example(), bag, start)
   supply
 }
@@ -44,6 +44,22 @@ test "nothing is offered without readings to go by" {
   expect offered(2000, 0, magnet, start + 30m + 1ms) == :held(:no_bag_reading)
   expect offered(2000, 0, magnet, start - 1ms) == :held(:no_bag_reading)
   expect offered(2000, 0, asked("squid", 60)) == :held(:vessel_full)
+}
+
+test "a stale tank reading holds back a routine vessel, ahead of the reserve and the bag" {
+  dewar = asked("dewar-1", 0)
+  expect offered(2000, 0, dewar, start + 24h) == :held(:no_bag_reading)
+  for now in [start + 24h + 1ms, start - 1ms] {
+    expect offered(each(2000, 0), 0, dewar, now) == :held(:tank_too_old)
+  }
+
+  expect Supply {}.offer(example(), dewar, 7, start) == :held(:no_tank_reading)
+}
+
+test "a magnet is filled by the old figure" {
+  var supply = supply_of(29, 0)
+  supply.tank_read_at = start - 24h * 90
+  expect supply.offer(example(), asked("nmr-600", 40), 7, start) == :fill(20)
 }
 
 test "a pause lasts until the bag is down to resume_at" {

@@ -214,7 +214,7 @@ fn Auditor.possible_orders(self) -> List<Order> {
   var cooling = if @cold_since is none { @plant.cooling_loss } else { 0 }
   for owed in @owed.values().sorted_by(each => @turn(each)) {
     if bag >= @plant.pause_at { break }
-    if @is_held(owed) { continue }
+    if @is_held(owed) or not (owed.flask.is_magnet or @is_tank_known()) { continue }
     room = owed.flask.capacity - owed.level
     kept = if owed.flask.is_magnet { 0 } else { @plant.reserve }
     var is_in_tank = false, largest = 0
