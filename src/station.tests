@@ -62,6 +62,20 @@ test "a level report can begin a run" {
     == "run 1 begins: squid is urgent; ORDER 1: pump 38 L into squid"
 }
 
+test "a sudden fall after a long steady wait makes a magnet urgent" {
+  var bench = supplied(tank: 900)
+  bench.tell(["request nmr-600 100"])
+  for _ in 0..20 {
+    _ = bench.wait(1h)
+    bench.tell(["level nmr-600 100"])
+  }
+
+  _ = bench.wait(1h)
+  bench.tell(["bag 0"])
+  expect bench.say("level nmr-600 80")
+    == "run 1 begins: nmr-600 is urgent; ORDER 1: pump 40 L into nmr-600"
+}
+
 test "a nearly full bag pauses the run, which goes on when the bag has drained" {
   var bench = supplied()
   bench.tell(["request squid 20", "request dewar-3 49"])
