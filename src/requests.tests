@@ -94,6 +94,51 @@ test "the measured rate finds the true one, whatever fills and flickers come bet
   }
 }
 
+type SteadyMinutes = Int where 0 <= it <= 48 * 60
+type ReportGap = Int where 1 <= it <= 150
+
+// This plays the vessel too. The delay is the one that README.md gives.
+test "a change of rate shows in the forecast in time, however long the wait before it" (
+  earlier_rate: LitresPerHour,
+  later_rate: LitresPerHour,
+  change_at: SteadyMinutes,
+  longest_gap: ReportGap,
+  has_fills: Bool,
+  has_flicker: Bool,
+  seed: u32,
+) {
+  var request = asked("squid", 5000), rng = random.new(seed)
+  request.vessel.capacity = 100_000
+  shows_at = change_at + 2 * (60 + longest_gap)
+  var minutes = 0, poured = 0
+  while minutes < shows_at + 3 * 60 {
+    gap = 1 + rng.below(longest_gap)
+
+    // The forecast stands until the next report. As above, three litres an hour are allowed.
+    if minutes + gap > shows_at and later_rate > 3 {
+      spare = request.latest.litres - request.vessel.minimum
+      expect request.low_at() is some(low_at)
+        and low_at <= request.latest.at + 1h * spare / (later_rate - 3)
+    }
+
+    minutes += gap
+    lost = earlier_rate * min(minutes, change_at) + later_rate * max(minutes - change_at, 0)
+    flicker = if has_flicker { rng.below(2) } else { 0 }
+    request = request.after(1m * minutes, 5000 + poured - lost / 60 + flicker)
+    if has_fills and rng.below(8) == 0 {
+      litres = rng.below(40)
+      request.top_up(litres)
+      poured += litres
+    }
+
+    // Nor does it cry wolf.
+    fastest = max(earlier_rate, later_rate) + 1
+    spare = request.latest.litres - request.vessel.minimum
+    expect request.low_at() is some(low_at)
+      and low_at >= request.latest.at + 1h * spare / fastest - 1ms
+  }
+}
+
 test "a part fill doesn't forget what has boiled off since the last report" {
   var squid = asked("squid", 21)
   squid.top_up(4)
