@@ -4,6 +4,8 @@
 SPEC.md is a short brief, so these were decided without the owner.
 - **Does a held vessel keep its note while it's urgent?** It doesn't, since it's then "treated like
   any urgent vessel". Its note and alarm say what really keeps it from its fill, such as the bag.
+- **Does a stretch count litres that went in beyond the vessel's room?** It does, so that no fill
+  hides a fall. A pump that overflows a vessel then makes it seem to fall faster, for one stretch.
 - **May a magnet draw on the reserve before it's urgent?** It may. The other reading keeps the
   reserve for emergencies, and would make magnets wait until they have one.
 - **Who wins when a magnet is about to run dry and the bag has no room?** The bag. The worker raises
@@ -13,9 +15,6 @@ SPEC.md is a short brief, so these were decided without the owner.
 - **Should a fill be sized by the forecast?** It goes by the last report, so that it can't overflow.
   A vessel whose report is old then gets less than it could hold, and leaves the queue unless it's
   still urgent. In the example, dewar-1 asks at 90 L, gets 10 L after 50 hours, and leaves half full.
-- **Should a sudden fall count for more?** The rate is the average since its measurement began. If
-  nmr-600 is steady at 100 L for 20 hours and then loses 20 L an hour, it's urgent only within the
-  last hour before its minimum. Going by the last hour alone would warn sooner, and cry wolf more.
 - **Should there be a smallest fill?** There's none, so a vessel that's urgent even when full can have
   a run, and its whole cooling loss, for a single litre. So can an overdue one that's all but full.
 - **Who pays for cooling when the pump never began?** `failed FILL 0` charges the vessel's group the
@@ -43,10 +42,12 @@ SPEC.md is a short brief, so these were decided without the owner.
 - A vessel that can't be filled is passed over, unless it's due and only lacks room in the bag. Then
   those behind it wait too.
 - In a tie for a turn, the first to ask goes first, but one that stays after its fill goes ahead.
-- A vessel is expected to fall at its usual rate, or at the rate measured over an hour or more of
-  its wait if that's faster. Levels of vessels that aren't in the queue are accepted and not kept.
-- A fill or a rise in the level begins a new measurement of the rate, but only once the current one
-  has lasted an hour, or if the level is above where that began.
+- Levels of vessels that aren't in the queue are accepted and not kept.
+- A fill or a rise in the level begins a new average, but only once the current one has lasted an
+  hour, or if the level is above where that began. Neither ends a stretch, and a fill is added to it.
+- The average and a stretch each allow a litre for rounding. A report from before either one began,
+  as after the clock is set back, begins it again. A request that was saved with no stretch has
+  one from its last report.
 - A level that comes during a vessel's own fill counts only if it's over a litre below the forecast.
   The whole fill is then added to it, and the vessel waits for the rest.
 - Asking again keeps a request's place. A waiting vessel that's reported full is passed over, and

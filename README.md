@@ -44,6 +44,13 @@ then the rest as they fall due. Any vessel may join until the hose has been idle
 The run then ends, and its `cooling_loss` is shared among its groups by the litres that they
 received. Only then does that loss show in the report.
 
+A vessel is expected to fall at the fastest of its usual rate, its average over an hour or more of
+its wait, and its fall in the last finished *stretch*. A stretch ends at the first report an hour or
+more after it began, and the next begins there. A lower level counts at once, but **a sudden fall can
+take two stretches to show in the rate**, since the one that it begins in may dilute it. That's two
+hours for a meter that reports on the hour, and always under two hours plus twice the longest gap
+between reports. It doesn't show at all without reports.
+
 After a `done` for under nine tenths of its order, a vessel stays in the queue. It may really be
 full, so unless it's urgent it's *held*: it has an alarm, gets no order, counts toward no batch and
 holds up nobody. A `request`, a `cancel` or its next fill ends the hold, and a `level` doesn't.
@@ -80,8 +87,8 @@ be true.
   changes its own vessel, and never puts it in the queue twice.
 - When a vessel that's waiting or being filled reports its level, its forecast for that moment is
   left at most a litre above what it said.
-- A vessel is urgent, to within a millisecond, from when its last level and the faster of its usual
-  and measured rates say so.
+- A vessel is urgent, to within a millisecond, from when its last level and the fastest of its three
+  rates say so. Stretches begin and end as above, and every litre of a fill is added to the open one.
 - An urgent vessel that's waiting has an alarm, unless a fill is under way and on time. One that's
   expected to be at its minimum always has one, and so do one that's held and a fill that's late.
 - A vessel only leaves the queue when it's canceled, or when its fill has ended and it's no longer in
@@ -120,7 +127,8 @@ be true.
   and at generated ones, with a forecast, a planner and books of its own. It's what checks the rest
   of the order of fills, and so who is ahead of whom, a batch that's only part of the queue, who gets
   the litres left over from sharing, a run that delivered nothing, and alarms for overdue vessels.
-- That the measured rate comes close to a steady true one, through fills and a flickering meter.
+- That the average comes close to a steady true rate, and that the forecast follows a change of rate
+  in the time given above, through fills and a flickering meter.
 - Reading messages, the status and the reports, the words of each line, and that the running worker
   looks every second and prints each order, share and alarm.
 - That a save lasts: under simulated kills, power cuts and disk faults, no accepted message is lost

@@ -8,6 +8,10 @@ const ms_per_hour = 3_600_000
 
 pub data Reading { litres: Litres, at: Moment }
 
+// An average over a long wait would hide a sudden fall, so the fall is also measured in stretches,
+// one after another. `litres` is the level where this one began, plus all that was delivered since.
+pub data Stretch { litres: Size, began_at: Moment }
+
 pub data Request {
   name: Name,
   vessel: Vessel,
@@ -15,7 +19,9 @@ pub data Request {
   latest: Reading,
   trend_from: Reading,  // Where the measured fall begins, plus any fills since.
   measured_ml_per_hour: Size = 0,
-  got_short_fill: Bool = false,  // Its last fill was done far short, and it hasn't asked again.
+  stretch: Stretch? = none,       // The open one. If it's none, that begins at `latest`.
+  stretch_ml_per_hour: Size = 0,  // The fall in the last one that finished.
+  got_short_fill: Bool = false,   // Its last fill was done far short, and it hasn't asked again.
 }
 
 // A request is due from `overdue` on, and is then worth a run of its own.
@@ -27,26 +33,28 @@ pub table Stage | words: Str {
 }
 
 // The forecast, stated apart from the code: whether a vessel that held `litres` at its last report
-// is down to its minimum `micros` after `now`, by either its usual rate or its measured one.
+// is down to its minimum `micros` after `now`, by its usual rate or either measured one.
 pub spec fn Request.runs_low(self, litres: Int, now: Moment, micros: Int) -> Bool {
   elapsed = now.micros() + micros - @latest.at.micros()
   spare = (litres - @vessel.minimum) * 1000 * 1h.micros()
   spare <= 0
     or @vessel.boil_off_ml_per_hour * elapsed >= spare
     or @measured_ml_per_hour * elapsed >= spare
+    or @stretch_ml_per_hour * elapsed >= spare
 }
 
 pub spec fn Request.is_in_danger(self, litres: Int, runs: Runs, now: Moment) -> Bool {
   @runs_low(litres, now, runs.urgent_within.duration().micros())
 }
 
-// Whether the forecast, by either rate, has the vessel at `litres` or less by now.
+// Whether the forecast, by any of its rates, has the vessel at `litres` or less by now.
 pub spec fn Request.is_down_to(self, litres: Int, now: Moment) -> Bool {
   elapsed = now.micros() - @latest.at.micros()
   above = (@latest.litres - litres) * 1000 * 1h.micros()
   above <= 0
     or @vessel.boil_off_ml_per_hour * elapsed >= above
     or @measured_ml_per_hour * elapsed >= above
+    or @stretch_ml_per_hour * elapsed >= above
 }
 
 pub spec fn Request.is_after_report(self, was: Request, litres: Int, now: Moment) -> Bool {
@@ -62,13 +70,33 @@ pub spec fn Request.is_after_report(self, was: Request, litres: Int, now: Moment
     and @trend_from == (if is_new_trend { @latest } else { was.trend_from })
     and @measured_ml_per_hour
       == if elapsed >= 1h { fall * 1000 * 1h.ms() / elapsed.ms() } else { was.measured_ml_per_hour }
+    and @is_after_stretch_report(was, litres, now)
+}
+
+spec fn Request.stretch_start(self) -> (Int, Moment) {
+  if @stretch is some(open) { (open.litres, open.began_at) } else { (@latest.litres, @latest.at) }
+}
+
+// A stretch ends at the first report an hour or more after it began, and the next begins there.
+spec fn Request.is_after_stretch_report(self, was: Request, litres: Int, now: Moment) -> Bool {
+  (from, began_at) = was.stretch_start()
+  elapsed = now - began_at
+  if elapsed >= 1h {
+    @stretch_start() == (litres, now)
+      and @stretch_ml_per_hour == max(from - litres - 1, 0) * 1000 * 1h.ms() / elapsed.ms()
+  } else {
+    @stretch_start() == (if now < began_at { (litres, now) } else { (from, began_at) })
+      and @stretch_ml_per_hour == was.stretch_ml_per_hour
+  }
 }
 
 pub spec fn Request.is_after_fill(self, was: Request, litres: Int) -> Bool {
   fall = was.trend_from.litres - was.latest.litres
   goes_on = was.latest.at - was.trend_from.at < 1h and 0 <= @latest.litres + fall <= 1_000_000_000
   keeps_fall = @trend_from.at == was.trend_from.at and @trend_from.litres == @latest.litres + fall
-  self == Request { ..was, latest: @latest, trend_from: @trend_from }
+  (from, began_at) = was.stretch_start()
+  self == Request { ..was, latest: @latest, trend_from: @trend_from, stretch: @stretch }
+    and @stretch_start() == (from + litres, began_at)
     and (if goes_on { keeps_fall } else { @trend_from == @latest })
     and @latest.litres == min(was.latest.litres + litres, was.vessel.capacity)
     and @latest.at == was.latest.at
@@ -85,16 +113,38 @@ fn Request.has_measured_trend(self) -> Bool { @latest.at - @trend_from.at >= sho
 pub fn Request.report(edit self, reading: Reading) {
   claim @is_after_report(old self, reading.litres, reading.at)
 
+  @measure_stretch(reading)
   highest = if @has_measured_trend() { @latest.litres } else { @trend_from.litres }
   if reading.litres > highest or reading.at < @trend_from.at { @trend_from = reading }
   @latest = reading
 
   elapsed = reading.at - @trend_from.at
   if elapsed >= shortest_trend {
-    // One litre of the fall may be only rounding.
-    fall = max(@trend_from.litres - reading.litres - 1, 0)
-    @measured_ml_per_hour = fall * 1000 * ms_per_hour / elapsed.ms()
+    @measured_ml_per_hour = rate_of_fall(@trend_from.litres, reading.litres, elapsed)
   }
+}
+
+// Returns millilitres an hour. One litre of the fall may be only rounding.
+fn rate_of_fall(from: Size, to: Litres, elapsed: Duration) -> Size {
+  require elapsed >= shortest_trend
+
+  Int(i128(max(from - to - 1, 0)) * 1000 * ms_per_hour / elapsed.ms())
+}
+
+fn Request.open_stretch(self) -> Stretch {
+  @stretch else Stretch { litres: @latest.litres, began_at: @latest.at }
+}
+
+// If the clock was set back to before the open stretch began, that one is dropped.
+fn Request.measure_stretch(edit self, reading: Reading) {
+  open = @open_stretch()
+  elapsed = reading.at - open.began_at
+  if elapsed >= shortest_trend {
+    @stretch_ml_per_hour = rate_of_fall(open.litres, reading.litres, elapsed)
+  }
+
+  goes_on = 0s <= elapsed < shortest_trend
+  @stretch = if goes_on { open } else { Stretch { litres: reading.litres, began_at: reading.at } }
 }
 
 // A level that's read during a fill may already hold some of it, and the whole fill is added later.
@@ -115,6 +165,10 @@ pub fn Request.report_during_fill(edit self, reading: Reading) {
 // Adds a fill that left the vessel short. The reading keeps its time, so that what has boiled off
 // since then still counts.
 pub fn Request.top_up(edit self, litres: Litres) {
+  // Litres beyond the vessel's room count too, since they show that it had fallen further.
+  open = @open_stretch()
+  @stretch = Stretch { ..open, litres: open.litres + litres }
+
   fall = @trend_from.litres - @latest.litres
   @latest.litres = min(@latest.litres + litres, @vessel.capacity)
   if not @has_measured_trend() and Litres.of(@latest.litres + fall) is some(raised) {
@@ -127,7 +181,9 @@ pub fn Request.top_up(edit self, litres: Litres) {
 // Goes by the last report and not by a forecast, so that a fill of this size can't overflow.
 pub fn Request.room(self) -> Litres { max(@vessel.capacity - @latest.litres, 0) }
 
-fn Request.ml_per_hour(self) -> Size { max(@vessel.boil_off_ml_per_hour, @measured_ml_per_hour) }
+fn Request.ml_per_hour(self) -> Size {
+  max(@vessel.boil_off_ml_per_hour, max(@measured_ml_per_hour, @stretch_ml_per_hour))
+}
 
 // Returns when the vessel is expected to reach its minimum, or none if it isn't falling.
 pub fn Request.low_at(self) -> Moment? {

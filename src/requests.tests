@@ -61,6 +61,50 @@ test "a meter that flickers by a litre doesn't hide a fast fall" {
   expect squid.measured_ml_per_hour >= 4000
 }
 
+fn steady_for_20_hours() -> Request {
+  var magnet = asked("nmr-600", 100)
+  for hour in 1..=20 { magnet = magnet.after(1h * hour, 100) }
+  magnet
+}
+
+test "a stretch ends at the first report an hour or more after it began" {
+  magnet = steady_for_20_hours().after(21h - 1ms, 80)
+  expect magnet.stretch_ml_per_hour == 0
+  expect magnet.after(21h, 80).stretch_ml_per_hour == 19_000
+  expect magnet.after(22h, 79).stretch_ml_per_hour == 10_000
+}
+
+test "only the last finished stretch counts, and the average stays" {
+  magnet = steady_for_20_hours().after(21h, 78)
+  expect magnet.after(22h - 1ms, 78).ml_per_hour() == 21_000
+  expect magnet.after(22h, 77).ml_per_hour() == 1000
+}
+
+test "a fill doesn't hide a fall from a stretch, even if more went in than there seemed room for" {
+  for (delivered, rate) in [(10, 9000), (20, 19_000), (50, 49_000)] {
+    var magnet = steady_for_20_hours()
+    magnet.top_up(delivered)
+    expect magnet.after(21h, 100).ml_per_hour() == rate
+  }
+}
+
+test "a new stretch begins if the clock is set back" {
+  magnet = steady_for_20_hours().after(10h, 100).after(11h, 80)
+  expect magnet.ml_per_hour() == 19_000
+}
+
+test "a request that was saved with no stretch begins one at its last report" {
+  magnet = Request { ..steady_for_20_hours(), stretch: none }
+  expect magnet.after(21h, 80).ml_per_hour() == 19_000
+}
+
+test "a stretch can hold several of the largest fills" {
+  var request = asked("squid", 0)
+  request.vessel.capacity = 1_000_000_000
+  for _ in 0..5 { request.top_up(1_000_000_000) }
+  expect request.after(1h, 0).ml_per_hour() == 4_999_999_999_000
+}
+
 type LitresPerHour = Int where 0 <= it <= 40
 type LongestGap = Int where 1 <= it <= 45
 

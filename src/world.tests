@@ -23,14 +23,34 @@ type Owed {
   peak: Int,
   peak_at: Moment,
   seen_ml_per_hour: Int = 0,
+  stretch_at: Moment,
+  lost_in_stretch: Int = 0,
+  recent_ml_per_hour: Int = 0,
   was_short: Bool = false,
 }
 
 fn Owed.new(flask: Flask, place: Int, level: Int, now: Moment) -> Owed {
-  Owed { flask, asked_at: now, place, level, read_at: now, peak: level, peak_at: now }
+  Owed {
+    flask,
+    asked_at: now,
+    place,
+    level,
+    read_at: now,
+    peak: level,
+    peak_at: now,
+    stretch_at: now,
+  }
 }
 
 fn Owed.read(edit self, level: Int, now: Moment) {
+  @lost_in_stretch += @level - level
+  length = (now - @stretch_at) / 1m
+  if length >= 60 {
+    @recent_ml_per_hour = max(@lost_in_stretch - 1, 0) * 60_000 / length
+  }
+
+  if length >= 60 or now < @stretch_at { (@stretch_at, @lost_in_stretch) = (now, 0) }
+
   is_rise = level > @peak or (level > @level and @read_at >= @peak_at + 1h)
   if is_rise or now < @peak_at { (@peak, @peak_at) = (level, now) }
   (@level, @read_at) = (level, now)
@@ -40,22 +60,27 @@ fn Owed.read(edit self, level: Int, now: Moment) {
   }
 }
 
+fn Owed.rate(self) -> Int {
+  max(max(@flask.ml_per_hour, @seen_ml_per_hour), @recent_ml_per_hour)
+}
+
 // Whether a reading is more than a litre below both the last one and the forecast.
 fn Owed.is_bad_news(self, level: Int, now: Moment) -> Bool {
   minutes = max((now - @read_at) / 1m, 0)
-  (level + 1) * 60_000 < @level * 60_000 - max(@flask.ml_per_hour, @seen_ml_per_hour) * minutes
+  (level + 1) * 60_000 < @level * 60_000 - @rate() * minutes
 }
 
 fn Owed.pour(edit self, litres: Int) {
   added = min(litres, @flask.capacity - @level)
   @level += added
   @peak += added
+  @lost_in_stretch += litres - added
   if @read_at >= @peak_at + 1h { (@peak, @peak_at) = (@level, @read_at) }
 }
 
 fn Owed.low_at(self) -> Moment? {
   spare_ml = (@level - @flask.minimum) * 1000
-  rate = max(@flask.ml_per_hour, @seen_ml_per_hour)
+  rate = @rate()
   if spare_ml <= 0 { return @read_at }
   if rate == 0 { none } else { @read_at + 1ms * (spare_ml * (1h / 1ms) / rate) }
 }
