@@ -1,28 +1,11 @@
 # Notes
 
 ## Open questions
-SPEC.md is a short brief, so these were decided without the owner.
+These were decided without the owner.
 - **Does a held vessel keep its note while it's urgent?** It doesn't, since it's then "treated like
   any urgent vessel". Its note and alarm say what really keeps it from its fill, such as the bag.
 - **Does a stretch count litres that went in beyond the vessel's room?** It does, so that no fill
   hides a fall. A pump that overflows a vessel then makes it seem to fall faster, for one stretch.
-- **May a magnet draw on the reserve before it's urgent?** It may. The other reading keeps the
-  reserve for emergencies, and would make magnets wait until they have one.
-- **Who wins when a magnet is about to run dry and the bag has no room?** The bag. The worker raises
-  an alarm, and never orders a fill whose gas would be vented.
-- **How is a run's cooling loss shared?** Among its groups, by the litres that each received. Equal
-  shares for each fill would be as easy to defend.
-- **Should a fill be sized by the forecast?** It goes by the last report, so that it can't overflow.
-  A vessel whose report is old then gets less than it could hold, and leaves the queue unless it's
-  still urgent. In the example, dewar-1 asks at 90 L, gets 10 L after 50 hours, and leaves half full.
-- **Should there be a smallest fill?** There's none, so a vessel that's urgent even when full can have
-  a run, and its whole cooling loss, for a single litre. So can an overdue one that's all but full.
-- **Who pays for cooling when the pump never began?** `failed FILL 0` charges the vessel's group the
-  whole loss, since the hose may have been cooled. The pump would need a way to say that it wasn't.
-- **What if the clock is set back a long way?** Forecasts, waits and the alarm for a late fill are
-  put off by as much. A new level mends only the forecast. An alarm could say that the clock is wrong.
-- **Should an idle caller be disconnected?** It isn't, so that meters can stay connected. One that
-  leaks connections can then use up every place, and keep the pump's confirmations out.
 
 ## Rules that must always hold
 1. A routine fill never draws on the reserve that's kept for magnets.
@@ -37,8 +20,12 @@ SPEC.md is a short brief, so these were decided without the owner.
 9. No routine fill is ordered on a stale tank reading.
 
 ## Other rules
+- Any magnet may draw on the reserve, urgent or not.
+- The bag wins over a magnet that's about to run dry: there's an alarm, and no gas is vented.
 - A fill is for all the room in the vessel at its last report. Only an urgent magnet gets a part
-  fill, of whatever the tank and the bag allow, and it then waits for the rest.
+  fill, of whatever the tank and the bag allow, and it then waits for the rest. So a vessel whose
+  report is old gets less than it could hold, and leaves the queue unless it's still urgent.
+- There's no smallest fill, so a run and its whole cooling loss can be for a single litre.
 - A vessel that can't be filled is passed over, unless it's due and only lacks room in the bag. Then
   those behind it wait too.
 - In a tie for a turn, the first to ask goes first, but one that stays after its fill goes ahead.
@@ -70,6 +57,7 @@ SPEC.md is a short brief, so these were decided without the owner.
   leave no room, an alarm asks for its level. One that falls so fast that it's urgent even when full
   is topped up at each lower report, until it slows or is canceled.
 - A confirmation after `longest_fill` ends the run, since the hose may have warmed up.
+- A run's cooling loss is charged even after `failed FILL 0`, since the hose may have been cooled.
 - Litres left over from sharing a cooling loss go to the largest remainders, and in a tie to the
   group that was filled first. If a run delivered nothing, its groups share the loss evenly.
 - A fill is booked in the month (UTC) of its confirmation, and cooling in the month its run ends.

@@ -21,8 +21,7 @@ the pump what to fill, and keeps account of each group's use.
 
 The worker prints orders, alarms and other news, each on a line that begins with the time. It takes
 messages from `send`, from its standard input and from callers on FOLDER/socket, all at once, and runs
-until it gets a signal. A caller on the socket gets `ok` or `refused: WHY` for each line. About half of
-`ulimit -n` callers can be connected at a time, and any more wait until one leaves.
+until it gets a signal. A caller on the socket gets `ok` or `refused: WHY` for each line.
 
 | Message | Meaning, in whole litres |
 |-|-|
@@ -66,6 +65,14 @@ holds up nobody. A `request`, a `cancel` or its next fill ends the hold, and a `
 | The tank's `reading_lasts` | On an older tank reading, routine vessels are passed over, even urgent ones, and magnets are filled by the old figure. It's `24h` if it's left out |
 | `flash_percent` | What a fill boils off, on top of what it delivers. Each litre makes 750 L of gas |
 | `longest_fill` | How long an order may go unconfirmed before there's an alarm |
+
+## Limits
+- About half of `ulimit -n` callers can be connected at a time, and any more wait until one leaves.
+  An idle caller is never disconnected, so one that leaks connections can use up every place, and
+  keep the pump's confirmations out. Standard input still works then.
+- If the clock is set far back, forecasts, waits and the alarm for a late fill are put off by as
+  much, and no alarm says so. A new level mends only its vessel's forecast. The tank's and the bag's
+  readings are stale until they're sent again, or the clock catches up.
 
 ## What's proved
 These hold for any site.json and any messages, at any times. The proofs begin at a message that has
