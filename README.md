@@ -46,9 +46,10 @@ received. Only then does that loss show in the report.
 A vessel is expected to fall at the fastest of its usual rate, its average over an hour or more of
 its wait, and its fall in the last finished *stretch*. A stretch ends at the first report an hour or
 more after it began, and the next begins there. A lower level counts at once, but **a sudden fall can
-take two stretches to show in the rate**, since the one that it begins in may dilute it. That's two
-hours for a meter that reports on the hour, and always under two hours plus twice the longest gap
-between reports. It doesn't show at all without reports.
+take two stretches to show in the rate**, since the one that it begins in may dilute it. That's
+under two hours plus twice the longest gap between reports. So allow a little over two hours for a
+meter that reports every minute, and four for an hourly one, since a report that's a moment early
+doesn't end its stretch.
 
 After a `done` for under nine tenths of its order, a vessel stays in the queue. It may really be
 full, so unless it's urgent it's *held*: it has an alarm, gets no order, counts toward no batch and
@@ -100,7 +101,8 @@ be true.
   expected to be at its minimum always has one, and so do one that's held and a fill that's late.
 - A vessel only leaves the queue when it's canceled, or when its fill has ended and it's no longer in
   danger by that forecast. The pump has then delivered all its room, or said `done` to an order for
-  all of it. Either way it got at least nine tenths of its order. After that, nobody watches its level.
+  all of it. Either way it got at least nine tenths of its order. After that, nobody watches its
+  level.
 - A `done` for less holds the vessel if it isn't urgent. Only a request, a cancel or its next fill
   ends that, and until then it gets no order unless it's urgent.
 
@@ -111,9 +113,8 @@ be true.
 - If the pump is free and an urgent magnet can safely have a litre, an urgent magnet is filled.
 - If the pump is free and a vessel can have its whole fill, an order is given once it's due, or at
   once if the hose is cold. The exception is when a due vessel ahead of it lacks only room in the bag.
-  A held vessel, or a routine one on a stale tank reading, can't have a fill and is never that
-  exception.
   If it's due or urgent, the vessel that's filled is too.
+- A held vessel, or a routine one on a stale tank reading, can't have a fill, and holds up nobody.
 - A run begins if `batch_size` vessels are waiting, and the whole queue could be filled without
   reaching the reserve or `pause_at`. None begins for fewer, not counting those that are held,
   unless its first vessel is due.

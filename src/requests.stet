@@ -17,7 +17,7 @@ pub data Request {
   vessel: Vessel,
   asked_at: Moment,
   latest: Reading,
-  trend_from: Reading,  // Where the measured fall begins, plus any fills since.
+  trend_from: Reading,  // Where the average begins, plus any fills since.
   measured_ml_per_hour: Size = 0,
   stretch: Stretch? = none,       // The open one. If it's none, that begins at `latest`.
   stretch_ml_per_hour: Size = 0,  // The fall in the last one that finished.
