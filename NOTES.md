@@ -2,22 +2,25 @@
 
 ## Open questions
 These were decided without the owner.
-- **Does a held vessel keep its note while it's urgent?** It doesn't, since it's then "treated like
-  any urgent vessel". Its note and alarm say what really keeps it from its fill, such as the bag.
-- **Does a stretch count litres that went in beyond the vessel's room?** It does, so that no fill
-  hides a fall. A pump that overflows a vessel then makes it seem to fall faster, for one stretch.
+- **Does an urgent watched vessel join if its last level and fills leave no room?** It does, `for 0 L`,
+  though a person's request for a full vessel is refused. It gets no order, and an alarm asks for its
+  level. That alarm also suggests a `cancel`, as a held vessel's does, even when one would be refused.
 
 ## Rules that must always hold
 1. A routine fill never draws on the reserve that's kept for magnets.
 2. No fill starts unless its expected gas fits in the recovery bag, or while the bag is nearly full.
 3. A run's cooling loss is shared in whole litres that add up exactly.
 4. My vessel never runs low in silence: once it's urgent, the pump is working or there's an alarm.
-   It doesn't leave the queue while it's urgent, unless it's canceled.
+   It doesn't leave the queue while it's urgent, unless it's canceled or parked.
 5. Every litre that the pump confirms is booked once, to the group that owns the vessel.
 6. The pump has one order at a time, and is never given the same order twice.
 7. What the worker has accepted is never lost, even if the power fails.
-8. My vessel never leaves the queue with under nine tenths of its order, unless it's canceled.
+8. My vessel never leaves the queue with under nine tenths of its order, unless it's canceled or parked.
 9. No routine fill is ordered on a stale tank reading.
+10. My watched vessel never runs low in silence: once it's urgent, it's in the queue or being filled,
+    unless I parked it.
+11. A parked vessel gets no order.
+12. The worker never withdraws a request that a person made.
 
 ## Other rules
 - Any magnet may draw on the reserve, urgent or not.
@@ -29,16 +32,18 @@ These were decided without the owner.
 - A vessel that can't be filled is passed over, unless it's due and only lacks room in the bag. Then
   those behind it wait too.
 - In a tie for a turn, the first to ask goes first, but one that stays after its fill goes ahead.
-- Levels of vessels that aren't in the queue are accepted and not kept.
+- Levels of vessels that are neither watched nor in the queue are accepted and not kept.
 - A fill or a rise in the level begins a new average, but only once the current one has lasted an
   hour, or if the level is above where that began. Neither ends a stretch, and a fill is added to it.
+- A stretch counts even the litres that went in beyond the vessel's room, so that no fill hides a
+  fall. A pump that overflows a vessel makes it seem to fall faster, for one stretch.
 - The average and a stretch each allow a litre for rounding. A report from before either one began,
   as after the clock is set back, begins it again. A request that was saved with no stretch has
   one from its last report.
 - A level that comes during a vessel's own fill counts only if it's over a litre below the forecast.
   The whole fill is then added to it, and the vessel waits for the rest.
 - Asking again keeps a request's place. A waiting vessel that's reported full is passed over, and
-  isn't dropped, in case its meter is wrong.
+  isn't dropped, in case its meter is wrong, unless the worker withdraws its own request.
 - An alarm is printed when it arises or changes, and again after a restart.
 - A pause doesn't stop the fill that's under way. If the bag reaches its capacity, an alarm says to.
 - Each confirmation is taken off the tank and added to the bag until their next readings, even if a
@@ -52,10 +57,29 @@ These were decided without the owner.
 - A `done` for under nine tenths of the order counts as `failed` if the vessel is still urgent, and
   then it isn't held. Otherwise the fill is booked and the run goes on.
 - A held vessel's note comes ahead of any other. Its alarm names its stage, even if that's `waiting`.
-  If it turns urgent, and a level then shows that it isn't, it's held again.
+  While it's urgent, its note and alarm say what really keeps it from its fill, such as the bag. If a
+  level then shows that it isn't urgent, it's held again.
 - A vessel that's still urgent after its fill stays in the queue. If its last report and the fill
   leave no room, an alarm asks for its level. One that falls so fast that it's urgent even when full
-  is topped up at each lower report, until it slows or is canceled.
+  is topped up at each lower report, until it slows, or is canceled or parked.
+- A watched vessel's level and rates are kept in and out of the queue. It joins as soon as its last
+  level, with any fills since, is `refill_at` or less, or it's urgent, and its wait begins then.
+  Several at once join in order of name. One that a fill leaves at `refill_at` joins again.
+- The worker withdraws its own request when a `level` shows the waiting vessel over a litre above
+  `refill_at`, and not urgent. It doesn't if that request's last fill, `done` or `failed`, was under
+  nine tenths of its order. A person's `request` makes it theirs, and keeps its place.
+- A `cancel` is refused if the vessel would rejoin at once. Otherwise the vessel stays watched.
+- A watched vessel has an alarm if its last accepted `level` or `request` is older than its
+  `reading_lasts`, is from later than now, or there's none. Any level during its fill counts, and a
+  fill doesn't. Silence stops no order. These alarms follow the others, in order of name.
+- `park` cancels any request, ends the vessel's hold and alarms, forgets its levels and rates, and
+  prints only that it's parked. It's refused during the vessel's fill. Levels aren't kept until an
+  `unpark` or an accepted `request`, so after an `unpark` there's an alarm until the next one.
+- `park` and `unpark` do nothing if the vessel is already so, and are refused if it isn't watched.
+- Removing `watch` forgets all but a place in the queue, so a request that the worker made is then
+  never withdrawn, even if `watch` is put back. Adding it counts a waiting vessel's last report.
+- Only a running worker puts a vessel in the queue. Without one, the status may say `low in now` of a
+  vessel that it's still `watching`.
 - A confirmation after `longest_fill` ends the run, since the hose may have warmed up.
 - A run's cooling loss is charged even after `failed FILL 0`, since the hose may have been cooled.
 - Litres left over from sharing a cooling loss go to the largest remainders, and in a tie to the
