@@ -1,16 +1,16 @@
-import ./fixtures { example, start }
+import ./fixtures { unwatched, start }
 import ./messages
 
 // Returns the alarms some time after these lines were sent, all at the start.
 fn alarms_after(lines: [Str], time: Duration = 0s) -> List<Text> {
   var state = Station.new()
   for line in lines {
-    _ = state.apply(example(), messages.parse(line), start)
-    _ = state.advance(example(), start)
+    _ = state.apply(unwatched(), messages.parse(line), start)
+    _ = state.advance(unwatched(), start)
   }
 
-  _ = state.advance(example(), start + time)
-  current(example(), state, start + time).map(alarm => "{alarm}".trim_prefix("ALARM: "))
+  _ = state.advance(unwatched(), start + time)
+  current(unwatched(), state, start + time).map(alarm => "{alarm}".trim_prefix("ALARM: "))
 }
 
 test "a vessel that can't be filled has an alarm once it's due, which changes as it gets worse" {

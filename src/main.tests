@@ -5,12 +5,12 @@ import server/scenarios {
   CommandResult, HostProcess, power_loss, read_file, run_command, set_disk_fault, start_command,
   wait, write_file,
 }
-import ./fixtures { example_json }
+import ./fixtures { example_json, unwatched_json }
 
 with scenarios
 
 fn at_site(scene: fn()) {
-  scenarios.run(main, autostart: false, files: [("lab/site.json", example_json)], scene)
+  scenarios.run(main, autostart: false, files: [("lab/site.json", unwatched_json)], scene)
 }
 
 test "check says whether site.json is valid" {
@@ -19,7 +19,7 @@ test "check says whether site.json is valid" {
       == CommandResult { stdout: "site.json is valid, and has 5 vessels\n" }
     expect run_command("check nowhere").exit_code == 2
 
-    write_file("lab/site.json", example_json.replace(`"reserve": 300`, `"reserve": 3000`))
+    write_file("lab/site.json", unwatched_json.replace(`"reserve": 300`, `"reserve": 3000`))
     expect run_command("check lab") == CommandResult {
       exit_code: 2,
       stderr: "helium: site.json: \"tank\": the reserve can't be above the capacity\n",
@@ -27,9 +27,35 @@ test "check says whether site.json is valid" {
   })
 }
 
+// Returns what `check` says of the example with this in place of the squid's watch.
+fn check_watch(watch: Str) -> CommandResult {
+  write_file("lab/site.json", example_json.replace(`"refill_at": 40, "reading_lasts": "6h"`, watch))
+  run_command("check lab")
+}
+
+test "a watch needs both its settings, and refill_at has to lie between minimum and capacity" {
+  at_site(() => {
+    for refill_at in [21, 59] {
+      expect check_watch("\"refill_at\": {refill_at}, \"reading_lasts\": \"90m\"")
+        == CommandResult { stdout: "site.json is valid, and has 5 vessels\n" }
+    }
+
+    for (watch, culprit) in [
+      (`"refill_at": 20, "reading_lasts": "6h"`, "refill_at"),
+      (`"refill_at": 60, "reading_lasts": "6h"`, "refill_at"),
+      (`"reading_lasts": "6h"`, "refill_at"),
+      (`"refill_at": 40`, "reading_lasts"),
+      (`"refill_at": 40, "reading_lasts": "0s"`, "reading_lasts"),
+    ] {
+      refusal = check_watch(watch)
+      expect refusal.exit_code == 2 and refusal.stdout == "" and refusal.stderr.contains(culprit)
+    }
+  })
+}
+
 fn set_tank_reading_lasts(period: Str) {
   setting = "\"reserve\": 300, \"reading_lasts\": \"{period}\""
-  write_file("lab/site.json", example_json.replace(`"reserve": 300`, setting))
+  write_file("lab/site.json", unwatched_json.replace(`"reserve": 300`, setting))
 }
 
 test "the tank's reading_lasts has to be longer than 0s" {
@@ -212,13 +238,13 @@ test "a waiting vessel follows an edit of site.json, and can't be removed from i
     enter(first, ["bag 0", "request squid 20"])
     stop(first)
 
-    write_file("lab/site.json", example_json.replace("squid", "octopus"))
+    write_file("lab/site.json", unwatched_json.replace("squid", "octopus"))
     expect run_command("run lab") == CommandResult {
       exit_code: 2,
       stderr: "helium: squid is in the queue, so it has to stay in site.json until it's out\n",
     }
 
-    write_file("lab/site.json", example_json.replace("magnet", "routine"))
+    write_file("lab/site.json", unwatched_json.replace("magnet", "routine"))
     second = start_worker()
     enter(second, ["tank 300"])
     expect second.stdout().ends_with("but its fill would draw on the reserve\n")
@@ -334,7 +360,7 @@ test "status says when the tank's reading has gone stale, even with no worker ru
 // Returns the status of a state.json from before the tank's reading had a time.
 fn status_of_old_state(supply: Str, levels: [(Str, Int)]) -> Text {
   waiting = levels.map(((name, litres)) => {
-    vessel = json.parse(example_json).at("vessels").at(name).json()
+    vessel = json.parse(unwatched_json).at("vessels").at(name).json()
     reading = "\{ \"litres\": {litres}, \"at\": \"2020-03-02T09:00:00Z\" }"
     """
       \{ "name": "{name}", "vessel": {vessel}, "asked_at": "2020-03-02T09:00:00Z",

@@ -21,13 +21,20 @@ fn is_name(text: Str) -> Bool {
 // A magnet has to stay cold, so it may draw on the reserve.
 pub type Kind = magnet | routine
 
+// The worker requests a watched vessel's fills by itself, and expects to hear from its meter.
+pub data Watch { refill_at: Litres, reading_lasts: Period }
+
 pub data Vessel {
   group: Name,
   kind: Kind,
   capacity: Litres,
   minimum: Litres,  // It should be refilled before it falls to this level.
   boil_off_ml_per_hour: Size,
-} where minimum < capacity, "the minimum must be below the capacity"
+  watch: Watch? = none,
+}
+  where minimum < capacity, "the minimum must be below the capacity",
+    watch is not some(setting) or minimum < setting.refill_at < capacity,
+    "refill_at must be above the minimum and below the capacity"
 
 pub data Tank {
   capacity: Litres,

@@ -10,6 +10,14 @@ test "the example describes five vessels" {
   expect example().transfer.stays_cold.duration() == 15m
 }
 
+test "the example watches its magnets, and no other vessel" {
+  for _, vessel in example().vessels {
+    expect (vessel.watch is not none) == (vessel.kind is :magnet)
+  }
+
+  expect fixtures.unwatched().vessels.all((_, vessel) => vessel.watch is none)
+}
+
 test "flash loss is rounded up" {
   transfer = example().transfer
   expect transfer.flash(0) == 0 and transfer.flash(1) == 1

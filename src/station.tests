@@ -1,8 +1,8 @@
 import ./alarms
-import ./fixtures { example, start }
+import ./fixtures { start, unwatched }
 
-// A station at the example site, with a clock of its own.
-type Bench { station: Station = Station.new(), now: Moment = start }
+// A station with a site and a clock of its own.
+type Bench { site: Site = unwatched(), station: Station = Station.new(), now: Moment = start }
 
 fn supplied(tank: Litres = 2000, bag: Litres = 0) -> Bench {
   var bench = Bench {}
@@ -12,8 +12,8 @@ fn supplied(tank: Litres = 2000, bag: Litres = 0) -> Bench {
 
 // Sends one message, and returns what's announced or why it's refused.
 fn Bench.say(edit self, line: Str) -> Text {
-  notices = @station.apply(example(), messages.parse(line), @now) catch e { return e.name }
-  (notices + @station.advance(example(), @now)).map(notice => "{notice}").join("; ")
+  notices = @station.apply(@site, messages.parse(line), @now) catch e { return e.name }
+  (notices + @station.advance(@site, @now)).map(notice => "{notice}").join("; ")
 }
 
 fn Bench.tell(edit self, lines: [Str]) {
@@ -22,11 +22,11 @@ fn Bench.tell(edit self, lines: [Str]) {
 
 fn Bench.wait(edit self, time: Duration) -> Text {
   @now = @now + time
-  @station.advance(example(), @now).map(notice => "{notice}").join("; ")
+  @station.advance(@site, @now).map(notice => "{notice}").join("; ")
 }
 
 fn Bench.raised(self) -> List<Text> {
-  alarms.current(example(), @station, @now).map(alarm => "{alarm}")
+  alarms.current(@site, @station, @now).map(alarm => "{alarm}")
 }
 
 test "three requests make one run, whose groups share its cooling loss" {
@@ -199,7 +199,7 @@ test "a vessel that's still urgent after all of its order stays, and is filled b
   expect bench.say("bag 0").ends_with("ORDER 1: pump 5 L into squid")
   _ = bench.say("{each("done", "failed")} 1 5")
   bench.tell(["ready"])
-  expect alarms.current(example(), bench.station, bench.now).map(alarm => "{alarm}") == [
+  expect alarms.current(bench.site, bench.station, bench.now).map(alarm => "{alarm}") == [
     "ALARM: squid is at or below its minimum, but its last level leaves no room, so send a new one or cancel",
   ]
   expect bench.say("level squid 10").ends_with("ORDER 2: pump 50 L into squid")
@@ -234,7 +234,7 @@ test "a level during a fill changes nothing unless it's over a litre below the f
 test "a level that came during a failed fill raises its alarm" {
   var bench = filling_an_overdue_magnet()
   bench.tell(["level squid 5", "failed 1 0"])
-  expect alarms.current(example(), bench.station, bench.now)
+  expect alarms.current(bench.site, bench.station, bench.now)
     .has(:vessel("squid", :low, :pump_stopped))
 }
 
@@ -254,11 +254,11 @@ test "a vessel that fell so fast that it's urgent even when full stays until it 
   bench.tell(["request squid 24"])
   _ = bench.wait(90m)
   bench.tell(["request squid 0", "bag 0", "done 1 60"])
-  expect alarms.current(example(), bench.station, bench.now)
+  expect alarms.current(bench.site, bench.station, bench.now)
     == [:vessel("squid", :urgent, :supply(:level_too_old))]
   _ = bench.wait(2h)
   bench.tell(["level squid 59"])
-  expect alarms.current(example(), bench.station, bench.now).is_empty()
+  expect alarms.current(bench.site, bench.station, bench.now).is_empty()
   expect bench.say("bag 0") == "" and bench.station.waiting.size == 1
 }
 
@@ -325,7 +325,7 @@ test "a canceled request is never filled" {
 }
 
 test "an order can be confirmed even if site.json has since made its vessel smaller" {
-  var bench = supplied(), edited = example()
+  var bench = supplied(), edited = unwatched()
   bench.tell(["request squid 10"])
   edited.vessels["squid"].capacity = 30
   bench.station.adopt(edited)
@@ -333,7 +333,7 @@ test "an order can be confirmed even if site.json has since made its vessel smal
 }
 
 test "a vessel stays after a short fill even if site.json has since made it so small that it's full" {
-  var bench = supplied(), edited = example()
+  var bench = supplied(), edited = unwatched()
   bench.tell(["request squid 10"])
   edited.vessels["squid"].capacity = 30
   bench.station.adopt(edited)

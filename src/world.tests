@@ -429,7 +429,7 @@ fn Auditor.play(edit self, count: Int, edit rng: random.Rng) {
   }
 }
 
-expect plants.example().site() == fixtures.example()
+expect plants.example().site() == fixtures.unwatched()
 
 test "the rules hold whatever happens" (steps: List<Step>) {
   var auditor = supplied(plants.example())
