@@ -13,6 +13,10 @@ fn at_site(scene: fn()) {
   scenarios.run(main, autostart: false, files: [("lab/site.json", unwatched_json)], scene)
 }
 
+fn at_watched_site(scene: fn()) {
+  scenarios.run(main, autostart: false, files: [("lab/site.json", example_json)], scene)
+}
+
 test "check says whether site.json is valid" {
   at_site(() => {
     expect run_command("check lab")
@@ -340,6 +344,37 @@ test "status shows the supplies, the queue in order and the alarms" {
       dewar-3  spins   routine     45      5   never  waiting  the pump is busy
       nmr-600  nmr     magnet      60     60  79h54m  waiting  the pump is busy
       ALARM: dewar-1 is at or below its minimum, but its fill would draw on the reserve
+
+      """
+  })
+}
+
+// The example's own watches stay.
+fn watch_dewars(reading_lasts: Str) {
+  var source = copy example_json
+  for (rate, refill_at) in [(1000, 50), (0, 10)] {
+    ending = "\"boil_off_ml_per_hour\": {rate} }"
+    watch = "\"watch\": \{ \"refill_at\": {refill_at}, \"reading_lasts\": \"{reading_lasts}\" }"
+    source = source.replace(ending, "{watch}, {ending}")
+  }
+
+  write_file("lab/site.json", source)
+}
+
+test "status shows the watched vessels that aren't in the queue, even after a power cut" {
+  at_watched_site(() => {
+    watch_dewars("6h")
+    enter(start_worker(), ["level nmr-600 100", "level dewar-3 50", "request squid 50"])
+    power_loss()
+    expect run_command("status lab").stdout == """
+      tank: no reading
+      bag: no reading
+      pump: idle
+      vessel  group  kind    level  wants  low in  stage    note
+      squid   spins  magnet     50     10  59h59m  waiting  the tank has no reading
+      watching dewar-1: no level
+      watching dewar-3: 50 L, not falling
+      watching nmr-600: 100 L, low in 239h59m
 
       """
   })

@@ -106,6 +106,11 @@ pub fn Request.new(name: Name, vessel: Vessel, reading: Reading) -> Request {
   Request { name, vessel, asked_at: reading.at, latest: reading, trend_from: reading }
 }
 
+// Begins another wait for a watched vessel, with the level and rates that it has.
+pub fn Request.renewed(take self, now: Moment) -> Request {
+  Request { ..self, asked_at: now, got_short_fill: false }
+}
+
 // A fill or a flicker mustn't end a trend before it has given a rate, or frequent ones would keep
 // the rate from ever being measured.
 fn Request.has_measured_trend(self) -> Bool { @latest.at - @trend_from.at >= shortest_trend }
@@ -162,8 +167,7 @@ pub fn Request.report_during_fill(edit self, reading: Reading) {
   if fall > max(expected_fall, 0) { @report(reading) }
 }
 
-// Adds a fill that left the vessel short. The reading keeps its time, so that what has boiled off
-// since then still counts.
+// Adds a fill. The reading keeps its time, so that what has boiled off since then still counts.
 pub fn Request.top_up(edit self, litres: Litres) {
   // Litres beyond the vessel's room count too, since they show that it had fallen further.
   open = @open_stretch()

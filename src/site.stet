@@ -61,6 +61,17 @@ pub data Runs { batch_size: BatchSize, longest_wait: Period, urgent_within: Peri
 pub data Site { tank: Tank, bag: Bag, transfer: Transfer, runs: Runs, vessels: Map<Name, Vessel> }
 pub Site is Json
 
+pub fn Site.is_watched(self, name: Name) -> Bool {
+  @vessels.get(name) is some(vessel) and vessel.watch is not none
+}
+
+// Returns the names of the watched vessels, in order.
+pub fn Site.watched(self) -> List<Name> {
+  @vessels
+    .filter_map((name, vessel) => if vessel.watch is none { none } else { copy name })
+    .sorted()
+}
+
 // Returns the liquid that boils away while `litres` are delivered, rounded up.
 pub fn Transfer.flash(self, litres: Litres) -> Litres {
   claim result * 100 >= litres * @flash_percent > (result - 1) * 100

@@ -11,6 +11,7 @@ import ./requests { Reading, Request }
 import ./site { Litres, Name, Site }
 import ./supply { Supply }
 import ./usage { Account, Ledger, Received, Use }
+import ./watchlist { Watchlist }
 
 pub data Fill {
   number: Size,
@@ -32,6 +33,7 @@ pub type Pump =
 pub type Station {
   pub readonly supply: Supply = Supply {},
   pub readonly waiting: List<Request> = [],  // In order of arrival, without the one being filled.
+  pub readonly watchlist: Watchlist = Watchlist.new(),
   pub readonly pump: Pump = :idle,
   pub readonly ledger: Ledger = Ledger.new(),
   pub readonly fill_count: Size = 0,
@@ -74,6 +76,7 @@ pub fn Station.adopt(edit self, site: Site) {
 
   for edit request in @waiting { request.vessel = described(site, request.name) }
   if edit @pump is :filling(_, fill) { fill.request.vessel = described(site, fill.request.name) }
+  @watchlist.adopt(site)
 }
 
 fn described(site: Site, name: Name) -> site.Vessel {
@@ -175,6 +178,14 @@ pub fn Station.apply(edit self, site: Site, message: Message, now: Moment) -> Li
   }
 }
 
+// Returns the request of each vessel that's waiting or being filled.
+pub fn Station.queued(self) -> List<read Request> {
+  var queued = List<read Request>()
+  for request in @waiting { queued.push(request) }
+  if @pump is :filling(_, fill) { queued.push(fill.request) }
+  queued
+}
+
 fn Station.is_filling(self, name: Name) -> Bool {
   @pump is :filling(_, fill) and fill.request.name == name
 }
@@ -197,7 +208,7 @@ fn Station.request(edit self, site: Site, name: Name, reading: Reading) -> List<
       @waiting[at].got_short_fill = false
       @waiting[at].report(reading)
     }
-    none => @waiting.push(Request.new(name, vessel, reading))
+    none => @waiting.push(@watchlist.request(name, vessel, reading))
   }
 
   [:queued(name, vessel.capacity - reading.litres)]
@@ -205,13 +216,15 @@ fn Station.request(edit self, site: Site, name: Name, reading: Reading) -> List<
 
 // A meter can't know whether its vessel is waiting, so the others' reports aren't refused.
 fn Station.report_level(edit self, site: Site, name: Name, reading: Reading) -> List<Notice> {
-  _ = measured_vessel(site, name, reading)
-  if @waiting.find_where(request => request.name == name) is some(at) {
-    @waiting[at].report(reading)
-  }
-
+  vessel = measured_vessel(site, name, reading)
   if edit @pump is :filling(_, fill) and fill.request.name == name {
     fill.request.report_during_fill(reading)
+  }
+
+  if @waiting.find_where(request => request.name == name) is some(at) {
+    @waiting[at].report(reading)
+  } else if not @is_filling(name) {
+    @watchlist.report(name, vessel, reading)
   }
 
   []
@@ -220,7 +233,7 @@ fn Station.report_level(edit self, site: Site, name: Name, reading: Reading) -> 
 fn Station.cancel(edit self, name: Name) -> List<Notice> {
   if @is_filling(name) { fail Refusal.being_filled }
   at = @waiting.find_where(request => request.name == name) else fail Refusal.not_waiting
-  _ = @waiting.remove(at)
+  @watchlist.keep(@waiting.remove(at))
   [:canceled(name)]
 }
 
@@ -276,6 +289,8 @@ fn Station.confirm(
   is_part_fill = fill.litres < fill.request.room()
   if is_urgent or is_far_short or ((has_failed or is_part_fill) and rest.room() > 0) {
     @waiting.insert(0, rest)
+  } else {
+    @watchlist.keep(rest)
   }
 
   if has_failed {

@@ -1,5 +1,6 @@
 import ./alarms
-import ./fixtures { start, unwatched }
+import ./fixtures { example, start, unwatched }
+import ./status
 
 // A station with a site and a clock of its own.
 type Bench { site: Site = unwatched(), station: Station = Station.new(), now: Moment = start }
@@ -339,4 +340,72 @@ test "a vessel stays after a short fill even if site.json has since made it so s
   bench.station.adopt(edited)
   bench.tell(["{each("done", "failed")} 1 25"])
   expect bench.station.waiting.size == 1
+}
+
+// The example watches nmr-600 from 60 L, and squid from 40 L.
+fn watching(tank: Litres = 2000) -> Bench {
+  var bench = Bench { site: example() }
+  bench.tell(["tank {tank}", "bag 0"])
+  bench
+}
+
+// Returns what the status says of a vessel that's watched and not in the queue.
+fn Bench.watch_line(self, name: Str) -> Text? {
+  text = status.describe(@site, @station, @now)
+  text.lines().filter_map(line => line.strip_prefix("watching {name}: ")).first()
+}
+
+// It has lost at least 2 L an hour, which is eight times its usual rate.
+fn with_a_fast_magnet() -> Bench {
+  var bench = watching()
+  bench.tell(["level nmr-600 111"])
+  _ = bench.wait(5h)
+  bench.tell(["level nmr-600 100", "bag 0"])
+  bench
+}
+
+test "only a watched vessel's level is kept out of the queue" {
+  var bench = watching()
+  before = copy bench.station
+  expect bench.say("level dewar-1 0") == "" and bench.station == before
+  expect bench.watch_line("nmr-600") == "no level"
+  expect bench.say("level nmr-600 100") == ""
+  expect bench.watch_line("nmr-600") == "100 L, low in 240h00m"
+}
+
+test "a watched vessel's rates are kept through a request, a cancel and a fill" {
+  var bench = with_a_fast_magnet()
+  expect bench.watch_line("nmr-600") == "100 L, low in 30h00m"
+  expect bench.say("request nmr-600 90") == "nmr-600 is waiting for 30 L"
+  expect bench.watch_line("nmr-600") is none
+  bench.tell(["cancel nmr-600"])
+  expect bench.watch_line("nmr-600") == "90 L, low in 12h30m"
+
+  bench.tell(["request dewar-3 0", "request nmr-600 90", "done 1 50"])
+  expect bench.station.pump is :filling(_, _) and bench.watch_line("nmr-600") is none
+  bench.tell(["done 2 28"])
+  expect bench.watch_line("nmr-600") == "118 L, low in 19h30m"
+}
+
+test "a watched vessel's wait begins at its request, and a cancel ends its hold" {
+  var bench = watching()
+  bench.tell(["level nmr-600 100"])
+  _ = bench.wait(24h)
+  bench.tell(["bag 0"])
+  expect bench.say("request nmr-600 95") == "nmr-600 is waiting for 25 L"
+  bench.tell(["request dewar-3 0", "done 1 50", "done 2 0", "cancel nmr-600"])
+  expect bench.say("request nmr-600 95").ends_with("ORDER 3: pump 25 L into nmr-600")
+}
+
+test "a watched vessel follows an edit of site.json, and is forgotten with its watch" {
+  var bench = with_a_fast_magnet(), edited = example()
+  edited.vessels["nmr-600"].minimum = 50
+  bench.station.adopt(edited)
+  expect bench.watch_line("nmr-600") == "100 L, low in 25h00m"
+
+  edited = unwatched()
+  if each(false, true) { edited.vessels.swap_remove("nmr-600") }
+  bench.station.adopt(edited)
+  bench.station.adopt(example())
+  expect bench.watch_line("nmr-600") == "no level"
 }

@@ -2,7 +2,7 @@
 import unicode
 import ./alarms
 import ./requests { Request }
-import ./site { Site }
+import ./site { Name, Site }
 import ./station { Station }
 
 pub fn describe(site: Site, state: Station, now: Moment) -> Text {
@@ -18,6 +18,11 @@ pub fn describe(site: Site, state: Station, now: Moment) -> Text {
     }
 
     text.add(unicode.format_table(rows, [:left, :left, :left, :right, :right, :right]))
+  }
+
+  queued = Set.of(state.queued().map(request => copy request.name))
+  for name in site.watched() {
+    if not queued.has(name) { text.add("watching {name}: {watched(state, name, now)}\n") }
   }
 
   for alarm in alarms.current(site, state, now) { text.add("{alarm}\n") }
@@ -46,22 +51,28 @@ fn pump(state: Station) -> Text {
   }
 }
 
-fn row(site: Site, state: Station, request: Request, now: Moment) -> List<Text> {
-  low_in: Text = match request.low_at() {
-    some(low_at) => if low_at <= now { "now" } else { rounded(low_at - now) }
-    none => "never"
-  }
+fn low_in(request: Request, now: Moment) -> Text? {
+  low_at = try request.low_at()
+  if low_at <= now { "now" } else { rounded(low_at - now) }
+}
 
+fn row(site: Site, state: Station, request: Request, now: Moment) -> List<Text> {
   [
     request.name,
     request.vessel.group,
     request.vessel.kind.name,
     "{request.latest.litres}",
     "{request.room()}",
-    low_in,
+    low_in(request, now) else "never",
     request.stage(site.runs, now).name,
     alarms.obstacle(site, state, request, now).words(),
   ]
+}
+
+fn watched(state: Station, name: Name, now: Moment) -> Text {
+  request = state.watchlist.level_of(name) else return "no level"
+  time = low_in(request, now) else return "{request.latest.litres} L, not falling"
+  "{request.latest.litres} L, low in {time}"
 }
 
 // Shows a length of time in whole minutes, such as 3h05m.
