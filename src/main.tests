@@ -255,6 +255,23 @@ test "a waiting vessel follows an edit of site.json, and can't be removed from i
   })
 }
 
+test "the worker requests a watched vessel without waiting for a message" {
+  at_watched_site(() => {
+    first = start_worker()
+    enter(first, ["level squid 45", "level nmr-600 65"])
+    stop(first)
+
+    write_file("lab/site.json", example_json.replace(`"refill_at": 40`, `"refill_at": 45`))
+    second = start_worker()
+    wait(2s)
+    expect announced(second) == ["squid joins the queue for 15 L"]
+    expect run_command("send lab cancel squid") == CommandResult {
+      exit_code: 1,
+      stderr: "helium: refused: that vessel is watched, so park it instead\n",
+    }
+  })
+}
+
 test "a worker won't start beside another, or on a damaged state" {
   at_site(() => {
     first = start_worker()

@@ -21,6 +21,7 @@ pub table Refusal | words: Str {
   already_full    | "that vessel is full"
   being_filled    | "that vessel is being filled"
   not_waiting     | "that vessel isn't waiting"
+  would_rejoin    | "that vessel is watched, so park it instead"
   not_under_way   | "that fill isn't under way"
   not_stopped     | "the pump isn't stopped"
 }

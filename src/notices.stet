@@ -7,6 +7,7 @@ pub data Share { group: Name, litres: Litres }
 
 pub type Notice =
   | queued(vessel: Name, room: Litres)
+  | joined(vessel: Name, room: Litres)
   | canceled(vessel: Name)
   | paused
   | resumed
@@ -22,6 +23,7 @@ pub Notice is Shown {
   fn text(self) -> Text {
     match self {
       :queued(vessel, room) => "{vessel} is waiting for {room} L"
+      :joined(vessel, room) => "{vessel} joins the queue for {room} L"
       :canceled(vessel) => "{vessel} is no longer waiting"
       :paused => "paused: the bag is nearly full"
       :resumed => "resumed: the bag has room again"

@@ -225,6 +225,12 @@ pub fn Request.is_urgent_magnet(self, runs: Runs, now: Moment) -> Bool {
   @vessel.kind is :magnet and @is_urgent(runs, now)
 }
 
+// Whether the vessel is watched, and so low or so urgent that it belongs in the queue.
+pub fn Request.needs_refill(self, runs: Runs, now: Moment) -> Bool {
+  watch = @vessel.watch else return false
+  @latest.litres <= watch.refill_at or @is_urgent(runs, now)
+}
+
 // A vessel that got a short fill may really be full, so only urgency is worth another try.
 pub fn Request.is_on_hold(self, runs: Runs, now: Moment) -> Bool {
   claim if result {

@@ -1,5 +1,6 @@
-// The whole state of the filling station. Messages change it by `apply`, and only `advance` orders
-// a fill. Neither uses a port, so the worker passes in the time.
+// The whole state of the filling station. Messages change it by `apply`, `request_watched` makes
+// the worker's own requests, and only `advance` orders a fill. None uses a port, so the worker
+// passes in the time.
 part station_rules
 
 import json { Json }
@@ -169,7 +170,7 @@ pub fn Station.apply(edit self, site: Site, message: Message, now: Moment) -> Li
   match message {
     :request(name, litres) => @request(site, name, Reading { litres, at: now })
     :level(name, litres) => @report_level(site, name, Reading { litres, at: now })
-    :cancel(name) => @cancel(name)
+    :cancel(name) => @cancel(site, name, now)
     :tank(litres) => @read_tank(site, litres, now)
     :bag(litres) => @read_bag(site, litres, now)
     :done(number, delivered) => @confirm(site, number, delivered, is_done: true, now)
@@ -230,9 +231,10 @@ fn Station.report_level(edit self, site: Site, name: Name, reading: Reading) -> 
   []
 }
 
-fn Station.cancel(edit self, name: Name) -> List<Notice> {
+fn Station.cancel(edit self, site: Site, name: Name, now: Moment) -> List<Notice> {
   if @is_filling(name) { fail Refusal.being_filled }
   at = @waiting.find_where(request => request.name == name) else fail Refusal.not_waiting
+  if @waiting[at].needs_refill(site.runs, now) { fail Refusal.would_rejoin }
   @watchlist.keep(@waiting.remove(at))
   [:canceled(name)]
 }
@@ -321,6 +323,18 @@ fn Run.after_fill(take self, group: Name, litres: Litres) -> Run {
 
 fn Run.end(self, edit ledger: Ledger, now: Moment) -> Notice {
   :run_ended(@number, @cooling_loss, ledger.book_cooling(@cooling_loss, @groups, now))
+}
+
+// Puts each watched vessel that needs a refill in the queue.
+pub fn Station.request_watched(edit self, site: Site, now: Moment) -> List<Notice> {
+  var notices = List<Notice>()
+  for name in @watchlist.needing_refill(site.runs, now) {
+    request = @watchlist.release(name, now)
+    notices.push(:joined(name, request.room()))
+    @waiting.push(request)
+  }
+
+  notices
 }
 
 // Does what's due by `now`: ends a run whose hose has warmed up, and orders the next fill.

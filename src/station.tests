@@ -14,7 +14,14 @@ fn supplied(tank: Litres = 2000, bag: Litres = 0) -> Bench {
 // Sends one message, and returns what's announced or why it's refused.
 fn Bench.say(edit self, line: Str) -> Text {
   notices = @station.apply(@site, messages.parse(line), @now) catch e { return e.name }
-  (notices + @station.advance(@site, @now)).map(notice => "{notice}").join("; ")
+  @announce(notices)
+}
+
+// Does what's due, and returns all the news.
+fn Bench.announce(edit self, take news: List<Notice>) -> Text {
+  news.append(@station.request_watched(@site, @now))
+  news.append(@station.advance(@site, @now))
+  news.map(notice => "{notice}").join("; ")
 }
 
 fn Bench.tell(edit self, lines: [Str]) {
@@ -23,7 +30,7 @@ fn Bench.tell(edit self, lines: [Str]) {
 
 fn Bench.wait(edit self, time: Duration) -> Text {
   @now = @now + time
-  @station.advance(@site, @now).map(notice => "{notice}").join("; ")
+  @announce([])
 }
 
 fn Bench.raised(self) -> List<Text> {
@@ -408,4 +415,61 @@ test "a watched vessel follows an edit of site.json, and is forgotten with its w
   bench.station.adopt(edited)
   bench.station.adopt(example())
   expect bench.watch_line("nmr-600") == "no level"
+}
+
+test "a watched vessel joins the queue at refill_at, and its wait begins then" {
+  var bench = watching()
+  expect bench.say("level nmr-600 61") == "" and bench.wait(30h) == ""
+  expect bench.say("level nmr-600 60") == "nmr-600 joins the queue for 60 L"
+  expect bench.wait(24h - 1ms) == "" and bench.say("bag 0") == ""
+  expect bench.wait(1ms) == "run 1 begins: nmr-600 is overdue; ORDER 1: pump 60 L into nmr-600"
+  expect bench.say("done 1 60") == "fill 1 is done: 60 of 60 L went into nmr-600"
+  expect bench.station.waiting.is_empty()
+}
+
+test "a watched magnet that's reported empty is filled without being asked for" {
+  var bench = watching()
+  expect bench.say("level nmr-600 0")
+    == "nmr-600 joins the queue for 120 L; run 1 begins: nmr-600 is at or below its minimum; ORDER 1: pump 120 L into nmr-600"
+}
+
+test "a watched vessel joins once it's urgent, and not when the forecast passes refill_at" {
+  var bench = with_a_fast_magnet()
+  expect bench.wait(26h - 1ms) == ""
+  expect bench.wait(1ms) == "nmr-600 joins the queue for 20 L"
+}
+
+test "vessels that join at once do so in order of name, even if they seem full" {
+  var bench = watching()
+  bench.tell(["level squid 60", "level nmr-600 100"])
+  expect bench.wait(240h) == "nmr-600 joins the queue for 20 L; squid joins the queue for 0 L"
+  expect bench.raised().has(
+    "ALARM: squid is at or below its minimum, but its last level leaves no room, so send a new one or cancel"
+  )
+}
+
+test "a vessel that its fill leaves at refill_at joins again" {
+  var bench = watching()
+  bench.site.vessels["squid"].watch = site.Watch { ..squid_watch(), refill_at: 56 }
+  bench.tell(["level squid 20"])
+  expect bench.say("done 1 36")
+    == "fill 1 is done: 36 of 40 L went into squid; squid joins the queue for 4 L; ORDER 2: pump 4 L into squid"
+}
+
+fn squid_watch() -> site.Watch { example().vessels["squid"].watch else panic("it's watched") }
+
+test "a cancel is refused if the vessel would rejoin at once" {
+  var bench = watching(tank: 0)
+  bench.tell([each("level nmr-600 60", "request nmr-600 60")])
+  before = copy bench.station
+  expect bench.say("cancel nmr-600") == "would_rejoin" and bench.station == before
+
+  bench.tell(["level nmr-600 61"])
+  var urgent = copy bench
+  expect bench.say("cancel nmr-600") == "nmr-600 is no longer waiting"
+  expect bench.say("cancel nmr-600") == "not_waiting"
+  expect bench.say("level nmr-600 60") == "nmr-600 joins the queue for 60 L"
+
+  _ = urgent.wait(80h)
+  expect urgent.say("cancel nmr-600") == "would_rejoin"
 }

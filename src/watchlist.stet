@@ -1,7 +1,7 @@
 // The watched vessels that are neither waiting nor being filled.
 import json { Json }
 import ./requests { Reading, Request }
-import ./site { Name, Site, Vessel }
+import ./site { Name, Runs, Site, Vessel }
 
 // Each keeps its last request, which goes on holding its level and rates. A vessel that has no
 // level has no entry.
@@ -38,4 +38,15 @@ pub fn Watchlist.request(edit self, name: Name, vessel: Vessel, reading: Reading
   var request = @entries.swap_remove(name) else return Request.new(name, vessel, reading)
   request.report(reading)
   request.renewed(reading.at)
+}
+
+// Returns the vessels that belong in the queue, in order of name.
+pub fn Watchlist.needing_refill(self, runs: Runs, now: Moment) -> List<Name> {
+  @entries.keys().filter(name => @entries[name].needs_refill(runs, now)).sorted()
+}
+
+// Hands a vessel over to the queue, at the worker's own request.
+pub fn Watchlist.release(edit self, name: Name, now: Moment) -> Request {
+  request = @entries.swap_remove(name) else panic("only a vessel with a level needs a refill")
+  request.renewed(now)
 }

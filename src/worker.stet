@@ -79,7 +79,7 @@ fn Keeper.take_turn(edit self, calls: [(mailbox.Ticket, Message)]) {
 
   now = Clock.now()
   before = copy @state
-  var news = List<Notice>(), refusals = List<Refusal?>()
+  var news = @state.request_watched(@site, now), refusals = List<Refusal?>()
   for (_, message) in calls { refusals.push(@hear(message, now, edit news)) }
   news.append(@state.advance(@site, now))
   if @state != before { @home.save(@state) }
@@ -88,8 +88,10 @@ fn Keeper.take_turn(edit self, calls: [(mailbox.Ticket, Message)]) {
   for at, (ticket, _) in calls { Inbox.reply(ticket, refusals[at]) }
 }
 
+// A vessel joins before the next message is heard, so it doesn't matter which ones share a turn.
 fn Keeper.hear(edit self, message: Message, now: Moment, edit news: List<Notice>) -> Refusal? {
   news.append(@state.apply(@site, message, now) catch refusal { return refusal })
+  news.append(@state.request_watched(@site, now))
   none
 }
 
