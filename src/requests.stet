@@ -22,6 +22,8 @@ pub data Request {
   stretch: Stretch? = none,       // The open one. If it's none, that begins at `latest`.
   stretch_ml_per_hour: Size = 0,  // The fall in the last one that finished.
   got_short_fill: Bool = false,   // Its last fill was done far short, and it hasn't asked again.
+  is_automatic: Bool = false,     // The worker made it, and no person has asked since.
+  is_underfilled: Bool = false,   // Its last fill ended far short, even if that didn't hold it.
 }
 
 // A request is due from `overdue` on, and is then worth a run of its own.
@@ -107,8 +109,14 @@ pub fn Request.new(name: Name, vessel: Vessel, reading: Reading) -> Request {
 }
 
 // Begins another wait for a watched vessel, with the level and rates that it has.
-pub fn Request.renewed(take self, now: Moment) -> Request {
-  Request { ..self, asked_at: now, got_short_fill: false }
+pub fn Request.renewed(take self, now: Moment, is_automatic: Bool) -> Request {
+  Request { ..self, asked_at: now, is_automatic, got_short_fill: false, is_underfilled: false }
+}
+
+// Describes the vessel as site.json now does. Without a watch, a request is like any person's.
+pub fn Request.adopt(edit self, vessel: Vessel) {
+  @vessel = vessel
+  if vessel.watch is none { @is_automatic = false }
 }
 
 // A fill or a flicker mustn't end a trend before it has given a rate, or frequent ones would keep
@@ -229,6 +237,15 @@ pub fn Request.is_urgent_magnet(self, runs: Runs, now: Moment) -> Bool {
 pub fn Request.needs_refill(self, runs: Runs, now: Moment) -> Bool {
   watch = @vessel.watch else return false
   @latest.litres <= watch.refill_at or @is_urgent(runs, now)
+}
+
+// The extra litre keeps a meter that flickers at `refill_at` from moving its vessel in and out.
+pub fn Request.may_be_withdrawn(self, runs: Runs, now: Moment) -> Bool {
+  watch = @vessel.watch else return false
+  @is_automatic
+    and not @is_underfilled
+    and @latest.litres > watch.refill_at + 1
+    and not @is_urgent(runs, now)
 }
 
 // A vessel that got a short fill may really be full, so only urgency is worth another try.

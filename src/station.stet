@@ -75,8 +75,8 @@ pub fn Station.adopt(edit self, site: Site) {
   claim if succeeds { @follows(site) }
   claim @resumes(old self)
 
-  for edit request in @waiting { request.vessel = described(site, request.name) }
-  if edit @pump is :filling(_, fill) { fill.request.vessel = described(site, fill.request.name) }
+  for edit request in @waiting { request.adopt(described(site, request.name)) }
+  if edit @pump is :filling(_, fill) { fill.request.adopt(described(site, fill.request.name)) }
   @watchlist.adopt(site)
 }
 
@@ -197,8 +197,8 @@ fn measured_vessel(site: Site, name: Name, reading: Reading) -> site.Vessel {
   vessel
 }
 
-// Asking again only reports the level and ends any hold, so it's safe to repeat a request that got
-// no answer.
+// Asking again only reports the level, ends any hold and makes the request a person's, so it's safe
+// to repeat a request that got no answer.
 fn Station.request(edit self, site: Site, name: Name, reading: Reading) -> List<Notice> {
   vessel = measured_vessel(site, name, reading)
   if @is_filling(name) { fail Refusal.being_filled }
@@ -207,6 +207,7 @@ fn Station.request(edit self, site: Site, name: Name, reading: Reading) -> List<
   match @waiting.find_where(request => request.name == name) {
     some(at) => {
       @waiting[at].got_short_fill = false
+      @waiting[at].is_automatic = false
       @waiting[at].report(reading)
     }
     none => @waiting.push(@watchlist.request(name, vessel, reading))
@@ -224,6 +225,7 @@ fn Station.report_level(edit self, site: Site, name: Name, reading: Reading) -> 
 
   if @waiting.find_where(request => request.name == name) is some(at) {
     @waiting[at].report(reading)
+    if @waiting[at].may_be_withdrawn(site.runs, reading.at) { return [@leave_queue(at)] }
   } else if not @is_filling(name) {
     @watchlist.report(name, vessel, reading)
   }
@@ -235,8 +237,13 @@ fn Station.cancel(edit self, site: Site, name: Name, now: Moment) -> List<Notice
   if @is_filling(name) { fail Refusal.being_filled }
   at = @waiting.find_where(request => request.name == name) else fail Refusal.not_waiting
   if @waiting[at].needs_refill(site.runs, now) { fail Refusal.would_rejoin }
-  @watchlist.keep(@waiting.remove(at))
-  [:canceled(name)]
+  [@leave_queue(at)]
+}
+
+fn Station.leave_queue(edit self, at: Size) -> Notice {
+  request = @waiting.remove(at)
+  @watchlist.keep(request)
+  :canceled(request.name)
 }
 
 fn Station.read_tank(edit self, site: Site, litres: Litres, now: Moment) -> List<Notice> {
@@ -286,6 +293,7 @@ fn Station.confirm(
   is_far_short = delivered * 10 < fill.litres * 9
   has_failed = not is_done or (is_far_short and is_urgent)
   rest.got_short_fill = is_far_short and not has_failed
+  rest.is_underfilled = is_far_short
 
   // An order is also only part of a fill if a lower level has come since it was given.
   is_part_fill = fill.litres < fill.request.room()

@@ -473,3 +473,83 @@ test "a cancel is refused if the vessel would rejoin at once" {
   _ = urgent.wait(80h)
   expect urgent.say("cancel nmr-600") == "would_rejoin"
 }
+
+const withdrawal = "nmr-600 is no longer waiting"
+
+test "levels of 61, 60, 61 and 62 do nothing, join, stay and withdraw" {
+  var bench = watching()
+  for (litres, news) in [
+    (61, ""),
+    (60, "nmr-600 joins the queue for 60 L"),
+    (61, ""),
+    (62, withdrawal),
+  ] {
+    expect bench.say("level nmr-600 {litres}") == news and bench.wait(10m) == ""
+  }
+
+  expect bench.watch_line("nmr-600") == "62 L, low in 87h50m"
+}
+
+test "the worker doesn't withdraw a vessel that's urgent, or that's being filled" {
+  var bench = watching(tank: 0)
+  bench.tell(["level nmr-600 111"])
+  _ = bench.wait(1h)
+  expect bench.say("level nmr-600 90") == "nmr-600 joins the queue for 30 L"
+  expect bench.say("level nmr-600 89") == ""
+
+  var filled = copy bench
+  filled.tell(["tank 900", "bag 0"])
+  expect filled.say("level nmr-600 120") == "" and filled.station.pump is :filling(_, _)
+
+  _ = bench.wait(2h)
+  expect bench.say("level nmr-600 89") == withdrawal
+}
+
+test "a person's request is never withdrawn, and keeps the place that the worker's had" {
+  var bench = watching()
+  bench.tell([each("level nmr-600 60", "request nmr-600 60")])
+  _ = bench.wait(23h)
+  expect bench.say("request nmr-600 60") == "nmr-600 is waiting for 60 L"
+  expect bench.say("level nmr-600 100") == "" and bench.say("bag 0") == ""
+  expect bench.wait(30m) == "" and bench.say("bag 0") == ""
+  expect bench.wait(30m).ends_with("ORDER 1: pump 20 L into nmr-600")
+
+  // The next request is the worker's again.
+  bench.tell(["done 1 20"])
+  _ = bench.wait(240h)
+  expect bench.say("level nmr-600 60") == "nmr-600 joins the queue for 60 L"
+  expect bench.say("level nmr-600 62") == withdrawal
+}
+
+test "the worker doesn't withdraw a request whose last fill was under nine tenths of its order" {
+  for (confirmation, news) in [
+    ("done 1 0", ""),
+    ("done 1 71", ""),
+    ("failed 1 71", ""),
+    ("failed 1 72", withdrawal),
+  ] {
+    var bench = watching()
+    bench.tell(["level nmr-600 40", confirmation])
+    expect bench.say("level nmr-600 115") == news
+  }
+}
+
+test "only the last fill of this request keeps it from being withdrawn" {
+  var bench = watching()
+  bench.tell(["level nmr-600 40", "failed 1 0"])
+  var canceled = copy bench
+  bench.tell(["ready", "failed 2 72"])
+  expect bench.say("level nmr-600 112") == withdrawal
+
+  canceled.tell(["level nmr-600 100", "cancel nmr-600", "level nmr-600 60"])
+  expect canceled.say("level nmr-600 62") == withdrawal
+}
+
+test "the worker's request stays in the queue for good once the watch is removed" {
+  var bench = watching()
+  bench.tell(["level nmr-600 60"])
+  bench.station.adopt(unwatched())
+  bench.site = each(unwatched(), example())
+  bench.station.adopt(bench.site)
+  expect bench.say("level nmr-600 100") == "" and bench.station.waiting.size == 1
+}

@@ -37,7 +37,7 @@ pub fn Watchlist.report(edit self, name: Name, vessel: Vessel, reading: Reading)
 pub fn Watchlist.request(edit self, name: Name, vessel: Vessel, reading: Reading) -> Request {
   var request = @entries.swap_remove(name) else return Request.new(name, vessel, reading)
   request.report(reading)
-  request.renewed(reading.at)
+  request.renewed(reading.at, is_automatic: false)
 }
 
 // Returns the vessels that belong in the queue, in order of name.
@@ -48,5 +48,5 @@ pub fn Watchlist.needing_refill(self, runs: Runs, now: Moment) -> List<Name> {
 // Hands a vessel over to the queue, at the worker's own request.
 pub fn Watchlist.release(edit self, name: Name, now: Moment) -> Request {
   request = @entries.swap_remove(name) else panic("only a vessel with a level needs a refill")
-  request.renewed(now)
+  request.renewed(now, is_automatic: true)
 }
