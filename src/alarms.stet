@@ -9,7 +9,12 @@ import ./supply { Hold }
 // What keeps a vessel from its fill.
 pub type Obstacle = supply(Hold) | pump_busy | pump_stopped | turn
 
-pub type Alarm = vessel(Name, Stage, Obstacle) | unconfirmed(Order) | bag_full(Order) | pump_stopped
+pub type Alarm =
+  | vessel(Name, Stage, Obstacle)
+  | unconfirmed(Order)
+  | bag_full(Order)
+  | pump_stopped
+  | no_recent_level(Name)
 
 pub fn Obstacle.words(self) -> Str {
   match self {
@@ -27,6 +32,7 @@ pub Alarm is Shown {
       :unconfirmed(order) => "fill {order.number} of {order.vessel} still isn't confirmed"
       :bag_full(order) => "the bag is full, so stop fill {order.number} of {order.vessel}"
       :pump_stopped => "the pump is stopped until someone says ready"
+      :no_recent_level(name) => "{name} has no recent level"
     }
 
     "ALARM: {problem}"
@@ -70,6 +76,16 @@ fn pump_alarms(site: Site, state: Station, now: Moment) -> List<Alarm> {
   alarms
 }
 
+// Returns the watched vessels that haven't been heard from lately, in order of name.
+fn silent_vessels(site: Site, state: Station, now: Moment) -> List<Name> {
+  heard = Set.of(state.queued().filter_map(request => {
+    if request.has_recent_level(now) { copy request.name } else { none }
+  }))
+
+  site.watched()
+    .filter(name => not heard.has(name) and not state.watchlist.has_recent_level(name, now))
+}
+
 pub fn current(site: Site, state: Station, now: Moment) -> List<Alarm> {
   // An urgent vessel has an alarm of its own, unless a fill is under way and on time.
   claim every request in state.waiting {
@@ -107,4 +123,5 @@ pub fn current(site: Site, state: Station, now: Moment) -> List<Alarm> {
 
   pump_alarms(site, state, now)
     + state.waiting.filter_map(request => vessel_alarm(site, state, request, now))
+    + silent_vessels(site, state, now).map(name => Alarm.no_recent_level(name))
 }

@@ -366,21 +366,20 @@ test "status shows the supplies, the queue in order and the alarms" {
   })
 }
 
-// The example's own watches stay.
-fn watch_dewars(reading_lasts: Str) {
-  var source = copy example_json
-  for (rate, refill_at) in [(1000, 50), (0, 10)] {
-    ending = "\"boil_off_ml_per_hour\": {rate} }"
-    watch = "\"watch\": \{ \"refill_at\": {refill_at}, \"reading_lasts\": \"{reading_lasts}\" }"
-    source = source.replace(ending, "{watch}, {ending}")
-  }
+// Adds a watch to the vessel that has this usual rate.
+fn with_watch(source: Str, rate: Int, refill_at: Int, reading_lasts: Str) -> Text {
+  ending = "\"boil_off_ml_per_hour\": {rate} }"
+  watch = "\"watch\": \{ \"refill_at\": {refill_at}, \"reading_lasts\": \"{reading_lasts}\" }"
+  source.replace(ending, "{watch}, {ending}")
+}
 
-  write_file("lab/site.json", source)
+fn with_watched_dewars(source: Str, reading_lasts: Str) -> Text {
+  with_watch(with_watch(source, 1000, 50, reading_lasts), 0, 10, reading_lasts)
 }
 
 test "status shows the watched vessels that aren't in the queue, even after a power cut" {
   at_watched_site(() => {
-    watch_dewars("6h")
+    write_file("lab/site.json", with_watched_dewars(example_json, "6h"))
     enter(start_worker(), ["level nmr-600 100", "level dewar-3 50", "request squid 50"])
     power_loss()
     expect run_command("status lab").stdout == """
@@ -392,6 +391,7 @@ test "status shows the watched vessels that aren't in the queue, even after a po
       watching dewar-1: no level
       watching dewar-3: 50 L, not falling
       watching nmr-600: 100 L, low in 239h59m
+      ALARM: dewar-1 has no recent level
 
       """
   })
@@ -409,21 +409,22 @@ test "status says when the tank's reading has gone stale, even with no worker ru
   })
 }
 
-// Returns the status of a state.json from before the tank's reading had a time.
-fn status_of_old_state(supply: Str, levels: [(Str, Int)]) -> Text {
-  waiting = levels.map(((name, litres)) => {
-    vessel = json.parse(unwatched_json).at("vessels").at(name).json()
-    reading = "\{ \"litres\": {litres}, \"at\": \"2020-03-02T09:00:00Z\" }"
+fn old_request(name: Str, litres: Int) -> Text {
+  vessel = json.parse(unwatched_json).at("vessels").at(name).json()
+  reading = "\{ \"litres\": {litres}, \"at\": \"2020-03-02T09:00:00Z\" }"
+  """
+    \{ "name": "{name}", "vessel": {vessel}, "asked_at": "2020-03-02T09:00:00Z",
+      "latest": {reading}, "trend_from": {reading}, "measured_ml_per_hour": 0 }
     """
-      \{ "name": "{name}", "vessel": {vessel}, "asked_at": "2020-03-02T09:00:00Z",
-        "latest": {reading}, "trend_from": {reading}, "measured_ml_per_hour": 0 }
-      """
-  })
+}
 
+// Returns the status of a state.json from before the tank's reading had a time.
+fn status_of_old_state(supply: Str, levels: [(Str, Int)], pump: Str = `"idle"`) -> Text {
+  waiting = levels.map(((name, litres)) => old_request(name, litres))
   write_file(
     "lab/state.json",
     """
-      \{ "supply": {supply}, "waiting": [{waiting.join(", ")}], "pump": "idle",
+      \{ "supply": {supply}, "waiting": [{waiting.join(", ")}], "pump": {pump},
         "ledger": \{ "accounts": [] }, "fill_count": 0, "run_count": 0 }
       """,
   )
@@ -475,6 +476,81 @@ test "a tank with no reading at all isn't called stale" {
       vessel   group  kind     level  wants  low in  stage    note
       dewar-3  spins  routine     20     30   never  overdue  the tank has no reading
       ALARM: dewar-3 is overdue, but the tank has no reading
+
+      """
+  })
+}
+
+test "a watched vessel that has never reported has an alarm, which the worker prints once" {
+  at_watched_site(() => {
+    expect run_command("status lab").stdout == """
+      tank: no reading
+      bag: no reading
+      pump: idle
+      nobody is waiting
+      watching nmr-600: no level
+      watching squid: no level
+      ALARM: nmr-600 has no recent level
+      ALARM: squid has no recent level
+
+      """
+
+    process = start_worker()
+    wait(3s)
+    expect announced(process)
+      == ["ALARM: nmr-600 has no recent level", "ALARM: squid has no recent level"]
+  })
+}
+
+const old_supply = `{"tank": 900, "tank_read_at": "2020-03-02T09:00:00Z"}`
+
+test "the reports in a state from before the watches count" {
+  at_watched_site(() => {
+    expect status_of_old_state(old_supply, [("dewar-3", 20), ("squid", 15)]) == """
+      tank: 900 L, with a reserve of 300 L, reading too old
+      bag: no reading
+      pump: idle
+      vessel   group  kind     level  wants  low in  stage    note
+      squid    spins  magnet      15     45     now  low      the bag has no recent reading
+      dewar-3  spins  routine     20     30   never  overdue  the tank has no recent reading
+      watching nmr-600: no level
+      ALARM: dewar-3 is overdue, but the tank has no recent reading
+      ALARM: squid is at or below its minimum, but the bag has no recent reading
+      ALARM: nmr-600 has no recent level
+      ALARM: squid has no recent level
+
+      """
+
+    write_file("lab/site.json", with_watched_dewars(unwatched_json, "500000h"))
+    expect status_of_old_state(old_supply, [("dewar-3", 20)]) == """
+      tank: 900 L, with a reserve of 300 L, reading too old
+      bag: no reading
+      pump: idle
+      vessel   group  kind     level  wants  low in  stage    note
+      dewar-3  spins  routine     20     30   never  overdue  the tank has no recent reading
+      watching dewar-1: no level
+      ALARM: dewar-3 is overdue, but the tank has no recent reading
+      ALARM: dewar-1 has no recent level
+
+      """
+  })
+}
+
+test "a watched vessel that's being filled has its alarm, and no line of its own" {
+  at_watched_site(() => {
+    write_file("lab/site.json", with_watch(unwatched_json, rate: 500, refill_at: 40, "6h"))
+    pump = """
+      \{ "filling": [\{ "number": 1, "cooling_loss": 7, "groups": [] },
+        \{ "number": 1, "request": {old_request("squid", 15)}, "litres": 45, "cooling": 7,
+          "ordered_at": "2020-03-02T09:00:00Z" }] }
+      """
+    expect status_of_old_state(old_supply, [], pump) == """
+      tank: 900 L, with a reserve of 300 L, reading too old
+      bag: no reading
+      pump: run 1, fill 1: 45 L into squid
+      nobody is waiting
+      ALARM: fill 1 of squid still isn't confirmed
+      ALARM: squid has no recent level
 
       """
   })

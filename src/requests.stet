@@ -19,11 +19,12 @@ pub data Request {
   latest: Reading,
   trend_from: Reading,  // Where the average begins, plus any fills since.
   measured_ml_per_hour: Size = 0,
-  stretch: Stretch? = none,       // The open one. If it's none, that begins at `latest`.
-  stretch_ml_per_hour: Size = 0,  // The fall in the last one that finished.
-  got_short_fill: Bool = false,   // Its last fill was done far short, and it hasn't asked again.
-  is_automatic: Bool = false,     // The worker made it, and no person has asked since.
-  is_underfilled: Bool = false,   // Its last fill ended far short, even if that didn't hold it.
+  stretch: Stretch? = none,          // The open one. If it's none, that begins at `latest`.
+  stretch_ml_per_hour: Size = 0,     // The fall in the last one that finished.
+  got_short_fill: Bool = false,      // Its last fill was done far short, and it hasn't asked again.
+  is_automatic: Bool = false,        // The worker made it, and no person has asked since.
+  is_underfilled: Bool = false,      // Its last fill ended far short, even if that didn't hold it.
+  ignored_level_at: Moment? = none,  // A watched vessel's last level, if the forecast ignored it.
 }
 
 // A request is due from `overdue` on, and is then worth a run of its own.
@@ -116,7 +117,7 @@ pub fn Request.renewed(take self, now: Moment, is_automatic: Bool) -> Request {
 // Describes the vessel as site.json now does. Without a watch, a request is like any person's.
 pub fn Request.adopt(edit self, vessel: Vessel) {
   @vessel = vessel
-  if vessel.watch is none { @is_automatic = false }
+  if vessel.watch is none { (@is_automatic, @ignored_level_at) = (false, none) }
 }
 
 // A fill or a flicker mustn't end a trend before it has given a rate, or frequent ones would keep
@@ -130,6 +131,7 @@ pub fn Request.report(edit self, reading: Reading) {
   highest = if @has_measured_trend() { @latest.litres } else { @trend_from.litres }
   if reading.litres > highest or reading.at < @trend_from.at { @trend_from = reading }
   @latest = reading
+  @ignored_level_at = none
 
   elapsed = reading.at - @trend_from.at
   if elapsed >= shortest_trend {
@@ -172,7 +174,17 @@ pub fn Request.report_during_fill(edit self, reading: Reading) {
   // Both sides are in millilitres times microseconds.
   fall = i128(@latest.litres - reading.litres - 1) * 1000 * 1h.micros()
   expected_fall = i128(@ml_per_hour()) * (reading.at.micros() - @latest.at.micros())
-  if fall > max(expected_fall, 0) { @report(reading) }
+  if fall > max(expected_fall, 0) {
+    @report(reading)
+  } else if @vessel.watch is not none {
+    @ignored_level_at = reading.at
+  }
+}
+
+// Whether the vessel is watched, and its meter or its owner has been heard from lately.
+pub fn Request.has_recent_level(self, now: Moment) -> Bool {
+  watch = @vessel.watch else return false
+  not site.is_stale(@ignored_level_at else @latest.at, watch.reading_lasts, now)
 }
 
 // Adds a fill. The reading keeps its time, so that what has boiled off since then still counts.

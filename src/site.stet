@@ -18,6 +18,10 @@ fn is_name(text: Str) -> Bool {
   not text.is_empty() and text.chars.all(c => not c.is_space() and not c.is_unsafe_to_print())
 }
 
+pub fn is_stale(read_at: Moment, lasts: Period, now: Moment) -> Bool {
+  now < read_at or now - read_at > lasts.duration()
+}
+
 // A magnet has to stay cold, so it may draw on the reserve.
 pub type Kind = magnet | routine
 

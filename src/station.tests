@@ -553,3 +553,57 @@ test "the worker's request stays in the queue for good once the watch is removed
   bench.station.adopt(bench.site)
   expect bench.say("level nmr-600 100") == "" and bench.station.waiting.size == 1
 }
+
+fn Bench.is_silent(self, name: Str) -> Bool { @raised().has("ALARM: {name} has no recent level") }
+
+test "a watched vessel has an alarm until it's heard from, and again once that's too old" {
+  var bench = watching()
+  expect bench.raised()
+    == ["ALARM: nmr-600 has no recent level", "ALARM: squid has no recent level"]
+  bench.tell(["level nmr-600 121", "request nmr-600 120"])
+  expect bench.is_silent("nmr-600")
+
+  bench.tell([each("level nmr-600 100", "level nmr-600 60", "request nmr-600 100")])
+  for (time, is_silent) in [
+    (0s, false),
+    (6h, false),
+    (1ms, true),
+    (-6h - 2ms, true),
+    (1ms, false),
+  ] {
+    _ = bench.wait(time)
+    expect bench.is_silent("nmr-600") == is_silent and bench.is_silent("squid")
+  }
+}
+
+test "silence stops no order, and neither joining nor a fill ends it" {
+  var bench = watching()
+  bench.tell(["level nmr-600 61"])
+  expect bench.wait(80h) == "nmr-600 joins the queue for 59 L"
+  expect bench.raised() == [
+    "ALARM: nmr-600 is urgent, but the bag has no recent reading",
+    "ALARM: nmr-600 has no recent level",
+    "ALARM: squid has no recent level",
+  ]
+  expect bench.say("bag 0").ends_with("ORDER 1: pump 59 L into nmr-600")
+  expect bench.is_silent("nmr-600")
+  bench.tell(["done 1 59"])
+  expect bench.station.waiting.is_empty() and bench.is_silent("nmr-600")
+}
+
+test "a level during a fill ends the silence, even if the forecast ignores it" {
+  var bench = watching()
+  bench.tell(["level nmr-600 61"])
+  _ = bench.wait(80h)
+  bench.tell(["bag 0", "level nmr-600 90"])
+  expect not bench.is_silent("nmr-600")
+  bench.tell(["done 1 59"])
+  expect bench.watch_line("nmr-600") == "120 L, low in 240h00m"
+  _ = bench.wait(6h)
+  expect not bench.is_silent("nmr-600")
+
+  _ = bench.wait(1ms)
+  expect bench.is_silent("nmr-600")
+  bench.tell(["level nmr-600 119"])
+  expect not bench.is_silent("nmr-600")
+}

@@ -1,6 +1,6 @@
 // What's known of the tank and the recovery bag, and how large a fill they allow.
 import ./requests { Request }
-import ./site { Kind, Litres, Period, Site, gas_per_litre }
+import ./site { Kind, Litres, Site, gas_per_litre, is_stale }
 
 // `litres` is the last reading, plus the gas of the fills that have ended since.
 pub data BagLevel { litres: Size, read_at: Moment, is_paused: Bool }
@@ -189,10 +189,6 @@ pub fn Supply.read_bag(edit self, site: Site, litres: Litres, now: Moment) {
 }
 
 pub fn Supply.is_paused(self) -> Bool { @bag is some(bag) and bag.is_paused }
-
-fn is_stale(read_at: Moment, lasts: Period, now: Moment) -> Bool {
-  now < read_at or now - read_at > lasts.duration()
-}
 
 pub fn Supply.is_tank_stale(self, site: Site, now: Moment) -> Bool {
   read_at = @tank_read_at else return true

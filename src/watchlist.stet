@@ -20,6 +20,10 @@ pub fn Watchlist.adopt(edit self, site: Site) {
 
 pub fn Watchlist.level_of(self, name: Name) -> read Request? { @entries.get(name) }
 
+pub fn Watchlist.has_recent_level(self, name: Name, now: Moment) -> Bool {
+  @level_of(name) is some(request) and request.has_recent_level(now)
+}
+
 // Takes over a vessel that has left the queue, if it's watched.
 pub fn Watchlist.keep(edit self, take request: Request) {
   if request.vessel.watch is not none { @entries.put(request.name, request) }
