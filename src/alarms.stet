@@ -76,14 +76,17 @@ fn pump_alarms(site: Site, state: Station, now: Moment) -> List<Alarm> {
   alarms
 }
 
-// Returns the watched vessels that haven't been heard from lately, in order of name.
+// Returns the watched vessels that aren't parked and haven't been heard from, in order of name.
 fn silent_vessels(site: Site, state: Station, now: Moment) -> List<Name> {
   heard = Set.of(state.queued().filter_map(request => {
     if request.has_recent_level(now) { copy request.name } else { none }
   }))
 
-  site.watched()
-    .filter(name => not heard.has(name) and not state.watchlist.has_recent_level(name, now))
+  site.watched().filter(
+    name => not heard.has(name)
+      and not state.watchlist.is_parked(name)
+      and not state.watchlist.has_recent_level(name, now)
+  )
 }
 
 pub fn current(site: Site, state: Station, now: Moment) -> List<Alarm> {

@@ -272,6 +272,25 @@ test "the worker requests a watched vessel without waiting for a message" {
   })
 }
 
+test "parking survives a power cut, and is forgotten with the watch" {
+  at_watched_site(() => {
+    enter(start_worker(), ["tank 900", "bag 0", "park squid", "park nmr-600"])
+    power_loss()
+    second = start_worker()
+    enter(second, ["level squid 0", "park dewar-1"])
+    stop(second)
+    expect second.stdout() == ""
+    expect second.stderr() == "helium: line 2 is refused: that vessel isn't watched\n"
+    expect run_command("status lab").stdout
+      .ends_with("nobody is waiting\nwatching nmr-600: parked\nwatching squid: parked\n")
+
+    write_file("lab/site.json", unwatched_json)
+    stop(listening_worker())
+    write_file("lab/site.json", example_json)
+    expect run_command("status lab").stdout.contains("watching squid: no level\n")
+  })
+}
+
 test "a worker won't start beside another, or on a damaged state" {
   at_site(() => {
     first = start_worker()
@@ -340,6 +359,24 @@ test "laboratories that ask at the same time get one run, and one of two confirm
     expect lines.count(line => line.starts_with("run ")) == 1
     expect lines.count(line => line.starts_with("ORDER")) == 2
     expect lines.has("ORDER 1: pump 30 L into squid")
+  })
+}
+
+test "a meter and two people that speak at once leave the vessel as some order of them would" {
+  at_watched_site(() => {
+    process = listening_worker()
+    simulate(only: [], () => {
+      codes =
+        tasks.map(["level nmr-600 60", "cancel nmr-600", "request nmr-600 59"], line => send(line))
+      expect codes == [0, 1, 0]
+      expect tasks.map(["level nmr-600 100", "level squid 40", "park squid"], line => send(line))
+        == [0, 0, 0]
+    })
+
+    status = run_command("status lab").stdout
+    expect status.contains("nmr-600  nmr    magnet    100     20")
+    expect status.ends_with("watching squid: parked\n")
+    expect not process.stdout().contains("no longer waiting")
   })
 }
 

@@ -5,6 +5,8 @@ pub type Message =
   | request(vessel: Name, level: Litres)
   | level(vessel: Name, level: Litres)
   | cancel(vessel: Name)
+  | park(vessel: Name)
+  | unpark(vessel: Name)
   | tank(Litres)
   | bag(Litres)
   | done(fill: Size, delivered: Litres)
@@ -12,7 +14,7 @@ pub type Message =
   | ready
 
 pub table Refusal | words: Str {
-  not_a_message   | "expected request VESSEL LEVEL, level VESSEL LEVEL, cancel VESSEL, tank LITRES, bag LITRES, done FILL LITRES, failed FILL LITRES or ready"
+  not_a_message   | "expected request VESSEL LEVEL, level VESSEL LEVEL, cancel VESSEL, park VESSEL, unpark VESSEL, tank LITRES, bag LITRES, done FILL LITRES, failed FILL LITRES or ready"
   cut_off         | "it doesn't end with a newline"
   too_long        | "it's longer than 64 KB"
   bad_litres      | "litres must be a whole number from 0 to 1000000000"
@@ -22,6 +24,7 @@ pub table Refusal | words: Str {
   being_filled    | "that vessel is being filled"
   not_waiting     | "that vessel isn't waiting"
   would_rejoin    | "that vessel is watched, so park it instead"
+  not_watched     | "that vessel isn't watched"
   not_under_way   | "that fill isn't under way"
   not_stopped     | "the pump isn't stopped"
 }
@@ -36,6 +39,8 @@ pub fn parse(line: [u8]) -> Message {
     ["request", vessel, level] => :request(parse_name(vessel), parse_litres(level))
     ["level", vessel, level] => :level(parse_name(vessel), parse_litres(level))
     ["cancel", vessel] => :cancel(parse_name(vessel))
+    ["park", vessel] => :park(parse_name(vessel))
+    ["unpark", vessel] => :unpark(parse_name(vessel))
     ["tank", litres] => :tank(parse_litres(litres))
     ["bag", litres] => :bag(parse_litres(litres))
     ["done", fill, litres] => :done(parse_fill(fill), parse_litres(litres))

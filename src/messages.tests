@@ -2,6 +2,7 @@ test "each kind of message is read" {
   expect parse("request squid 25") == :request("squid", 25)
   expect parse(" level\tsquid  0 ") == :level("squid", 0)
   expect parse("cancel Müller-2") == :cancel("Müller-2")
+  expect parse("park squid") == :park("squid") and parse("unpark squid") == :unpark("squid")
   expect parse("tank 1500") == :tank(1500) and parse("bag 1000000000") == :bag(1_000_000_000)
   expect parse("done 3 60") == :done(3, 60) and parse("failed 3 0") == :failed(3, 0)
   expect parse("ready") == :ready

@@ -9,6 +9,8 @@ pub type Notice =
   | queued(vessel: Name, room: Litres)
   | joined(vessel: Name, room: Litres)
   | canceled(vessel: Name)
+  | parked(vessel: Name)
+  | unparked(vessel: Name)
   | paused
   | resumed
   | run_began(run: Size, first: Name, Stage)
@@ -25,6 +27,8 @@ pub Notice is Shown {
       :queued(vessel, room) => "{vessel} is waiting for {room} L"
       :joined(vessel, room) => "{vessel} joins the queue for {room} L"
       :canceled(vessel) => "{vessel} is no longer waiting"
+      :parked(vessel) => "{vessel} is parked"
+      :unparked(vessel) => "{vessel} is watched again"
       :paused => "paused: the bag is nearly full"
       :resumed => "resumed: the bag has room again"
       :run_began(run, _, :waiting) => "run {run} begins: a batch is ready"

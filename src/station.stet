@@ -171,6 +171,8 @@ pub fn Station.apply(edit self, site: Site, message: Message, now: Moment) -> Li
     :request(name, litres) => @request(site, name, Reading { litres, at: now })
     :level(name, litres) => @report_level(site, name, Reading { litres, at: now })
     :cancel(name) => @cancel(site, name, now)
+    :park(name) => @park(site, name)
+    :unpark(name) => @unpark(site, name)
     :tank(litres) => @read_tank(site, litres, now)
     :bag(litres) => @read_bag(site, litres, now)
     :done(number, delivered) => @confirm(site, number, delivered, is_done: true, now)
@@ -204,6 +206,7 @@ fn Station.request(edit self, site: Site, name: Name, reading: Reading) -> List<
   if @is_filling(name) { fail Refusal.being_filled }
   if reading.litres == vessel.capacity { fail Refusal.already_full }
 
+  news: List<Notice> = if @watchlist.unpark(name) { [:unparked(name)] } else { [] }
   match @waiting.find_where(request => request.name == name) {
     some(at) => {
       @waiting[at].got_short_fill = false
@@ -213,7 +216,7 @@ fn Station.request(edit self, site: Site, name: Name, reading: Reading) -> List<
     none => @waiting.push(@watchlist.request(name, vessel, reading))
   }
 
-  [:queued(name, vessel.capacity - reading.litres)]
+  news + [:queued(name, vessel.capacity - reading.litres)]
 }
 
 // A meter can't know whether its vessel is waiting, so the others' reports aren't refused.
@@ -244,6 +247,26 @@ fn Station.leave_queue(edit self, at: Size) -> Notice {
   request = @waiting.remove(at)
   @watchlist.keep(request)
   :canceled(request.name)
+}
+
+fn require_watch(site: Site, name: Name) {
+  vessel = site.vessels.get(name) else fail Refusal.unknown_vessel
+  if vessel.watch is none { fail Refusal.not_watched }
+}
+
+fn Station.park(edit self, site: Site, name: Name) -> List<Notice> {
+  require_watch(site, name)
+  if @is_filling(name) { fail Refusal.being_filled }
+  if @watchlist.is_parked(name) { return [] }
+
+  if @waiting.find_where(request => request.name == name) is some(at) { _ = @waiting.remove(at) }
+  @watchlist.park(name)
+  [:parked(name)]
+}
+
+fn Station.unpark(edit self, site: Site, name: Name) -> List<Notice> {
+  require_watch(site, name)
+  if @watchlist.unpark(name) { [:unparked(name)] } else { [] }
 }
 
 fn Station.read_tank(edit self, site: Site, litres: Litres, now: Moment) -> List<Notice> {

@@ -607,3 +607,58 @@ test "a level during a fill ends the silence, even if the forecast ignores it" {
   bench.tell(["level nmr-600 119"])
   expect not bench.is_silent("nmr-600")
 }
+
+test "parking cancels any request, and ends the hold, the alarms, the levels and the rates" {
+  var bench = with_a_fast_magnet()
+  bench.tell(["park squid"])
+  bench.tell(
+    each(
+      ["level nmr-600 100"],
+      ["tank 0", "level nmr-600 0"],
+      ["tank 0", "request nmr-600 0"],
+      ["request dewar-3 0", "request nmr-600 99", "done 1 50", "done 2 0"],
+    )
+  )
+  expect bench.say("park nmr-600") == "nmr-600 is parked"
+  expect bench.station.waiting.is_empty() and bench.watch_line("nmr-600") == "parked"
+  _ = bench.wait(1000h)
+  bench.tell(["tank 900", "bag 0"])
+  expect bench.say("level nmr-600 0") == "" and bench.raised().is_empty()
+
+  expect bench.say("unpark nmr-600") == "nmr-600 is watched again"
+  expect bench.watch_line("nmr-600") == "no level" and bench.is_silent("nmr-600")
+  bench.tell(["level nmr-600 100"])
+  expect bench.watch_line("nmr-600") == "100 L, low in 240h00m"
+}
+
+test "a request unparks its vessel, unless it's refused" {
+  var bench = watching()
+  bench.tell(["park nmr-600"])
+  expect bench.say("request nmr-600 120") == "already_full"
+  expect bench.say("request nmr-600 100") == "nmr-600 is watched again; nmr-600 is waiting for 20 L"
+}
+
+test "parking or unparking twice changes and prints nothing" {
+  var bench = watching()
+  bench.tell(["park squid", each("tank 900", "level nmr-600 100", "level nmr-600 0")])
+  before = copy bench.station
+  expect bench.say(each("park squid", "unpark nmr-600")) == "" and bench.station == before
+}
+
+test "only a watched vessel can be parked, and not during its fill" {
+  var bench = watching()
+  bench.tell(["level squid 20", "park nmr-600"])
+  before = copy bench.station
+  for (line, reason) in [
+    ("park squid", "being_filled"),
+    ("cancel squid", "being_filled"),
+    ("park dewar-1", "not_watched"),
+    ("unpark dewar-1", "not_watched"),
+    ("park flask", "unknown_vessel"),
+    ("unpark flask", "unknown_vessel"),
+    ("cancel nmr-600", "not_waiting"),
+    ("level nmr-600 121", "above_capacity"),
+  ] {
+    expect bench.say(line) == reason and bench.station == before
+  }
+}

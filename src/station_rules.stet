@@ -26,12 +26,18 @@ spec fn Station.has_each_once(self) -> Bool {
   }
 }
 
+spec fn has_watch(site: Site, name: Name) -> Bool {
+  site.vessels.get(name) is some(vessel) and vessel.watch is not none
+}
+
 spec fn Station.accepts(self, site: Site, message: Message) -> Bool {
   match message {
     :request(name, litres) =>
       site.vessels.get(name) is some(vessel) and litres < vessel.capacity and not @is_at_pump(name)
     :level(name, litres) => site.vessels.get(name) is some(vessel) and litres <= vessel.capacity
     :cancel(name) => @is_waiting(name) and not @is_at_pump(name)
+    :park(name) => has_watch(site, name) and not @is_at_pump(name)
+    :unpark(name) => has_watch(site, name)
     :tank(litres) => litres <= site.tank.capacity
     :bag(_) => true
     :done(number, litres) | :failed(number, litres) => @pump is :filling(_, fill)
@@ -55,7 +61,8 @@ spec fn keeps_figures(
     :bag(litres) => after.is_after_bag_reading(was.supply, site, litres, now)
     :done(_, litres) | :failed(_, litres) =>
       was.pump is :filling(_, fill) and after.is_after_fill(was.supply, site, litres, fill.cooling)
-    :request(_, _) | :level(_, _) | :cancel(_) | :ready => after == was.supply
+    :request(_, _) | :level(_, _) | :cancel(_) | :park(_) | :unpark(_) | :ready =>
+      after == was.supply
   }
 }
 
@@ -82,7 +89,8 @@ spec fn keeps_pump(was: Pump, after: Pump, site: Site, message: Message, now: Mo
         same.request.is_after_report(fill.request, litres, now)
       }
     }
-    :request(_, _) | :level(_, _) | :cancel(_) | :tank(_) | :bag(_) => after == was
+    :request(_, _) | :level(_, _) | :cancel(_) | :park(_) | :unpark(_) | :tank(_) | :bag(_) =>
+      after == was
   }
 }
 
@@ -157,7 +165,10 @@ spec fn keeps_queue(
       latest = Reading { litres, at: now }
       after == line + [Request { name, vessel, asked_at: now, latest, trend_from: latest }]
     }
-    :cancel(name) => any at, request in line { request.name == name and after == line.without(at) }
+    :park(name) if not was.is_waiting(name) => after == line
+    :cancel(name) | :park(name) => any at, request in line {
+      request.name == name and after == line.without(at)
+    }
     :done(_, litres) | :failed(_, litres) => {
       if after == line { return true }
       :filling(_, fill) = was.pump else return false
@@ -167,7 +178,7 @@ spec fn keeps_queue(
         and not rest.is_urgent(site.runs, now)
       rest.is_after_fill(Request { ..fill.request, got_short_fill }, litres) and after[1..] == line
     }
-    :level(_, _) | :tank(_) | :bag(_) | :ready => after == line
+    :level(_, _) | :unpark(_) | :tank(_) | :bag(_) | :ready => after == line
   }
 }
 

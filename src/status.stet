@@ -70,6 +70,7 @@ fn row(site: Site, state: Station, request: Request, now: Moment) -> List<Text> 
 }
 
 fn watched(state: Station, name: Name, now: Moment) -> Text {
+  if state.watchlist.is_parked(name) { return "parked" }
   request = state.watchlist.level_of(name) else return "no level"
   time = low_in(request, now) else return "{request.latest.litres} L, not falling"
   "{request.latest.litres} L, low in {time}"
