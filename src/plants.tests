@@ -12,6 +12,8 @@ pub data Flask {
   ml_per_hour: Int,
 }
 
+pub data Watch { refill_at: Int, reading_lasts: Duration }
+
 pub data Plant {
   reserve: Int = 300,
   tank_reading_lasts: Duration = 24h,
@@ -27,11 +29,12 @@ pub data Plant {
   longest_wait: Duration = 24h,
   urgent_within: Duration = 4h,
   flasks: List<Flask>,
+  watches: Map<Text, Watch> = Map(),
 }
 
 pub const flask_count = 5
 
-pub fn example() -> Plant {
+pub fn unwatched() -> Plant {
   rows = [
     ("nmr-600", "nmr", true, 120, 40, 250),
     ("squid", "spins", true, 60, 20, 500),
@@ -50,6 +53,13 @@ pub fn example() -> Plant {
       ml_per_hour,
     }),
   }
+}
+
+pub fn example() -> Plant {
+  var plant = unwatched()
+  plant.watches["nmr-600"] = Watch { refill_at: 60, reading_lasts: 6h }
+  plant.watches["squid"] = Watch { refill_at: 40, reading_lasts: 6h }
+  plant
 }
 
 fn pick<T: Copy>(edit rng: random.Rng, choices: [T]) -> T { choices[rng.below(choices.size)] }
@@ -93,6 +103,23 @@ pub fn generated(edit rng: random.Rng) -> Plant {
   }
 }
 
+// Watches most of the vessels that have room for a refill_at, which may be at either end of that.
+pub fn Plant.add_watches(edit self, edit rng: random.Rng) {
+  for flask in @flasks {
+    choices = flask.capacity - flask.minimum - 1
+    if choices == 0 or rng.below(4) == 0 { continue }
+    @watches[flask.title] = Watch {
+      refill_at: flask.minimum + pick(edit rng, [1, choices, 1 + rng.below(choices)]),
+      reading_lasts: pick(edit rng, [15m, 6h, 100h]),
+    }
+  }
+}
+
+fn Plant.watch_json(self, flask: Flask) -> Text {
+  watch = @watches.get(flask.title) else return ""
+  ", \"watch\": \{ \"refill_at\": {watch.refill_at}, \"reading_lasts\": \"{watch.reading_lasts}\" }"
+}
+
 // What's lost to the bag while `litres` are delivered.
 pub fn Plant.flash(self, litres: Int) -> Int { (litres * @flash_percent + 99) / 100 }
 
@@ -100,7 +127,7 @@ pub fn Plant.site(self) -> Site {
   vessels = @flasks.map(flask => """
     "{flask.title}": \{ "group": "{flask.group}", "capacity": {flask.capacity},
       "kind": "{if flask.is_magnet { "magnet" } else { "routine" }}", "minimum": {flask.minimum},
-      "boil_off_ml_per_hour": {flask.ml_per_hour} }
+      "boil_off_ml_per_hour": {flask.ml_per_hour}{@watch_json(flask)} }
     """)
   source = """
     \{

@@ -11,6 +11,7 @@ import ./notices { Notice, Order }
 import ./plants { Flask, Plant, flask_count }
 import ./site { Site }
 import ./station { Station }
+import ./status
 import ./usage { Account, Use }
 
 // A vessel that's owed a fill, with the auditor's own forecast of it.
@@ -27,6 +28,8 @@ type Owed {
   lost_in_stretch: Int = 0,
   recent_ml_per_hour: Int = 0,
   was_short: Bool = false,
+  is_wanted_by_person: Bool = true,
+  got_enough: Bool = true,  // From its last fill, if it has had one in this wait.
 }
 
 fn Owed.new(flask: Flask, place: Int, level: Int, now: Moment) -> Owed {
@@ -107,6 +110,8 @@ type Step =
   | request(Slot, Tenths)
   | level(Slot, Tenths)
   | cancel(Slot)
+  | park(Slot)
+  | unpark(Slot)
   | tank(TankLevel)
   | bag(fortieths: BagLevel)
   | done(Tenths)
@@ -114,6 +119,7 @@ type Step =
   | done_again
   | ready
   | restart
+  | lose_watches
   | wait(Gap)
 
 type Auditor {
@@ -128,6 +134,12 @@ type Auditor {
   bag_read_at: Moment = start,
   is_paused: Bool = false,
   owed: Map<Text, Owed> = Map(),
+  watched: Map<Text, Owed> = Map(),  // Those out of the queue, whose forecasts go on.
+  parked: Set<Text> = Set(),
+  heard_at: Map<Text, Moment> = Map(),
+  watch_news: List<Text> = [],  // What this step has to say of joining, leaving and parking.
+  join_count: Int = 0,
+  withdrawal_count: Int = 0,
   is_stopped: Bool = false,
   order: Order? = none,
   ordered_at: Moment = start,
@@ -152,8 +164,69 @@ fn Auditor.send(edit self, line: Str, edit news: List<Notice>) -> Bool {
   true
 }
 
+fn Auditor.belongs_in_queue(self, owed: Owed) -> Bool {
+  @plant.watches.get(owed.flask.title) is some(watch)
+    and (owed.level <= watch.refill_at or @is_urgent(owed))
+}
+
+fn Auditor.join(edit self, title: Str, is_wanted_by_person: Bool) {
+  owed = @watched.swap_remove(title) else return
+  @step_count += 1
+  @owed[title] = Owed {
+    ..owed,
+    asked_at: @now,
+    place: @step_count,
+    was_short: false,
+    got_enough: true,
+    is_wanted_by_person,
+  }
+}
+
+fn Auditor.leave(edit self, title: Str) {
+  owed = @owed.swap_remove(title) else panic("it's in the queue")
+  if @plant.watches.has(title) { @watched[title] = owed }
+}
+
+fn Auditor.unpark(edit self, title: Str) {
+  if @parked.has(title) { @watch_news.push("{title} is watched again") }
+  _ = @parked.swap_remove(title)
+}
+
+fn Auditor.hear_level(edit self, flask: Flask, level: Int) {
+  title = flask.title
+  if @parked.has(title) { return }
+  @heard_at[title] = @now
+  if @owed.has(title) and (@is_waiting(flask) or @owed[title].is_bad_news(level, @now)) {
+    @owed[title].read(level, @now)
+  }
+
+  watch = @plant.watches.get(title) else return
+  owed = @owed.get(title) else {
+    @watched.get_or_insert(title, Owed(flask, 0, level, @now)).read(level, @now)
+    return
+  }
+
+  is_needed = owed.is_wanted_by_person or not owed.got_enough or @is_urgent(owed)
+  if @is_waiting(flask) and not is_needed and level - watch.refill_at >= 2 {
+    @leave(title)
+    @watch_news.push("{title} is no longer waiting")
+    @withdrawal_count += 1
+  }
+}
+
+fn Auditor.expect_joins(edit self) {
+  for title in @watched.keys().sorted() {
+    owed = @watched[title]
+    if not @belongs_in_queue(owed) { continue }
+    @watch_news.push("{title} joins the queue for {owed.flask.capacity - owed.level} L")
+    @join(title, is_wanted_by_person: false)
+    @join_count += 1
+  }
+}
+
 fn Auditor.take_step(edit self, step: Step) {
   @step_count += 1
+  @watch_news.clear()
   var news = List<Notice>()
   match step {
     :request(slot, tenths) => {
@@ -162,23 +235,42 @@ fn Auditor.take_step(edit self, step: Step) {
       is_fair = tenths < 10 and @order?.vessel != flask.title
       expect @send("request {flask.title} {level}", edit news) == is_fair
       if is_fair {
+        @unpark(flask.title)
+        @join(flask.title, is_wanted_by_person: true)
         @owed.get_or_insert(flask.title, Owed(flask, @step_count, level, @now)).read(level, @now)
         @owed[flask.title].was_short = false
+        @owed[flask.title].is_wanted_by_person = true
+        @heard_at[flask.title] = @now
       }
     }
     :level(slot, tenths) => {
       flask = @plant.flasks[slot]
       level = flask.capacity * tenths / 10
       expect @send("level {flask.title} {level}", edit news) == (level <= flask.capacity)
-      if level <= flask.capacity and @owed.has(flask.title) {
-        is_heard = @is_waiting(flask) or @owed[flask.title].is_bad_news(level, @now)
-        if is_heard { @owed[flask.title].read(level, @now) }
-      }
+      if level <= flask.capacity { @hear_level(flask, level) }
     }
     :cancel(slot) => {
       flask = @plant.flasks[slot]
-      expect @send("cancel {flask.title}", edit news) == @is_waiting(flask)
-      if @is_waiting(flask) { _ = @owed.swap_remove(flask.title) }
+      is_fair = @is_waiting(flask) and not @belongs_in_queue(@owed[flask.title])
+      expect @send("cancel {flask.title}", edit news) == is_fair
+      if is_fair {
+        @leave(flask.title)
+        @watch_news.push("{flask.title} is no longer waiting")
+      }
+    }
+    :park(slot) => {
+      title = @plant.flasks[slot].title
+      is_fair = @plant.watches.has(title) and @order?.vessel != title
+      expect @send("park {title}", edit news) == is_fair
+      if is_fair and @parked.add(title) {
+        _ = (@owed.swap_remove(title), @watched.swap_remove(title), @heard_at.swap_remove(title))
+        @watch_news.push("{title} is parked")
+      }
+    }
+    :unpark(slot) => {
+      title = @plant.flasks[slot].title
+      expect @send("unpark {title}", edit news) == @plant.watches.has(title)
+      @unpark(title)
     }
     :tank(litres) => {
       expect @send("tank {litres}", edit news)
@@ -204,6 +296,15 @@ fn Auditor.take_step(edit self, step: Step) {
       @state = json.decode_saved<Station>(json.encode(@state))
       @state.adopt(@site)
     }
+    :lose_watches => {
+      @state.adopt(Plant { ..@plant, watches: Map() }.site())
+      @state.adopt(@site)
+      (@watched, @parked, @heard_at) = (Map(), Set(), Map())
+      for title, edit owed in @owed {
+        owed.is_wanted_by_person = true
+        @heard_at[title] = owed.read_at
+      }
+    }
     :wait(gap) => @now = @now + gap.length
   }
 
@@ -211,12 +312,20 @@ fn Auditor.take_step(edit self, step: Step) {
     @cold_since = none
   }
 
+  @expect_joins()
+  news.append(@state.request_watched(@site, @now))
+  expect @watch_news
+    == news
+      .filter(notice => notice is :joined(_, _) | :canceled(_) | :parked(_) | :unparked(_))
+      .map(notice => "{notice}")
+
   owed_order = @owed_order()
   news.append(@state.advance(@site, @now))
   expect news.filter_map(notice => if notice is :order(order) { order } else { none }).first()
     == owed_order
   for notice in news { @hear(notice) }
   @check_books()
+  @check_watches()
 }
 
 fn Auditor.is_due(self, owed: Owed) -> Bool {
@@ -293,6 +402,7 @@ fn Auditor.confirm(edit self, says_done: Bool, tenths: Int, edit news: List<Noti
   @owed[flask.title].place = -@step_count
   is_short = litres * 10 < order.litres * 9
   @owed[flask.title].was_short = is_done and is_short
+  @owed[flask.title].got_enough = not is_short
 
   boiled = @plant.flash(litres) + @cooling
   @tank = max(@tank - litres - boiled, 0)
@@ -306,13 +416,14 @@ fn Auditor.confirm(edit self, says_done: Bool, tenths: Int, edit news: List<Noti
 
   is_served =
     level + litres >= flask.capacity or (is_done and level + order.litres == flask.capacity)
-  if is_served and not is_urgent and not is_short { _ = @owed.swap_remove(flask.title) }
+  if is_served and not is_urgent and not is_short { @leave(flask.title) }
 }
 
 fn Auditor.hear(edit self, notice: Notice) {
   if notice is :order(order) {
     expect "{notice}" == "ORDER {order.number}: pump {order.litres} L into {order.vessel}"
     expect @order is none and order.number == @order_count + 1
+    expect not @parked.has(order.vessel)
     flask = @owed[order.vessel].flask
     @cooling = if @cold_since is none { @plant.cooling_loss } else { 0 }
     gas = @plant.flash(order.litres) + @cooling
@@ -403,6 +514,40 @@ fn Auditor.check_books(self) {
     == (@order is not none and not is_pump_working)
 }
 
+fn Auditor.check_watches(self) {
+  var lines = List<Text>(), silences = List<Text>()
+  for title in @plant.watches.keys().sorted() {
+    is_heard =
+      @heard_at.get(title) is some(at) and at <= @now <= at + @plant.watches[title].reading_lasts
+    if @parked.has(title) {
+      lines.push("watching {title}: parked")
+      continue
+    }
+
+    if not is_heard { silences.push("ALARM: {title} has no recent level") }
+    if @watched.get(title) is some(owed) {
+      lines.push("watching {title}: {owed.level} L, {owed.outlook(@now)}")
+    } else if not @owed.has(title) {
+      lines.push("watching {title}: no level")
+    }
+  }
+
+  shown = status.describe(@site, @state, @now)
+  expect shown.lines().filter(line => line.starts_with("watching ")).join("\n") == lines.join("\n")
+  expect shown.count("has no recent level") == silences.size
+  expect silences.is_empty() or shown.ends_with("{silences.join("\n")}\n")
+}
+
+fn Owed.outlook(self, now: Moment) -> Text {
+  low_at = @low_at() else return "not falling"
+  minutes = (low_at - now) / 1m
+  if minutes < 60 {
+    "low in {minutes}m"
+  } else {
+    "low in {minutes / 60}h{(minutes % 60).zero_pad(2)}m"
+  }
+}
+
 fn supplied(plant: Plant) -> Auditor {
   var auditor = Auditor { plant, site: plant.site() }
   for step in [Step.tank(600), :bag(0)] { auditor.take_step(step) }
@@ -412,6 +557,15 @@ fn supplied(plant: Plant) -> Auditor {
 fn Auditor.play(edit self, count: Int, edit rng: random.Rng) {
   for _ in 0..count {
     slot = rng.below(flask_count)
+    if not @plant.watches.is_empty() and rng.below(3) == 0 {
+      @take_step(match rng.below(30) {
+        0 => :lose_watches
+        1 | 2 => :park(slot)
+        3..=6 => :unpark(slot)
+        else => :level(slot, rng.below(12))
+      })
+    }
+
     @take_step(match rng.below(17) {
       0..=2 => :request(slot, rng.below(12))
       3 => :level(slot, rng.below(12))
@@ -429,21 +583,37 @@ fn Auditor.play(edit self, count: Int, edit rng: random.Rng) {
   }
 }
 
-expect plants.example().site() == fixtures.unwatched()
+expect plants.example().site() == fixtures.example()
+expect plants.unwatched().site() == fixtures.unwatched()
 
 test "the rules hold whatever happens" (steps: List<Step>) {
-  var auditor = supplied(plants.example())
-  for step in steps { auditor.take_step(step) }
+  for plant in [plants.unwatched(), plants.example()] {
+    var auditor = supplied(plant)
+    for step in steps { auditor.take_step(step) }
+  }
 }
 
 test "the rules hold over a long and busy stretch" {
-  var auditor = supplied(plants.example()), rng = random.new(1)
+  var auditor = supplied(plants.unwatched()), rng = random.new(1)
   auditor.play(3000, edit rng)
   expect auditor.order_count > 100
+}
+
+test "the rules hold over a long and busy stretch with watched magnets" {
+  var auditor = supplied(plants.example()), rng = random.new(1)
+  auditor.play(10_000, edit rng)
+  expect auditor.order_count > 100 and auditor.join_count > 100 and auditor.withdrawal_count > 10
 }
 
 test "the rules hold at any site" (seed: u32) {
   var rng = random.new(seed)
   var auditor = supplied(plants.generated(edit rng))
+  auditor.play(300, edit rng)
+}
+
+test "the rules hold at any site that watches vessels" (seed: u32) {
+  var rng = random.new(seed), plant = plants.generated(edit rng)
+  plant.add_watches(edit rng)
+  var auditor = supplied(plant)
   auditor.play(300, edit rng)
 }
