@@ -9,6 +9,7 @@ import time
 from concurrent.futures import ThreadPoolExecutor
 
 VESSELS = int(sys.argv[1]) if len(sys.argv) > 1 else 500
+WATCHED = int(sys.argv[2]) if len(sys.argv) > 2 else VESSELS // 2  # These only report their levels.
 CALLERS = 50
 PROGRAM = os.environ["PROGRAM"]
 
@@ -54,7 +55,7 @@ def faulty_callers_change_nothing():
 
 
 def everyone_is_filled_in_one_run():
-    requests = [f"request v{n} 50" for n in range(VESSELS)]
+    requests = [f"{'level' if n < WATCHED else 'request'} v{n} 50" for n in range(VESSELS)]
     with ThreadPoolExecutor(CALLERS) as pool:
         list(pool.map(send_all, [requests[n::CALLERS] for n in range(CALLERS)]))
     assert output_of("status").count("waiting") == VESSELS
@@ -64,6 +65,7 @@ def everyone_is_filled_in_one_run():
     send_all([f"failed {VESSELS} 50"])  # This ends the run without waiting for the hose.
     totals = [int(cell) for cell in output_of("report").split()[-5:]]
     assert totals == [VESSELS, VESSELS * 50, VESSELS * 5, 7, VESSELS * 55 + 7], totals
+    assert output_of("status").count(": 100 L, low in") == WATCHED
 
 
 with open(os.path.join(os.path.dirname(__file__), "../example/site.json")) as example:
@@ -72,13 +74,15 @@ site["tank"]["capacity"] = 10**9
 site["bag"].update(capacity=10**9, pause_at=10**9)
 dewar = site["vessels"]["dewar-2"]
 site["vessels"] = {f"v{n}": dict(dewar, group=f"g{n % 40}") for n in range(VESSELS)}
+for n in range(WATCHED):
+    site["vessels"][f"v{n}"]["watch"] = {"refill_at": 50, "reading_lasts": "6h"}
 os.mkdir("lab")
 with open("lab/site.json", "w") as file:
     json.dump(site, file)
 
 worker = subprocess.Popen([PROGRAM, "run", "lab"], stdin=subprocess.DEVNULL, stdout=subprocess.DEVNULL)
 try:
-    wait_for(lambda: subprocess.run([PROGRAM, "send", "lab", "level v0 1"], stderr=subprocess.DEVNULL).returncode == 0)
+    wait_for(lambda: subprocess.run([PROGRAM, "send", "lab", "level v0 60"], stderr=subprocess.DEVNULL).returncode == 0)
     with connect() as stalled:
         stalled.sendall(b"request v0")
         faulty_callers_change_nothing()

@@ -42,6 +42,16 @@ start_worker
 wait_for grep -q 'run 1 ends: its cooling loss of 7 L goes to spins 3, optics 4' log
 test "$(grep -c ORDER log)" = 2
 
+"$PROGRAM" send lab park squid
+"$PROGRAM" send lab level nmr-600 60
+grep -q 'nmr-600 joins the queue for 60 L' log
+kill -KILL $worker
+wait $worker || true
+start_worker
+"$PROGRAM" send lab level nmr-600 62
+grep -q 'nmr-600 is no longer waiting' log
+"$PROGRAM" status lab | grep -q '^watching squid: parked$'
+
 kill -TERM $worker
 wait $worker
 trap - EXIT
