@@ -124,6 +124,14 @@ pub fn current(site: Site, state: Station, now: Moment) -> List<Alarm> {
     }
   }
 
+  // A meter is missed just when its vessel is watched, isn't parked and hasn't been heard from.
+  claim every name: Name {
+    result.has(:no_recent_level(name))
+      == (station.has_watch(site, name)
+        and not state.has_parked(name)
+        and not state.has_heard(name, now))
+  }
+
   pump_alarms(site, state, now)
     + state.waiting.filter_map(request => vessel_alarm(site, state, request, now))
     + silent_vessels(site, state, now).map(name => Alarm.no_recent_level(name))

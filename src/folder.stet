@@ -23,7 +23,7 @@ pub fn Folder.read_station(self, plant: Site) -> Station {
   claim if succeeds { result.follows(plant) }
   claim if succeeds {
     io.read failed io.Error { reason: :missing, .. } or any io.read(_, _) returned source {
-      json.decode_saved<Station>(source) returns saved and result.resumes(saved)
+      json.decode_saved<Station>(source) returns saved and result.resumes(saved, plant)
     }
   }
 

@@ -68,12 +68,20 @@ pub spec fn Request.is_after_report(self, was: Request, litres: Int, now: Moment
   fall = max(@trend_from.litres - litres - 1, 0)
   (@name, @vessel, @asked_at) == (was.name, was.vessel, was.asked_at)
     and @got_short_fill == was.got_short_fill
+    and @is_automatic == was.is_automatic
+    and @is_underfilled == was.is_underfilled
+    and @ignored_level_at is none
     and @latest.litres == litres
     and @latest.at == now
     and @trend_from == (if is_new_trend { @latest } else { was.trend_from })
     and @measured_ml_per_hour
       == if elapsed >= 1h { fall * 1000 * 1h.ms() / elapsed.ms() } else { was.measured_ml_per_hour }
     and @is_after_stretch_report(was, litres, now)
+}
+
+// A level that the forecast ignores still shows that a watched vessel's meter works.
+pub spec fn Request.is_after_ignored_level(self, was: Request, now: Moment) -> Bool {
+  self == if was.vessel.watch is none { was } else { Request { ..was, ignored_level_at: now } }
 }
 
 spec fn Request.stretch_start(self) -> (Int, Moment) {
@@ -103,6 +111,36 @@ pub spec fn Request.is_after_fill(self, was: Request, litres: Int) -> Bool {
     and (if goes_on { keeps_fall } else { @trend_from == @latest })
     and @latest.litres == min(was.latest.litres + litres, was.vessel.capacity)
     and @latest.at == was.latest.at
+}
+
+// The same level and rates, at the start of a new wait.
+pub spec fn Request.asked_again(self, now: Moment, is_automatic: Bool) -> Request {
+  Request { ..self, asked_at: now, is_automatic, got_short_fill: false, is_underfilled: false }
+}
+
+// Only what site.json says of the vessel differs, and what's forgotten with a watch.
+pub spec fn Request.resumes(self, was: Request) -> Bool {
+  same = Request { ..was, vessel: @vessel }
+  if self == was or @vessel.watch is not none { return self == same }
+  self == Request { ..same, is_automatic: false, ignored_level_at: none }
+}
+
+pub spec fn Request.belongs_in_queue(self, runs: Runs, now: Moment) -> Bool {
+  @vessel.watch is some(watch) and (@latest.litres <= watch.refill_at or @is_urgent(runs, now))
+}
+
+pub spec fn Request.is_needless(self, runs: Runs, now: Moment) -> Bool {
+  @vessel.watch is some(watch)
+    and @latest.litres - watch.refill_at >= 2
+    and not (@is_urgent(runs, now) or @is_underfilled)
+    and @is_automatic
+}
+
+pub spec fn Request.is_heard(self, now: Moment) -> Bool {
+  heard_at = @ignored_level_at else @latest.at
+  @vessel.watch is some(watch)
+    and heard_at <= now
+    and now - heard_at <= watch.reading_lasts.duration()
 }
 
 pub fn Request.new(name: Name, vessel: Vessel, reading: Reading) -> Request {
@@ -166,7 +204,7 @@ fn Request.measure_stretch(edit self, reading: Reading) {
 // So it only counts if it's bad news: below the forecast by more than rounding could explain.
 pub fn Request.report_during_fill(edit self, reading: Reading) {
   claim if (old self).is_down_to(reading.litres + 1, reading.at) {
-    self == old self
+    @is_after_ignored_level(old self, reading.at)
   } else {
     @is_after_report(old self, reading.litres, reading.at)
   }
@@ -183,6 +221,8 @@ pub fn Request.report_during_fill(edit self, reading: Reading) {
 
 // Whether the vessel is watched, and its meter or its owner has been heard from lately.
 pub fn Request.has_recent_level(self, now: Moment) -> Bool {
+  claim result == @is_heard(now)
+
   watch = @vessel.watch else return false
   not site.is_stale(@ignored_level_at else @latest.at, watch.reading_lasts, now)
 }
@@ -247,12 +287,18 @@ pub fn Request.is_urgent_magnet(self, runs: Runs, now: Moment) -> Bool {
 
 // Whether the vessel is watched, and so low or so urgent that it belongs in the queue.
 pub fn Request.needs_refill(self, runs: Runs, now: Moment) -> Bool {
+  claim result == @belongs_in_queue(runs, now)
+  claim if @vessel.watch is not none and @is_in_danger(@latest.litres, runs, now) { result }
+
   watch = @vessel.watch else return false
   @latest.litres <= watch.refill_at or @is_urgent(runs, now)
 }
 
 // The extra litre keeps a meter that flickers at `refill_at` from moving its vessel in and out.
 pub fn Request.may_be_withdrawn(self, runs: Runs, now: Moment) -> Bool {
+  claim result == @is_needless(runs, now)
+  claim if result { not @is_in_danger(@latest.litres, runs, now) }
+
   watch = @vessel.watch else return false
   @is_automatic
     and not @is_underfilled

@@ -43,13 +43,21 @@ pub type Station {
   // Only a message changes the figures for the tank and the bag.
   claim every pub method except [apply] { @supply == old @supply }
 
-  // Only a message takes a vessel out of the queue or puts one in, and none is ever in it twice.
-  claim every pub method except [apply] {
+  // Only a message takes a vessel out of the queue, only that or its watch puts one in, and none is
+  // ever in two places.
+  claim every pub method except [apply, request_watched] {
     every name: Name { @owes(name) == (old self).owes(name) }
   }
 
   claim every pub method {
     if (old self).has_each_once() { @has_each_once() }
+  }
+
+  // A person's request never becomes the worker's.
+  claim every pub method except [apply] {
+    every name: Name {
+      if (old self).owes_person(name) { @owes_person(name) }
+    }
   }
 
 pub Station is Json { is_saved = true }
@@ -73,11 +81,11 @@ pub fn Station.adopt(edit self, site: Site) {
   claim identical(@ledger, old @ledger) and @cooling_lost() == (old self).cooling_lost()
   claim @fill_count == old @fill_count
   claim if succeeds { @follows(site) }
-  claim @resumes(old self)
+  claim @resumes(old self, site)
 
+  @watchlist.adopt(site)
   for edit request in @waiting { request.adopt(described(site, request.name)) }
   if edit @pump is :filling(_, fill) { fill.request.adopt(described(site, fill.request.name)) }
-  @watchlist.adopt(site)
 }
 
 fn described(site: Site, name: Name) -> site.Vessel {
@@ -101,14 +109,43 @@ spec fn Station.cooling_lost(self) -> Int {
 }
 
 pub fn Station.apply(edit self, site: Site, message: Message, now: Moment) -> List<Notice> {
-  claim succeeds == (old self).accepts(site, message)
+  claim succeeds == (old self).accepts(site, message, now)
   claim if fails { identical(self, old self) }
   claim if (old self).follows(site) { @follows(site) }
   claim if succeeds { keeps_figures(old self, @supply, site, message, now) }
   claim if succeeds { keeps_pump(old @pump, @pump, site, message, now) }
-  claim if succeeds { keeps_queue(old self, @waiting, site, message, now) }
+  claim if succeeds { keeps_queue(old self, self, site, message, now) }
+  claim if succeeds {
+    every name: Name { keeps_entry(old self, self, name, site, message, now) }
+  }
+
   claim every name: Name {
-    if (old self).owes(name) and not @owes(name) { (old self).lets_go(name, site, message, now) }
+    if (old self).owes(name) and not @owes(name) {
+      (old self).lets_go(self, name, site, message, now)
+    }
+  }
+
+  // A person's request lasts until a person ends it, or its fill does.
+  claim if succeeds and message is :request(name, _) { @owes_person(name) }
+  claim every name: Name {
+    if (old self).owes_person(name) and not @owes_person(name) {
+      match message {
+        :cancel(vessel) | :park(vessel) => vessel == name
+        :done(_, _) | :failed(_, _) => (old self).is_at_pump(name) and @waiting == old @waiting
+        else => false
+      }
+    }
+  }
+
+  // A watched vessel has a level from its first report until it's parked.
+  claim if succeeds and message is :level(name, _) and has_watch(site, name) {
+    @has_level(name) or (old self).has_parked(name)
+  }
+
+  claim every name: Name {
+    if (old self).follows(site) and has_watch(site, name) and (old self).has_level(name) {
+      @has_level(name) or message == :park(name)
+    }
   }
 
   // However its fill ends, a vessel that got under nine tenths of its order is still waiting.
@@ -118,8 +155,10 @@ pub fn Station.apply(edit self, site: Site, message: Message, now: Moment) -> Li
     litres * 10 >= fill.litres * 9 or @is_waiting(fill.request.name)
   }
 
-  // Wherever a vessel is in the queue, it isn't thought to hold over a litre more than it reports.
-  claim if succeeds and message is :request(name, litres) | :level(name, litres) and @owes(name) {
+  // Wherever a vessel is, it isn't thought to hold over a litre more than it reports.
+  claim if succeeds
+      and message is :request(name, litres) | :level(name, litres)
+      and @has_level(name) {
     @expects_at_most(name, litres + 1, now)
   }
 
@@ -358,8 +397,34 @@ fn Run.end(self, edit ledger: Ledger, now: Moment) -> Notice {
 
 // Puts each watched vessel that needs a refill in the queue.
 pub fn Station.request_watched(edit self, site: Site, now: Moment) -> List<Notice> {
+  claim identical(self, Station { ..old self, waiting: @waiting, watchlist: @watchlist })
+  claim (old @waiting).is_prefix_of(@waiting)
+  claim if (old self).follows(site) { @follows(site) and @leaves_out_none_in_danger(site, now) }
+
+  // Each that belongs in the queue joins it, and no other does.
+  claim every name: Name {
+    if (old self).entry(name) is some(:known(known)) and known.belongs_in_queue(site.runs, now) {
+      @entry(name) is none and @waiting.has(known.asked_again(now, true))
+    } else {
+      @entry(name) == (old self).entry(name) and @is_waiting(name) == (old self).is_waiting(name)
+    }
+  }
+
   var notices = List<Notice>()
-  for name in @watchlist.needing_refill(site.runs, now) {
+  names = @watchlist.needing_refill(site.runs, now)
+  for at, name in names {
+    invariant if (old self).has_each_once() { @has_each_once() }
+    invariant every other: Name {
+      if names[..at].has(other) {
+        (old self).entry(other) is some(:known(known))
+          and @entry(other) is none
+          and @waiting.has(known.asked_again(now, true))
+      } else {
+        @entry(other) == (old self).entry(other)
+          and @is_waiting(other) == (old self).is_waiting(other)
+      }
+    }
+
     request = @watchlist.release(name, now)
     notices.push(:joined(name, request.room()))
     @waiting.push(request)
@@ -426,6 +491,12 @@ pub fn Station.advance(edit self, site: Site, now: Moment) -> List<Notice> {
   // A vessel that got a short fill gets no other unless it's urgent.
   claim if was_free and @pump is :filling(_, fill) {
     not fill.request.got_short_fill or fill.request.is_urgent(site.runs, now)
+  }
+
+  // A parked vessel gets no order.
+  claim identical(@watchlist, old @watchlist)
+  claim every notice in result {
+    if notice is :order(order) and (old self).has_each_once() { not @has_parked(order.vessel) }
   }
 
   // No cooling loss is dropped or charged twice.

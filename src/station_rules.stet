@@ -12,30 +12,64 @@ spec fn Station.is_at_pump(self, name: Name) -> Bool {
 
 spec fn Station.owes(self, name: Name) -> Bool { @is_waiting(name) or @is_at_pump(name) }
 
+spec fn Station.entry(self, name: Name) -> watchlist.Entry? { @watchlist.entries.get(name) }
+
+pub spec fn Station.has_parked(self, name: Name) -> Bool { @entry(name) is some(:parked) }
+
+spec fn Station.has_level(self, name: Name) -> Bool {
+  @owes(name) or @entry(name) is some(:known(_))
+}
+
 spec fn Station.expects_at_most(self, name: Name, litres: Int, now: Moment) -> Bool {
   (any request in @waiting { request.name == name and request.is_down_to(litres, now) })
     or (@pump is :filling(_, fill)
       and fill.request.name == name
       and fill.request.is_down_to(litres, now))
+    or (@entry(name) is some(:known(request)) and request.is_down_to(litres, now))
 }
 
-spec fn Station.has_each_once(self) -> Bool {
-  every at, request in @waiting {
-    not @is_at_pump(request.name)
-      and every earlier in 0..at { @waiting[earlier].name != request.name }
+pub spec fn Station.has_heard(self, name: Name, now: Moment) -> Bool {
+  (any request in @waiting { request.name == name and request.is_heard(now) })
+    or (@pump is :filling(_, fill) and fill.request.name == name and fill.request.is_heard(now))
+    or (@entry(name) is some(:known(request)) and request.is_heard(now))
+}
+
+spec fn Station.owes_person(self, name: Name) -> Bool {
+  (any request in @waiting { request.name == name and not request.is_automatic })
+    or (@pump is :filling(_, fill) and fill.request.name == name and not fill.request.is_automatic)
+}
+
+// No vessel that's watched from outside the queue is in danger.
+pub spec fn Station.leaves_out_none_in_danger(self, site: Site, now: Moment) -> Bool {
+  every name: Name {
+    if @entry(name) is some(:known(request)) {
+      not request.is_in_danger(request.latest.litres, site.runs, now)
+    }
   }
 }
 
-spec fn has_watch(site: Site, name: Name) -> Bool {
+// A vessel is in one place at most: the line, the pump or the watchlist.
+spec fn Station.has_each_once(self) -> Bool {
+  (@pump is not :filling(_, fill) or @entry(fill.request.name) is none)
+    and every at, request in @waiting {
+      not @is_at_pump(request.name)
+        and @entry(request.name) is none
+        and every earlier in 0..at { @waiting[earlier].name != request.name }
+    }
+}
+
+pub spec fn has_watch(site: Site, name: Name) -> Bool {
   site.vessels.get(name) is some(vessel) and vessel.watch is not none
 }
 
-spec fn Station.accepts(self, site: Site, message: Message) -> Bool {
+spec fn Station.accepts(self, site: Site, message: Message, now: Moment) -> Bool {
   match message {
     :request(name, litres) =>
       site.vessels.get(name) is some(vessel) and litres < vessel.capacity and not @is_at_pump(name)
     :level(name, litres) => site.vessels.get(name) is some(vessel) and litres <= vessel.capacity
-    :cancel(name) => @is_waiting(name) and not @is_at_pump(name)
+    :cancel(name) => @waiting.find_where(request => request.name == name) is some(at)
+      and not @waiting[at].belongs_in_queue(site.runs, now)
+      and not @is_at_pump(name)
     :park(name) => has_watch(site, name) and not @is_at_pump(name)
     :unpark(name) => has_watch(site, name)
     :tank(litres) => litres <= site.tank.capacity
@@ -84,7 +118,7 @@ spec fn keeps_pump(was: Pump, after: Pump, site: Site, message: Message, now: Mo
     :level(name, litres) if was is :filling(_, fill) and fill.request.name == name => {
       :filling(_, same) = after else return false
       if fill.request.is_down_to(litres + 1, now) {
-        same.request == fill.request
+        same.request.is_after_ignored_level(fill.request, now)
       } else {
         same.request.is_after_report(fill.request, litres, now)
       }
@@ -98,37 +132,49 @@ spec fn is_same_order(fill: Fill, was: Fill) -> Bool {
   fill == Fill { ..was, request: fill.request } and fill.request.name == was.request.name
 }
 
-// Every vessel that's waiting or being filled has the group, kind and size that site.json gives it.
+// Every vessel that's in the queue or the watchlist is as site.json describes it.
 pub spec fn Station.follows(self, site: Site) -> Bool {
   (every request in @waiting { site.vessels.get(request.name) == request.vessel })
     and (@pump is not :filling(_, fill)
       or site.vessels.get(fill.request.name) == fill.request.vessel)
+    and @watchlist.follows(site)
 }
 
 // Only what site.json says of the vessels differs from the station that was saved.
-pub spec fn Station.resumes(self, saved: Station) -> Bool {
+pub spec fn Station.resumes(self, saved: Station, site: Site) -> Bool {
   is_same_pump = match saved.pump {
     :filling(run, was) => @pump is :filling(same_run, fill)
       and same_run == run
-      and is_same_request(fill.request, was.request)
+      and fill.request.resumes(was.request)
       and fill == Fill { ..was, request: fill.request }
     else => @pump == saved.pump
   }
 
   is_same_pump
-    and identical(self, Station { ..saved, waiting: @waiting, pump: @pump })
+    and identical(self, Station { ..saved, waiting: @waiting, watchlist: @watchlist, pump: @pump })
+    and @watchlist.resumes(saved.watchlist, site)
     and @waiting.size == saved.waiting.size
-    and every at, request in @waiting { is_same_request(request, saved.waiting[at]) }
+    and every at, request in @waiting { request.resumes(saved.waiting[at]) }
 }
 
-spec fn is_same_request(request: Request, was: Request) -> Bool {
-  request == Request { ..was, vessel: request.vessel }
-}
-
-// A vessel leaves the queue only if it's canceled, or if it has had its fill and is out of danger.
-spec fn Station.lets_go(self, name: Name, site: Site, message: Message, now: Moment) -> Bool {
+// A vessel leaves the queue only if it's canceled or parked, or if it's out of danger and has had
+// its fill or is withdrawn.
+spec fn Station.lets_go(
+  self,
+  after: Station,
+  name: Name,
+  site: Site,
+  message: Message,
+  now: Moment,
+) -> Bool {
   match message {
-    :cancel(canceled) => canceled == name
+    :cancel(canceled) | :park(canceled) => canceled == name
+    :level(reported, litres) => reported == name
+      and (any request in @waiting {
+        request.name == name and request.is_automatic and not request.is_underfilled
+      })
+      and after.entry(name) is some(:known(left))
+      and not left.is_in_danger(litres, site.runs, now)
     :done(_, litres) | :failed(_, litres) => {
       :filling(_, fill) = @pump else return false
       request = fill.request
@@ -142,43 +188,111 @@ spec fn Station.lets_go(self, name: Name, site: Site, message: Message, now: Mom
   }
 }
 
+spec fn first_request(site: Site, name: Name, litres: Litres, now: Moment) -> Request? {
+  vessel = try site.vessels.get(name)
+  latest = Reading { litres, at: now }
+  Request { name, vessel, asked_at: now, latest, trend_from: latest }
+}
+
+// What's kept of a vessel's request when its fill ends, whether or not it stays in the queue.
+spec fn is_rest_of(rest: Request, fill: Fill, site: Site, message: Message, now: Moment) -> Bool {
+  :done(_, litres) | :failed(_, litres) = message else return false
+  is_underfilled = litres * 10 < fill.litres * 9
+  got_short_fill = message is :done(_, _) and is_underfilled and not rest.is_urgent(site.runs, now)
+  rest.is_after_fill(Request { ..fill.request, got_short_fill, is_underfilled }, litres)
+}
+
 // What each message does to the line of waiting vessels. The others keep their levels and places.
 spec fn keeps_queue(
   was: Station,
-  after: [Request],
+  next: Station,
   site: Site,
   message: Message,
   now: Moment,
 ) -> Bool {
   line = was.waiting
+  after = next.waiting
   match message {
-    :request(name, litres) | :level(name, litres)
-      if was.is_waiting(name) => any at, request in line {
-        got_short_fill = request.got_short_fill and message is :level(_, _)
-        request.name == name
-          and after.size == line.size
-          and after[at].is_after_report(Request { ..request, got_short_fill }, litres, now)
-          and after == line.with_item_at(at, after[at])
-      }
-    :request(name, litres) => {
-      vessel = site.vessels.get(name) else return false
-      latest = Reading { litres, at: now }
-      after == line + [Request { name, vessel, asked_at: now, latest, trend_from: latest }]
+    :request(name, litres) if was.is_waiting(name) => any at, request in line {
+      asked = Request { ..request, got_short_fill: false, is_automatic: false }
+      request.name == name
+        and after.size == line.size
+        and after[at].is_after_report(asked, litres, now)
+        and after == line.with_item_at(at, after[at])
     }
-    :park(name) if not was.is_waiting(name) => after == line
+    :level(name, litres) if was.is_waiting(name) => any at, request in line {
+      request.name == name
+        and if after.size == line.size {
+          after[at].is_after_report(request, litres, now)
+            and not after[at].is_needless(site.runs, now)
+            and after == line.with_item_at(at, after[at])
+        } else {
+          next.entry(name) is some(:known(left))
+            and left.is_after_report(request, litres, now)
+            and left.is_needless(site.runs, now)
+            and after == line.without(at)
+        }
+    }
+    :request(name, litres) => {
+      added = after.last() else return false
+      after == line + [added]
+        and if was.entry(name) is some(:known(known)) {
+          added.is_after_report(known.asked_again(now, false), litres, now)
+        } else {
+          added == first_request(site, name, litres, now)
+        }
+    }
+    :park(name) if was.has_parked(name) or not was.is_waiting(name) => after == line
     :cancel(name) | :park(name) => any at, request in line {
       request.name == name and after == line.without(at)
     }
-    :done(_, litres) | :failed(_, litres) => {
+    :done(_, _) | :failed(_, _) => {
       if after == line { return true }
       :filling(_, fill) = was.pump else return false
       rest = after.first() else return false
-      got_short_fill = message is :done(_, _)
-        and litres * 10 < fill.litres * 9
-        and not rest.is_urgent(site.runs, now)
-      rest.is_after_fill(Request { ..fill.request, got_short_fill }, litres) and after[1..] == line
+      is_rest_of(rest, fill, site, message, now) and after[1..] == line
     }
     :level(_, _) | :unpark(_) | :tank(_) | :bag(_) | :ready => after == line
+  }
+}
+
+// What each message does to one vessel's entry in the watchlist.
+spec fn keeps_entry(
+  was: Station,
+  next: Station,
+  name: Name,
+  site: Site,
+  message: Message,
+  now: Moment,
+) -> Bool {
+  before = was.entry(name)
+  after = next.entry(name)
+  has_left = next.waiting.size < was.waiting.size
+  match message {
+    :request(vessel, _) if vessel == name and not was.is_waiting(name) => after is none
+    :park(vessel) if vessel == name => after is some(:parked)
+    :unpark(vessel) | :request(vessel, _) if vessel == name and before is some(:parked) =>
+      after is none
+    :level(vessel, _) if vessel == name and has_left => after is some(:known(_))
+    :level(vessel, litres) if vessel == name and not was.owes(name) => match before {
+      some(:parked) => after == before
+      some(:known(known)) =>
+        after is some(:known(request)) and request.is_after_report(known, litres, now)
+      none if has_watch(site, name) =>
+        after is some(:known(request)) and request == first_request(site, name, litres, now)
+      none => after is none
+    }
+    :cancel(vessel) if vessel == name => any request in was.waiting {
+      request.name == name
+        and if request.vessel.watch is none { after == before } else { after == :known(request) }
+    }
+    :done(_, _) | :failed(_, _)
+        if was.is_at_pump(name) and next.waiting.size == was.waiting.size => {
+      :filling(_, fill) = was.pump else return false
+      if fill.request.vessel.watch is none { return after == before }
+      after is some(:known(rest)) and is_rest_of(rest, fill, site, message, now)
+    }
+    else => after == before
   }
 }
 

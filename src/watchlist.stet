@@ -14,10 +14,43 @@ pub Watchlist is Json
 
 pub fn Watchlist.new() -> Watchlist { Watchlist {} }
 
+pub spec fn Watchlist.follows(self, site: Site) -> Bool {
+  every name, entry in @entries {
+    site.vessels.get(name) is some(vessel)
+      and vessel.watch is not none
+      and (entry is not :known(request) or request.vessel == vessel)
+  }
+}
+
+pub spec fn Watchlist.resumes(self, saved: Watchlist, site: Site) -> Bool {
+  every name: Name {
+    is_watched = site.vessels.get(name) is some(vessel) and vessel.watch is not none
+    match saved.entries.get(name) {
+      some(:known(was)) if is_watched =>
+        @entries.get(name) is some(:known(request)) and request.resumes(was)
+      some(:parked) if is_watched => @entries.get(name) is some(:parked)
+      else => not @entries.has(name)
+    }
+  }
+}
+
 // Forgets the vessels that site.json no longer watches, and describes the others as it does.
 pub fn Watchlist.adopt(edit self, site: Site) {
+  claim @follows(site) and @resumes(old self, site)
+
   @entries.retain((name, _) => site.is_watched(name))
+  spec kept = @entries
   for name, edit entry in @entries {
+    invariant every other: Name {
+      if kept.get(other) is some(:known(was)) and not _rest.has(other) {
+        @entries.get(other) is some(:known(request))
+          and request.resumes(was)
+          and site.vessels.get(other) == request.vessel
+      } else {
+        @entries.get(other) == kept.get(other)
+      }
+    }
+
     if edit entry is :known(request) { request.adopt(site.vessels[name]) }
   }
 }
@@ -64,6 +97,11 @@ pub fn Watchlist.request(edit self, name: Name, vessel: Vessel, reading: Reading
 
 // Returns the vessels that belong in the queue, in order of name.
 pub fn Watchlist.needing_refill(self, runs: Runs, now: Moment) -> List<Name> {
+  claim every name: Name {
+    result.has(name)
+      == (@entries.get(name) is some(:known(request)) and request.belongs_in_queue(runs, now))
+  }
+
   @entries.keys()
     .filter(name => @level_of(name) is some(request) and request.needs_refill(runs, now))
     .sorted()

@@ -73,6 +73,11 @@ fn Keeper.take_turn(edit self, calls: [(mailbox.Ticket, Message)]) {
     @state == old @state or (last Folder.save(_, saved) returned _ and identical(saved, @state))
   }
 
+  // However a turn goes, it ends with every watched vessel that's in danger in the queue.
+  claim if succeeds {
+    any Clock.now() returned time { @state.leaves_out_none_in_danger(@site, time) }
+  }
+
   claim before Folder.save(_, _) { io.write_stdout never called and Inbox.reply never called }
   claim before io.write_stdout(_) { Folder.save never failed }
   claim before Inbox.reply(_, _) { Folder.save never failed }
