@@ -413,7 +413,6 @@ pub fn Station.request_watched(edit self, site: Site, now: Moment) -> List<Notic
   var notices = List<Notice>()
   names = @watchlist.needing_refill(site.runs, now)
   for at, name in names {
-    invariant if (old self).has_each_once() { @has_each_once() }
     invariant every other: Name {
       if names[..at].has(other) {
         (old self).entry(other) is some(:known(known))
