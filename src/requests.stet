@@ -1,4 +1,5 @@
-// A vessel that's waiting for a fill: how fast it's falling, and how soon it needs its turn.
+// A vessel that's waiting for a fill: how fast it's falling, and how soon it needs its turn. A
+// watched vessel keeps its last request between fills, for the sake of the forecast.
 import ./site { Litres, Name, Runs, Vessel }
 
 // Levels are whole litres, so two that are closer together than this say little about the rate.
@@ -267,6 +268,11 @@ pub fn Request.is_urgent(self, runs: Runs, now: Moment) -> Bool {
   spec notice = runs.urgent_within.duration().micros()
   claim if result and now.micros() + notice < 1 << 59 {
     @runs_low(@latest.litres, now, notice + 1000)
+  }
+
+  // The time at which it's low is rounded down, by less than 1 ms.
+  prove if @low_at() is some(low_at) and low_at.micros() < 1 << 59 {
+    @runs_low(@latest.litres, low_at, 1000)
   }
 
   @is_low(now + runs.urgent_within.duration())
