@@ -1,7 +1,8 @@
 # helium
 A worker that groups laboratories' liquid helium refills into runs, so that the transfer hose is
-cooled as seldom as possible. It watches each waiting vessel's level and the gas recovery bag, tells
-the pump what to fill, and keeps account of each group's use.
+cooled as seldom as possible. It follows each waiting vessel's level and the gas recovery bag, tells
+the pump what to fill, and keeps account of each group's use. For a *watched* vessel, it also asks
+for the fills.
 
 ## Running it
 `stet build` makes tmp/main. A worker needs a folder with a site.json, and keeps its state there.
@@ -12,10 +13,12 @@ the pump what to fill, and keeps account of each group's use.
     tmp/main send tmp/lab tank 900
     tmp/main send tmp/lab bag 5000
     tmp/main send tmp/lab request dewar-2 40    # This one can wait.
-    tmp/main send tmp/lab request squid 21      # This one can't: ORDER 1: pump 39 L into squid
-    tmp/main status tmp/lab
+    tmp/main send tmp/lab level nmr-600 100     # The magnets are watched, and this one is fine.
+    tmp/main send tmp/lab level squid 21        # This one joins: ORDER 1: pump 39 L into squid
+    tmp/main status tmp/lab                     # watching nmr-600: 100 L, low in 239h59m
     tmp/main send tmp/lab done 1 39             # The hose is cold: ORDER 2: pump 60 L into dewar-2
     tmp/main send tmp/lab done 2 60
+    tmp/main send tmp/lab park squid            # It's being warmed up: squid is parked
     tmp/main report tmp/lab                     # Add --month 2027-01 for one month.
     kill $!
 
@@ -28,6 +31,7 @@ until it gets a signal. A caller on the socket gets `ok` or `refused: WHY` for e
 | `request VESSEL LEVEL` | Fill this vessel, which now holds LEVEL |
 | `level VESSEL LEVEL` | A new reading of a vessel |
 | `cancel VESSEL` | Take it out of the queue |
+| `park VESSEL`, `unpark VESSEL` | Stop watching it while it's warm or away, and start again |
 | `tank LITRES`, `bag LITRES` | A reading of the storage tank, or of the gas in the bag |
 | `done FILL LITRES` | The pump has finished that order, or the vessel is full |
 | `failed FILL LITRES` | The pump stopped early. The vessel keeps waiting, and the run ends |
@@ -43,8 +47,8 @@ then the rest as they fall due. Any vessel may join until the hose has been idle
 The run then ends, and its `cooling_loss` is shared among its groups by the litres that they
 received. Only then does that loss show in the report.
 
-A vessel is expected to fall at the fastest of its usual rate, its average over an hour or more of
-its wait, and its fall in the last finished *stretch*. A stretch ends at the first report an hour or
+A vessel is expected to fall at the fastest of its usual rate, its average over an hour or more,
+and its fall in the last finished *stretch*. A stretch ends at the first report an hour or
 more after it began, and the next begins there. A lower level counts at once, but **a sudden fall can
 take two stretches to show in the rate**, since the one that it begins in may dilute it. That's
 under two hours plus twice the longest gap between reports. So allow a little over two hours for a
@@ -53,7 +57,8 @@ doesn't end its stretch.
 
 After a `done` for under nine tenths of its order, a vessel stays in the queue. It may really be
 full, so unless it's urgent it's *held*: it has an alarm, gets no order, counts toward no batch and
-holds up nobody. A `request`, a `cancel` or its next fill ends the hold, and a `level` doesn't.
+holds up nobody. A `request`, a `cancel`, a `park` or its next fill ends the hold, and a `level`
+doesn't.
 
 [example/site.json](example/site.json) has every setting that's required, and
 `tmp/main check FOLDER` checks yours.
@@ -66,14 +71,44 @@ holds up nobody. A `request`, a `cancel` or its next fill ends the hold, and a `
 | The tank's `reading_lasts` | On an older tank reading, routine vessels are passed over, even urgent ones, and magnets are filled by the old figure. It's `24h` if it's left out |
 | `flash_percent` | What a fill boils off, on top of what it delivers. Each litre makes 750 L of gas |
 | `longest_fill` | How long an order may go unconfirmed before there's an alarm |
+| A vessel's `watch` | See below. A vessel without one is only followed while it's in the queue |
+
+## Watched vessels
+The example watches both its magnets. This is nmr-600's setting. Both parts are required, and
+`refill_at` has to be above the vessel's `minimum` and below its `capacity`.
+
+    "watch": { "refill_at": 60, "reading_lasts": "6h" }
+
+A watched vessel's level and rates are kept in and out of the queue, through fills, cancels and
+restarts.
+- **It joins** as soon as its last level, with any fills since, is `refill_at` or less, or it's
+  urgent: `nmr-600 joins the queue for 60 L`. From then on it waits like any other.
+- **The worker withdraws its own request** when a `level` is over a litre above `refill_at` and the
+  vessel isn't urgent, unless its last fill was under nine tenths of the order. So levels of 61, 60,
+  61 and 62 do nothing, join, stay and withdraw. A person's `request` is never withdrawn, and takes
+  over the worker's in the same place.
+- **A silent meter** raises `ALARM: nmr-600 has no recent level`, once the last `level` or `request`
+  is older than `reading_lasts`, or if there's none. That stops no order.
+- **`park`** cancels any request, ends the alarms and forgets the levels and rates, and the vessel's
+  levels aren't kept until an `unpark` or a `request`. Use it in place of `cancel`, which is refused
+  if the vessel would rejoin at once.
+
+The status has a line for each that's neither waiting nor being filled.
+
+    watching dewar-1: parked
+    watching dewar-3: 50 L, not falling
+    watching nmr-600: 100 L, low in 240h00m
+    watching squid: no level
 
 ## Limits
 - About half of `ulimit -n` callers can be connected at a time, and any more wait until one leaves.
   An idle caller is never disconnected, so one that leaks connections can use up every place, and
   keep the pump's confirmations out. Standard input still works then.
 - If the clock is set far back, forecasts, waits and the alarm for a late fill are put off by as
-  much, and no alarm says so. A new level mends only its vessel's forecast. The tank's and the bag's
-  readings are stale until they're sent again, or the clock catches up.
+  much, and no alarm says so, except that watched vessels have no recent level. A new level mends
+  only its vessel's forecast. The tank's and the bag's readings are stale until they're sent again,
+  or the clock catches up.
+- Each level of a watched vessel is saved, and a save writes the whole of state.json.
 
 ## What's proved
 These hold for any site.json and any messages, at any times. The proofs begin at a message that has
@@ -88,23 +123,35 @@ be true.
   cooling from the tank, and adds the gas of the last two to the bag. Nothing else changes them, and
   only a reading renews one.
 - Cooling is only left out of an order within `stays_cold` of a fill that was done on time.
-- Each waiting vessel has the group, kind and size that site.json gave it when the worker started.
+- Each waiting or watched vessel is as site.json described it when the worker started.
 
 **The queue**
 - A valid message is accepted, and a refused one changes nothing. A request or a level report only
   changes its own vessel, and never puts it in the queue twice.
-- When a vessel that's waiting or being filled reports its level, its forecast for that moment is
-  left at most a litre above what it said.
+- When a vessel that's waiting, being filled, or watched and not parked reports its level, its
+  forecast for that moment is left at most a litre above what it said.
 - A vessel is urgent, to within a millisecond, from when its last level and the fastest of its three
   rates say so. Stretches begin and end as above, and every litre of a fill is added to the open one.
 - An urgent vessel that's waiting has an alarm, unless a fill is under way and on time. One that's
   expected to be at its minimum always has one, and so do one that's held and a fill that's late.
-- A vessel only leaves the queue when it's canceled, or when its fill has ended and it's no longer in
-  danger by that forecast. The pump has then delivered all its room, or said `done` to an order for
-  all of it. Either way it got at least nine tenths of its order. After that, nobody watches its
-  level.
-- A `done` for less holds the vessel if it isn't urgent. Only a request, a cancel or its next fill
-  ends that, and until then it gets no order unless it's urgent.
+- A vessel only leaves the queue when it's canceled, parked or withdrawn, or when its fill has ended
+  and it's no longer in danger by that forecast. The pump has then delivered all its room, or said
+  `done` to an order for all of it. Either way it got at least nine tenths of its order. After that,
+  its level is only followed if it's watched.
+- A `done` for less holds the vessel if it isn't urgent. Only a request, a cancel, parking or its
+  next fill ends that, and until then it gets no order unless it's urgent.
+
+**Watched vessels**
+- From its first report until it's parked, a watched vessel keeps its level and rates, wherever it is.
+- Each turn of the worker ends with every such vessel that's urgent by that forecast waiting or
+  being filled. Just those that are urgent or at `refill_at` join, and their waits begin then. A
+  vessel with no level can't be urgent, and has the alarm below.
+- The worker withdraws a request just when the rule above says to. A person's request lasts until
+  it's canceled, the vessel is parked or its fill ends.
+- A parked vessel gets no order, and stays parked until an `unpark` or a `request`, or until its
+  watch is removed. That takes it that nobody has edited state.json to put a vessel in two places.
+- A watched vessel that isn't parked has `no recent level` just when its last level or request is too
+  old, is from later than now, or there's none.
 
 **Orders**
 - Only a free pump gets an order, and each has the next number. It's for all the room that the vessel
@@ -127,18 +174,20 @@ be true.
 
 **Saving**
 - A change is saved before it's announced or answered.
-- What's saved reads back the same, and a restart changes only what site.json says of the vessels.
-  A worker begins from what it read, and saves that before it takes a message.
+- What's saved reads back the same, and a restart changes only what site.json says of the vessels,
+  and forgets what went with a watch that's gone. A worker begins from what it read, and saves that
+  before it takes a message.
 
 ## What's only tested
 - An auditor (src/world.tests) plays the laboratories, the meters and the pump, at the example site
   and at generated ones, with a forecast, a planner and books of its own. It's what checks the rest
   of the order of fills, and so who is ahead of whom, a batch that's only part of the queue, who gets
-  the litres left over from sharing, a run that delivered nothing, and alarms for overdue vessels.
+  the litres left over from sharing, a run that delivered nothing, alarms for overdue vessels, and
+  the order in which vessels join at once, and in which silent ones are named.
 - That the average comes close to a steady true rate, and that the forecast follows a change of rate
   in the time given above, through fills and a flickering meter.
 - Reading messages, the status and the reports, the words of each line, and that the running worker
-  looks every second and prints each order, share and alarm.
+  looks every second and prints each order, share, alarm and change to the queue.
 - That a save lasts: under simulated kills, power cuts and disk faults, no accepted message is lost
   and no order is repeated.
 
