@@ -2,9 +2,11 @@
 
 ## Open questions
 These were decided without the owner.
-- **Does an urgent watched vessel join if its last level and fills leave no room?** It does, `for 0 L`,
-  though a person's request for a full vessel is refused. It gets no order, and an alarm asks for its
-  level. That alarm also suggests a `cancel`, as a held vessel's does, even when one would be refused.
+- **May `fill` override the tank or the bag?** It may not, since rules 1, 2 and 9 outrank it. After
+  the ticket's six reasons, it's refused in the words of the status's note, such as `its fill would
+  draw on the reserve` or `the bag has no recent reading`.
+- **Does `fill` give an urgent magnet a part fill?** No, it's for all the room or it's refused. The
+  worker still orders that part fill by itself.
 
 ## Rules that must always hold
 1. A routine fill never draws on the reserve that's kept for magnets.
@@ -21,6 +23,8 @@ These were decided without the owner.
     unless I parked it.
 11. A parked vessel gets no order.
 12. The worker never withdraws a request that a person made.
+13. If my `fill` is answered `ok`, my vessel's order has been given.
+14. A refused `fill` changes nothing, and isn't remembered for later.
 
 ## Other rules
 - Any magnet may draw on the reserve, urgent or not.
@@ -31,6 +35,13 @@ These were decided without the owner.
 - There's no smallest fill, so a run and its whole cooling loss can be for a single litre.
 - A vessel that can't be filled is passed over, unless it's due and only lacks room in the bag. Then
   those behind it wait too.
+- A `fill` goes ahead of any other vessel, even a due one that's waiting for room in the bag. The
+  exception is an urgent magnet that the worker would fill at that moment. One that can't be filled
+  doesn't make the pump busy.
+- A `fill` is judged by the messages taken before it. A reading that comes just after doesn't take its
+  order back. A run that it begins `was started by hand`, even if the vessel was due.
+- A `fill` makes the request a person's and ends its hold. It doesn't end a meter's silence, begin a
+  new wait or unpark a vessel.
 - In a tie for a turn, the first to ask goes first, but one that stays after its fill goes ahead.
 - Levels of vessels that are neither watched nor in the queue are accepted and not kept.
 - A fill or a rise in the level begins a new average, but only once the current one has lasted an
@@ -64,11 +75,13 @@ These were decided without the owner.
   is topped up at each lower report, until it slows, or is canceled or parked.
 - A watched vessel's level and rates are kept in and out of the queue. It joins as soon as its last
   level, with any fills since, is `refill_at` or less, or it's urgent, and its wait begins then.
-  Several at once join in order of name. One that a fill leaves at `refill_at` joins again.
+  Several at once join in order of name. One that a fill leaves at `refill_at` joins again. An
+  urgent one with no room joins `for 0 L`, gets no order, and has an alarm that asks for its level.
 - The worker withdraws its own request when a `level` shows the waiting vessel over a litre above
   `refill_at`, and not urgent. It doesn't if that request's last fill, `done` or `failed`, was under
   nine tenths of its order. A person's `request` makes it theirs, and keeps its place.
 - A `cancel` is refused if the vessel would rejoin at once. Otherwise the vessel stays watched.
+  Just while it would be refused, a note or an alarm ends in `or park it`, in place of `or cancel`.
 - A watched vessel has an alarm if its last accepted `level` or `request` is older than its
   `reading_lasts`, is from later than now, or there's none. Any level during its fill counts, and a
   fill doesn't. Silence stops no order. These alarms follow the others, in order of name.
