@@ -111,7 +111,7 @@ pub fn current(site: Site, state: Station, now: Moment) -> List<Alarm> {
   claim every request in state.waiting {
     if request.is_on_hold(site.runs, now) {
       any alarm in result {
-        alarm is :vessel(name, _, :supply(:short_fill)) and name == request.name
+        alarm is :vessel(name, _, :supply(:short_fill | :short_fill_park)) and name == request.name
       }
     }
   }

@@ -593,6 +593,62 @@ test "a watched vessel that's being filled has its alarm, and no line of its own
   })
 }
 
+test "a held vessel's note advises parking if a cancel would be refused" {
+  at_site(() => {
+    write_file("lab/site.json", with_watch(unwatched_json, rate: 0, refill_at: 20, "500000h"))
+    for (litres, advice) in [(20, "park it"), (21, "cancel")] {
+      held = old_request("dewar-3", litres)
+        .replace(`"asked_at"`, `"got_short_fill": true, "is_underfilled": true, "asked_at"`)
+      write_file("lab/state.json", "\{ \"supply\": {old_supply}, \"waiting\": [{held}] }")
+      note = "it got a short fill, so request it again or {advice}"
+      expect run_command("status lab").stdout == """
+        tank: 900 L, with a reserve of 300 L, reading too old
+        bag: no reading
+        pump: idle
+        vessel   group  kind     level  wants  low in  stage    note
+        dewar-3  spins  routine     {litres}     {50 - litres}   never  overdue  {note}
+        ALARM: dewar-3 is overdue, but {note}
+
+        """
+    }
+  })
+}
+
+test "an urgent vessel with no room is advised to park if it's watched" {
+  at_site(() => {
+    watched = with_watch(unwatched_json, rate: 500, refill_at: 40, "500000h")
+    for (source, advice) in [(watched, "park it"), (unwatched_json, "cancel")] {
+      write_file("lab/site.json", source)
+      note = "its last level leaves no room, so send a new one or {advice}"
+      expect status_of_old_state(old_supply, [("squid", 60)]) == """
+        tank: 900 L, with a reserve of 300 L, reading too old
+        bag: no reading
+        pump: idle
+        vessel  group  kind    level  wants  low in  stage  note
+        squid   spins  magnet     60      0     now  low    {note}
+        ALARM: squid is at or below its minimum, but {note}
+
+        """
+    }
+  })
+}
+
+test "a watched vessel that's full and isn't urgent is still advised to cancel" {
+  at_site(() => {
+    write_file("lab/site.json", with_watch(unwatched_json, rate: 0, refill_at: 20, "500000h"))
+    note = "it's reported full, so cancel its request or correct its level"
+    expect status_of_old_state(old_supply, [("dewar-3", 50)]) == """
+      tank: 900 L, with a reserve of 300 L, reading too old
+      bag: no reading
+      pump: idle
+      vessel   group  kind     level  wants  low in  stage    note
+      dewar-3  spins  routine     50      0   never  overdue  {note}
+      ALARM: dewar-3 is overdue, but {note}
+
+      """
+  })
+}
+
 test "report shows each group's use, with the cooling loss once the run has ended" {
   at_site(() => {
     process = start_worker()

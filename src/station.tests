@@ -444,8 +444,20 @@ test "vessels that join at once do so in order of name, even if they seem full" 
   bench.tell(["level squid 60", "level nmr-600 100"])
   expect bench.wait(240h) == "nmr-600 joins the queue for 20 L; squid joins the queue for 0 L"
   expect bench.raised().has(
-    "ALARM: squid is at or below its minimum, but its last level leaves no room, so send a new one or cancel"
+    "ALARM: squid is at or below its minimum, but its last level leaves no room, so send a new one or park it"
   )
+}
+
+test "a held vessel's alarm advises parking just while a cancel would be refused" {
+  var bench = watching()
+  bench.tell(["park nmr-600", "level squid 20", "done 1 20"])
+  expect bench.raised()
+    == ["ALARM: squid is waiting, but it got a short fill, so request it again or park it"]
+  expect bench.say("cancel squid") == "would_rejoin"
+
+  bench.tell(["level squid 41"])
+  expect bench.raised() == ["ALARM: squid is waiting, but {short_fill_note}"]
+  expect bench.say("cancel squid") == "squid is no longer waiting"
 }
 
 test "a vessel that its fill leaves at refill_at joins again" {

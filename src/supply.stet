@@ -12,18 +12,20 @@ pub data Supply {
   bag: BagLevel? = none,
 }
 
-// Why a vessel can't be filled now.
-pub table Hold    | words: Str {
-  short_fill      | "it got a short fill, so request it again or cancel"
-  vessel_full     | "it's reported full, so cancel its request or correct its level"
-  level_too_old   | "its last level leaves no room, so send a new one or cancel"
-  no_tank_reading | "the tank has no reading"
-  tank_too_old    | "the tank has no recent reading"
-  no_bag_reading  | "the bag has no recent reading"
-  reserve         | "its fill would draw on the reserve"
-  tank_low        | "the tank has too little"
-  bag_nearly_full | "the bag is nearly full"
-  no_room_in_bag  | "its gas wouldn't fit in the bag"
+// Why a vessel can't be filled now. Those that advise parking are for one that can't be canceled.
+pub table Hold       | words: Str {
+  short_fill         | "it got a short fill, so request it again or cancel"
+  short_fill_park    | "it got a short fill, so request it again or park it"
+  vessel_full        | "it's reported full, so cancel its request or correct its level"
+  level_too_old      | "its last level leaves no room, so send a new one or cancel"
+  level_too_old_park | "its last level leaves no room, so send a new one or park it"
+  no_tank_reading    | "the tank has no reading"
+  tank_too_old       | "the tank has no recent reading"
+  no_bag_reading     | "the bag has no recent reading"
+  reserve            | "its fill would draw on the reserve"
+  tank_low           | "the tank has too little"
+  bag_nearly_full    | "the bag is nearly full"
+  no_room_in_bag     | "its gas wouldn't fit in the bag"
 }
 
 pub type Offer = fill(Litres) | held(Hold)
@@ -231,11 +233,20 @@ pub fn Supply.offer(self, site: Site, request: Request, cooling: Litres, now: Mo
 
   claim if result is :fill(litres) { @allows_no_more(site, request, litres, cooling, now) }
   claim if result == :held(:no_room_in_bag) { @lacks_only_bag_room(site, request, cooling, now) }
-  claim (result == :held(:short_fill)) == request.is_on_hold(site.runs, now)
+  claim (result is :held(:short_fill | :short_fill_park)) == request.is_on_hold(site.runs, now)
 
-  if request.is_on_hold(site.runs, now) { return :held(:short_fill) }
+  // A cancel is never advised if it would be refused, and parking only if it would.
+  spec would_rejoin = request.belongs_in_queue(site.runs, now)
+  claim if result is :held(:short_fill | :level_too_old | :vessel_full) { not would_rejoin }
+  claim if result is :held(:short_fill_park | :level_too_old_park) { would_rejoin }
+
+  if request.is_on_hold(site.runs, now) {
+    return :held(if request.needs_refill(site.runs, now) { :short_fill_park } else { :short_fill })
+  }
+
   room = request.room()
   if room == 0 {
+    if request.needs_refill(site.runs, now) { return :held(:level_too_old_park) }
     return :held(if request.is_urgent(site.runs, now) { :level_too_old } else { :vessel_full })
   }
 

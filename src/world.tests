@@ -505,6 +505,7 @@ fn Auditor.check_books(self) {
     if owed.is_low(@now) or (@is_due(owed) and not is_pump_working) { expect alarm is not none }
     if alarm is some(line) {
       expect (@is_due(owed) or @is_held(owed)) and line.contains("{flask.title} is {stage}")
+      expect not line.contains(if @belongs_in_queue(owed) { "cancel" } else { "park" })
     }
 
     expect @is_held(owed) == (alarm is some(line) and line.contains("it got a short fill"))
