@@ -5,6 +5,9 @@ import ./site { Litres, Name }
 pub data Order { number: Size, vessel: Name, litres: Litres }
 pub data Share { group: Name, litres: Litres }
 
+// Why a run began. The stage is that of its first vessel.
+pub type Cause = | planned(Stage)
+
 pub type Notice =
   | queued(vessel: Name, room: Litres)
   | joined(vessel: Name, room: Litres)
@@ -13,7 +16,7 @@ pub type Notice =
   | unparked(vessel: Name)
   | paused
   | resumed
-  | run_began(run: Size, first: Name, Stage)
+  | run_began(run: Size, first: Name, Cause)
   | order(Order)
   | done(Order, delivered: Litres)
   | failed(Order, delivered: Litres)
@@ -31,8 +34,8 @@ pub Notice is Shown {
       :unparked(vessel) => "{vessel} is watched again"
       :paused => "paused: the bag is nearly full"
       :resumed => "resumed: the bag has room again"
-      :run_began(run, _, :waiting) => "run {run} begins: a batch is ready"
-      :run_began(run, first, stage) => "run {run} begins: {first} is {stage.words}"
+      :run_began(run, _, :planned(:waiting)) => "run {run} begins: a batch is ready"
+      :run_began(run, first, :planned(stage)) => "run {run} begins: {first} is {stage.words}"
       :order(order) => "ORDER {order.number}: pump {order.litres} L into {order.vessel}"
       :done(order, delivered) => outcome(order, "is done", delivered)
       :failed(order, delivered) => outcome(order, "failed", delivered)

@@ -6,7 +6,7 @@ part station_rules
 import json { Json }
 import time
 import ./messages { Message, Refusal }
-import ./notices { Notice, Order }
+import ./notices { Cause, Notice, Order }
 import ./planner { Hose }
 import ./requests { Reading, Request }
 import ./site { Litres, Name, Site }
@@ -567,31 +567,47 @@ pub fn Station.advance(edit self, site: Site, now: Moment) -> List<Notice> {
       or fill.request.is_due(site.runs, now)
   }
 
-  var notices = List<Notice>()
-  if @pump is :resting(run, since)
-      and not (0s <= now - since < site.transfer.stays_cold.duration()) {
-    notices.push(run.end(edit @ledger, now))
-    @pump = :idle
-  }
-
-  if @pump is :filling(_, _) | :stopped { return notices }
-  hose: Hose = if @pump is :resting(_, _) { :cold } else { :warm }
+  if @pump is :filling(_, _) | :stopped { return [] }
+  hose = @hose(site, now)
+  notices = @end_run_if_warm(hose, now)
   choice = planner.choose(site, @supply, @waiting, hose, now) else return notices
 
-  @fill_count += 1
-  fill = Fill {
-    number: @fill_count,
-    request: @waiting.remove(choice.position),
-    litres: choice.litres,
-    cooling: hose.cooling(site),
-    ordered_at: now,
-  }
+  request = @waiting.remove(choice.position)
+  cause = Cause.planned(request.stage(site.runs, now))
+  notices + @start_fill(request, choice.litres, hose.cooling(site), cause, now)
+}
 
+fn Station.hose(self, site: Site, now: Moment) -> Hose {
+  :resting(_, since) = @pump else return :warm
+  if 0s <= now - since < site.transfer.stays_cold.duration() { :cold } else { :warm }
+}
+
+fn Station.end_run_if_warm(edit self, hose: Hose, now: Moment) -> List<Notice> {
+  if hose is :cold { return [] }
+  :resting(run, _) = @pump else return []
+  ending = run.end(edit @ledger, now)
+  @pump = :idle
+  [ending]
+}
+
+// Gives the order, in the open run if there is one.
+fn Station.start_fill(
+  edit self,
+  take request: Request,
+  litres: Litres,
+  cooling: Litres,
+  cause: Cause,
+  now: Moment,
+) -> List<Notice> {
+  @fill_count += 1
+  fill = Fill { number: @fill_count, request, litres, cooling, ordered_at: now }
+
+  var notices = List<Notice>()
   run = if @pump is :resting(open, _) {
     open
   } else {
     @run_count += 1
-    notices.push(:run_began(@run_count, fill.request.name, fill.request.stage(site.runs, now)))
+    notices.push(:run_began(@run_count, fill.request.name, cause))
     Run { number: @run_count, cooling_loss: fill.cooling }
   }
 

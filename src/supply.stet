@@ -251,10 +251,22 @@ pub fn Supply.offer(self, site: Site, request: Request, cooling: Litres, now: Mo
   }
 
   least = if request.is_urgent_magnet(site.runs, now) { 1 } else { room }
+  @largest_fill(site, request.vessel.kind, least, most: room, cooling, now)
+}
 
+// Returns the largest fill in that range that the tank and the bag allow, or which of them objects.
+pub fn Supply.largest_fill(
+  self,
+  site: Site,
+  kind: Kind,
+  least: Litres,
+  most: Litres,
+  cooling: Litres,
+  now: Moment,
+) -> Offer {
   tank = @tank else return :held(:no_tank_reading)
-  if request.vessel.kind is :routine and @is_tank_stale(site, now) { return :held(:tank_too_old) }
-  kept = if request.vessel.kind is :routine { site.tank.reserve } else { 0 }
+  if kind is :routine and @is_tank_stale(site, now) { return :held(:tank_too_old) }
+  kept = if kind is :routine { site.tank.reserve } else { 0 }
   percent = site.transfer.flash_percent
   tank_allows = (tank - kept - cooling) * 100 / (100 + percent)
   if tank_allows < least {
@@ -266,8 +278,8 @@ pub fn Supply.offer(self, site: Site, request: Request, cooling: Litres, now: Mo
   if bag.is_paused or bag.litres >= site.bag.pause_at { return :held(:bag_nearly_full) }
   may_flash = (site.bag.capacity - bag.litres) / gas_per_litre - cooling
   if may_flash < 0 { return :held(:no_room_in_bag) }
-  bag_allows = if percent == 0 { room } else { may_flash * 100 / percent }
+  bag_allows = if percent == 0 { most } else { may_flash * 100 / percent }
   if bag_allows < least { return :held(:no_room_in_bag) }
 
-  :fill(min(room, min(tank_allows, bag_allows)))
+  :fill(min(most, min(tank_allows, bag_allows)))
 }
