@@ -6,7 +6,7 @@ pub data Order { number: Size, vessel: Name, litres: Litres }
 pub data Share { group: Name, litres: Litres }
 
 // Why a run began. The stage is that of its first vessel.
-pub type Cause = | planned(Stage)
+pub type Cause = planned(Stage) | by_hand
 
 pub type Notice =
   | queued(vessel: Name, room: Litres)
@@ -36,6 +36,7 @@ pub Notice is Shown {
       :resumed => "resumed: the bag has room again"
       :run_began(run, _, :planned(:waiting)) => "run {run} begins: a batch is ready"
       :run_began(run, first, :planned(stage)) => "run {run} begins: {first} is {stage.words}"
+      :run_began(run, first, :by_hand) => "run {run} begins: {first} was started by hand"
       :order(order) => "ORDER {order.number}: pump {order.litres} L into {order.vessel}"
       :done(order, delivered) => outcome(order, "is done", delivered)
       :failed(order, delivered) => outcome(order, "failed", delivered)

@@ -153,6 +153,9 @@ pub fn Request.renewed(take self, now: Moment, is_automatic: Bool) -> Request {
   Request { ..self, asked_at: now, is_automatic, got_short_fill: false, is_underfilled: false }
 }
 
+// A person has asked for the fill, which ends any hold and makes the request theirs.
+pub fn Request.take_over(edit self) { (@got_short_fill, @is_automatic) = (false, false) }
+
 // Describes the vessel as site.json now does. Without a watch, a request is like any person's.
 pub fn Request.adopt(edit self, vessel: Vessel) {
   @vessel = vessel

@@ -1,6 +1,6 @@
 // The whole state of the filling station. Messages change it by `apply`, `request_watched` makes
-// the worker's own requests, and only `advance` orders a fill. None uses a port, so the worker
-// passes in the time.
+// the worker's own requests, and `advance` orders each fill that isn't started by hand. None uses a
+// port, so the worker passes in the time.
 part station_rules
 
 import json { Json }
@@ -209,6 +209,7 @@ pub fn Station.apply(edit self, site: Site, message: Message, now: Moment) -> Li
   match message {
     :request(name, litres) => @request(site, name, Reading { litres, at: now })
     :level(name, litres) => @report_level(site, name, Reading { litres, at: now })
+    :fill(name) => @fill_by_hand(site, name, now)
     :cancel(name) => @cancel(site, name, now)
     :park(name) => @park(site, name)
     :unpark(name) => @unpark(site, name)
@@ -248,8 +249,7 @@ fn Station.request(edit self, site: Site, name: Name, reading: Reading) -> List<
   news: List<Notice> = if @watchlist.unpark(name) { [:unparked(name)] } else { [] }
   match @waiting.find_where(request => request.name == name) {
     some(at) => {
-      @waiting[at].got_short_fill = false
-      @waiting[at].is_automatic = false
+      @waiting[at].take_over()
       @waiting[at].report(reading)
     }
     none => @waiting.push(@watchlist.request(name, vessel, reading))
@@ -273,6 +273,35 @@ fn Station.report_level(edit self, site: Site, name: Name, reading: Reading) -> 
   }
 
   []
+}
+
+// The order is given here, and not left to `advance`, so that no later message can prevent it.
+fn Station.fill_by_hand(edit self, site: Site, name: Name, now: Moment) -> List<Notice> {
+  if not site.vessels.has(name) { fail Refusal.unknown_vessel }
+  if @is_filling(name) { fail Refusal.being_filled }
+  at = @waiting.find_where(request => request.name == name) else fail Refusal.not_waiting
+  room = @waiting[at].room()
+  if room == 0 { fail Refusal.already_full }
+  if @pump is :stopped { fail Refusal.pump_stopped }
+  if @pump is :filling(_, _) { fail Refusal.pump_busy }
+
+  hose = @hose(site, now)
+  if planner.choose(site, @supply, @waiting, hose, now) is some(next)
+      and next.position != at
+      and @waiting[next.position].is_urgent_magnet(site.runs, now) {
+    fail Refusal.pump_busy
+  }
+
+  cooling = hose.cooling(site)
+  kind = @waiting[at].vessel.kind
+  if @supply.largest_fill(site, kind, least: room, most: room, cooling, now) is :held(hold) {
+    fail messages.refusal_for(hold)
+  }
+
+  notices = @end_run_if_warm(hose, now)
+  var request = @waiting.remove(at)
+  request.take_over()
+  notices + @start_fill(request, room, cooling, :by_hand, now)
 }
 
 fn Station.cancel(edit self, site: Site, name: Name, now: Moment) -> List<Notice> {

@@ -67,6 +67,7 @@ spec fn Station.accepts(self, site: Site, message: Message, now: Moment) -> Bool
     :request(name, litres) =>
       site.vessels.get(name) is some(vessel) and litres < vessel.capacity and not @is_at_pump(name)
     :level(name, litres) => site.vessels.get(name) is some(vessel) and litres <= vessel.capacity
+    :fill(name) => @may_fill_by_hand(site, name, now)
     :cancel(name) => @waiting.find_where(request => request.name == name) is some(at)
       and not @waiting[at].belongs_in_queue(site.runs, now)
       and not @is_at_pump(name)
@@ -79,6 +80,27 @@ spec fn Station.accepts(self, site: Site, message: Message, now: Moment) -> Bool
       and (litres <= fill.litres or litres <= fill.request.vessel.capacity)
     :ready => @pump is :stopped
   }
+}
+
+spec fn Station.is_hose_cold(self, site: Site, now: Moment) -> Bool {
+  @pump is :resting(_, ended) and ended <= now and now - ended < site.transfer.stays_cold.duration()
+}
+
+spec fn Station.cooling_needed(self, site: Site, now: Moment) -> Int {
+  if @is_hose_cold(site, now) { 0 } else { site.transfer.cooling_loss }
+}
+
+// Neither a hold nor its turn stands in a vessel's way, but an urgent magnet's order does.
+spec fn Station.may_fill_by_hand(self, site: Site, name: Name, now: Moment) -> Bool {
+  at = @waiting.find_where(request => request.name == name) else return false
+  unheld = Request { ..@waiting[at], got_short_fill: false }
+  hose: Hose = if @is_hose_cold(site, now) { :cold } else { :warm }
+  site.vessels.has(name)
+    and @pump is :idle | :resting(_, _)
+    and @supply.allows_whole_fill(site, unheld, @cooling_needed(site, now), now)
+    and (planner.choose(site, @supply, @waiting, hose, now) is not some(next)
+      or next.position == at
+      or not @waiting[next.position].is_urgent_magnet(site.runs, now))
 }
 
 // A reading replaces its figure, a confirmation is taken off both, and nothing else touches them.
@@ -95,7 +117,7 @@ spec fn keeps_figures(
     :bag(litres) => after.is_after_bag_reading(was.supply, site, litres, now)
     :done(_, litres) | :failed(_, litres) =>
       was.pump is :filling(_, fill) and after.is_after_fill(was.supply, site, litres, fill.cooling)
-    :request(_, _) | :level(_, _) | :cancel(_) | :park(_) | :unpark(_) | :ready =>
+    :request(_, _) | :level(_, _) | :fill(_) | :cancel(_) | :park(_) | :unpark(_) | :ready =>
       after == was.supply
   }
 }
@@ -114,6 +136,7 @@ spec fn keeps_pump(was: Pump, after: Pump, site: Site, message: Message, now: Mo
       }
     }
     :failed(_, _) => after is :stopped
+    :fill(name) => after is :filling(_, fill) and fill.request.name == name
     :ready => after is :idle
     :level(name, litres) if was is :filling(_, fill) and fill.request.name == name => {
       :filling(_, same) = after else return false
@@ -241,6 +264,11 @@ spec fn keeps_queue(
         } else {
           added == first_request(site, name, litres, now)
         }
+    }
+    :fill(name) => next.pump is :filling(_, fill) and any at, request in line {
+      request.name == name
+        and fill.request == Request { ..request, got_short_fill: false, is_automatic: false }
+        and after == line.without(at)
     }
     :park(name) if was.has_parked(name) or not was.is_waiting(name) => after == line
     :cancel(name) | :park(name) => any at, request in line {
