@@ -380,6 +380,70 @@ test "a meter and two people that speak at once leave the vessel as some order o
   })
 }
 
+// The worker has dewar-2 waiting for 60 L, beside an idle pump.
+fn idle_worker() -> HostProcess {
+  process = listening_worker()
+  enter(process, ["tank 900", "bag 5000", "request dewar-2 40"])
+  process
+}
+
+test "fill has printed its order by the time that it's answered, or else says why not" {
+  at_watched_site(() => {
+    expect send("fill dewar-3") == 3
+    process = idle_worker()
+    expect run_command("send lab fill dewar-2") == CommandResult {}
+    expect announced(process).last_items(2)
+      == ["run 1 begins: dewar-2 was started by hand", "ORDER 1: pump 60 L into dewar-2"]
+    expect run_command("send lab fill dewar-2")
+      == CommandResult { exit_code: 1, stderr: "helium: refused: that vessel is being filled\n" }
+  })
+}
+
+test "among callers that speak at once, a fill is answered ok just if it gave the order" {
+  at_site(() => {
+    process = idle_worker()
+    enter(process, ["request dewar-3 10"])
+    rival = each("cancel dewar-2", "bag 39000", "tank 0", "request squid 20")
+    var codes = List<Int>()
+    simulate(only: [], () => {
+      codes = tasks.map([rival, "fill dewar-2", "fill dewar-3"], line => send(line))
+    })
+
+    lines = announced(process)
+    for (code, name, litres) in [(codes[1], "dewar-2", 60), (codes[2], "dewar-3", 40)] {
+      is_started = lines.has("run 1 begins: {name} was started by hand")
+      expect code == if is_started { 0 } else { 1 }
+      expect lines.has("ORDER 1: pump {litres} L into {name}") == is_started
+    }
+
+    expect process.stdout().count("ORDER") <= 1
+  })
+}
+
+test "a fill isn't answered ok if its order can't be saved or printed" {
+  at_site(() => {
+    process = idle_worker()
+    if each(false, true) { set_disk_fault(:full) } else { process.close_output() }
+    expect send("fill dewar-2") == 3
+  })
+}
+
+test "whatever fails, a fill that's answered ok has its order, and that isn't repeated" {
+  at_site(() => {
+    first = idle_worker()
+    var was_accepted = false
+    simulate(() => { was_accepted = send("fill dewar-2") == 0 })
+
+    first.signal(:kill)
+    power_loss()
+    expect not listening_worker().stdout().contains("ORDER")
+    if was_accepted {
+      expect first.stdout().contains("ORDER 1: pump 60 L into dewar-2")
+      expect run_command("status lab").stdout.contains("fill 1: 60 L into dewar-2")
+    }
+  })
+}
+
 test "status shows the supplies, the queue in order and the alarms" {
   at_site(() => {
     expect run_command("status lab").stdout

@@ -109,6 +109,8 @@ table Gap | length: Duration {
 type Step =
   | request(Slot, Tenths)
   | level(Slot, Tenths)
+  | fill(Slot)
+  | fill_after(Gap, Slot)  // It's heard before the worker has planned anything at the new time.
   | cancel(Slot)
   | park(Slot)
   | unpark(Slot)
@@ -140,6 +142,7 @@ type Auditor {
   watch_news: List<Text> = [],  // What this step has to say of joining, leaving and parking.
   join_count: Int = 0,
   withdrawal_count: Int = 0,
+  by_hand_count: Int = 0,
   is_stopped: Bool = false,
   order: Order? = none,
   ordered_at: Moment = start,
@@ -154,6 +157,10 @@ fn Auditor.is_urgent(self, owed: Owed) -> Bool { owed.is_low(@now + @plant.urgen
 
 fn Auditor.is_tank_known(self) -> Bool {
   @tank_read_at <= @now <= @tank_read_at + @plant.tank_reading_lasts
+}
+
+fn Auditor.is_bag_known(self) -> Bool {
+  @bag_read_at <= @now <= @bag_read_at + @plant.reading_lasts
 }
 
 fn Auditor.is_held(self, owed: Owed) -> Bool { owed.was_short and not @is_urgent(owed) }
@@ -224,10 +231,63 @@ fn Auditor.expect_joins(edit self) {
   }
 }
 
+fn Auditor.catch_up(edit self, edit news: List<Notice>) {
+  if @cold_since is some(since) and (@now < since or @now >= since + @plant.stays_cold) {
+    @cold_since = none
+  }
+
+  @expect_joins()
+  news.append(@state.request_watched(@site, @now))
+}
+
+fn Auditor.answer_to_fill(self, flask: Flask) -> Text {
+  if @order?.vessel == flask.title { return "that vessel is being filled" }
+  owed = @owed.get(flask.title) else return "that vessel isn't waiting"
+  room = flask.capacity - owed.level
+  if room == 0 { return "that vessel is full" }
+  if @is_stopped { return "the pump is stopped" }
+  if @order is not none { return "the pump is busy" }
+  if @owed_order() is some(order) and order.vessel != flask.title {
+    other = @owed[order.vessel]
+    if other.flask.is_magnet and @is_urgent(other) { return "the pump is busy" }
+  }
+
+  boiled = @plant.flash(room) + if @cold_since is none { @plant.cooling_loss } else { 0 }
+  kept = if flask.is_magnet { 0 } else { @plant.reserve }
+  if not (flask.is_magnet or @is_tank_known()) { return "the tank has no recent reading" }
+  if @tank - room - boiled < kept {
+    return if kept > 0 { "its fill would draw on the reserve" } else { "the tank has too little" }
+  }
+
+  if not @is_bag_known() { return "the bag has no recent reading" }
+  if @is_paused or @bag >= @plant.pause_at { return "the bag is nearly full" }
+  if @bag + boiled * 750 > @plant.bag_capacity { return "its gas wouldn't fit in the bag" }
+  "ok"
+}
+
+// Sends `fill`, and returns the order that it has to give, or none if it has to be refused.
+fn Auditor.fill(edit self, flask: Flask, edit news: List<Notice>) -> Order? {
+  answer = @answer_to_fill(flask)
+  before = copy @state
+  notices = @state.apply(@site, messages.parse("fill {flask.title}"), @now) catch refusal {
+    expect "{refusal}" == answer and @state == before
+    return none
+  }
+
+  expect answer == "ok"
+  expect notices.any(notice => "{notice}".ends_with("begins: {flask.title} was started by hand"))
+    == (@cold_since is none)
+  news.append(notices)
+  @by_hand_count += 1
+  edit owed = @owed[flask.title]
+  (owed.was_short, owed.is_wanted_by_person) = (false, true)
+  Order { number: @order_count + 1, vessel: flask.title, litres: flask.capacity - owed.level }
+}
+
 fn Auditor.take_step(edit self, step: Step) {
   @step_count += 1
   @watch_news.clear()
-  var news = List<Notice>()
+  var news = List<Notice>(), by_hand: Order? = none
   match step {
     :request(slot, tenths) => {
       flask = @plant.flasks[slot]
@@ -248,6 +308,12 @@ fn Auditor.take_step(edit self, step: Step) {
       level = flask.capacity * tenths / 10
       expect @send("level {flask.title} {level}", edit news) == (level <= flask.capacity)
       if level <= flask.capacity { @hear_level(flask, level) }
+    }
+    :fill(slot) => by_hand = @fill(@plant.flasks[slot], edit news)
+    :fill_after(gap, slot) => {
+      @now = @now + gap.length
+      @catch_up(edit news)
+      by_hand = @fill(@plant.flasks[slot], edit news)
     }
     :cancel(slot) => {
       flask = @plant.flasks[slot]
@@ -308,18 +374,13 @@ fn Auditor.take_step(edit self, step: Step) {
     :wait(gap) => @now = @now + gap.length
   }
 
-  if @cold_since is some(since) and (@now < since or @now >= since + @plant.stays_cold) {
-    @cold_since = none
-  }
-
-  @expect_joins()
-  news.append(@state.request_watched(@site, @now))
+  @catch_up(edit news)
   expect @watch_news
     == news
       .filter(notice => notice is :joined(_, _) | :canceled(_) | :parked(_) | :unparked(_))
       .map(notice => "{notice}")
 
-  owed_order = @owed_order()
+  owed_order = by_hand else @owed_order()
   news.append(@state.advance(@site, @now))
   expect news.filter_map(notice => if notice is :order(order) { order } else { none }).first()
     == owed_order
@@ -374,8 +435,7 @@ fn Auditor.possible_orders(self) -> List<Order> {
 
 // Returns the order that the worker has to give now, or none if it has to wait.
 fn Auditor.owed_order(self) -> Order? {
-  is_bag_known = @bag_read_at <= @now <= @bag_read_at + @plant.reading_lasts
-  if @order is not none or @is_stopped or @is_paused or not is_bag_known { return none }
+  if @order is not none or @is_stopped or @is_paused or not @is_bag_known() { return none }
   orders = @possible_orders()
   first = try orders.first()
   is_worth_it =
@@ -567,6 +627,11 @@ fn Auditor.play(edit self, count: Int, edit rng: random.Rng) {
       })
     }
 
+    if rng.below(6) == 0 {
+      gap = Gap.all[rng.below(Gap.all.size)]
+      @take_step(if rng.below(4) == 0 { :fill_after(gap, slot) } else { :fill(slot) })
+    }
+
     @take_step(match rng.below(17) {
       0..=2 => :request(slot, rng.below(12))
       3 => :level(slot, rng.below(12))
@@ -604,6 +669,7 @@ test "the rules hold over a long and busy stretch with watched magnets" {
   var auditor = supplied(plants.example()), rng = random.new(1)
   auditor.play(10_000, edit rng)
   expect auditor.order_count > 100 and auditor.join_count > 100 and auditor.withdrawal_count > 10
+  expect auditor.by_hand_count > 10
 }
 
 test "the rules hold at any site" (seed: u32) {

@@ -21,12 +21,12 @@ def connect():
     return caller
 
 
-def send_all(lines):
+def send_all(lines, answer="ok"):
     with connect() as caller, caller.makefile() as replies:
         for line in lines:
             caller.sendall(f"{line}\n".encode())
             reply = replies.readline()
-            assert reply == "ok\n", (line, reply)
+            assert reply == f"{answer}\n", (line, reply)
 
 
 def output_of(command):
@@ -60,6 +60,7 @@ def everyone_is_filled_in_one_run():
         list(pool.map(send_all, [requests[n::CALLERS] for n in range(CALLERS)]))
     assert output_of("status").count("waiting") == VESSELS
 
+    send_all((f"fill v{n}" for n in range(VESSELS)), "refused: the tank has no reading")
     send_all(["tank 1000000000", "bag 0"])
     send_all(f"done {n} 50" for n in range(1, VESSELS))
     send_all([f"failed {VESSELS} 50"])  # This ends the run without waiting for the hose.

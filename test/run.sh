@@ -52,6 +52,11 @@ start_worker
 grep -q 'nmr-600 is no longer waiting' log
 "$PROGRAM" status lab | grep -q '^watching squid: parked$'
 
+"$PROGRAM" send lab request dewar-3 10
+"$PROGRAM" send lab fill dewar-3
+grep -q 'run 2 begins: dewar-3 was started by hand' log
+grep -q 'ORDER 3: pump 40 L into dewar-3' log
+
 kill -TERM $worker
 wait $worker
 trap - EXIT
