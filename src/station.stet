@@ -126,7 +126,7 @@ pub fn Station.apply(edit self, site: Site, message: Message, now: Moment) -> Li
   }
 
   // A person's request lasts until a person ends it, or its fill does.
-  claim if succeeds and message is :request(name, _) { @owes_person(name) }
+  claim if succeeds and message is :request(name, _) | :fill(name) { @owes_person(name) }
   claim every name: Name {
     if (old self).owes_person(name) and not @owes_person(name) {
       match message {
@@ -162,15 +162,23 @@ pub fn Station.apply(edit self, site: Site, message: Message, now: Moment) -> Li
     @expects_at_most(name, litres + 1, now)
   }
 
-  claim @cooling_lost() == (old self).cooling_lost()
+  spec starts_fill = succeeds and message is :fill(_)
+  spec cooling = (old self).cooling_needed(site, now)
+  claim @cooling_lost() == (old self).cooling_lost() + if starts_fill { cooling } else { 0 }
+  claim @fill_count == old @fill_count + if starts_fill { 1 } else { 0 }
 
-  // No message starts a fill, or changes the order that's under way.
-  claim if succeeds { result.all(notice => notice is not :order(_)) }
-  claim if @pump is :filling(run, fill) {
+  // Only `fill` starts a fill, and no message changes the order that's under way.
+  claim if succeeds and not starts_fill { result.all(notice => notice is not :order(_)) }
+  claim if @pump is :filling(run, fill) and not starts_fill {
     old @pump is :filling(same_run, was) and run == same_run and is_same_order(fill, was)
   }
 
-  claim @fill_count == old @fill_count
+  // An accepted `fill` gives its vessel's order, which is as safe as any other and booked the same.
+  claim if succeeds and message is :fill(name) {
+    gives_order(old self, self, name, result, now)
+      and orders_safely(old self, self, site, now)
+      and joins_or_begins_run(old self, self, result, site, now)
+  }
 
   // Only a confirmation of the fill that's under way is booked, and that ends the fill.
   claim if succeeds {
@@ -179,6 +187,7 @@ pub fn Station.apply(edit self, site: Site, message: Message, now: Moment) -> Li
         and fill.number == number
         and @pump is not :filling(_, _)
         and @ledger.total_delivered() == (old @ledger).total_delivered() + litres
+      :fill(_) => @ledger.total_delivered() == (old @ledger).total_delivered()
       else => identical(@ledger, old @ledger)
         and (old @pump is not :filling(_, _) or @pump is :filling(_, _))
     }
@@ -277,6 +286,15 @@ fn Station.report_level(edit self, site: Site, name: Name, reading: Reading) -> 
 
 // The order is given here, and not left to `advance`, so that no later message can prevent it.
 fn Station.fill_by_hand(edit self, site: Site, name: Name, now: Moment) -> List<Notice> {
+  // While an urgent magnet could safely have a litre, the pump goes to no other kind of vessel.
+  claim every request in old @waiting {
+    if succeeds
+        and request.is_urgent_magnet(site.runs, now)
+        and (old @supply).allows_a_litre(site, request, (old self).cooling_needed(site, now), now) {
+      @pump is :filling(_, fill) and fill.request.is_urgent_magnet(site.runs, now)
+    }
+  }
+
   if not site.vessels.has(name) { fail Refusal.unknown_vessel }
   if @is_filling(name) { fail Refusal.being_filled }
   at = @waiting.find_where(request => request.name == name) else fail Refusal.not_waiting
@@ -366,6 +384,15 @@ fn Station.confirm(
   is_done: Bool,
   now: Moment,
 ) -> List<Notice> {
+  // This part of `apply`'s claims is only quick to prove here.
+  claim if succeeds and old @pump is :filling(_, fill) {
+    every account: Account {
+      is_owner = account == usage.account_of(fill.request.vessel.group, now)
+      is_booked((old @ledger).use_of(account), @ledger.use_of(account), is_owner, delivered, site)
+        and is_charged(old @ledger, @ledger, account, result, now)
+    }
+  }
+
   :filling(begun, fill) = copy @pump else fail Refusal.not_under_way
   if fill.number != number { fail Refusal.not_under_way }
   vessel = fill.request.vessel
@@ -464,10 +491,8 @@ pub fn Station.request_watched(edit self, site: Site, now: Moment) -> List<Notic
 // Does what's due by `now`: ends a run whose hose has warmed up, and orders the next fill.
 pub fn Station.advance(edit self, site: Site, now: Moment) -> List<Notice> {
   spec was_free = old @pump is :idle | :resting(_, _)
-  spec was_cold = old @pump is :resting(_, ended)
-    and ended <= now
-    and now - ended < site.transfer.stays_cold.duration()
-  spec cooling = if was_cold { 0 } else { site.transfer.cooling_loss }
+  spec was_cold = (old self).is_hose_cold(site, now)
+  spec cooling = (old self).cooling_needed(site, now)
 
   // An order is only given to a free pump, has a new number, and is the fill that's then under way.
   claim result.count(notice => notice is :order(_)) <= 1

@@ -103,6 +103,50 @@ spec fn Station.may_fill_by_hand(self, site: Site, name: Name, now: Moment) -> B
       or not @waiting[next.position].is_urgent_magnet(site.runs, now))
 }
 
+// A free pump gets one order, with the next number, for all the vessel's room.
+spec fn gives_order(was: Station, next: Station, name: Name, news: [Notice], now: Moment) -> Bool {
+  :filling(_, fill) = next.pump else return false
+  was.pump is :idle | :resting(_, _)
+    and fill.request.name == name
+    and fill.number == was.fill_count + 1
+    and fill.litres == supply.room_in(fill.request)
+    and fill.ordered_at == now
+    and news.last() == :order(Order { number: fill.number, vessel: name, litres: fill.litres })
+    and news.count(notice => notice is :order(_)) == 1
+}
+
+// The new fill keeps the rules on the reserve, the bag, a stale tank reading and parking.
+spec fn orders_safely(was: Station, next: Station, site: Site, now: Moment) -> Bool {
+  :filling(_, fill) = next.pump else return false
+  kind = fill.request.vessel.kind
+  fill.cooling == was.cooling_needed(site, now)
+    and was.supply.can_spare(site, kind, fill.litres, fill.cooling)
+    and was.supply.can_recover(site, fill.litres, fill.cooling, now)
+    and (kind is :magnet or was.supply.knows_tank(site, now))
+    and not (was.has_each_once() and was.has_parked(fill.request.name))
+}
+
+// The new fill joins the open run if the hose is cold. Otherwise that run ends, and is charged.
+spec fn joins_or_begins_run(
+  was: Station,
+  next: Station,
+  news: [Notice],
+  site: Site,
+  now: Moment,
+) -> Bool {
+  :filling(run, _) = next.pump else return false
+  is_right_run = match was.pump {
+    :resting(open, _) if was.is_hose_cold(site, now) => run == open and ended_runs(news) == 0
+    :resting(ended, _) => run.groups.is_empty() and ended.is_ended_by(news)
+    else => run.groups.is_empty() and ended_runs(news) == 0
+  }
+
+  is_right_run and every account: Account {
+    is_booked(was.ledger.use_of(account), next.ledger.use_of(account), false, 0, site)
+      and is_charged(was.ledger, next.ledger, account, news, now)
+  }
+}
+
 // A reading replaces its figure, a confirmation is taken off both, and nothing else touches them.
 spec fn keeps_figures(
   was: Station,

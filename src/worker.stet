@@ -82,10 +82,18 @@ fn Keeper.take_turn(edit self, calls: [(mailbox.Ticket, Message)]) {
   claim before io.write_stdout(_) { Folder.save never failed }
   claim before Inbox.reply(_, _) { Folder.save never failed }
 
+  // Nor is anything answered until the news is out, so `ok` to a `fill` comes after its order.
+  claim before Inbox.reply(_, _) { announce returned _ and io.write_stdout never failed }
+
   now = Clock.now()
   before = copy @state
   var news = @state.request_watched(@site, now), refusals = List<Refusal?>()
-  for (_, message) in calls { refusals.push(@hear(message, now, edit news)) }
+  for (_, message) in calls {
+    invariant @state.leaves_out_none_in_danger(@site, now)
+
+    refusals.push(@hear(message, now, edit news))
+  }
+
   news.append(@state.advance(@site, now))
   if @state != before { @home.save(@state) }
 
@@ -95,6 +103,15 @@ fn Keeper.take_turn(edit self, calls: [(mailbox.Ticket, Message)]) {
 
 // A vessel joins before the next message is heard, so it doesn't matter which ones share a turn.
 fn Keeper.hear(edit self, message: Message, now: Moment, edit news: List<Notice>) -> Refusal? {
+  // A refusal leaves no trace, and an accepted `fill` adds its order to the news, which only grows.
+  claim if result is not none { identical(self, old self) and news == old news }
+  claim (old news).is_prefix_of(news)
+  claim if result is none and message is :fill(name) {
+    @state.pump is :filling(_, fill)
+      and fill.request.name == name
+      and news.has(:order(fill.order()))
+  }
+
   news.append(@state.apply(@site, message, now) catch refusal { return refusal })
   news.append(@state.request_watched(@site, now))
   none
