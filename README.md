@@ -30,6 +30,7 @@ until it gets a signal. A caller on the socket gets `ok` or `refused: WHY` for e
 |-|-|
 | `request VESSEL LEVEL` | Fill this vessel, which now holds LEVEL |
 | `level VESSEL LEVEL` | A new reading of a vessel |
+| `fill VESSEL` | Order this waiting vessel's fill at once |
 | `cancel VESSEL` | Take it out of the queue |
 | `park VESSEL`, `unpark VESSEL` | Stop watching it while it's warm or away, and start again |
 | `tank LITRES`, `bag LITRES` | A reading of the storage tank, or of the gas in the bag |
@@ -57,8 +58,8 @@ doesn't end its stretch.
 
 After a `done` for under nine tenths of its order, a vessel stays in the queue. It may really be
 full, so unless it's urgent it's *held*: it has an alarm, gets no order, counts toward no batch and
-holds up nobody. A `request`, a `cancel`, a `park` or its next fill ends the hold, and a `level`
-doesn't.
+holds up nobody. A `request`, a `fill`, a `cancel`, a `park` or its next fill ends the hold, and a
+`level` doesn't.
 
 [example/site.json](example/site.json) has every setting that's required, and
 `tmp/main check FOLDER` checks yours.
@@ -72,6 +73,29 @@ doesn't.
 | `flash_percent` | What a fill boils off, on top of what it delivers. Each litre makes 750 L of gas |
 | `longest_fill` | How long an order may go unconfirmed before there's an alarm |
 | A vessel's `watch` | See below. A vessel without one is only followed while it's in the queue |
+
+## Starting a fill by hand
+`fill VESSEL` orders a waiting vessel's fill at once, for all its room, without waiting for a batch or
+for its turn. At the example site, after `tank 900`, `bag 5000` and `request dewar-2 40`,
+`tmp/main send tmp/lab fill dewar-2` has the worker print:
+
+    run 1 begins: dewar-2 was started by hand
+    ORDER 1: pump 60 L into dewar-2
+
+If the hose is still cold, the fill joins the open run, and only the order is printed. Like `request`,
+it ends a hold and makes the request a person's, but it reports no level. From then on it's an ordinary
+fill: others may follow in its run, and they share the cooling.
+
+`ok` means that the order has been given. A refused `fill` changes nothing and isn't remembered, so
+send it again when the cause is gone. It gives the first of these reasons that applies:
+1. `site.json has no such vessel`
+2. `that vessel is being filled`
+3. `that vessel isn't waiting`
+4. `that vessel is full`
+5. `the pump is stopped`
+6. `the pump is busy`, also if another vessel is an urgent magnet that's about to get its order
+7. What keeps the tank or the bag from allowing the whole fill, in the words of the status's notes,
+   such as `its fill would draw on the reserve` or `the bag has no recent reading`
 
 ## Watched vessels
 The example watches both its magnets. This is nmr-600's setting. Both parts are required, and
@@ -91,7 +115,7 @@ restarts.
   is older than `reading_lasts`, or if there's none. That stops no order.
 - **`park`** cancels any request, ends the alarms and forgets the levels and rates, and the vessel's
   levels aren't kept until an `unpark` or a `request`. Use it in place of `cancel`, which is refused
-  if the vessel would rejoin at once.
+  if the vessel would rejoin at once. Such a vessel's notes and alarms advise `park it`.
 
 The status has a line for each that's neither waiting nor being filled.
 
@@ -138,8 +162,8 @@ be true.
   and it's no longer in danger by that forecast. The pump has then delivered all its room, or said
   `done` to an order for all of it. Either way it got at least nine tenths of its order. After that,
   its level is only followed if it's watched.
-- A `done` for less holds the vessel if it isn't urgent. Only a request, a cancel, parking or its
-  next fill ends that, and until then it gets no order unless it's urgent.
+- A `done` for less holds the vessel if it isn't urgent. Only a request, a `fill`, a cancel, parking
+  or its next fill ends that, and until then it gets no order unless it's urgent.
 
 **Watched vessels**
 - From its first report until it's parked, a watched vessel keeps its level and rates, wherever it is.
@@ -152,6 +176,8 @@ be true.
   watch is removed. That takes it that nobody has edited state.json to put a vessel in two places.
 - A watched vessel that isn't parked has `no recent level` just when its last level or request is too
   old, is from later than now, or there's none.
+- The note that's chosen for a vessel only advises a cancel if the vessel wouldn't rejoin at once, and
+  parking only if it would.
 
 **Orders**
 - Only a free pump gets an order, and each has the next number. It's for all the room that the vessel
@@ -160,11 +186,19 @@ be true.
 - If the pump is free and an urgent magnet can safely have a litre, an urgent magnet is filled.
 - If the pump is free and a vessel can have its whole fill, an order is given once it's due, or at
   once if the hose is cold. The exception is when a due vessel ahead of it lacks only room in the bag.
-  If it's due or urgent, the vessel that's filled is too.
-- A held vessel, or a routine one on a stale tank reading, can't have a fill, and holds up nobody.
+  If it's due or urgent, the vessel that the worker chooses is too.
+- The worker passes over a held vessel, or a routine one on a stale tank reading, which holds up nobody.
 - A run begins if `batch_size` vessels are waiting, and the whole queue could be filled without
   reaching the reserve or `pause_at`. None begins for fewer, not counting those that are held,
-  unless its first vessel is due.
+  unless its first vessel is due or is started by hand.
+
+**Fills by hand**
+- A `fill` is accepted just when its vessel is waiting and has room, the pump is free, the tank and the
+  bag allow the whole fill, and the worker's own choice isn't another vessel that's an urgent magnet.
+  A refused one changes nothing.
+- An accepted one has put its vessel at the pump, as a person's request with no hold and the same
+  level, and has added its order to the news. No message is answered before the worker has announced
+  its turn's news. That the printed lines include that order is only tested.
 
 **The books**
 - Only a confirmation of the open order adds to the litres delivered, and it ends the fill. Just
@@ -183,7 +217,8 @@ be true.
   and at generated ones, with a forecast, a planner and books of its own. It's what checks the rest
   of the order of fills, and so who is ahead of whom, a batch that's only part of the queue, who gets
   the litres left over from sharing, a run that delivered nothing, alarms for overdue vessels, and
-  the order in which vessels join at once, and in which silent ones are named.
+  the order in which vessels join at once, and in which silent ones are named. It also checks which
+  reason a refused `fill` gives.
 - That the average comes close to a steady true rate, and that the forecast follows a change of rate
   in the time given above, through fills and a flickering meter.
 - Reading messages, the status and the reports, the words of each line, and that the running worker
