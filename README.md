@@ -135,9 +135,10 @@ The status has a line for each that's neither waiting nor being filled.
 - Each level of a watched vessel is saved, and a save writes the whole of state.json.
 
 ## What's proved
-These hold for any site.json and any messages, at any times. The proofs begin at a message that has
-been parsed, and end at what the worker has to announce. They take the readings and the clock to
-be true.
+These hold for any site.json and any messages, at any times. They cover what the worker decides,
+given a message or a look at the queue. That each message gets that far, and that the right lines and
+answers come out, is only tested. The proofs take it that the readings and the clock are true, and that
+nothing else writes state.json. [REVIEWS.md](REVIEWS.md) has the known bugs.
 
 **The tank and the bag**
 - A routine fill's order, with its flash and any cooling, leaves the reserve in the tank. That goes
@@ -156,14 +157,15 @@ be true.
   forecast for that moment is left at most a litre above what it said.
 - A vessel is urgent, to within a millisecond, from when its last level and the fastest of its three
   rates say so. Stretches begin and end as above, and every litre of a fill is added to the open one.
-- An urgent vessel that's waiting has an alarm, unless a fill is under way and on time. One that's
-  expected to be at its minimum always has one, and so do one that's held and a fill that's late.
+- A waiting vessel that's urgent has an alarm, unless a fill is under way and on time. A waiting vessel
+  that's held, or expected to be at its minimum, always has one. The vessel at the pump has one if its
+  fill is late.
 - A vessel only leaves the queue when it's canceled, parked or withdrawn, or when its fill has ended
   and it's no longer in danger by that forecast. The pump has then delivered all its room, or said
   `done` to an order for all of it. Either way it got at least nine tenths of its order. After that,
   its level is only followed if it's watched.
-- A `done` for less holds the vessel if it isn't urgent. Only a request, a `fill`, a cancel, parking
-  or its next fill ends that, and until then it gets no order unless it's urgent.
+- A `done` for under nine tenths holds the vessel if it isn't urgent. Only a request, a `fill`, a cancel,
+  parking or its next fill ends that, and until then it gets no order unless it's urgent.
 
 **Watched vessels**
 - From its first report until it's parked, a watched vessel keeps its level and rates, wherever it is.
@@ -186,7 +188,8 @@ be true.
 - If the pump is free and an urgent magnet can safely have a litre, an urgent magnet is filled.
 - If the pump is free and a vessel can have its whole fill, an order is given once it's due, or at
   once if the hose is cold. The exception is when a due vessel ahead of it lacks only room in the bag.
-  If it's due or urgent, the vessel that the worker chooses is too.
+  The order may be for another vessel, but the worker never puts one that can wait ahead of a due one,
+  or one that isn't urgent ahead of an urgent one, if that one can have its whole fill.
 - The worker passes over a held vessel, or a routine one on a stale tank reading, which holds up nobody.
 - A run begins if `batch_size` vessels are waiting, and the whole queue could be filled without
   reaching the reserve or `pause_at`. None begins for fewer, not counting those that are held,
@@ -194,11 +197,12 @@ be true.
 
 **Fills by hand**
 - A `fill` is accepted just when its vessel is waiting and has room, the pump is free, the tank and the
-  bag allow the whole fill, and the worker's own choice isn't another vessel that's an urgent magnet.
+  bag allow the whole fill, and no other vessel is an urgent magnet that's about to get its order.
   A refused one changes nothing.
-- An accepted one has put its vessel at the pump, as a person's request with no hold and the same
-  level, and has added its order to the news. No message is answered before the worker has announced
-  its turn's news. That the printed lines include that order is only tested.
+- An accepted one gives its vessel the order at once, ends any hold, makes the request a person's and
+  leaves the level as it was.
+- The worker prints before it answers. That the order is among those lines, and that `ok` goes just to
+  the caller whose `fill` was accepted, is only tested.
 
 **The books**
 - Only a confirmation of the open order adds to the litres delivered, and it ends the fill. Just
@@ -210,7 +214,7 @@ be true.
 - A change is saved before it's announced or answered.
 - What's saved reads back the same, and a restart changes only what site.json says of the vessels,
   and forgets what went with a watch that's gone. A worker begins from what it read, and saves that
-  before it takes a message.
+  before it takes a message. With no state.json, it begins with empty books, and at order 1.
 
 ## What's only tested
 - An auditor (src/world.tests) plays the laboratories, the meters and the pump, at the example site
@@ -221,8 +225,10 @@ be true.
   reason a refused `fill` gives.
 - That the average comes close to a steady true rate, and that the forecast follows a change of rate
   in the time given above, through fills and a flickering meter.
-- Reading messages, the status and the reports, the words of each line, and that the running worker
-  looks every second and prints each order, share, alarm and change to the queue.
+- That a vessel does leave the queue once it has had its whole fill and isn't urgent.
+- Reading messages, the status and the reports, and the words of each line.
+- That the running worker acts on each message and gives its caller the right answer, looks every second
+  for a fill to order, and prints each order, share, alarm and change to the queue.
 - That a save lasts: under simulated kills, power cuts and disk faults, no accepted message is lost
   and no order is repeated.
 
