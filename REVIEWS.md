@@ -69,3 +69,83 @@ These aren't named anywhere.
   lines, and mistakes in site.json. 2,000 watched vessels reported, one at a time, in 2 s.
 - A state.json that's cut short or is a link out of the folder (both refused), a link to the folder,
   site.json edited under a worker, closed and full outputs, `nohup`, and one worker piped into another.
+
+## 2027-01-07, of 1955a82
+Two more bugs: one in the order of turns, and a small one in the status. The code hasn't changed since
+the review above, so its two are still open, and these are numbered on from them. All of this was seen
+in the built program, at the example site. Waits of over a few seconds were made by shifting the times
+in state.json.
+
+### Bug 3: a vessel at or below its minimum loses its turn by reporting its level, or by asking again
+In a new folder, send these. The bag's reading comes last only so that both magnets have to wait.
+
+    tank 90
+    level squid 10
+    level nmr-600 40
+    level squid 2
+    bag 0
+
+**Right:** squid goes first. It asked first, it was low first, and it's now nearly dry, at 18 L under its
+minimum, while nmr-600 has only just reached its own. Without `level squid 2` it does go first, and
+both magnets get helium: 50 L and 25 L. Worse news of a magnet shouldn't send it back in the queue.
+
+**Seen:** `ORDER 1: pump 75 L into nmr-600`. After `done 1 75` the tank is empty, nmr-600 has 300 hours
+in hand, and squid is left at 2 L with `ALARM: squid is at or below its minimum, but the tank has too
+little`. The two also change places if they're waiting for a busy pump or a paused bag. Of two such
+vessels, the one that was heard from last goes last, so a working meter counts against its magnet.
+
+A `request` does the same, though NOTES.md says that "asking again keeps a request's place". After
+`tank 900`, `request dewar-1 5`, `request dewar-2 10`, `request dewar-1 5` and `bag 0`, dewar-2 gets
+`ORDER 1`. Without the repeat, dewar-1 does.
+
+### Bug 4 (small): with no worker running, the status says that a warm hose is cold
+Send `tank 900`, `bag 0`, `request dewar-2 40`, `fill dewar-2` and `done 1 60`. Stop the worker, wait for
+longer than `stays_cold`, and run `status`.
+
+**Right:** it doesn't call the hose cold. The ages of the readings and the forecasts go by the clock even
+with no worker, and someone who reads this line expects a fill with no cooling loss.
+
+**Seen,** ten days later: `pump: run 1 is open, and the hose is cold`, with nothing to say that the worker
+has stopped. No order goes wrong, since the next worker ends the run.
+
+### For the owner to decide
+README.md or NOTES.md gives the rule behind each of these. I tried them, and they could hurt.
+- **A typo in site.json unparks a warm magnet.** Park squid, start the worker once with its name spelled
+  `sqiud`, mend that and restart. Neither `check` nor the worker says that anything was forgotten, and
+  `level squid 0` then gives `ORDER 1: pump 60 L into squid`.
+- **A magnet whose fills fail keeps the pump from the next one.** With squid at 10 and nmr-600 at 30, each
+  `failed FILL 0` and `ready` ordered squid again, four times running, at 7 L of cooling each. `cancel` is
+  refused, and `park` would end squid's alarms.
+- **A pause holds back a magnet whose gas would fit.** After `tank 900`, `bag 36000`, `bag 24001` and
+  `level squid 1`, there's an alarm and no order. Its 9,750 L of gas would leave the bag under `pause_at`.
+- **A `done` that's delayed, but by less than `longest_fill`, makes a warm hose count as cold.** Send
+  `tank 401`, `bag 0`, `request dewar-3 45`, `fill dewar-3` and `request dewar-1 20`. With the worker down
+  for 54 minutes, `bag 6000` and `done 1 5` then order dewar-1's 80 L with no cooling. If the first fill
+  took a few minutes, that draws 7 L of the reserve.
+- **A fall during a vessel's own fill is ignored, if it stays above where the fill began.** With nmr-600 at
+  60 and its 60 L ordered, levels of 118 and 61 and `done 1 60` leave `120 L, low in 319h59m`, and no alarm.
+- **After a sudden fall, a 1 L top-up can stop the pump for everyone.** nmr-600 falls from 100 to 30 in an
+  hour and is filled. `level nmr-600 119` orders 1 L, and `done 2 0`, for a full vessel, counts as failed.
+- **A magnet with a dead meter gets one fill, and no second.** From a last level of 61 it gets 59 L. Ten days
+  on it's at its minimum, with alarms, and `fill nmr-600` is refused with `that vessel is full`.
+- **A magnet that nobody unparked runs dry in silence.** `level squid 55` and `level squid 5` are both
+  answered `ok`, with no alarm.
+
+These aren't named anywhere.
+- **An empty tank has no alarm** until a vessel is due. Nor does `tank 100` during a routine fill, though
+  that's 200 L into the reserve, and a full bag does have an alarm that says to stop.
+- **An old level just after `done` orders a second fill into a full vessel, at once.** So does a repeated
+  `request`. `done 1 60` and `level nmr-600 60`, as from a meter that lags, give `ORDER 2` for another 60 L.
+- `check` passes three folders in which `run` then can't listen, and says so: one named `@lab`, one with a
+  path of 121 bytes, and one with a plain file called socket. If the socket is deleted under a worker,
+  nobody can call it, and it doesn't notice.
+
+### What else I tried
+- Upgrades from four earlier versions, each in the middle of a run. The queue, the order and the books
+  carried over. So they did when capacities, a group and the flash were edited during a fill.
+- Standard input that's closed, a folder, idle, non-blocking or endless, floods of good and bad lines on
+  it and on the socket, and a caller that half-closes. Other callers were still answered at once.
+- 60,000 connections, half of which left without their answers. Memory and open files didn't grow.
+- 10,000 watched magnets reported through 200 callers in 2 s, and then all turned urgent at once. Each
+  `done` took about 10 ms.
+- Odd numbers, months and folder names, and a vessel that's in site.json twice (refused).
