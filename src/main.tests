@@ -1,9 +1,10 @@
 // These tests run the real main on a simulated machine.
 import json
+import net
 import tasks
 import server/scenarios {
-  CommandResult, HostProcess, power_loss, read_file, run_command, set_disk_fault, start_command,
-  wait, write_file,
+  CommandResult, HostProcess, main_host, power_loss, read_file, run_command, set_disk_fault,
+  start_command, wait, write_file,
 }
 import ./fixtures { example_json, unwatched_json }
 
@@ -343,6 +344,21 @@ test "send says whether the worker took the message" {
       == CommandResult { exit_code: 1, stderr: "helium: refused: site.json has no such vessel\n" }
     expect send("bag -5") == 1 and send("") == 2
     expect announced(process) == ["squid is waiting for 30 L"]
+  })
+}
+
+fn call_worker() -> net.Conn { main_host().run_function(() => net.connect_at("lab/socket")) }
+
+test "every line counts, even if its caller hangs up without reading" {
+  at_watched_site(() => {
+    enter(listening_worker(), ["tank 900", "bag 5000", "level squid 50"])
+    meter = call_worker()
+    meter.add("tank 890\nbag 39000\nlevel squid 21\n")
+    Net.close(meter)
+    wait(1s)
+    status = run_command("status lab").stdout
+    expect status.starts_with("tank: 890 L, with a reserve of 300 L\nbag: 39000 of 40000 L")
+    expect status.contains("ALARM: squid is urgent, but the bag is nearly full\n")
   })
 }
 
