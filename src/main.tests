@@ -1,12 +1,14 @@
 // These tests run the real main on a simulated machine.
 import json
 import net
+import streams
 import tasks
 import server/scenarios {
   CommandResult, HostProcess, main_host, power_loss, read_file, run_command, set_disk_fault,
   start_command, wait, write_file,
 }
 import ./fixtures { example_json, unwatched_json }
+import ./messages
 
 with scenarios
 
@@ -359,6 +361,61 @@ test "every line counts, even if its caller hangs up without reading" {
     status = run_command("status lab").stdout
     expect status.starts_with("tank: 890 L, with a reserve of 300 L\nbag: 39000 of 40000 L")
     expect status.contains("ALARM: squid is urgent, but the bag is nearly full\n")
+  })
+}
+
+// What a caller does once it has sent its lines.
+type Habit = hangs_up | hangs_up_later | reads | half_closes_and_reads | reads_much_later
+type Level = Int where 0 <= it <= 120
+
+// Returns the answers that come before the worker closes the connection or falls silent.
+fn answers_to(caller: net.Conn) -> List<Text> {
+  var lines = streams.LineReader.new(1000), answers = List<Text>()
+  while tasks.limit_waits(5s, () => caller.next_line(edit lines)) catch _ { false } {
+    answers.push(lines.line().utf8_lossy())
+  }
+
+  answers
+}
+
+test "a caller's lines are all taken in order, and it gets no wrong answer, whatever it reads" (
+  levels: List<Level>,
+  habit: Habit,
+  is_backed_up: Bool,
+) {
+  // The answers to these are more than a socket holds.
+  filler = if is_backed_up { 3000 } else { 0 }
+  sent = "?\n".repeat(filler) + levels.map(level => "request dewar-2 {level}\n").join("")
+  owed = List.filled(filler, "refused: {messages.Refusal.not_a_message}")
+    + levels.map(level => match level {
+      0..=99 => "ok"
+      100 => "refused: that vessel is full"
+      else => "refused: that's more than it can hold"
+    })
+
+  at_site(() => {
+    process = listening_worker()
+    caller = call_worker()
+    caller.add(sent)
+    if habit is :hangs_up { Net.close(caller) }
+    if habit is :half_closes_and_reads { Net.shutdown(caller) }
+    wait(10s)
+    expect announced(process).filter(line => not line.starts_with("ALARM"))
+      == levels.filter(level => level < 100).map(level => "dewar-2 is waiting for {100 - level} L")
+
+    match habit {
+      :hangs_up => {}
+      :hangs_up_later => Net.close(caller)
+      :reads | :half_closes_and_reads => { expect answers_to(caller) == owed }
+      :reads_much_later => {
+        wait(1m)
+        caller.add("tank 900\n")
+        expect (owed + ["ok"]).starts_with(answers_to(caller))
+        expect run_command("status lab").stdout.starts_with("tank: 900 L")
+      }
+    }
+
+    stop(process)
   })
 }
 

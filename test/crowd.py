@@ -54,6 +54,25 @@ def faulty_callers_change_nothing():
     assert output_of("status").startswith("tank: no reading\n")
 
 
+def tank_is(litres):
+    return output_of("status").startswith(f"tank: {litres} L")
+
+
+def unread_answers_hold_up_no_line():
+    # These are more than a socket holds, and so are their answers.
+    lines = b"cancel v0\nunpark nobody\n" * 10_000
+    answers = b"refused: that vessel isn't waiting\nrefused: site.json has no such vessel\n" * 10_000
+
+    with connect() as leaves:
+        leaves.sendall(lines + b"tank 1\n")
+    wait_for(lambda: tank_is(1))
+    with connect() as reads_last, reads_last.makefile("rb") as replies:
+        reads_last.sendall(lines + b"tank 2\n")
+        wait_for(lambda: tank_is(2))
+        reads_last.shutdown(socket.SHUT_WR)
+        assert replies.read() == answers + b"ok\n"
+
+
 def everyone_is_filled_in_one_run():
     requests = [f"{'level' if n < WATCHED else 'request'} v{n} 50" for n in range(VESSELS)]
     with ThreadPoolExecutor(CALLERS) as pool:
@@ -88,6 +107,7 @@ try:
         stalled.sendall(b"request v0")
         faulty_callers_change_nothing()
         everyone_is_filled_in_one_run()
+        unread_answers_hold_up_no_line()
         worker.terminate()
         assert worker.wait(10) == 0
 finally:
