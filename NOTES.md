@@ -25,6 +25,7 @@ These were decided without the owner.
 12. The worker never withdraws a request that a person made.
 13. If my `fill` is answered `ok`, my vessel's order has been given.
 14. A refused `fill` changes nothing, and isn't remembered for later.
+15. A running worker takes a caller's whole lines, in order, whether or not the answers are read.
 
 ## Other rules
 - Any magnet may draw on the reserve, urgent or not.

@@ -128,6 +128,10 @@ The status has a line for each that's neither waiting nor being filled.
 - About half of `ulimit -n` callers can be connected at a time, and any more wait until one leaves.
   An idle caller is never disconnected, so one that leaks connections can use up every place, and
   keep the pump's confirmations out. Standard input still works then.
+- A caller's lines count whether or not it reads the answers. But once its socket has been full of them
+  for 30 s, which takes about 280 on Linux, it gets no more on that connection. Those that it does get
+  are for its first lines, in order. If it gets a million lines ahead of its answers, the rest wait
+  until it reads, or until those 30 s are up.
 - If the clock is set far back, forecasts, waits and the alarm for a late fill are put off by as
   much, and no alarm says so, except that watched vessels have no recent level. A new level mends
   only its vessel's forecast. The tank's and the bag's readings are stale until they're sent again,
@@ -229,6 +233,7 @@ nothing else writes state.json. [REVIEWS.md](REVIEWS.md) has the known bugs.
 - Reading messages, the status and the reports, and the words of each line.
 - That the running worker acts on each message and gives its caller the right answer, looks every second
   for a fill to order, and prints each order, share, alarm and change to the queue.
+- That a caller's lines are all taken, in order, whether it reads its answers, leaves them or hangs up.
 - That a save lasts: under simulated kills, power cuts and disk faults, no accepted message is lost
   and no order is repeated.
 
