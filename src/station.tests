@@ -303,6 +303,17 @@ test "asking again keeps one request, and its place" {
   expect bench.station.waiting.is_empty()
 }
 
+test "a magnet that's low keeps its turn when it reports worse news" {
+  var bench = Bench { site: example() }
+  for line in ["tank 90", "level squid 10", "level nmr-600 40", "level squid 2"] {
+    bench.tell([line])
+    _ = bench.wait(1s)
+  }
+
+  expect bench.say("bag 0").ends_with("ORDER 1: pump 58 L into squid")
+  expect bench.say("done 1 58").ends_with("ORDER 2: pump 17 L into nmr-600")
+}
+
 test "what can't be so is refused, and changes nothing" {
   var bench = supplied()
   bench.tell(["request squid 20", "done 1 40", "request dewar-3 10"])
