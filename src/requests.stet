@@ -356,6 +356,17 @@ pub fn Request.priority(self, runs: Runs, now: Moment) -> (Int, Moment) {
   (if @vessel.kind is :magnet { 0 } else { 1 }, low_at)
 }
 
+// Reporting a level at or below the minimum never sets a vessel back, and if it was already there,
+// by report or by forecast, its turn is just what it was.
+pub proof fn a_low_report_costs_no_turn(was: Request, after: Request, runs: Runs, now: Moment) {
+  require after.is_after_report(was, after.latest.litres, now)
+  require after.latest.litres <= after.vessel.minimum
+  claim after.priority(runs, now) <= was.priority(runs, now)
+  claim if was.runs_low(was.latest.litres, now, 0) {
+    after.priority(runs, now) == was.priority(runs, now)
+  }
+}
+
 // Returns the requests in the order of their turns. In a tie, the earlier in the list goes first.
 pub fn in_order(waiting: [Request], runs: Runs, now: Moment) -> List<Request> {
   waiting.sorted_by(request => request.priority(runs, now))

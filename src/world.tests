@@ -21,6 +21,7 @@ type Owed {
   place: Int,  // The lowest wins a tie.
   level: Int,
   read_at: Moment,
+  got_low_at: Moment?,  // It has one for as long as `level` is at or below the minimum.
   peak: Int,
   peak_at: Moment,
   seen_ml_per_hour: Int = 0,
@@ -39,6 +40,7 @@ fn Owed.new(flask: Flask, place: Int, level: Int, now: Moment) -> Owed {
     place,
     level,
     read_at: now,
+    got_low_at: if level <= flask.minimum { now } else { none },
     peak: level,
     peak_at: now,
     stretch_at: now,
@@ -46,6 +48,12 @@ fn Owed.new(flask: Flask, place: Int, level: Int, now: Moment) -> Owed {
 }
 
 fn Owed.read(edit self, level: Int, now: Moment) {
+  if level > @flask.minimum {
+    @got_low_at = none
+  } else if @got_low_at is none {
+    @got_low_at = min(@low_at() else now, now)
+  }
+
   @lost_in_stretch += @level - level
   length = (now - @stretch_at) / 1m
   if length >= 60 {
@@ -76,6 +84,7 @@ fn Owed.is_bad_news(self, level: Int, now: Moment) -> Bool {
 fn Owed.pour(edit self, litres: Int) {
   added = min(litres, @flask.capacity - @level)
   @level += added
+  if @level > @flask.minimum { @got_low_at = none }
   @peak += added
   @lost_in_stretch += litres - added
   if @read_at >= @peak_at + 1h { (@peak, @peak_at) = (@level, @read_at) }
@@ -387,6 +396,7 @@ fn Auditor.take_step(edit self, step: Step) {
   for notice in news { @hear(notice) }
   @check_books()
   @check_watches()
+  @check_turns()
 }
 
 fn Auditor.is_due(self, owed: Owed) -> Bool {
@@ -395,12 +405,19 @@ fn Auditor.is_due(self, owed: Owed) -> Bool {
 
 fn Auditor.turn(self, owed: Owed) -> (Int, Moment, Int) {
   overdue_at = owed.asked_at + @plant.longest_wait
-  low_at = owed.low_at() else return (2, overdue_at, owed.place)
+  low_at = owed.low_at() else return (4, overdue_at, owed.place)
   if not @is_urgent(owed) {
-    return (2, min(overdue_at, low_at - @plant.urgent_within), owed.place)
+    return (4, min(overdue_at, low_at - @plant.urgent_within), owed.place)
   }
 
-  (if owed.flask.is_magnet { 0 } else { 1 }, low_at, owed.place)
+  rank = match (owed.flask.is_magnet, owed.is_low(@now)) {
+    (true, true) => 0
+    (true, false) => 1
+    (false, true) => 2
+    (false, false) => 3
+  }
+
+  (rank, owed.got_low_at else low_at, owed.place)
 }
 
 // Returns the orders that could be given back to back. Each size is found by trying them all.
@@ -597,6 +614,13 @@ fn Auditor.check_watches(self) {
   expect shown.lines().filter(line => line.starts_with("watching ")).join("\n") == lines.join("\n")
   expect shown.count("has no recent level") == silences.size
   expect silences.is_empty() or shown.ends_with("{silences.join("\n")}\n")
+}
+
+// The status's table has every waiting vessel, in the order of their turns.
+fn Auditor.check_turns(self) {
+  line = @owed.values().filter(owed => @is_waiting(owed.flask)).sorted_by(owed => @turn(owed))
+  shown = status.describe(@site, @state, @now).lines().map(row => "{row.cut(' ').0}")
+  expect shown.filter(word => @owed.has(word)) == line.map(owed => "{owed.flask.title}")
 }
 
 fn Owed.outlook(self, now: Moment) -> Text {
