@@ -26,6 +26,7 @@ These were decided without the owner.
 13. If my `fill` is answered `ok`, my vessel's order has been given.
 14. A refused `fill` changes nothing, and isn't remembered for later.
 15. A running worker takes a caller's whole lines, in order, whether or not the answers are read.
+16. A vessel never loses its turn by reporting that it's still at or below its minimum.
 
 ## Other rules
 - Any magnet may draw on the reserve, urgent or not.
@@ -43,6 +44,10 @@ These were decided without the owner.
   order back. A run that it begins `was started by hand`, even if the vessel was due.
 - A `fill` makes the request a person's and ends its hold. It doesn't end a meter's silence, begin a
   new wait or unpark a vessel.
+- A vessel that's at or below its minimum goes ahead of one of its kind that's only urgent, even if the
+  clock is set back. The time at which it got there is forgotten with its level, as when it's parked,
+  or is canceled and isn't watched. After a fill that leaves its last level above the minimum, that
+  time is the forecast's. A request that was saved without it goes by its last report.
 - In a tie for a turn, the first to ask goes first, but one that stays after its fill goes ahead.
 - Levels of vessels that are neither watched nor in the queue are accepted and not kept.
 - A fill or a rise in the level begins a new average, but only once the current one has lasted an

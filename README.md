@@ -48,6 +48,10 @@ then the rest as they fall due. Any vessel may join until the hose has been idle
 The run then ends, and its `cooling_loss` is shared among its groups by the litres that they
 received. Only then does that loss show in the report.
 
+Among magnets at or below their minimum, the one that got there first, by report or by forecast, goes
+first, and so it is among routine vessels. A vessel keeps that time, through restarts, until a `level`,
+a `request` or a fill puts its level above its minimum. The status's table is in the order of turns.
+
 A vessel is expected to fall at the fastest of its usual rate, its average over an hour or more,
 and its fall in the last finished *stretch*. A stretch ends at the first report an hour or
 more after it began, and the next begins there. A lower level counts at once, but **a sudden fall can
@@ -161,6 +165,8 @@ nothing else writes state.json. [REVIEWS.md](REVIEWS.md) has the known bugs.
   forecast for that moment is left at most a litre above what it said.
 - A vessel is urgent, to within a millisecond, from when its last level and the fastest of its three
   rates say so. Stretches begin and end as above, and every litre of a fill is added to the open one.
+- Reporting a level at or below the minimum never moves a vessel back in the order of turns. If it was
+  already there, by report or by forecast, it stays just where it was.
 - A waiting vessel that's urgent has an alarm, unless a fill is under way and on time. A waiting vessel
   that's held, or expected to be at its minimum, always has one. The vessel at the pump has one if its
   fill is late.

@@ -239,6 +239,20 @@ test "the hold after a short fill survives a restart" {
   })
 }
 
+test "a low vessel keeps its turn through a power cut" {
+  at_watched_site(() => {
+    first = start_worker()
+    for line in ["tank 90", "level squid 10", "level nmr-600 40", "level squid 2"] {
+      enter(first, [line])
+    }
+
+    power_loss()
+    second = start_worker()
+    enter(second, ["request squid 2", "bag 0"])
+    expect announced(second).has("ORDER 1: pump 58 L into squid")
+  })
+}
+
 test "a waiting vessel follows an edit of site.json, and can't be removed from it" {
   at_site(() => {
     first = start_worker()
@@ -583,9 +597,9 @@ test "status says when the tank's reading has gone stale, even with no worker ru
   })
 }
 
-fn old_request(name: Str, litres: Int) -> Text {
+fn old_request(name: Str, litres: Int, read_at: Str = "09:00") -> Text {
   vessel = json.parse(unwatched_json).at("vessels").at(name).json()
-  reading = "\{ \"litres\": {litres}, \"at\": \"2020-03-02T09:00:00Z\" }"
+  reading = "\{ \"litres\": {litres}, \"at\": \"2020-03-02T{read_at}:00Z\" }"
   """
     \{ "name": "{name}", "vessel": {vessel}, "asked_at": "2020-03-02T09:00:00Z",
       "latest": {reading}, "trend_from": {reading}, "measured_ml_per_hour": 0 }
@@ -707,6 +721,29 @@ test "the reports in a state from before the watches count" {
       ALARM: dewar-1 has no recent level
 
       """
+  })
+}
+
+test "in a state from before the time was kept, a vessel got low by its last report" {
+  at_site(() => {
+    squid = "squid    spins   magnet      21     39     now  low    the bag has no recent reading"
+    dewar = "dewar-1  optics  routine      5     95     now  low    the tank has no recent reading"
+
+    // By its forecast, squid got there at 11:00.
+    for (litres, read_at, is_first) in [(30, "12:00", false), (40, "10:00", true)] {
+      waiting = [
+        old_request("dewar-1", 5),
+        old_request("nmr-600", litres, read_at),
+        old_request("squid", 21),
+      ]
+      write_file(
+        "lab/state.json",
+        "\{ \"supply\": {old_supply}, \"waiting\": [{waiting.join(",")}] }",
+      )
+      nmr = "nmr-600  nmr     magnet      {litres}     {120 - litres}     now  low    the bag has no recent reading"
+      magnets = if is_first { "{nmr}\n{squid}" } else { "{squid}\n{nmr}" }
+      expect run_command("status lab").stdout.contains("note\n{magnets}\n{dewar}\nALARM")
+    }
   })
 }
 

@@ -20,12 +20,13 @@ pub data Request {
   latest: Reading,
   trend_from: Reading,  // Where the average begins, plus any fills since.
   measured_ml_per_hour: Size = 0,
-  stretch: Stretch? = none,          // The open one. If it's none, that begins at `latest`.
-  stretch_ml_per_hour: Size = 0,     // The fall in the last one that finished.
-  got_short_fill: Bool = false,      // Its last fill was done far short, and it hasn't asked again.
-  is_automatic: Bool = false,        // The worker made it, and no person has asked since.
-  is_underfilled: Bool = false,      // Its last fill ended far short, even if that didn't hold it.
+  stretch: Stretch? = none,  // The open one. If it's none, that begins at `latest`.
+  stretch_ml_per_hour: Size = 0,  // The fall in the last one that finished.
+  got_short_fill: Bool = false,  // Its last fill was done far short, and it hasn't asked again.
+  is_automatic: Bool = false,  // The worker made it, and no person has asked since.
+  is_underfilled: Bool = false,  // Its last fill ended far short, even if that didn't hold it.
   ignored_level_at: Moment? = none,  // A watched vessel's last level, if the forecast ignored it.
+  low_since: Moment? = none,  // When it got to its minimum, if `latest` found it still there.
 }
 
 // A request is due from `overdue` on, and is then worth a run of its own.
@@ -72,6 +73,7 @@ pub spec fn Request.is_after_report(self, was: Request, litres: Int, now: Moment
     and @is_automatic == was.is_automatic
     and @is_underfilled == was.is_underfilled
     and @ignored_level_at is none
+    and @low_since == (if litres <= @vessel.minimum { was.got_low_at(now) } else { none })
     and @latest.litres == litres
     and @latest.at == now
     and @trend_from == (if is_new_trend { @latest } else { was.trend_from })
@@ -107,7 +109,8 @@ pub spec fn Request.is_after_fill(self, was: Request, litres: Int) -> Bool {
   goes_on = was.latest.at - was.trend_from.at < 1h and 0 <= @latest.litres + fall <= 1_000_000_000
   keeps_fall = @trend_from.at == was.trend_from.at and @trend_from.litres == @latest.litres + fall
   (from, began_at) = was.stretch_start()
-  self == Request { ..was, latest: @latest, trend_from: @trend_from, stretch: @stretch }
+  low_since = if @latest.litres <= @vessel.minimum { was.low_since } else { none }
+  self == Request { ..was, latest: @latest, trend_from: @trend_from, stretch: @stretch, low_since }
     and @stretch_start() == (from + litres, began_at)
     and (if goes_on { keeps_fall } else { @trend_from == @latest })
     and @latest.litres == min(was.latest.litres + litres, was.vessel.capacity)
@@ -169,6 +172,7 @@ fn Request.has_measured_trend(self) -> Bool { @latest.at - @trend_from.at >= sho
 pub fn Request.report(edit self, reading: Reading) {
   claim @is_after_report(old self, reading.litres, reading.at)
 
+  @low_since = if reading.litres <= @vessel.minimum { @got_low_at(reading.at) } else { none }
   @measure_stretch(reading)
   highest = if @has_measured_trend() { @latest.litres } else { @trend_from.litres }
   if reading.litres > highest or reading.at < @trend_from.at { @trend_from = reading }
@@ -239,6 +243,7 @@ pub fn Request.top_up(edit self, litres: Litres) {
 
   fall = @trend_from.litres - @latest.litres
   @latest.litres = min(@latest.litres + litres, @vessel.capacity)
+  if @latest.litres > @vessel.minimum { @low_since = none }
   if not @has_measured_trend() and Litres.of(@latest.litres + fall) is some(raised) {
     @trend_from.litres = raised
   } else {
@@ -260,6 +265,12 @@ pub fn Request.low_at(self) -> Moment? {
   rate = @ml_per_hour()
   if rate == 0 { return none }
   @latest.at + Duration.from_ms(spare * 1000 * ms_per_hour / rate)
+}
+
+// Returns when the vessel got to its minimum, by report or by forecast, or none if it isn't there.
+fn Request.got_low_at(self, now: Moment) -> Moment? {
+  if @latest.litres <= @vessel.minimum { return @low_since else @latest.at }
+  if @low_at() is some(low_at) and low_at <= now { low_at } else { none }
 }
 
 pub fn Request.is_urgent(self, runs: Runs, now: Moment) -> Bool {
@@ -348,12 +359,14 @@ pub fn Request.stage(self, runs: Runs, now: Moment) -> Stage {
   if @is_due(runs, now) { :overdue } else { :waiting }
 }
 
-// The lowest goes first. Urgent magnets lead, and then other urgent vessels, each by when they'll
-// be low. The rest follow by when they're due.
+// The lowest goes first. Urgent magnets lead, and then other urgent vessels, each by when they
+// got low, and then by when they will. The rest follow by when they're due.
 pub fn Request.priority(self, runs: Runs, now: Moment) -> (Int, Moment) {
-  if not @is_urgent(runs, now) { return (2, @due_at(runs)) }
+  if not @is_urgent(runs, now) { return (4, @due_at(runs)) }
+  rank = if @vessel.kind is :magnet { 0 } else { 2 }
+  if @got_low_at(now) is some(since) { return (rank, since) }
   low_at = @low_at() else panic("a vessel that isn't falling is urgent only if it's low")
-  (if @vessel.kind is :magnet { 0 } else { 1 }, low_at)
+  (rank + 1, low_at)
 }
 
 // Reporting a level at or below the minimum never sets a vessel back, and if it was already there,
@@ -365,6 +378,8 @@ pub proof fn a_low_report_costs_no_turn(was: Request, after: Request, runs: Runs
   claim if was.runs_low(was.latest.litres, now, 0) {
     after.priority(runs, now) == was.priority(runs, now)
   }
+
+  prove if was.runs_low(was.latest.litres, now, 0) { was.is_low(now) }
 }
 
 // Returns the requests in the order of their turns. In a tie, the earlier in the list goes first.

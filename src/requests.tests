@@ -201,6 +201,13 @@ test "urgent magnets go first, then other urgent vessels, and then the rest as t
     == ["nmr-600", "dewar-1", "dewar-2", "squid", "dewar-3"]
 }
 
+test "vessels that are low keep their order, ahead of an urgent one, if the clock is set back" {
+  first = asked("squid", 20).after(-46h, 19)
+  second = asked("nmr-600", 40, start + 1h).after(-47h, 39)
+  urgent = asked("squid", 21, start - 46h)
+  expect in_order([urgent, second, first], example().runs, start - 46h) == [first, second, urgent]
+}
+
 test "in a tie, the first to ask goes first" {
   waiting = [asked("dewar-3", 5), asked("dewar-2", 50)]
   expect in_order(waiting, example().runs, start) == waiting
