@@ -664,6 +664,31 @@ test "a level during a fill ends the silence, even if the forecast ignores it" {
   expect not bench.is_silent("nmr-600")
 }
 
+// Returns the news of the end of a 60 L fill, during which these levels were sent.
+fn Bench.fill_with_levels(edit self, levels: [Int], confirmation: Str = "done 1 60") -> Text {
+  @tell(["level nmr-600 60", "fill nmr-600"])
+  for litres in levels { expect @say("level nmr-600 {litres}") == "" }
+  @say(confirmation)
+}
+
+test "one false level during a fill doesn't order a second fill into a full magnet" {
+  var bench = watching(tank: 900)
+  expect bench.fill_with_levels([0, 90, 120]) == "fill 1 is done: 60 of 60 L went into nmr-600"
+  expect bench.watch_line("nmr-600") == "120 L, low in 320h00m"
+}
+
+test "the last level during a fill stands only if it's higher than the fill would leave it" {
+  expect watching().fill_with_levels([0, 90]).ends_with("ORDER 2: pump 30 L into nmr-600")
+  expect watching().fill_with_levels([10, 30]).ends_with("ORDER 2: pump 50 L into nmr-600")
+  expect watching().fill_with_levels([0, 120, 80]).ends_with("ORDER 2: pump 40 L into nmr-600")
+}
+
+test "a level during a fill stands for no more than the level before it and the litres delivered" {
+  var bench = watching()
+  _ = bench.fill_with_levels([20, 0, 120], "failed 1 10")
+  expect bench.say("ready").ends_with("ORDER 2: pump 50 L into nmr-600")
+}
+
 test "parking cancels any request, and ends the hold, the alarms, the levels and the rates" {
   var bench = with_a_fast_magnet()
   bench.tell(["park squid"])
