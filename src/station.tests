@@ -689,6 +689,29 @@ test "a level during a fill stands for no more than the level before it and the 
   expect bench.say("ready").ends_with("ORDER 2: pump 50 L into nmr-600")
 }
 
+type Level = Int where 0 <= it <= 120
+type LevelWithRoom = Int where 0 <= it < 120
+
+// This plays the magnet itself, and knows nothing of which levels count.
+test "whatever a meter says during a fill, its true last word leaves the true level" (
+  before: LevelWithRoom,
+  false_levels: List<Level>,
+  pumped: Level,
+  has_failed: Bool,
+) {
+  var bench = watching()
+  bench.tell(["request nmr-600 {before}", "fill nmr-600", "tank 0"])
+  for litres in false_levels { bench.tell(["level nmr-600 {litres}"]) }
+
+  truth = min(before + pumped, 120)
+  bench.tell(["level nmr-600 {truth}", "{if has_failed { "failed" } else { "done" }} 1 {pumped}"])
+  if bench.station.waiting.first() is some(rest) {
+    expect rest.latest.litres == truth and truth < 120
+  } else {
+    expect bench.station.watchlist.level_of("nmr-600")?.latest.litres == truth
+  }
+}
+
 test "parking cancels any request, and ends the hold, the alarms, the levels and the rates" {
   var bench = with_a_fast_magnet()
   bench.tell(["park squid"])

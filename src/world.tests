@@ -90,6 +90,14 @@ fn Owed.pour(edit self, litres: Int) {
   if @read_at >= @peak_at + 1h { (@peak, @peak_at) = (@level, @read_at) }
 }
 
+// A higher level stands. It's a rise like any other, except that it measures no rate.
+fn Owed.rise_to(edit self, level: Int) {
+  @lost_in_stretch -= level - @level
+  @level = level
+  if level > @flask.minimum { @got_low_at = none }
+  if level > @peak { (@peak, @peak_at) = (level, @read_at) }
+}
+
 fn Owed.low_at(self) -> Moment? {
   spare_ml = (@level - @flask.minimum) * 1000
   rate = @rate()
@@ -155,6 +163,9 @@ type Auditor {
   is_stopped: Bool = false,
   order: Order? = none,
   ordered_at: Moment = start,
+  level_before_fill: Int = 0,
+  level_during_fill: Int? = none,  // The last that was sent.
+  rise_count: Int = 0,
   order_count: Int = 0,
   cold_since: Moment? = none,
   cooling: Int = 0,  // What the open order loses to the hose.
@@ -212,6 +223,7 @@ fn Auditor.hear_level(edit self, flask: Flask, level: Int) {
   title = flask.title
   if @parked.has(title) { return }
   @heard_at[title] = @now
+  if @order?.vessel == title { @level_during_fill = level }
   if @owed.has(title) and (@is_waiting(flask) or @owed[title].is_bad_news(level, @now)) {
     @owed[title].read(level, @now)
   }
@@ -472,6 +484,12 @@ fn Auditor.confirm(edit self, says_done: Bool, tenths: Int, edit news: List<Noti
 
   level = @owed[flask.title].level
   @owed[flask.title].pour(litres)
+  standing = min(@level_during_fill else 0, @level_before_fill + litres)
+  if standing > @owed[flask.title].level {
+    @owed[flask.title].rise_to(standing)
+    @rise_count += 1
+  }
+
   is_urgent = @is_urgent(@owed[flask.title])
   is_done = says_done and not (is_urgent and litres * 10 < order.litres * 9)
   expect (news[0] is :done(_, _)) == is_done
@@ -491,8 +509,8 @@ fn Auditor.confirm(edit self, says_done: Bool, tenths: Int, edit news: List<Noti
   @in_run.get_or_insert(flask.group, 0) += litres
   @cold_since = if is_done and @now - @ordered_at <= @plant.longest_fill { @now } else { none }
 
-  is_served =
-    level + litres >= flask.capacity or (is_done and level + order.litres == flask.capacity)
+  is_full = @owed[flask.title].level == flask.capacity
+  is_served = is_full or (is_done and level + order.litres == flask.capacity)
   if is_served and not is_urgent and not is_short { @leave(flask.title) }
 }
 
@@ -512,6 +530,7 @@ fn Auditor.hear(edit self, notice: Notice) {
     room = flask.capacity - owed.level
     expect order.litres == room or (flask.is_magnet and @is_urgent(owed) and order.litres < room)
     (@order, @ordered_at, @order_count, @cold_since) = (order, @now, order.number, none)
+    (@level_before_fill, @level_during_fill) = (owed.level, none)
   }
 
   if notice is :run_ended(_, _, shares) {
@@ -651,6 +670,10 @@ fn Auditor.play(edit self, count: Int, edit rng: random.Rng) {
       })
     }
 
+    if @plant.flasks.find_where(flask => @order?.vessel == flask.title) is some(filling) {
+      if rng.below(4) == 0 { @take_step(:level(filling, rng.below(12))) }
+    }
+
     if rng.below(6) == 0 {
       gap = Gap.all[rng.below(Gap.all.size)]
       @take_step(if rng.below(4) == 0 { :fill_after(gap, slot) } else { :fill(slot) })
@@ -693,7 +716,7 @@ test "the rules hold over a long and busy stretch with watched magnets" {
   var auditor = supplied(plants.example()), rng = random.new(1)
   auditor.play(10_000, edit rng)
   expect auditor.order_count > 100 and auditor.join_count > 100 and auditor.withdrawal_count > 10
-  expect auditor.by_hand_count > 10
+  expect auditor.by_hand_count > 10 and auditor.rise_count > 10
 }
 
 test "the rules hold at any site" (seed: u32) {
