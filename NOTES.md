@@ -58,7 +58,8 @@ These were decided without the owner.
   as after the clock is set back, begins it again. A request that was saved with no stretch has
   one from its last report.
 - A level that comes during a vessel's own fill counts only if it's over a litre below the forecast.
-  The whole fill is then added to it, and the vessel waits for the rest.
+  The whole fill is then added to it, unless a later level stands, and the vessel waits for the rest.
+  A level that stands, after `done` or `failed`, measures no rate, and is dated by the one that counted.
 - Asking again keeps a request's place. A waiting vessel that's reported full is passed over, and
   isn't dropped, in case its meter is wrong, unless the worker withdraws its own request.
 - An alarm is printed when it arises or changes, and again after a restart.

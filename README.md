@@ -60,6 +60,11 @@ under two hours plus twice the longest gap between reports. So allow a little ov
 meter that reports every minute, and four for an hourly one, since a report that's a moment early
 doesn't end its stretch.
 
+A level that comes during a vessel's own fill counts at once if it's over a litre below the forecast, and
+the whole fill is added to it. When the fill ends, the last level sent during it stands if that's higher,
+but only up to the level before the fill plus the litres delivered. So if nmr-600 has 60 L and gets 60,
+levels of 0, 90 and 120 leave it full, 0 and 90 leave it at 90, and 10 and 30 leave it at 70.
+
 After a `done` for under nine tenths of its order, a vessel stays in the queue. It may really be
 full, so unless it's urgent it's *held*: it has an alarm, gets no order, counts toward no batch and
 holds up nobody. A `request`, a `fill`, a `cancel`, a `park` or its next fill ends the hold, and a
@@ -136,6 +141,8 @@ The status has a line for each that's neither waiting nor being filled.
   for 30 s, which takes about 280 on Linux, it gets no more on that connection. Those that it does get
   are for its first lines, in order. If it gets a million lines ahead of its answers, the rest wait
   until it reads, or until those 30 s are up.
+- The worker can't know which level is false. One that a later level overrules during a fill can still
+  count in the rates, and so make its vessel urgent. One outside a fill is believed.
 - If the clock is set far back, forecasts, waits and the alarm for a late fill are put off by as
   much, and no alarm says so, except that watched vessels have no recent level. A new level mends
   only its vessel's forecast. The tank's and the bag's readings are stale until they're sent again,
@@ -171,9 +178,11 @@ nothing else writes state.json. [REVIEWS.md](REVIEWS.md) has the known bugs.
   that's held, or expected to be at its minimum, always has one. The vessel at the pump has one if its
   fill is late.
 - A vessel only leaves the queue when it's canceled, parked or withdrawn, or when its fill has ended
-  and it's no longer in danger by that forecast. The pump has then delivered all its room, or said
-  `done` to an order for all of it. Either way it got at least nine tenths of its order. After that,
-  its level is only followed if it's watched.
+  and it's no longer in danger by that forecast. It's then full, by the litres delivered or by a level
+  that stands, or the pump has said `done` to an order for all its room. Either way it got at least nine
+  tenths of its order. After that, its level is only followed if it's watched.
+- A fill leaves its vessel at the last level that counted plus the litres delivered, or at the level
+  that stands by the rule above if that's higher, and never above its capacity.
 - A `done` for under nine tenths holds the vessel if it isn't urgent. Only a request, a `fill`, a cancel,
   parking or its next fill ends that, and until then it gets no order unless it's urgent.
 

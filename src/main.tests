@@ -253,6 +253,19 @@ test "a low vessel keeps its turn through a power cut" {
   })
 }
 
+test "the levels sent during a fill survive a power cut" {
+  at_watched_site(() => {
+    first = start_worker()
+    enter(first, ["tank 900", "bag 0", "level nmr-600 60", "fill nmr-600"])
+    enter(first, ["level nmr-600 0", "level nmr-600 90", "level nmr-600 120"])
+    power_loss()
+    second = start_worker()
+    enter(second, ["done 1 60"])
+    expect not second.stdout().contains("ORDER")
+    expect run_command("status lab").stdout.contains("watching nmr-600: 120 L, low in 319h59m\n")
+  })
+}
+
 test "a waiting vessel follows an edit of site.json, and can't be removed from it" {
   at_site(() => {
     first = start_worker()

@@ -104,16 +104,17 @@ spec fn Request.is_after_stretch_report(self, was: Request, litres: Int, now: Mo
   }
 }
 
-pub spec fn Request.is_after_fill(self, was: Request, litres: Int) -> Bool {
+pub spec fn Request.is_after_fill(self, was: Request, litres: Int, at_least: Int) -> Bool {
   fall = was.trend_from.litres - was.latest.litres
-  goes_on = was.latest.at - was.trend_from.at < 1h and 0 <= @latest.litres + fall <= 1_000_000_000
-  keeps_fall = @trend_from.at == was.trend_from.at and @trend_from.litres == @latest.litres + fall
+  peak = min(was.latest.litres + litres, was.vessel.capacity) + fall
+  goes_on = was.latest.at - was.trend_from.at < 1h and @latest.litres <= peak <= 1_000_000_000
+  keeps_fall = @trend_from.at == was.trend_from.at and @trend_from.litres == peak
   (from, began_at) = was.stretch_start()
   low_since = if @latest.litres <= @vessel.minimum { was.low_since } else { none }
   self == Request { ..was, latest: @latest, trend_from: @trend_from, stretch: @stretch, low_since }
     and @stretch_start() == (from + litres, began_at)
     and (if goes_on { keeps_fall } else { @trend_from == @latest })
-    and @latest.litres == min(was.latest.litres + litres, was.vessel.capacity)
+    and @latest.litres == min(max(was.latest.litres + litres, at_least), was.vessel.capacity)
     and @latest.at == was.latest.at
 }
 
@@ -235,17 +236,21 @@ pub fn Request.has_recent_level(self, now: Moment) -> Bool {
   not site.is_stale(@ignored_level_at else @latest.at, watch.reading_lasts, now)
 }
 
-// Adds a fill. The reading keeps its time, so that what has boiled off since then still counts.
-pub fn Request.top_up(edit self, litres: Litres) {
+// Adds a fill, and raises the level to `at_least` if that leaves it lower. The reading keeps its
+// time, so that what has boiled off since then still counts.
+pub fn Request.top_up(edit self, litres: Litres, at_least: Litres = 0) {
   // Litres beyond the vessel's room count too, since they show that it had fallen further.
   open = @open_stretch()
   @stretch = Stretch { ..open, litres: open.litres + litres }
 
   fall = @trend_from.litres - @latest.litres
-  @latest.litres = min(@latest.litres + litres, @vessel.capacity)
+  filled = min(@latest.litres + litres, @vessel.capacity)
+  @latest.litres = min(max(filled, at_least), @vessel.capacity)
   if @latest.litres > @vessel.minimum { @low_since = none }
-  if not @has_measured_trend() and Litres.of(@latest.litres + fall) is some(raised) {
-    @trend_from.litres = raised
+  if not @has_measured_trend()
+      and Litres.of(filled + fall) is some(peak)
+      and peak >= @latest.litres {
+    @trend_from.litres = peak
   } else {
     @trend_from = @latest
   }

@@ -14,12 +14,17 @@ import ./supply { Supply }
 import ./usage { Account, Ledger, Received, Use }
 import ./watchlist { Watchlist }
 
+// A level that lowered a vessel's figure during its fill may be false. So the figure from before
+// the fill is kept, with the last level that was sent.
+pub data Dip { level_before: Litres, last_level: Litres }
+
 pub data Fill {
   number: Size,
   request: Request,
   litres: Litres,
   cooling: Litres,
   ordered_at: Moment,
+  dip: Dip? = none,
 }
 
 // Fills that follow each other closely enough to share one cooling of the hose.
@@ -98,6 +103,21 @@ pub fn Fill.order(self) -> Order {
 
 pub fn Fill.is_late(self, site: Site, now: Moment) -> Bool {
   now - @ordered_at > site.transfer.longest_fill.duration()
+}
+
+fn Fill.report(edit self, reading: Reading) {
+  level_before = @dip?.level_before else @request.latest.litres
+  @request.report_during_fill(reading)
+  if @dip is not none or @request.latest.litres < level_before {
+    @dip = Dip { level_before, last_level: reading.litres }
+  }
+}
+
+// The last level sent during the fill stands, as far as the litres delivered can explain it. With
+// no dip, adding those litres already gives as much.
+fn Fill.least_level(self, delivered: Litres) -> Litres {
+  dip = @dip else return 0
+  min(dip.last_level, dip.level_before + delivered)
 }
 
 // The cooling loss of every run so far: what the groups have been charged, and the open run's.
@@ -270,9 +290,7 @@ fn Station.request(edit self, site: Site, name: Name, reading: Reading) -> List<
 // A meter can't know whether its vessel is waiting, so the others' reports aren't refused.
 fn Station.report_level(edit self, site: Site, name: Name, reading: Reading) -> List<Notice> {
   vessel = measured_vessel(site, name, reading)
-  if edit @pump is :filling(_, fill) and fill.request.name == name {
-    fill.request.report_during_fill(reading)
-  }
+  if edit @pump is :filling(_, fill) and fill.request.name == name { fill.report(reading) }
 
   if @waiting.find_where(request => request.name == name) is some(at) {
     @waiting[at].report(reading)
@@ -403,7 +421,7 @@ fn Station.confirm(
   run = begun.after_fill(vessel.group, delivered)
 
   var rest = copy fill.request
-  rest.top_up(delivered)
+  rest.top_up(delivered, at_least: fill.least_level(delivered))
 
   // An urgent vessel mustn't leave the queue with little in it, whatever the pump calls that. Even
   // a whole order can be too little, if the level that it went by was old.
@@ -505,7 +523,7 @@ pub fn Station.advance(edit self, site: Site, now: Moment) -> List<Notice> {
   }
 
   claim if was_free and @pump is :filling(_, fill) {
-    fill.ordered_at == now and result.any(notice => notice is :order(_))
+    fill.ordered_at == now and fill.dip is none and result.any(notice => notice is :order(_))
   }
 
   claim if not was_free { identical(self, old self) }

@@ -686,7 +686,8 @@ test "the last level during a fill stands only if it's higher than the fill woul
 test "a level during a fill stands for no more than the level before it and the litres delivered" {
   var bench = watching()
   _ = bench.fill_with_levels([20, 0, 120], "failed 1 10")
-  expect bench.say("ready").ends_with("ORDER 2: pump 50 L into nmr-600")
+  bench.tell(["ready"])
+  expect bench.say("fill nmr-600").ends_with("ORDER 2: pump 50 L into nmr-600")
 }
 
 type Level = Int where 0 <= it <= 120

@@ -111,6 +111,7 @@ spec fn gives_order(was: Station, next: Station, name: Name, news: [Notice], now
     and fill.number == was.fill_count + 1
     and fill.litres == supply.room_in(fill.request)
     and fill.ordered_at == now
+    and fill.dip is none
     and news.last() == :order(Order { number: fill.number, vessel: name, litres: fill.litres })
     and news.count(notice => notice is :order(_)) == 1
 }
@@ -184,10 +185,12 @@ spec fn keeps_pump(was: Pump, after: Pump, site: Site, message: Message, now: Mo
     :ready => after is :idle
     :level(name, litres) if was is :filling(_, fill) and fill.request.name == name => {
       :filling(_, same) = after else return false
+      dip = Dip { level_before: fill.level_before(), last_level: litres }
       if fill.request.is_down_to(litres + 1, now) {
         same.request.is_after_ignored_level(fill.request, now)
+          and (if fill.dip is none { same.dip is none } else { same.dip == dip })
       } else {
-        same.request.is_after_report(fill.request, litres, now)
+        same.request.is_after_report(fill.request, litres, now) and same.dip == dip
       }
     }
     :request(_, _) | :level(_, _) | :cancel(_) | :park(_) | :unpark(_) | :tank(_) | :bag(_) =>
@@ -196,7 +199,17 @@ spec fn keeps_pump(was: Pump, after: Pump, site: Site, message: Message, now: Mo
 }
 
 spec fn is_same_order(fill: Fill, was: Fill) -> Bool {
-  fill == Fill { ..was, request: fill.request } and fill.request.name == was.request.name
+  fill == Fill { ..was, request: fill.request, dip: fill.dip }
+    and fill.request.name == was.request.name
+}
+
+spec fn Fill.level_before(self) -> Litres {
+  if @dip is some(dip) { dip.level_before } else { @request.latest.litres }
+}
+
+// How much of the last level sent during a fill stands, once `litres` were delivered.
+spec fn Fill.standing_level(self, litres: Int) -> Int {
+  if @dip is some(dip) { min(dip.last_level, dip.level_before + litres) } else { 0 }
 }
 
 // Every vessel that's in the queue or the watchlist is as site.json describes it.
@@ -246,9 +259,12 @@ spec fn Station.lets_go(
       :filling(_, fill) = @pump else return false
       request = fill.request
       room = request.vessel.capacity - request.latest.litres
-      level = min(request.latest.litres + litres, request.vessel.capacity)
+      level = min(
+        max(request.latest.litres + litres, fill.standing_level(litres)),
+        request.vessel.capacity,
+      )
       request.name == name
-        and (litres >= room or (message is :done(_, _) and fill.litres >= room))
+        and (level == request.vessel.capacity or (message is :done(_, _) and fill.litres >= room))
         and not request.is_in_danger(level, site.runs, now)
     }
     else => false
@@ -266,7 +282,11 @@ spec fn is_rest_of(rest: Request, fill: Fill, site: Site, message: Message, now:
   :done(_, litres) | :failed(_, litres) = message else return false
   is_underfilled = litres * 10 < fill.litres * 9
   got_short_fill = message is :done(_, _) and is_underfilled and not rest.is_urgent(site.runs, now)
-  rest.is_after_fill(Request { ..fill.request, got_short_fill, is_underfilled }, litres)
+  rest.is_after_fill(
+    Request { ..fill.request, got_short_fill, is_underfilled },
+    litres,
+    fill.standing_level(litres),
+  )
 }
 
 // What each message does to the line of waiting vessels. The others keep their levels and places.

@@ -714,7 +714,7 @@ test "the rules hold over a long and busy stretch" {
 
 test "the rules hold over a long and busy stretch with watched magnets" {
   var auditor = supplied(plants.example()), rng = random.new(1)
-  auditor.play(10_000, edit rng)
+  auditor.play(20_000, edit rng)
   expect auditor.order_count > 100 and auditor.join_count > 100 and auditor.withdrawal_count > 10
   expect auditor.by_hand_count > 10 and auditor.rise_count > 10
 }
