@@ -1,4 +1,5 @@
 // These tests run the real main on a simulated machine.
+import io
 import json
 import net
 import streams
@@ -477,6 +478,31 @@ test "a meter and two people that speak at once leave the vessel as some order o
     expect status.contains("nmr-600  nmr    magnet    100     20")
     expect status.ends_with("watching squid: parked\n")
     expect not process.stdout().contains("no longer waiting")
+  })
+}
+
+// Does `mv lab lab.old; cp -a lab.old lab`.
+fn restore_backup() {
+  main_host().run_function(() => io.rename("lab", "lab.old"))
+  for name in ["site.json", "state.json"] {
+    if read_file("lab.old/{name}") is some(contents) { write_file("lab/{name}", contents) }
+  }
+}
+
+const replaced = "helium: the folder was moved or replaced, so this worker has stopped\n"
+
+test "a worker whose folder is replaced stops, and erases none of the next one's fills" {
+  at_watched_site(() => {
+    first = listening_worker()
+    enter(first, ["tank 900", "bag 0", "request dewar-2 40", "fill dewar-2", "done 1 60"])
+    restore_backup()
+    second = listening_worker()
+    expect send("request dewar-1 50") == 0 and send("done 2 50") == 0
+    stop(second)
+
+    wait(16m)
+    expect run_command("report lab").stdout.contains("all groups      2        110")
+    expect first.exit_code() == 2 and first.stderr() == replaced
   })
 }
 
