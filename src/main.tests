@@ -2,6 +2,7 @@
 import io
 import json
 import net
+import sim
 import streams
 import tasks
 import server/scenarios {
@@ -503,6 +504,33 @@ test "a worker whose folder is replaced stops, and erases none of the next one's
     wait(16m)
     expect run_command("report lab").stdout.contains("all groups      2        110")
     expect first.exit_code() == 2 and first.stderr() == replaced
+  })
+}
+
+const last_operation = 150
+
+// The worker is paused before each of its file operations in turn, from its start until after its
+// first order. Meanwhile the test plays the next worker, which locks the new folder and saves.
+test "whenever its folder is replaced, a worker stops, and saves and prints nothing more" {
+  at_site(() => {
+    process = start_worker()
+    operation = each(1..=last_operation)
+    (_, pause) = sim.pause_at_file_operation(
+      operation,
+      1m,
+      () => enter(process, ["tank 900", "bag 0", "request squid 20"]),
+      _ => {
+        restore_backup()
+        write_file("lab/state.json", `{"fill_count": 7}`)
+        (main_host().run_function(() => io.lock("lab/")), process.stdout())
+      },
+    )
+
+    if operation == last_operation { expect pause is none }  // So no operation was left out.
+    some((_lock, printed)) = pause else return
+    exit_code = process.wait_for_exit(5s)
+    expect read_file("lab/state.json") == `{"fill_count": 7}`
+    expect exit_code == 2 and process.stdout() == printed
   })
 }
 
