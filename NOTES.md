@@ -27,6 +27,7 @@ These were decided without the owner.
 14. A refused `fill` changes nothing, and isn't remembered for later.
 15. A running worker takes a caller's whole lines, in order, whether or not the answers are read.
 16. A vessel never loses its turn by reporting that it's still at or below its minimum.
+17. No worker overwrites what another has accepted.
 
 ## Other rules
 - Any magnet may draw on the reserve, urgent or not.
@@ -111,6 +112,8 @@ These were decided without the owner.
   has one whose whole fill wouldn't fit in an empty bag.
 - The worker stops if it can't save or print, and waits, with no alarms, while nobody reads its output
   or its errors. A message counts from when it's taken, even if it was sent during such a wait.
+- A message that's under way as the folder is replaced gets no answer, and may be saved in the old
+  folder. state.json may be a link, but only to a file that exists inside the folder.
 - Anyone who may write to FOLDER/socket may send any message, so limit who can reach the folder.
 - A number of litres is at most a billion. A line is at most 64 KB and has to end with a newline.
   Any other is refused on standard input, and closes the connection on the socket.

@@ -40,6 +40,9 @@ until it gets a signal. A caller on the socket gets `ok` or `refused: WHY` for e
 
 The exit code is 1 if `send` was refused, 3 if it got no answer, and 2 for any other trouble.
 
+A folder has one worker at a time. If it's moved or replaced, as when a backup is restored, its worker
+stops within a second, with exit code 2, before it saves, orders or accepts anything more.
+
 ## How it decides
 A run begins when `batch_size` vessels can be filled back to back in their turns, or when one that
 can be filled is *due*. That means that it has waited for `longest_wait`, or is *urgent*: expected to
@@ -230,7 +233,8 @@ nothing else writes state.json. [REVIEWS.md](REVIEWS.md) has the known bugs.
   share that's announced for it, which is within a litre of its part of the litres delivered.
 
 **Saving**
-- A change is saved before it's announced or answered.
+- A change is saved before it's announced or answered. Each turn also checks, before it prints or
+  answers, that the worker's folder is still in its place. That the check notices is only tested.
 - What's saved reads back the same, and a restart changes only what site.json says of the vessels,
   and forgets what went with a watch that's gone. A worker begins from what it read, and saves that
   before it takes a message. With no state.json, it begins with empty books, and at order 1.
@@ -251,5 +255,7 @@ nothing else writes state.json. [REVIEWS.md](REVIEWS.md) has the known bugs.
 - That a caller's lines are all taken, in order, whether it reads its answers, leaves them or hangs up.
 - That a save lasts: under simulated kills, power cuts and disk faults, no accepted message is lost
   and no order is repeated.
+- That a worker whose folder is replaced stops, and writes nothing in the new one. That's tried before
+  each of its file operations, from its start until after its first order.
 
 site.json and the form of state.json are checked when they're read.

@@ -1,4 +1,5 @@
 // The folder that a worker is given, and the files in it.
+import file_details
 import io
 import json
 import ./site { Site }
@@ -39,14 +40,6 @@ pub fn Folder.read_station(self, plant: Site) -> Station {
   state
 }
 
-pub fn Folder.save(self, state: Station) {
-  claim if succeeds {
-    any io.save(_, saved, durable) returned _ { durable and saved == json.encode(state).bytes }
-  }
-
-  io.save("{@path}/state.json", json.encode(state))
-}
-
 pub proof fn a_saved_station_reads_back(state: Station) {
   claim json.decode_saved<Station>(json.encode(state)) == state
 }
@@ -59,7 +52,52 @@ pub InUse is Shown {
   fn text(self) -> Text { "another worker is using that folder" }
 }
 
+// The folder that a worker has locked. Its path may come to name another, which a second worker can
+// lock, so saves go by the open folder and never by the path.
+pub type LockedFolder {
+  path: Path,
+  real_path: Text,  // A path such as `.` goes with its folder, so only this shows a move.
+  opened: io.Folder,
+  state_file: Text,  // Where state.json leads, since an open folder follows no link.
+  _lock: io.Lock,
+}
+
 // The system releases the lock however the worker ends, so it's never left stale.
-pub fn Folder.lock(self) -> io.Lock {
-  io.lock("{@path}/", 0s) catch io.Error { reason: :busy, .. } { fail InUse {} }
+pub fn Folder.lock(self) -> LockedFolder {
+  opened = io.Folder.open_to_edit(@path)
+  lock = opened.lock(0s) catch io.Error { reason: :busy, .. } { fail InUse {} }
+  state_file = file_details.resolve_inside_text(@path, "state.json", :follow) catch e {
+    fail io.error("{@path}/state.json", e.reason)
+  }
+
+  LockedFolder { path: @path, real_path: io.real_path(@path), opened, state_file, _lock: lock }
+}
+
+pub data Replaced {}
+
+pub Replaced is Shown {
+  fn text(self) -> Text {
+    "the folder was moved or replaced, so this worker has stopped"
+  }
+}
+
+// Fails unless the folder is where it was, and the path still leads to it.
+pub fn LockedFolder.check_in_place(self) {
+  real_path = io.real_path(@path) catch io.Error { reason: :missing, .. } { fail Replaced {} }
+  is_in_place = real_path == @real_path
+    and @opened.stat() is some(locked)
+    and io.stat(@path) is some(named)
+    and named.is_same_file(locked)
+  if not is_in_place { fail Replaced {} }
+}
+
+pub fn LockedFolder.save(self, state: Station) {
+  claim if succeeds {
+    any io.Folder.save(_, _, saved, _, durable) returned _ {
+      durable and saved == json.encode(state).bytes
+    }
+  }
+
+  @check_in_place()
+  @opened.save(@state_file, json.encode(state))
 }

@@ -7,7 +7,7 @@ import tasks
 import time
 import server/mailbox
 import ./alarms
-import ./folder { Folder }
+import ./folder { Folder, LockedFolder }
 import ./line_protocol
 import ./messages { Message, Refusal }
 import ./notices { Notice }
@@ -21,25 +21,26 @@ const byte_order_mark = "\u{feff}"
 
 shared port Inbox = mailbox.Mailbox<Message, Refusal?>
 
-type Keeper { home: Folder, site: Site, state: Station, raised: Set<Text> = Set() }
+type Keeper { home: LockedFolder, site: Site, state: Station, raised: Set<Text> = Set() }
   claim @state.follows(@site)
 
-// Works until it's canceled, or until it can't save or print.
+// Works until it's canceled, or until it can't save or print, or its folder is replaced.
 pub fn run(home: Folder) {
   // It goes on from the station that was saved, and only once that's safe on the disk.
   claim before Keeper.work(keeper) {
     last Folder.read_station returned loaded
       and identical(keeper.state, loaded)
-      and last Folder.save(_, saved) returned _
+      and last LockedFolder.save(_, saved) returned _
       and identical(saved, loaded)
   }
 
   plant = home.read_site()
-  _lock = home.lock()
+  locked = home.lock()
   state = home.read_station(plant)
 
   // The last worker may have been killed just before its save was safe on the disk.
-  home.save(state)
+  locked.save(state)
+  locked.check_in_place()
 
   // The bag may have filled since that order, and the pump may have obeyed it, so it isn't
   // repeated.
@@ -48,7 +49,7 @@ pub fn run(home: Folder) {
   }
 
   listener = net.listen_at(home.socket())
-  var keeper = Keeper { home, site: plant, state }
+  var keeper = Keeper { home: locked, site: plant, state }
   with Inbox = mailbox.new() {
     _ = tasks.all(() => keeper.work(), () => follow_input(), () => serve(listener))
   }
@@ -70,7 +71,8 @@ fn Keeper.work(edit self) {
 // Nothing is answered or announced until it's saved.
 fn Keeper.take_turn(edit self, calls: [(mailbox.Ticket, Message)]) {
   claim if succeeds {
-    @state == old @state or (last Folder.save(_, saved) returned _ and identical(saved, @state))
+    @state == old @state
+      or (last LockedFolder.save(_, saved) returned _ and identical(saved, @state))
   }
 
   // However a turn goes, it ends with every watched vessel that's in danger in the queue.
@@ -78,12 +80,15 @@ fn Keeper.take_turn(edit self, calls: [(mailbox.Ticket, Message)]) {
     any Clock.now() returned time { @state.leaves_out_none_in_danger(@site, time) }
   }
 
-  claim before Folder.save(_, _) { io.write_stdout never called and Inbox.reply never called }
-  claim before io.write_stdout(_) { Folder.save never failed }
-  claim before Inbox.reply(_, _) { Folder.save never failed }
+  claim before LockedFolder.save(_, _) { io.write_stdout never called and Inbox.reply never called }
+  claim before io.write_stdout(_) { LockedFolder.save never failed }
+  claim before Inbox.reply(_, _) { LockedFolder.save never failed }
 
   // Nor is anything answered until the news is out, so `ok` to a `fill` comes after its order.
   claim before Inbox.reply(_, _) { announce returned _ and io.write_stdout never failed }
+
+  // A worker whose folder was replaced gives no order and no answer.
+  claim before announce(_, _) { last LockedFolder.check_in_place returned _ }
 
   now = Clock.now()
   before = copy @state
@@ -97,6 +102,8 @@ fn Keeper.take_turn(edit self, calls: [(mailbox.Ticket, Message)]) {
   news.append(@state.advance(@site, now))
   if @state != before { @home.save(@state) }
 
+  // This comes after the save, which counts for nothing if the folder was replaced meanwhile.
+  @home.check_in_place()
   announce(news.map(notice => "{notice}") + @new_alarms(now), now)
   for at, (ticket, _) in calls { Inbox.reply(ticket, refusals[at]) }
 }

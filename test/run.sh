@@ -59,5 +59,22 @@ grep -q 'ORDER 3: pump 40 L into dewar-3' log
 
 kill -TERM $worker
 wait $worker
-trap - EXIT
 "$PROGRAM" report lab | grep -Eq '^all groups +2 +100 +10 +7 +117$'
+
+# A worker saves through a link, and stops if its folder is replaced, even if it was started there.
+mv lab/state.json lab/kept.json
+ln -s kept.json lab/state.json
+for folder in ../lab .; do
+  (cd lab && exec "$PROGRAM" run $folder) < /dev/null >> log 2> err &
+  worker=$!
+  wait_for "$PROGRAM" send lab bag 0
+  test -L lab/state.json
+  mv lab lab.old
+  cp -a lab.old lab
+  wait_for grep -q 'moved or replaced' err
+  code=0
+  wait $worker || code=$?
+  test "$code" = 2
+  rm -r lab.old
+done
+trap - EXIT
