@@ -323,6 +323,36 @@ test "parking survives a power cut, and is forgotten with the watch" {
   })
 }
 
+test "a site.json that lacks a parked vessel is refused, and the vessel stays parked" {
+  at_watched_site(() => {
+    first = start_worker()
+    enter(first, ["tank 900", "bag 0", "park squid"])
+    stop(first)
+
+    saved = read_file("lab/state.json")
+    write_file("lab/site.json", example_json.replace("squid", "sqiud"))
+    for command in ["check", "status", "report", "run"] {
+      expect run_command("{command} lab") == CommandResult {
+        exit_code: 2,
+        stderr: "helium: squid is parked, so it has to stay in site.json until it's unparked\n",
+      }
+    }
+
+    expect read_file("lab/state.json") == saved
+    write_file("lab/site.json", example_json)
+    second = start_worker()
+    enter(second, ["level squid 0"])
+    expect not second.stdout().contains("squid")
+
+    // Once it's unparked it may go, even with a level.
+    enter(second, ["unpark squid", "level squid 55"])
+    stop(second)
+    write_file("lab/site.json", example_json.replace("squid", "sqiud"))
+    expect run_command("check lab")
+      == CommandResult { stdout: "site.json is valid, and has 5 vessels\n" }
+  })
+}
+
 test "a worker won't start beside another, or on a damaged state" {
   at_site(() => {
     first = start_worker()
