@@ -88,6 +88,13 @@ pub fn Station.adopt(edit self, site: Site) {
   claim if succeeds { @follows(site) }
   claim @resumes(old self, site)
 
+  // Only a site.json that has a parked vessel, and gives it no watch, can end its parking.
+  claim every name: Name {
+    if (old self).has_parked(name) and not @has_parked(name) {
+      site.vessels.get(name) is some(vessel) and vessel.watch is none
+    }
+  }
+
   @watchlist.adopt(site)
   for edit request in @waiting { request.adopt(described(site, request.name)) }
   if edit @pump is :filling(_, fill) { fill.request.adopt(described(site, fill.request.name)) }
