@@ -108,8 +108,8 @@ These were decided without the owner.
 - A fill is booked in the month (UTC) of its confirmation, and cooling in the month its run ends.
 - After a restart, an open order is mentioned and not given again. If the pump never got it, send
   `failed FILL 0` and `ready`.
-- site.json is read when the worker starts. It's refused if it lacks a vessel that's in the queue, or
-  has one whose whole fill wouldn't fit in an empty bag.
+- site.json is read when the worker starts. It's refused if it lacks a vessel that's in the queue or
+  parked, or has one whose whole fill wouldn't fit in an empty bag.
 - The worker stops if it can't save or print, and waits, with no alarms, while nobody reads its output
   or its errors. A message counts from when it's taken, even if it was sent during such a wait.
 - A message that's under way as the folder is replaced gets no answer, and may be saved in the old

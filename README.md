@@ -127,7 +127,9 @@ restarts.
   is older than `reading_lasts`, or if there's none. That stops no order.
 - **`park`** cancels any request, ends the alarms and forgets the levels and rates, and the vessel's
   levels aren't kept until an `unpark` or a `request`. Use it in place of `cancel`, which is refused
-  if the vessel would rejoin at once. Such a vessel's notes and alarms advise `park it`.
+  if the vessel would rejoin at once. Such a vessel's notes and alarms advise `park it`. A parked
+  vessel has to stay in site.json until it's unparked, or `run`, `check`, `status` and `report` refuse
+  the file. Removing only its `watch` ends the parking.
 
 The status has a line for each that's neither waiting nor being filled.
 
@@ -196,8 +198,9 @@ nothing else writes state.json. [REVIEWS.md](REVIEWS.md) has the known bugs.
   vessel with no level can't be urgent, and has the alarm below.
 - The worker withdraws a request just when the rule above says to. A person's request lasts until
   it's canceled, the vessel is parked or its fill ends.
-- A parked vessel gets no order, and stays parked until an `unpark` or a `request`, or until its
-  watch is removed. That takes it that nobody has edited state.json to put a vessel in two places.
+- A parked vessel gets no order, and stays parked until an `unpark` or a `request`, or until
+  site.json has it with no watch. That takes it that nobody has edited state.json to put a vessel in two
+  places.
 - A watched vessel that isn't parked has `no recent level` just when its last level or request is too
   old, is from later than now, or there's none.
 - The note that's chosen for a vessel only advises a cancel if the vessel wouldn't rejoin at once, and

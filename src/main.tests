@@ -821,6 +821,24 @@ test "the reports in a state from before the watches count" {
   })
 }
 
+test "a vessel that was saved as parked loses its parking with its watch" {
+  at_watched_site(() => {
+    write_file("lab/site.json", with_watch(unwatched_json, rate: 500, refill_at: 40, "6h"))
+    watchlist = `{"entries": {"squid": "parked"}}`
+    write_file("lab/state.json", "\{ \"supply\": {old_supply}, \"watchlist\": {watchlist} }")
+    status = """
+      tank: 900 L, with a reserve of 300 L, reading too old
+      bag: no reading
+      pump: idle
+      nobody is waiting
+
+      """
+    expect run_command("status lab").stdout == "{status}watching squid: parked\n"
+    write_file("lab/site.json", unwatched_json)
+    expect run_command("status lab") == CommandResult { stdout: status }
+  })
+}
+
 test "in a state from before the time was kept, a vessel got low by its last report" {
   at_site(() => {
     squid = "squid    spins   magnet      21     39     now  low    the bag has no recent reading"

@@ -73,11 +73,14 @@ pub fn Station.new() -> Station {
   Station {}
 }
 
-pub data VesselRemoved { name: Name }
+pub type VesselRemoved = queued(Name) | parked(Name)
 
 pub VesselRemoved is Shown {
   fn text(self) -> Text {
-    "{@name} is in the queue, so it has to stay in site.json until it's out"
+    match self {
+      :queued(name) => "{name} is in the queue, so it has to stay in site.json until it's out"
+      :parked(name) => "{name} is parked, so it has to stay in site.json until it's unparked"
+    }
   }
 }
 
@@ -85,8 +88,7 @@ pub VesselRemoved is Shown {
 pub fn Station.adopt(edit self, site: Site) {
   claim identical(@ledger, old @ledger) and @cooling_lost() == (old self).cooling_lost()
   claim @fill_count == old @fill_count
-  claim if succeeds { @follows(site) }
-  claim @resumes(old self, site)
+  claim if succeeds { @follows(site) and @resumes(old self, site) }
 
   // Only a site.json that has a parked vessel, and gives it no watch, can end its parking.
   claim every name: Name {
@@ -95,13 +97,17 @@ pub fn Station.adopt(edit self, site: Site) {
     }
   }
 
+  for name, entry in @watchlist.entries {
+    if entry is :parked and not site.vessels.has(name) { fail VesselRemoved.parked(name) }
+  }
+
   @watchlist.adopt(site)
   for edit request in @waiting { request.adopt(described(site, request.name)) }
   if edit @pump is :filling(_, fill) { fill.request.adopt(described(site, fill.request.name)) }
 }
 
 fn described(site: Site, name: Name) -> site.Vessel {
-  site.vessels.get(name) else fail VesselRemoved { name }
+  site.vessels.get(name) else fail VesselRemoved.queued(name)
 }
 
 pub fn Fill.order(self) -> Order {
