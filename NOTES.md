@@ -1,13 +1,5 @@
 # Notes
 
-## Open questions
-These were decided without the owner.
-- **May `fill` override the tank or the bag?** It may not, since rules 1, 2 and 9 outrank it. After
-  the ticket's six reasons, it's refused in the words of the status's note, such as `its fill would
-  draw on the reserve` or `the bag has no recent reading`.
-- **Does `fill` give an urgent magnet a part fill?** No, it's for all the room or it's refused. The
-  worker still orders that part fill by itself.
-
 ## Rules that must always hold
 1. A routine fill never draws on the reserve that's kept for magnets.
 2. No fill starts unless its expected gas fits in the recovery bag, or while the bag is nearly full.
@@ -41,6 +33,8 @@ These were decided without the owner.
 - A `fill` goes ahead of any other vessel, even a due one that's waiting for room in the bag. The
   exception is an urgent magnet that the worker would fill at that moment. One that can't be filled
   doesn't make the pump busy.
+- A `fill` can't override the tank or the bag. It's for all the room or it's refused, even for an urgent
+  magnet, whose part fill the worker still orders by itself.
 - A `fill` is judged by the messages taken before it. A reading that comes just after doesn't take its
   order back. A run that it begins `was started by hand`, even if the vessel was due.
 - A `fill` makes the request a person's and ends its hold. It doesn't end a meter's silence, begin a

@@ -1,4 +1,6 @@
 # Reviews
+Bug 4 is still open. Bugs 1 to 3 have been fixed, and so have three of the gaps: a bad level during a fill,
+a meter that never reads, and a typo that unparks a magnet.
 
 ## 2027-01-07, of ef8c8fc
 Two bugs, both in the unproved code around the queue. I found none in `fill` or in the queue's rules.
