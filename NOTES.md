@@ -43,6 +43,8 @@
   clock is set back. The time at which it got there is forgotten with its level, as when it's parked,
   or is canceled and isn't watched. After a fill that leaves its last level above the minimum, that
   time is the forecast's. A request that was saved without it goes by its last report.
+- A lower level makes a larger fill. If that would draw on the reserve, a routine vessel keeps its turn,
+  but is passed over until the tank allows it.
 - In a tie for a turn, the first to ask goes first, but one that stays after its fill goes ahead.
 - Levels of vessels that are neither watched nor in the queue are accepted and not kept.
 - A fill or a rise in the level begins a new average, but only once the current one has lasted an

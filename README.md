@@ -178,7 +178,8 @@ nothing else writes state.json. [REVIEWS.md](REVIEWS.md) has the known bugs.
 - A vessel is urgent, to within a millisecond, from when its last level and the fastest of its three
   rates say so. Stretches begin and end as above, and every litre of a fill is added to the open one.
 - Reporting a level at or below the minimum never moves a vessel back in the order of turns. If it was
-  already there, by report or by forecast, it stays just where it was.
+  already there, by report or by forecast, it stays just where it was. That fills and the status's table
+  follow that order exactly is only tested.
 - A waiting vessel that's urgent has an alarm, unless a fill is under way and on time. A waiting vessel
   that's held, or expected to be at its minimum, always has one. The vessel at the pump has one if its
   fill is late.
