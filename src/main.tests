@@ -9,7 +9,7 @@ import server/scenarios {
   CommandResult, HostProcess, main_host, power_loss, read_file, run_command, set_disk_fault,
   start_command, wait, write_file,
 }
-import ./fixtures { example_json, unwatched_json }
+import ./fixtures { example_json, unwatched_json, with_value, with_watch }
 import ./messages
 
 with scenarios
@@ -28,7 +28,7 @@ test "check says whether site.json is valid" {
       == CommandResult { stdout: "site.json is valid, and has 5 vessels\n" }
     expect run_command("check nowhere").exit_code == 2
 
-    write_file("lab/site.json", unwatched_json.replace(`"reserve": 300`, `"reserve": 3000`))
+    write_file("lab/site.json", with_value(unwatched_json, ["tank", "reserve"], "3000"))
     expect run_command("check lab") == CommandResult {
       exit_code: 2,
       stderr: "helium: site.json: \"tank\": the reserve can't be above the capacity\n",
@@ -38,7 +38,7 @@ test "check says whether site.json is valid" {
 
 // Returns what `check` says of the example with this in place of the squid's watch.
 fn check_watch(watch: Str) -> CommandResult {
-  write_file("lab/site.json", example_json.replace(`"refill_at": 40, "reading_lasts": "6h"`, watch))
+  write_file("lab/site.json", with_value(example_json, ["vessels", "squid", "watch"], "\{{watch}}"))
   run_command("check lab")
 }
 
@@ -63,8 +63,10 @@ test "a watch needs both its settings, and refill_at has to lie between minimum 
 }
 
 fn set_tank_reading_lasts(period: Str) {
-  setting = "\"reserve\": 300, \"reading_lasts\": \"{period}\""
-  write_file("lab/site.json", unwatched_json.replace(`"reserve": 300`, setting))
+  write_file(
+    "lab/site.json",
+    with_value(unwatched_json, ["tank", "reading_lasts"], json.quote(period)),
+  )
 }
 
 test "the tank's reading_lasts has to be longer than 0s" {
@@ -293,7 +295,7 @@ test "the worker requests a watched vessel without waiting for a message" {
     enter(first, ["level squid 45", "level nmr-600 65"])
     stop(first)
 
-    write_file("lab/site.json", example_json.replace(`"refill_at": 40`, `"refill_at": 45`))
+    write_file("lab/site.json", with_watch(example_json, "squid", refill_at: 45, "6h"))
     second = start_worker()
     wait(2s)
     expect announced(second) == ["squid joins the queue for 15 L"]
@@ -651,15 +653,8 @@ test "status shows the supplies, the queue in order and the alarms" {
   })
 }
 
-// Adds a watch to the vessel that has this usual rate.
-fn with_watch(source: Str, rate: Int, refill_at: Int, reading_lasts: Str) -> Text {
-  ending = "\"boil_off_ml_per_hour\": {rate} }"
-  watch = "\"watch\": \{ \"refill_at\": {refill_at}, \"reading_lasts\": \"{reading_lasts}\" }"
-  source.replace(ending, "{watch}, {ending}")
-}
-
 fn with_watched_dewars(source: Str, reading_lasts: Str) -> Text {
-  with_watch(with_watch(source, 1000, 50, reading_lasts), 0, 10, reading_lasts)
+  with_watch(with_watch(source, "dewar-1", 50, reading_lasts), "dewar-3", 10, reading_lasts)
 }
 
 test "status shows the watched vessels that aren't in the queue, even after a power cut" {
@@ -823,7 +818,7 @@ test "the reports in a state from before the watches count" {
 
 test "a vessel that was saved as parked loses its parking with its watch" {
   at_watched_site(() => {
-    write_file("lab/site.json", with_watch(unwatched_json, rate: 500, refill_at: 40, "6h"))
+    write_file("lab/site.json", with_watch(unwatched_json, "squid", refill_at: 40, "6h"))
     watchlist = `{"entries": {"squid": "parked"}}`
     write_file("lab/state.json", "\{ \"supply\": {old_supply}, \"watchlist\": {watchlist} }")
     status = """
@@ -864,7 +859,7 @@ test "in a state from before the time was kept, a vessel got low by its last rep
 
 test "a watched vessel that's being filled has its alarm, and no line of its own" {
   at_watched_site(() => {
-    write_file("lab/site.json", with_watch(unwatched_json, rate: 500, refill_at: 40, "6h"))
+    write_file("lab/site.json", with_watch(unwatched_json, "squid", refill_at: 40, "6h"))
     pump = """
       \{ "filling": [\{ "number": 1, "cooling_loss": 7, "groups": [] },
         \{ "number": 1, "request": {old_request("squid", 15)}, "litres": 45, "cooling": 7,
@@ -884,7 +879,7 @@ test "a watched vessel that's being filled has its alarm, and no line of its own
 
 test "a held vessel's note advises parking if a cancel would be refused" {
   at_site(() => {
-    write_file("lab/site.json", with_watch(unwatched_json, rate: 0, refill_at: 20, "500000h"))
+    write_file("lab/site.json", with_watch(unwatched_json, "dewar-3", refill_at: 20, "500000h"))
     for (litres, advice) in [(20, "park it"), (21, "cancel")] {
       held = old_request("dewar-3", litres)
         .replace(`"asked_at"`, `"got_short_fill": true, "is_underfilled": true, "asked_at"`)
@@ -905,7 +900,7 @@ test "a held vessel's note advises parking if a cancel would be refused" {
 
 test "an urgent vessel with no room is advised to park if it's watched" {
   at_site(() => {
-    watched = with_watch(unwatched_json, rate: 500, refill_at: 40, "500000h")
+    watched = with_watch(unwatched_json, "squid", refill_at: 40, "500000h")
     for (source, advice) in [(watched, "park it"), (unwatched_json, "cancel")] {
       write_file("lab/site.json", source)
       note = "its last level leaves no room, so send a new one or {advice}"
@@ -924,7 +919,7 @@ test "an urgent vessel with no room is advised to park if it's watched" {
 
 test "a watched vessel that's full and isn't urgent is still advised to cancel" {
   at_site(() => {
-    write_file("lab/site.json", with_watch(unwatched_json, rate: 0, refill_at: 20, "500000h"))
+    write_file("lab/site.json", with_watch(unwatched_json, "dewar-3", refill_at: 20, "500000h"))
     note = "it's reported full, so cancel its request or correct its level"
     expect status_of_old_state(old_supply, [("dewar-3", 50)]) == """
       tank: 900 L, with a reserve of 300 L, reading too old
