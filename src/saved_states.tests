@@ -1,0 +1,230 @@
+// What the commands make of a state.json that an earlier release wrote.
+import json
+import server/scenarios { CommandResult, run_command, write_file }
+import ./fixtures { unwatched_json, with_watch }
+import ./scenes { at_site, at_watched_site, set_tank_reading_lasts, with_watched_dewars }
+
+with scenarios
+
+const old_supply = `{"tank": 900, "tank_read_at": "2020-03-02T09:00:00Z"}`
+
+fn old_request(name: Str, litres: Int, read_at: Str = "09:00") -> Text {
+  vessel = json.parse(unwatched_json).at("vessels").at(name).json()
+  reading = "\{ \"litres\": {litres}, \"at\": \"2020-03-02T{read_at}:00Z\" }"
+  """
+    \{ "name": "{name}", "vessel": {vessel}, "asked_at": "2020-03-02T09:00:00Z",
+      "latest": {reading}, "trend_from": {reading}, "measured_ml_per_hour": 0 }
+    """
+}
+
+// Returns the status of a state.json from before the tank's reading had a time.
+fn status_of_old_state(supply: Str, levels: [(Str, Int)], pump: Str = `"idle"`) -> Text {
+  waiting = levels.map(((name, litres)) => old_request(name, litres))
+  write_file(
+    "lab/state.json",
+    """
+      \{ "supply": {supply}, "waiting": [{waiting.join(", ")}], "pump": {pump},
+        "ledger": \{ "accounts": [] }, "fill_count": 0, "run_count": 0 }
+      """,
+  )
+  run_command("status lab").stdout
+}
+
+test "a tank figure that was saved with no time is stale" {
+  at_site(() => {
+    expect status_of_old_state(`{"tank": 410}`, []) == """
+      tank: 410 L, with a reserve of 300 L, reading too old
+      bag: no reading
+      pump: idle
+      nobody is waiting
+
+      """
+    expect status_of_old_state(`{"tank": 900}`, [("dewar-3", 20), ("squid", 15)]) == """
+      tank: 900 L, with a reserve of 300 L, reading too old
+      bag: no reading
+      pump: idle
+      vessel   group  kind     level  wants  low in  stage    note
+      squid    spins  magnet      15     45     now  low      the bag has no recent reading
+      dewar-3  spins  routine     20     30   never  overdue  the tank has no recent reading
+      ALARM: dewar-3 is overdue, but the tank has no recent reading
+      ALARM: squid is at or below its minimum, but the bag has no recent reading
+
+      """
+
+    set_tank_reading_lasts("1000h")
+    expect status_of_old_state(`{"tank": 5}`, [("squid", 15), ("dewar-1", 8)]) == """
+      tank: 5 L, with a reserve of 300 L, reading too old
+      bag: no reading
+      pump: idle
+      vessel   group   kind     level  wants  low in  stage  note
+      squid    spins   magnet      15     45     now  low    the tank has too little
+      dewar-1  optics  routine      8     92     now  low    the tank has no recent reading
+      ALARM: squid is at or below its minimum, but the tank has too little
+      ALARM: dewar-1 is at or below its minimum, but the tank has no recent reading
+
+      """
+  })
+}
+
+test "a tank with no reading at all isn't called stale" {
+  at_site(() => {
+    expect status_of_old_state(`{}`, [("dewar-3", 20)]) == """
+      tank: no reading
+      bag: no reading
+      pump: idle
+      vessel   group  kind     level  wants  low in  stage    note
+      dewar-3  spins  routine     20     30   never  overdue  the tank has no reading
+      ALARM: dewar-3 is overdue, but the tank has no reading
+
+      """
+  })
+}
+
+test "the reports in a state from before the watches count" {
+  at_watched_site(() => {
+    expect status_of_old_state(old_supply, [("dewar-3", 20), ("squid", 15)]) == """
+      tank: 900 L, with a reserve of 300 L, reading too old
+      bag: no reading
+      pump: idle
+      vessel   group  kind     level  wants  low in  stage    note
+      squid    spins  magnet      15     45     now  low      the bag has no recent reading
+      dewar-3  spins  routine     20     30   never  overdue  the tank has no recent reading
+      watching nmr-600: no level
+      ALARM: dewar-3 is overdue, but the tank has no recent reading
+      ALARM: squid is at or below its minimum, but the bag has no recent reading
+      ALARM: nmr-600 has no recent level
+      ALARM: squid has no recent level
+
+      """
+
+    write_file("lab/site.json", with_watched_dewars(unwatched_json, "500000h"))
+    expect status_of_old_state(old_supply, [("dewar-3", 20)]) == """
+      tank: 900 L, with a reserve of 300 L, reading too old
+      bag: no reading
+      pump: idle
+      vessel   group  kind     level  wants  low in  stage    note
+      dewar-3  spins  routine     20     30   never  overdue  the tank has no recent reading
+      watching dewar-1: no level
+      ALARM: dewar-3 is overdue, but the tank has no recent reading
+      ALARM: dewar-1 has no recent level
+
+      """
+  })
+}
+
+test "a vessel that was saved as parked loses its parking with its watch" {
+  at_watched_site(() => {
+    write_file("lab/site.json", with_watch(unwatched_json, "squid", refill_at: 40, "6h"))
+    watchlist = `{"entries": {"squid": "parked"}}`
+    write_file("lab/state.json", "\{ \"supply\": {old_supply}, \"watchlist\": {watchlist} }")
+    status = """
+      tank: 900 L, with a reserve of 300 L, reading too old
+      bag: no reading
+      pump: idle
+      nobody is waiting
+
+      """
+    expect run_command("status lab").stdout == "{status}watching squid: parked\n"
+    write_file("lab/site.json", unwatched_json)
+    expect run_command("status lab") == CommandResult { stdout: status }
+  })
+}
+
+test "in a state from before the time was kept, a vessel got low by its last report" {
+  at_site(() => {
+    squid = "squid    spins   magnet      21     39     now  low    the bag has no recent reading"
+    dewar = "dewar-1  optics  routine      5     95     now  low    the tank has no recent reading"
+
+    // By its forecast, squid got there at 11:00.
+    for (litres, read_at, is_first) in [(30, "12:00", false), (40, "10:00", true)] {
+      waiting = [
+        old_request("dewar-1", 5),
+        old_request("nmr-600", litres, read_at),
+        old_request("squid", 21),
+      ]
+      write_file(
+        "lab/state.json",
+        "\{ \"supply\": {old_supply}, \"waiting\": [{waiting.join(",")}] }",
+      )
+      nmr = "nmr-600  nmr     magnet      {litres}     {120 - litres}     now  low    the bag has no recent reading"
+      magnets = if is_first { "{nmr}\n{squid}" } else { "{squid}\n{nmr}" }
+      expect run_command("status lab").stdout.contains("note\n{magnets}\n{dewar}\nALARM")
+    }
+  })
+}
+
+test "a watched vessel that's being filled has its alarm, and no line of its own" {
+  at_watched_site(() => {
+    write_file("lab/site.json", with_watch(unwatched_json, "squid", refill_at: 40, "6h"))
+    pump = """
+      \{ "filling": [\{ "number": 1, "cooling_loss": 7, "groups": [] },
+        \{ "number": 1, "request": {old_request("squid", 15)}, "litres": 45, "cooling": 7,
+          "ordered_at": "2020-03-02T09:00:00Z" }] }
+      """
+    expect status_of_old_state(old_supply, [], pump) == """
+      tank: 900 L, with a reserve of 300 L, reading too old
+      bag: no reading
+      pump: run 1, fill 1: 45 L into squid
+      nobody is waiting
+      ALARM: fill 1 of squid still isn't confirmed
+      ALARM: squid has no recent level
+
+      """
+  })
+}
+
+test "a held vessel's note advises parking if a cancel would be refused" {
+  at_site(() => {
+    write_file("lab/site.json", with_watch(unwatched_json, "dewar-3", refill_at: 20, "500000h"))
+    for (litres, advice) in [(20, "park it"), (21, "cancel")] {
+      held = old_request("dewar-3", litres)
+        .replace(`"asked_at"`, `"got_short_fill": true, "is_underfilled": true, "asked_at"`)
+      write_file("lab/state.json", "\{ \"supply\": {old_supply}, \"waiting\": [{held}] }")
+      note = "it got a short fill, so request it again or {advice}"
+      expect run_command("status lab").stdout == """
+        tank: 900 L, with a reserve of 300 L, reading too old
+        bag: no reading
+        pump: idle
+        vessel   group  kind     level  wants  low in  stage    note
+        dewar-3  spins  routine     {litres}     {50 - litres}   never  overdue  {note}
+        ALARM: dewar-3 is overdue, but {note}
+
+        """
+    }
+  })
+}
+
+test "an urgent vessel with no room is advised to park if it's watched" {
+  at_site(() => {
+    watched = with_watch(unwatched_json, "squid", refill_at: 40, "500000h")
+    for (source, advice) in [(watched, "park it"), (unwatched_json, "cancel")] {
+      write_file("lab/site.json", source)
+      note = "its last level leaves no room, so send a new one or {advice}"
+      expect status_of_old_state(old_supply, [("squid", 60)]) == """
+        tank: 900 L, with a reserve of 300 L, reading too old
+        bag: no reading
+        pump: idle
+        vessel  group  kind    level  wants  low in  stage  note
+        squid   spins  magnet     60      0     now  low    {note}
+        ALARM: squid is at or below its minimum, but {note}
+
+        """
+    }
+  })
+}
+
+test "a watched vessel that's full and isn't urgent is still advised to cancel" {
+  at_site(() => {
+    write_file("lab/site.json", with_watch(unwatched_json, "dewar-3", refill_at: 20, "500000h"))
+    note = "it's reported full, so cancel its request or correct its level"
+    expect status_of_old_state(old_supply, [("dewar-3", 50)]) == """
+      tank: 900 L, with a reserve of 300 L, reading too old
+      bag: no reading
+      pump: idle
+      vessel   group  kind     level  wants  low in  stage    note
+      dewar-3  spins  routine     50      0   never  overdue  {note}
+      ALARM: dewar-3 is overdue, but {note}
+
+      """
+  })
+}
