@@ -1,7 +1,7 @@
 // What the commands make of a state.json that an earlier release wrote.
 import json
 import server/scenarios { CommandResult, run_command, write_file }
-import ./fixtures { unwatched_json, with_watch }
+import ./fixtures { unwatched_json, with_value, with_watch }
 import ./scenes { at_site, at_watched_site, set_tank_reading_lasts, with_watched_dewars }
 
 with scenarios
@@ -17,16 +17,24 @@ fn old_request(name: Str, litres: Int, read_at: Str = "09:00") -> Text {
     """
 }
 
-// Returns the status of a state.json from before the tank's reading had a time.
-fn status_of_old_state(supply: Str, levels: [(Str, Int)], pump: Str = `"idle"`) -> Text {
-  waiting = levels.map(((name, litres)) => old_request(name, litres))
-  write_file(
-    "lab/state.json",
+// Each argument is JSON. With no `watched`, the file is from before there was a watchlist.
+fn write_state(
+  supply: Str = old_supply,
+  waiting: [Text] = [],
+  pump: Str = `"idle"`,
+  watched: Str? = none,
+) {
+  var state = """
+    \{ "supply": {supply}, "waiting": [{waiting.join(", ")}], "pump": {pump},
+      "ledger": \{ "accounts": [] }, "fill_count": 0, "run_count": 0 }
     """
-      \{ "supply": {supply}, "waiting": [{waiting.join(", ")}], "pump": {pump},
-        "ledger": \{ "accounts": [] }, "fill_count": 0, "run_count": 0 }
-      """,
-  )
+  if watched is some(entries) { state = with_value(state, ["watchlist", "entries"], entries) }
+  write_file("lab/state.json", state)
+}
+
+// Returns the status of a saved state in which vessels are waiting at these levels.
+fn status_of_old_state(supply: Str, levels: [(Str, Int)], pump: Str = `"idle"`) -> Text {
+  write_state(supply, levels.map(((name, litres)) => old_request(name, litres)), pump)
   run_command("status lab").stdout
 }
 
@@ -115,8 +123,7 @@ test "the reports in a state from before the watches count" {
 test "a vessel that was saved as parked loses its parking with its watch" {
   at_watched_site(() => {
     write_file("lab/site.json", with_watch(unwatched_json, "squid", refill_at: 40, "6h"))
-    watchlist = `{"entries": {"squid": "parked"}}`
-    write_file("lab/state.json", "\{ \"supply\": {old_supply}, \"watchlist\": {watchlist} }")
+    write_state(watched: `{"squid": "parked"}`)
     status = """
       tank: 900 L, with a reserve of 300 L, reading too old
       bag: no reading
@@ -142,10 +149,7 @@ test "in a state from before the time was kept, a vessel got low by its last rep
         old_request("nmr-600", litres, read_at),
         old_request("squid", 21),
       ]
-      write_file(
-        "lab/state.json",
-        "\{ \"supply\": {old_supply}, \"waiting\": [{waiting.join(",")}] }",
-      )
+      write_state(waiting: waiting)
       nmr = "nmr-600  nmr     magnet      {litres}     {120 - litres}     now  low    the bag has no recent reading"
       magnets = if is_first { "{nmr}\n{squid}" } else { "{squid}\n{nmr}" }
       expect run_command("status lab").stdout.contains("note\n{magnets}\n{dewar}\nALARM")
@@ -177,9 +181,9 @@ test "a held vessel's note advises parking if a cancel would be refused" {
   at_site(() => {
     write_file("lab/site.json", with_watch(unwatched_json, "dewar-3", refill_at: 20, "500000h"))
     for (litres, advice) in [(20, "park it"), (21, "cancel")] {
-      held = old_request("dewar-3", litres)
-        .replace(`"asked_at"`, `"got_short_fill": true, "is_underfilled": true, "asked_at"`)
-      write_file("lab/state.json", "\{ \"supply\": {old_supply}, \"waiting\": [{held}] }")
+      var held = old_request("dewar-3", litres)
+      for flag in ["got_short_fill", "is_underfilled"] { held = with_value(held, [flag], "true") }
+      write_state(waiting: [held])
       note = "it got a short fill, so request it again or {advice}"
       expect run_command("status lab").stdout == """
         tank: 900 L, with a reserve of 300 L, reading too old
