@@ -14,7 +14,9 @@ test "a worker won't start beside another, or on a damaged state" {
     stop(first)
 
     write_file("lab/state.json", `{"waiting":[`)
-    expect run_command("run lab").stderr.starts_with("helium: state.json: ")
+    refusal = run_command("run lab")
+    expect refusal.exit_code == 2 and refusal.stdout == ""
+    expect refusal.stderr.starts_with("helium: state.json: ")
     expect read_file("lab/state.json") == `{"waiting":[`
   })
 }

@@ -22,6 +22,19 @@ test "check says whether site.json is valid" {
   })
 }
 
+test "check refuses a vessel whose gas wouldn't fit in an empty bag" {
+  at_site(() => {
+    write_file(
+      "lab/site.json",
+      with_value(unwatched_json, ["vessels", "nmr-600", "capacity"], "461"),
+    )
+    expect run_command("check lab") == CommandResult {
+      exit_code: 2,
+      stderr: "helium: site.json: the gas from filling nmr-600 wouldn't fit even in an empty bag\n",
+    }
+  })
+}
+
 // Returns what `check` says of the example with this in place of the squid's watch.
 fn check_watch(watch: Str) -> CommandResult {
   write_file("lab/site.json", with_value(example_json, ["vessels", "squid", "watch"], "\{{watch}}"))

@@ -1,8 +1,10 @@
 // What the commands make of a state.json that an earlier release wrote.
 import json
-import server/scenarios { CommandResult, run_command, write_file }
+import server/scenarios { CommandResult, read_file, run_command, write_file }
 import ./fixtures { unwatched_json, with_value, with_watch }
-import ./scenes { at_site, at_watched_site, set_tank_reading_lasts, with_watched_dewars }
+import ./scenes {
+  at_site, at_watched_site, listening_worker, set_tank_reading_lasts, stop, with_watched_dewars,
+}
 
 with scenarios
 
@@ -17,16 +19,26 @@ fn old_request(name: Str, litres: Int, read_at: Str = "09:00") -> Text {
     """
 }
 
+// Returns a pump that was ordered long ago to put 45 L into squid.
+fn filling_squid(run: Int, fill: Int) -> Text {
+  """
+    \{ "filling": [\{ "number": {run}, "cooling_loss": 7, "groups": [] },
+      \{ "number": {fill}, "request": {old_request("squid", 15)}, "litres": 45, "cooling": 7,
+        "ordered_at": "2020-03-02T09:00:00Z" }] }
+    """
+}
+
 // Each argument is JSON. With no `watched`, the file is from before there was a watchlist.
 fn write_state(
   supply: Str = old_supply,
   waiting: [Text] = [],
   pump: Str = `"idle"`,
   watched: Str? = none,
+  accounts: Str = "[]",
 ) {
   var state = """
     \{ "supply": {supply}, "waiting": [{waiting.join(", ")}], "pump": {pump},
-      "ledger": \{ "accounts": [] }, "fill_count": 0, "run_count": 0 }
+      "ledger": \{ "accounts": {accounts} }, "fill_count": 0, "run_count": 0 }
     """
   if watched is some(entries) { state = with_value(state, ["watchlist", "entries"], entries) }
   write_file("lab/state.json", state)
@@ -160,12 +172,7 @@ test "in a state from before the time was kept, a vessel got low by its last rep
 test "a watched vessel that's being filled has its alarm, and no line of its own" {
   at_watched_site(() => {
     write_file("lab/site.json", with_watch(unwatched_json, "squid", refill_at: 40, "6h"))
-    pump = """
-      \{ "filling": [\{ "number": 1, "cooling_loss": 7, "groups": [] },
-        \{ "number": 1, "request": {old_request("squid", 15)}, "litres": 45, "cooling": 7,
-          "ordered_at": "2020-03-02T09:00:00Z" }] }
-      """
-    expect status_of_old_state(old_supply, [], pump) == """
+    expect status_of_old_state(old_supply, [], filling_squid(run: 1, fill: 1)) == """
       tank: 900 L, with a reserve of 300 L, reading too old
       bag: no reading
       pump: run 1, fill 1: 45 L into squid
@@ -230,5 +237,109 @@ test "a watched vessel that's full and isn't urgent is still advised to cancel" 
       ALARM: dewar-3 is overdue, but {note}
 
       """
+  })
+}
+
+test "a note allows for cooling the hose if the pump is stopped, and not during a fill" {
+  at_site(() => {
+    // dewar-3 needs 30 L and 3 L of flash, and a warm hose loses 7 L more.
+    set_tank_reading_lasts("500000h")
+    var supply = with_value(old_supply, ["tank"], "339")
+    expect status_of_old_state(supply, [("dewar-3", 20)], `"stopped"`) == """
+      tank: 339 L, with a reserve of 300 L
+      bag: no reading
+      pump: stopped
+      vessel   group  kind     level  wants  low in  stage    note
+      dewar-3  spins  routine     20     30   never  overdue  its fill would draw on the reserve
+      ALARM: the pump is stopped until someone says ready
+      ALARM: dewar-3 is overdue, but its fill would draw on the reserve
+
+      """
+
+    supply = with_value(old_supply, ["tank"], "333")
+    expect status_of_old_state(supply, [("dewar-3", 20)], filling_squid(run: 2, fill: 4)) == """
+      tank: 333 L, with a reserve of 300 L
+      bag: no reading
+      pump: run 2, fill 4: 45 L into squid
+      vessel   group  kind     level  wants  low in  stage    note
+      dewar-3  spins  routine     20     30   never  overdue  the bag has no recent reading
+      ALARM: fill 4 of squid still isn't confirmed
+      ALARM: dewar-3 is overdue, but the bag has no recent reading
+
+      """
+  })
+}
+
+test "with no worker running, a watched vessel stays out of the queue, even once it's low" {
+  at_site(() => {
+    watched_squid = with_watch(unwatched_json, "squid", refill_at: 40, "6h")
+    write_file("lab/site.json", with_watch(watched_squid, "dewar-3", refill_at: 10, "500000h"))
+    var watched = "\{}"
+    for (name, litres) in [("squid", 55), ("dewar-3", 50)] {
+      watched = with_value(watched, [name, "known"], old_request(name, litres))
+    }
+
+    write_state(watched: watched)
+    expect run_command("status lab").stdout == """
+      tank: 900 L, with a reserve of 300 L, reading too old
+      bag: no reading
+      pump: idle
+      nobody is waiting
+      watching dewar-3: 50 L, not falling
+      watching squid: 55 L, low in now
+      ALARM: squid has no recent level
+
+      """
+  })
+}
+
+const old_accounts = """
+  [[\{ "month": "2026-12", "group": "optics" },
+    \{ "fills": 2, "delivered": 150, "flash": 15, "cooling": 7 }],
+   [\{ "month": "2027-01", "group": "spins" },
+    \{ "fills": 1, "delivered": 39, "flash": 4, "cooling": 3 }],
+   [\{ "month": "2027-01", "group": "optics" },
+    \{ "fills": 1, "delivered": 60, "flash": 6, "cooling": 4 }]]
+  """
+
+test "the saved books are reported for all time, or for one month" {
+  at_site(() => {
+    write_state(accounts: old_accounts)
+    expect run_command("report lab").stdout == """
+      group       fills  delivered  flash  cooling  total
+      optics          3        210     21       11    242
+      spins           1         39      4        3     46
+      all groups      4        249     25       14    288
+
+      """
+    expect run_command("report lab --month 2027-01").stdout == """
+      group       fills  delivered  flash  cooling  total
+      optics          1         60      6        4     70
+      spins           1         39      4        3     46
+      all groups      2         99     10        7    116
+
+      """
+  })
+}
+
+test "check refuses a site.json that lacks a vessel that was saved in the queue" {
+  at_site(() => {
+    write_state(waiting: [old_request("dewar-3", 20)])
+    write_file("lab/site.json", unwatched_json.replace("dewar-3", "dewar-4"))
+    expect run_command("check lab") == CommandResult {
+      exit_code: 2,
+      stderr: "helium: dewar-3 is in the queue, so it has to stay in site.json until it's out\n",
+    }
+  })
+}
+
+// It has every field that's saved, with values that would show if two changed places.
+const full_state: Str = embed "golden/state.json"
+
+test "a worker saves every field as it found it" {
+  at_watched_site(() => {
+    write_file("lab/state.json", full_state)
+    stop(listening_worker())
+    expect read_file("lab/state.json") == json.parse(full_state).json()
   })
 }
