@@ -1,16 +1,11 @@
-import ./fixtures { unwatched, start }
-import ./messages
+import ./benches { Bench }
 
 // Returns the alarms some time after these lines were sent, all at the start.
 fn alarms_after(lines: [Str], time: Duration = 0s) -> List<Text> {
-  var state = Station.new()
-  for line in lines {
-    _ = state.apply(unwatched(), messages.parse(line), start)
-    _ = state.advance(unwatched(), start)
-  }
-
-  _ = state.advance(unwatched(), start + time)
-  current(unwatched(), state, start + time).map(alarm => "{alarm}".trim_prefix("ALARM: "))
+  var bench = Bench {}
+  bench.tell(lines)
+  _ = bench.wait(time)
+  bench.raised().map(line => line.trim_prefix("ALARM: "))
 }
 
 test "a vessel that can't be filled has an alarm once it's due, which changes as it gets worse" {

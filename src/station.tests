@@ -1,41 +1,6 @@
-import ./alarms
+import ./benches { Bench, supplied }
 import ./fixtures { example, start, unwatched }
 import ./status
-
-// A station with a site and a clock of its own.
-type Bench { site: Site = unwatched(), station: Station = Station.new(), now: Moment = start }
-
-fn supplied(tank: Litres = 2000, bag: Litres = 0) -> Bench {
-  var bench = Bench {}
-  bench.tell(["tank {tank}", "bag {bag}"])
-  bench
-}
-
-// Sends one message, and returns what's announced or why it's refused.
-fn Bench.say(edit self, line: Str) -> Text {
-  notices = @station.apply(@site, messages.parse(line), @now) catch e { return e.name }
-  @announce(notices)
-}
-
-// Does what's due, and returns all the news.
-fn Bench.announce(edit self, take news: List<Notice>) -> Text {
-  news.append(@station.request_watched(@site, @now))
-  news.append(@station.advance(@site, @now))
-  news.map(notice => "{notice}").join("; ")
-}
-
-fn Bench.tell(edit self, lines: [Str]) {
-  for line in lines { _ = @say(line) }
-}
-
-fn Bench.wait(edit self, time: Duration) -> Text {
-  @now = @now + time
-  @announce([])
-}
-
-fn Bench.raised(self) -> List<Text> {
-  alarms.current(@site, @station, @now).map(alarm => "{alarm}")
-}
 
 test "three requests make one run, whose groups share its cooling loss" {
   var bench = supplied()
@@ -205,9 +170,9 @@ test "a vessel that's still urgent after all of its order stays, and is filled b
   bench.tell(["request squid 55"])
   _ = bench.wait(100h)
   expect bench.say("bag 0").ends_with("ORDER 1: pump 5 L into squid")
-  _ = bench.say("{each("done", "failed")} 1 5")
-  bench.tell(["ready"])
-  expect alarms.current(bench.site, bench.station, bench.now).map(alarm => "{alarm}") == [
+  bench.tell(["{each("done", "failed")} 1 5"])
+  if bench.station.pump is :stopped { bench.tell(["ready"]) }
+  expect bench.raised() == [
     "ALARM: squid is at or below its minimum, but its last level leaves no room, so send a new one or cancel",
   ]
   expect bench.say("level squid 10").ends_with("ORDER 2: pump 50 L into squid")
@@ -242,8 +207,7 @@ test "a level during a fill changes nothing unless it's over a litre below the f
 test "a level that came during a failed fill raises its alarm" {
   var bench = filling_an_overdue_magnet()
   bench.tell(["level squid 5", "failed 1 0"])
-  expect alarms.current(bench.site, bench.station, bench.now)
-    .has(:vessel("squid", :low, :pump_stopped))
+  expect bench.raised().has("ALARM: squid is at or below its minimum, but the pump is stopped")
 }
 
 test "a filled vessel leaves the queue up to the moment that the forecast makes it urgent" {
@@ -262,11 +226,11 @@ test "a vessel that fell so fast that it's urgent even when full stays until it 
   bench.tell(["request squid 24"])
   _ = bench.wait(90m)
   bench.tell(["request squid 0", "bag 0", "done 1 60"])
-  expect alarms.current(bench.site, bench.station, bench.now)
-    == [:vessel("squid", :urgent, :supply(:level_too_old))]
+  expect bench.raised()
+    == ["ALARM: squid is urgent, but its last level leaves no room, so send a new one or cancel"]
   _ = bench.wait(2h)
   bench.tell(["level squid 59"])
-  expect alarms.current(bench.site, bench.station, bench.now).is_empty()
+  expect bench.raised().is_empty()
   expect bench.say("bag 0") == "" and bench.station.waiting.size == 1
 }
 
@@ -277,9 +241,10 @@ test "the top-ups of a vessel that fell fast end once it has slowed" {
   bench.tell(["request squid 0", "bag 0", "done 1 60"])
 
   // From here on it loses 2 L an hour, at which a fill lasts for 20 hours.
-  for number in 2..50 {
+  for _ in 0..48 {
     _ = bench.wait(30m)
-    bench.tell(["bag 0", "level squid 59", "done {number} 1"])
+    bench.tell(["bag 0", "level squid 59"])
+    if bench.station.pump is :filling(_, fill) { bench.tell(["done {fill.number} 1"]) }
   }
 
   expect bench.station.fill_count == 3 and bench.station.waiting.is_empty()
@@ -350,23 +315,18 @@ test "a fill only costs a low vessel its time if it lifts it above its minimum" 
 test "what can't be so is refused, and changes nothing" {
   var bench = supplied()
   bench.tell(["request squid 20", "done 1 40", "request dewar-3 10"])
-  before = copy bench.station
-  for (line, reason) in [
-    ("request flask 1", "unknown_vessel"),
-    ("level flask 1", "unknown_vessel"),
-    ("request squid 60", "already_full"),
-    ("level squid 61", "above_capacity"),
-    ("tank 2001", "above_capacity"),
-    ("done 2 51", "above_capacity"),
-    ("request dewar-3 10", "being_filled"),
-    ("cancel dewar-3", "being_filled"),
-    ("cancel squid", "not_waiting"),
-    ("done 1 40", "not_under_way"),
-    ("failed 3 0", "not_under_way"),
-    ("ready", "not_stopped"),
-  ] {
-    expect bench.say(line) == reason and bench.station == before
-  }
+  bench.expect_refusal("request flask 1", :unknown_vessel)
+  bench.expect_refusal("level flask 1", :unknown_vessel)
+  bench.expect_refusal("request squid 60", :already_full)
+  bench.expect_refusal("level squid 61", :above_capacity)
+  bench.expect_refusal("tank 2001", :above_capacity)
+  bench.expect_refusal("done 2 51", :above_capacity)
+  bench.expect_refusal("request dewar-3 10", :being_filled)
+  bench.expect_refusal("cancel dewar-3", :being_filled)
+  bench.expect_refusal("cancel squid", :not_waiting)
+  bench.expect_refusal("done 1 40", :not_under_way)
+  bench.expect_refusal("failed 3 0", :not_under_way)
+  bench.expect_refusal("ready", :not_stopped)
 }
 
 test "a canceled request is never filled" {
@@ -393,22 +353,9 @@ test "a vessel stays after a short fill even if site.json has since made it so s
   expect bench.station.waiting.size == 1
 }
 
-// The example watches nmr-600 from 60 L, and squid from 40 L.
-fn watching(tank: Litres = 2000) -> Bench {
-  var bench = Bench { site: example() }
-  bench.tell(["tank {tank}", "bag 0"])
-  bench
-}
-
-// Returns what the status says of a vessel that's watched and not in the queue.
-fn Bench.watch_line(self, name: Str) -> Text? {
-  text = status.describe(@site, @station, @now)
-  text.lines().filter_map(line => line.strip_prefix("watching {name}: ")).first()
-}
-
 // It has lost at least 2 L an hour, which is eight times its usual rate.
 fn with_a_fast_magnet() -> Bench {
-  var bench = watching()
+  var bench = supplied(example())
   bench.tell(["level nmr-600 111"])
   _ = bench.wait(5h)
   bench.tell(["level nmr-600 100", "bag 0"])
@@ -416,7 +363,7 @@ fn with_a_fast_magnet() -> Bench {
 }
 
 test "only a watched vessel's level is kept out of the queue" {
-  var bench = watching()
+  var bench = supplied(example())
   before = copy bench.station
   expect bench.say("level dewar-1 0") == "" and bench.station == before
   expect bench.watch_line("nmr-600") == "no level"
@@ -439,7 +386,7 @@ test "a watched vessel's rates are kept through a request, a cancel and a fill" 
 }
 
 test "a watched vessel's wait begins at its request, and a cancel ends its hold" {
-  var bench = watching()
+  var bench = supplied(example())
   bench.tell(["level nmr-600 100"])
   _ = bench.wait(24h)
   bench.tell(["bag 0"])
@@ -462,7 +409,7 @@ test "a watched vessel follows an edit of site.json, and is forgotten with its w
 }
 
 test "a watched vessel joins the queue at refill_at, and its wait begins then" {
-  var bench = watching()
+  var bench = supplied(example())
   expect bench.say("level nmr-600 61") == "" and bench.wait(30h) == ""
   expect bench.say("level nmr-600 60") == "nmr-600 joins the queue for 60 L"
   expect bench.wait(24h - 1ms) == "" and bench.say("bag 0") == ""
@@ -472,7 +419,7 @@ test "a watched vessel joins the queue at refill_at, and its wait begins then" {
 }
 
 test "a watched magnet that's reported empty is filled without being asked for" {
-  var bench = watching()
+  var bench = supplied(example())
   expect bench.say("level nmr-600 0")
     == "nmr-600 joins the queue for 120 L; run 1 begins: nmr-600 is at or below its minimum; ORDER 1: pump 120 L into nmr-600"
 }
@@ -484,7 +431,7 @@ test "a watched vessel joins once it's urgent, and not when the forecast passes 
 }
 
 test "vessels that join at once do so in order of name, even if they seem full" {
-  var bench = watching()
+  var bench = supplied(example())
   bench.tell(["level squid 60", "level nmr-600 100"])
   expect bench.wait(240h) == "nmr-600 joins the queue for 20 L; squid joins the queue for 0 L"
   expect bench.raised().has(
@@ -493,11 +440,11 @@ test "vessels that join at once do so in order of name, even if they seem full" 
 }
 
 test "a held vessel's alarm advises parking just while a cancel would be refused" {
-  var bench = watching()
+  var bench = supplied(example())
   bench.tell(["park nmr-600", "level squid 20", "done 1 20"])
   expect bench.raised()
     == ["ALARM: squid is waiting, but it got a short fill, so request it again or park it"]
-  expect bench.say("cancel squid") == "would_rejoin"
+  bench.expect_refusal("cancel squid", :would_rejoin)
 
   bench.tell(["level squid 41"])
   expect bench.raised() == ["ALARM: squid is waiting, but {short_fill_note}"]
@@ -505,7 +452,7 @@ test "a held vessel's alarm advises parking just while a cancel would be refused
 }
 
 test "a vessel that its fill leaves at refill_at joins again" {
-  var bench = watching()
+  var bench = supplied(example())
   bench.site.vessels["squid"].watch = site.Watch { ..squid_watch(), refill_at: 56 }
   bench.tell(["level squid 20"])
   expect bench.say("done 1 36")
@@ -515,25 +462,24 @@ test "a vessel that its fill leaves at refill_at joins again" {
 fn squid_watch() -> site.Watch { example().vessels["squid"].watch else panic("it's watched") }
 
 test "a cancel is refused if the vessel would rejoin at once" {
-  var bench = watching(tank: 0)
+  var bench = supplied(example(), tank: 0)
   bench.tell([each("level nmr-600 60", "request nmr-600 60")])
-  before = copy bench.station
-  expect bench.say("cancel nmr-600") == "would_rejoin" and bench.station == before
+  bench.expect_refusal("cancel nmr-600", :would_rejoin)
 
   bench.tell(["level nmr-600 61"])
   var urgent = copy bench
   expect bench.say("cancel nmr-600") == "nmr-600 is no longer waiting"
-  expect bench.say("cancel nmr-600") == "not_waiting"
+  bench.expect_refusal("cancel nmr-600", :not_waiting)
   expect bench.say("level nmr-600 60") == "nmr-600 joins the queue for 60 L"
 
   _ = urgent.wait(80h)
-  expect urgent.say("cancel nmr-600") == "would_rejoin"
+  urgent.expect_refusal("cancel nmr-600", :would_rejoin)
 }
 
 const withdrawal = "nmr-600 is no longer waiting"
 
 test "levels of 61, 60, 61 and 62 do nothing, join, stay and withdraw" {
-  var bench = watching()
+  var bench = supplied(example())
   for (litres, news) in [
     (61, ""),
     (60, "nmr-600 joins the queue for 60 L"),
@@ -547,7 +493,7 @@ test "levels of 61, 60, 61 and 62 do nothing, join, stay and withdraw" {
 }
 
 test "the worker doesn't withdraw a vessel that's urgent, or that's being filled" {
-  var bench = watching(tank: 0)
+  var bench = supplied(example(), tank: 0)
   bench.tell(["level nmr-600 111"])
   _ = bench.wait(1h)
   expect bench.say("level nmr-600 90") == "nmr-600 joins the queue for 30 L"
@@ -562,7 +508,7 @@ test "the worker doesn't withdraw a vessel that's urgent, or that's being filled
 }
 
 test "a person's request is never withdrawn, and keeps the place that the worker's had" {
-  var bench = watching()
+  var bench = supplied(example())
   bench.tell([each("level nmr-600 60", "request nmr-600 60")])
   _ = bench.wait(23h)
   expect bench.say("request nmr-600 60") == "nmr-600 is waiting for 60 L"
@@ -584,14 +530,14 @@ test "the worker doesn't withdraw a request whose last fill was under nine tenth
     ("failed 1 71", ""),
     ("failed 1 72", withdrawal),
   ] {
-    var bench = watching()
+    var bench = supplied(example())
     bench.tell(["level nmr-600 40", confirmation])
     expect bench.say("level nmr-600 115") == news
   }
 }
 
 test "only the last fill of this request keeps it from being withdrawn" {
-  var bench = watching()
+  var bench = supplied(example())
   bench.tell(["level nmr-600 40", "failed 1 0"])
   var canceled = copy bench
   bench.tell(["ready", "failed 2 72"])
@@ -602,7 +548,7 @@ test "only the last fill of this request keeps it from being withdrawn" {
 }
 
 test "the worker's request stays in the queue for good once the watch is removed" {
-  var bench = watching()
+  var bench = supplied(example())
   bench.tell(["level nmr-600 60"])
   bench.station.adopt(unwatched())
   bench.site = each(unwatched(), example())
@@ -610,13 +556,12 @@ test "the worker's request stays in the queue for good once the watch is removed
   expect bench.say("level nmr-600 100") == "" and bench.station.waiting.size == 1
 }
 
-fn Bench.is_silent(self, name: Str) -> Bool { @raised().has("ALARM: {name} has no recent level") }
-
 test "a watched vessel has an alarm until it's heard from, and again once that's too old" {
-  var bench = watching()
+  var bench = supplied(example())
   expect bench.raised()
     == ["ALARM: nmr-600 has no recent level", "ALARM: squid has no recent level"]
-  bench.tell(["level nmr-600 121", "request nmr-600 120"])
+  bench.expect_refusal("level nmr-600 121", :above_capacity)
+  bench.expect_refusal("request nmr-600 120", :already_full)
   expect bench.is_silent("nmr-600")
 
   bench.tell([each("level nmr-600 100", "level nmr-600 60", "request nmr-600 100")])
@@ -633,7 +578,7 @@ test "a watched vessel has an alarm until it's heard from, and again once that's
 }
 
 test "silence stops no order, and neither joining nor a fill ends it" {
-  var bench = watching()
+  var bench = supplied(example())
   bench.tell(["level nmr-600 61"])
   expect bench.wait(80h) == "nmr-600 joins the queue for 59 L"
   expect bench.raised() == [
@@ -648,7 +593,7 @@ test "silence stops no order, and neither joining nor a fill ends it" {
 }
 
 test "a level during a fill ends the silence, even if the forecast ignores it" {
-  var bench = watching()
+  var bench = supplied(example())
   bench.tell(["level nmr-600 61"])
   _ = bench.wait(80h)
   bench.tell(["bag 0", "level nmr-600 90"])
@@ -672,19 +617,21 @@ fn Bench.fill_with_levels(edit self, levels: [Int], confirmation: Str = "done 1 
 }
 
 test "one false level during a fill doesn't order a second fill into a full magnet" {
-  var bench = watching(tank: 900)
+  var bench = supplied(example(), tank: 900)
   expect bench.fill_with_levels([0, 90, 120]) == "fill 1 is done: 60 of 60 L went into nmr-600"
   expect bench.watch_line("nmr-600") == "120 L, low in 320h00m"
 }
 
 test "the last level during a fill stands only if it's higher than the fill would leave it" {
-  expect watching().fill_with_levels([0, 90]).ends_with("ORDER 2: pump 30 L into nmr-600")
-  expect watching().fill_with_levels([10, 30]).ends_with("ORDER 2: pump 50 L into nmr-600")
-  expect watching().fill_with_levels([0, 120, 80]).ends_with("ORDER 2: pump 40 L into nmr-600")
+  expect supplied(example()).fill_with_levels([0, 90]).ends_with("ORDER 2: pump 30 L into nmr-600")
+  expect supplied(example()).fill_with_levels([10, 30]).ends_with("ORDER 2: pump 50 L into nmr-600")
+  expect supplied(example())
+    .fill_with_levels([0, 120, 80])
+    .ends_with("ORDER 2: pump 40 L into nmr-600")
 }
 
 test "a level during a fill stands for no more than the level before it and the litres delivered" {
-  var bench = watching()
+  var bench = supplied(example())
   _ = bench.fill_with_levels([20, 0, 120], "failed 1 10")
   bench.tell(["ready"])
   expect bench.say("fill nmr-600").ends_with("ORDER 2: pump 50 L into nmr-600")
@@ -700,8 +647,10 @@ test "whatever a meter says during a fill, its true last word leaves the true le
   pumped: Level,
   has_failed: Bool,
 ) {
-  var bench = watching()
-  bench.tell(["request nmr-600 {before}", "fill nmr-600", "tank 0"])
+  var bench = supplied(example())
+  bench.tell(["request nmr-600 {before}"])
+  if bench.station.pump is :idle { bench.tell(["fill nmr-600"]) }  // An urgent one has its order.
+  bench.tell(["tank 0"])
   for litres in false_levels { bench.tell(["level nmr-600 {litres}"]) }
 
   truth = min(before + pumped, 120)
@@ -737,35 +686,30 @@ test "parking cancels any request, and ends the hold, the alarms, the levels and
 }
 
 test "a request unparks its vessel, unless it's refused" {
-  var bench = watching()
+  var bench = supplied(example())
   bench.tell(["park nmr-600"])
-  expect bench.say("request nmr-600 120") == "already_full"
+  bench.expect_refusal("request nmr-600 120", :already_full)
   expect bench.say("request nmr-600 100") == "nmr-600 is watched again; nmr-600 is waiting for 20 L"
 }
 
 test "parking or unparking twice changes and prints nothing" {
-  var bench = watching()
+  var bench = supplied(example())
   bench.tell(["park squid", each("tank 900", "level nmr-600 100", "level nmr-600 0")])
   before = copy bench.station
   expect bench.say(each("park squid", "unpark nmr-600")) == "" and bench.station == before
 }
 
 test "only a watched vessel can be parked, and not during its fill" {
-  var bench = watching()
+  var bench = supplied(example())
   bench.tell(["level squid 20", "park nmr-600"])
-  before = copy bench.station
-  for (line, reason) in [
-    ("park squid", "being_filled"),
-    ("cancel squid", "being_filled"),
-    ("park dewar-1", "not_watched"),
-    ("unpark dewar-1", "not_watched"),
-    ("park flask", "unknown_vessel"),
-    ("unpark flask", "unknown_vessel"),
-    ("cancel nmr-600", "not_waiting"),
-    ("level nmr-600 121", "above_capacity"),
-  ] {
-    expect bench.say(line) == reason and bench.station == before
-  }
+  bench.expect_refusal("park squid", :being_filled)
+  bench.expect_refusal("cancel squid", :being_filled)
+  bench.expect_refusal("park dewar-1", :not_watched)
+  bench.expect_refusal("unpark dewar-1", :not_watched)
+  bench.expect_refusal("park flask", :unknown_vessel)
+  bench.expect_refusal("unpark flask", :unknown_vessel)
+  bench.expect_refusal("cancel nmr-600", :not_waiting)
+  bench.expect_refusal("level nmr-600 121", :above_capacity)
 }
 
 const by_hand = "run 1 begins: dewar-2 was started by hand; ORDER 1: pump 60 L into dewar-2"
@@ -792,13 +736,8 @@ test "a fill by hand ends a hold, and joins the open run only while the hose is 
   }
 }
 
-fn Bench.expect_refusal(edit self, line: Str, reason: Refusal) {
-  before = copy @station
-  expect @say(line) == reason.name and @station == before
-}
-
 test "a fill by hand is refused for the first reason that applies" {
-  var bench = watching()
+  var bench = supplied(example())
   bench.tell(["park nmr-600", "request dewar-2 40", "request dewar-3 10", "level dewar-3 50"])
   bench.tell(["level squid 20", "tank 0"])
   bench.expect_refusal("fill flask", :unknown_vessel)
@@ -848,14 +787,14 @@ test "a refused fill doesn't end a hold or a run, or take over the worker's requ
   held.now = held.now + 15m
   held.expect_refusal("fill nmr-600", :tank_low)
 
-  var watched = watching(tank: 0)
+  var watched = supplied(example(), tank: 0)
   watched.tell(["level nmr-600 60"])
   watched.expect_refusal("fill nmr-600", :tank_low)
   expect watched.say("level nmr-600 62") == withdrawal
 }
 
 test "a fill by hand makes the request a person's, and reports no level" {
-  var bench = watching()
+  var bench = supplied(example())
   bench.tell(["level nmr-600 60"])
   _ = bench.wait(7h)
   bench.tell(["bag 0", "fill nmr-600", "failed 1 54"])
@@ -863,16 +802,8 @@ test "a fill by hand makes the request a person's, and reports no level" {
   expect bench.say("level nmr-600 114") == "" and bench.station.waiting.size == 1
 }
 
-// Takes messages as the worker does those that share a turn, with no order planned between them.
-fn Bench.tell_in_one_turn(edit self, lines: [Str]) {
-  for line in lines {
-    _ = @station.apply(@site, messages.parse(line), @now)
-    _ = @station.request_watched(@site, @now)
-  }
-}
-
 test "a fill by hand gives way to an urgent magnet that's about to get its order" {
-  var bench = watching(tank: each(2000, 29))
+  var bench = supplied(example(), tank: each(2000, 29))
   bench.tell_in_one_turn(["request dewar-2 40", "level nmr-600 41", "level squid 20"])
   bench.expect_refusal("fill dewar-2", :pump_busy)
   bench.expect_refusal("fill nmr-600", :pump_busy)
@@ -895,7 +826,7 @@ test "a fill by hand goes ahead of an urgent dewar, even one that's waiting for 
 }
 
 test "an urgent magnet that can't be filled doesn't make the pump busy" {
-  var bench = watching()
+  var bench = supplied(example())
   bench.tell(["level squid 60"])
   expect bench.wait(80h) == "squid joins the queue for 0 L"
   bench.tell(["tank 900", "bag 0", "request dewar-2 40"])
