@@ -74,3 +74,14 @@ pub fn Bench.watch_line(self, name: Str) -> Text? {
   text = status.describe(@site, @station, @now)
   text.lines().filter_map(line => line.strip_prefix("watching {name}: ")).first()
 }
+
+// Returns a bench on which nmr-600 has waited for a day, and this has ended its fill of 72 L. With
+// nothing delivered, it turns urgent in another four hours.
+pub fn after_a_day_and(confirmation: Str) -> Bench {
+  var bench = supplied(tank: 900)
+  bench.tell(["request nmr-600 48"])
+  _ = bench.wait(24h)
+  expect bench.say("bag 0").ends_with("ORDER 1: pump 72 L into nmr-600")
+  expect not bench.say(confirmation).contains("ORDER")
+  bench
+}
