@@ -20,11 +20,11 @@ pub fn Folder.read_site(self) -> Site {
 }
 
 // A damaged file is a failure and not an empty station, since the next save would erase it.
-pub fn Folder.read_station(self, plant: Site) -> Station {
-  claim if succeeds { result.follows(plant) }
+pub fn Folder.read_station(self, site: Site) -> Station {
+  claim if succeeds { result.follows(site) }
   claim if succeeds {
     io.read failed io.Error { reason: :missing, .. } or any io.read(_, _) returned source {
-      json.decode_saved<Station>(source) returns saved and result.resumes(saved, plant)
+      json.decode_saved<Station>(source) returns saved and result.resumes(saved, site)
     }
   }
 
@@ -36,7 +36,7 @@ pub fn Folder.read_station(self, plant: Site) -> Station {
     fail Invalid { file: "state.json", problem: "{e}" }
   }
 
-  state.adopt(plant)
+  state.adopt(site)
   state
 }
 

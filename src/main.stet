@@ -27,15 +27,15 @@ type Words = List<Text>
   where it.size > 0 and it.all(word => not word.contains("\n")), "must be one line"
 
 fn check(home: Folder) {
-  plant = home.read_site()
-  _ = home.read_station(plant)
-  count = plant.vessels.size
+  site = home.read_site()
+  _ = home.read_station(site)
+  count = site.vessels.size
   io.write_stdout("site.json is valid, and has {count.with_noun("vessel", "vessels")}\n")
 }
 
 fn show_status(home: Folder) {
-  plant = home.read_site()
-  io.write_stdout(status.describe(plant, home.read_station(plant), Clock.now()))
+  site = home.read_site()
+  io.write_stdout(status.describe(site, home.read_station(site), Clock.now()))
 }
 
 fn show_report(home: Folder, month: time.YearMonth?) {

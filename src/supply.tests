@@ -92,8 +92,8 @@ test "the offer is the largest fill that a search finds" (
   percent: site.Percent,
   is_magnet: Bool,
 ) {
-  var plant = example()
-  plant.transfer.flash_percent = percent
+  var site = example()
+  site.transfer.flash_percent = percent
   request = asked(if is_magnet { "nmr-600" } else { "dewar-1" }, level)
   room = request.vessel.capacity - level
   var largest = 0
@@ -106,7 +106,7 @@ test "the offer is the largest fill that a search finds" (
     }
   }
 
-  expect match supply_of(tank, bag).offer(plant, request, cooling, start) {
+  expect match supply_of(tank, bag).offer(site, request, cooling, start) {
     :fill(litres) => litres == largest
     :held(_) => largest == 0
   }

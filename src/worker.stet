@@ -34,9 +34,9 @@ pub fn run(home: Folder) {
       and identical(saved, loaded)
   }
 
-  plant = home.read_site()
+  site = home.read_site()
   locked = home.lock()
-  state = home.read_station(plant)
+  state = home.read_station(site)
 
   // The last worker may have been killed just before its save was safe on the disk.
   locked.save(state)
@@ -49,7 +49,7 @@ pub fn run(home: Folder) {
   }
 
   listener = net.listen_at(home.socket())
-  var keeper = Keeper { home: locked, site: plant, state }
+  var keeper = Keeper { home: locked, site, state }
   with Inbox = mailbox.new() {
     _ = tasks.all(() => keeper.work(), () => follow_input(), () => serve(listener))
   }

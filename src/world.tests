@@ -8,7 +8,7 @@ import ./alarms
 import ./fixtures { start }
 import ./messages
 import ./notices { Notice, Order }
-import ./plants { Flask, Plant, flask_count }
+import ./model_sites { ModelVessel, ModelSite, vessel_count }
 import ./site { Site }
 import ./station { Station }
 import ./status
@@ -16,7 +16,7 @@ import ./usage { Account, Use }
 
 // A vessel that's owed a fill, with the auditor's own forecast of it.
 type Owed {
-  flask: Flask,
+  vessel: ModelVessel,
   asked_at: Moment,
   place: Int,  // The lowest wins a tie.
   level: Int,
@@ -33,14 +33,14 @@ type Owed {
   got_enough: Bool = true,  // From its last fill, if it has had one in this wait.
 }
 
-fn Owed.new(flask: Flask, place: Int, level: Int, now: Moment) -> Owed {
+fn Owed.new(vessel: ModelVessel, place: Int, level: Int, now: Moment) -> Owed {
   Owed {
-    flask,
+    vessel,
     asked_at: now,
     place,
     level,
     read_at: now,
-    got_low_at: if level <= flask.minimum { now } else { none },
+    got_low_at: if level <= vessel.minimum { now } else { none },
     peak: level,
     peak_at: now,
     stretch_at: now,
@@ -48,7 +48,7 @@ fn Owed.new(flask: Flask, place: Int, level: Int, now: Moment) -> Owed {
 }
 
 fn Owed.read(edit self, level: Int, now: Moment) {
-  if level > @flask.minimum {
+  if level > @vessel.minimum {
     @got_low_at = none
   } else if @got_low_at is none {
     @got_low_at = min(@low_at() else now, now)
@@ -72,7 +72,7 @@ fn Owed.read(edit self, level: Int, now: Moment) {
 }
 
 fn Owed.rate(self) -> Int {
-  max(max(@flask.ml_per_hour, @seen_ml_per_hour), @recent_ml_per_hour)
+  max(max(@vessel.ml_per_hour, @seen_ml_per_hour), @recent_ml_per_hour)
 }
 
 // Whether a reading is more than a litre below both the last one and the forecast.
@@ -82,9 +82,9 @@ fn Owed.is_bad_news(self, level: Int, now: Moment) -> Bool {
 }
 
 fn Owed.pour(edit self, litres: Int) {
-  added = min(litres, @flask.capacity - @level)
+  added = min(litres, @vessel.capacity - @level)
   @level += added
-  if @level > @flask.minimum { @got_low_at = none }
+  if @level > @vessel.minimum { @got_low_at = none }
   @peak += added
   @lost_in_stretch += litres - added
   if @read_at >= @peak_at + 1h { (@peak, @peak_at) = (@level, @read_at) }
@@ -94,22 +94,22 @@ fn Owed.pour(edit self, litres: Int) {
 fn Owed.rise_to(edit self, level: Int) {
   @lost_in_stretch -= level - @level
   @level = level
-  if level > @flask.minimum { @got_low_at = none }
+  if level > @vessel.minimum { @got_low_at = none }
   if level > @peak { (@peak, @peak_at) = (level, @read_at) }
 }
 
 fn Owed.low_at(self) -> Moment? {
-  spare_ml = (@level - @flask.minimum) * 1000
+  spare_ml = (@level - @vessel.minimum) * 1000
   rate = @rate()
   if spare_ml <= 0 { return @read_at }
   if rate == 0 { none } else { @read_at + 1ms * (spare_ml * (1h / 1ms) / rate) }
 }
 
 fn Owed.is_low(self, by: Moment) -> Bool {
-  @level <= @flask.minimum or (@low_at() is some(at) and at <= by)
+  @level <= @vessel.minimum or (@low_at() is some(at) and at <= by)
 }
 
-type Slot = Int where 0 <= it < flask_count
+type Slot = Int where 0 <= it < vessel_count
 type Tenths = Int where 0 <= it <= 11
 type TankLevel = Int where 0 <= it <= 600
 type BagLevel = Int where 0 <= it <= 41
@@ -142,8 +142,8 @@ type Step =
   | wait(Gap)
 
 type Auditor {
-  plant: Plant,
-  site: Site,
+  site: ModelSite,
+  real_site: Site,  // What the station is given. The auditor never reads it.
   state: Station = Station.new(),
   now: Moment = start,
   step_count: Int = 0,
@@ -173,33 +173,33 @@ type Auditor {
   used: Map<Account, Use> = Map(),
 }
 
-fn Auditor.is_urgent(self, owed: Owed) -> Bool { owed.is_low(@now + @plant.urgent_within) }
+fn Auditor.is_urgent(self, owed: Owed) -> Bool { owed.is_low(@now + @site.urgent_within) }
 
 fn Auditor.is_tank_known(self) -> Bool {
-  @tank_read_at <= @now <= @tank_read_at + @plant.tank_reading_lasts
+  @tank_read_at <= @now <= @tank_read_at + @site.tank_reading_lasts
 }
 
 fn Auditor.is_bag_known(self) -> Bool {
-  @bag_read_at <= @now <= @bag_read_at + @plant.reading_lasts
+  @bag_read_at <= @now <= @bag_read_at + @site.bag_reading_lasts
 }
 
 fn Auditor.is_held(self, owed: Owed) -> Bool { owed.was_short and not @is_urgent(owed) }
 
 // Returns whether the message was accepted.
 fn Auditor.send(edit self, line: Str, edit news: List<Notice>) -> Bool {
-  news.append(@state.apply(@site, messages.parse(line), @now) catch _ { return false })
+  news.append(@state.apply(@real_site, messages.parse(line), @now) catch _ { return false })
   true
 }
 
 fn Auditor.belongs_in_queue(self, owed: Owed) -> Bool {
-  @plant.watches.get(owed.flask.title) is some(watch)
+  @site.watches.get(owed.vessel.name) is some(watch)
     and (owed.level <= watch.refill_at or @is_urgent(owed))
 }
 
-fn Auditor.join(edit self, title: Str, is_wanted_by_person: Bool) {
-  owed = @watched.swap_remove(title) else return
+fn Auditor.join(edit self, name: Str, is_wanted_by_person: Bool) {
+  owed = @watched.swap_remove(name) else return
   @step_count += 1
-  @owed[title] = Owed {
+  @owed[name] = Owed {
     ..owed,
     asked_at: @now,
     place: @step_count,
@@ -209,100 +209,100 @@ fn Auditor.join(edit self, title: Str, is_wanted_by_person: Bool) {
   }
 }
 
-fn Auditor.leave(edit self, title: Str) {
-  owed = @owed.swap_remove(title) else panic("it's in the queue")
-  if @plant.watches.has(title) { @watched[title] = owed }
+fn Auditor.leave(edit self, name: Str) {
+  owed = @owed.swap_remove(name) else panic("it's in the queue")
+  if @site.watches.has(name) { @watched[name] = owed }
 }
 
-fn Auditor.unpark(edit self, title: Str) {
-  if @parked.has(title) { @watch_news.push("{title} is watched again") }
-  _ = @parked.swap_remove(title)
+fn Auditor.unpark(edit self, name: Str) {
+  if @parked.has(name) { @watch_news.push("{name} is watched again") }
+  _ = @parked.swap_remove(name)
 }
 
-fn Auditor.hear_level(edit self, flask: Flask, level: Int) {
-  title = flask.title
-  if @parked.has(title) { return }
-  @heard_at[title] = @now
-  if @order?.vessel == title { @level_during_fill = level }
-  if @owed.has(title) and (@is_waiting(flask) or @owed[title].is_bad_news(level, @now)) {
-    @owed[title].read(level, @now)
+fn Auditor.hear_level(edit self, vessel: ModelVessel, level: Int) {
+  name = vessel.name
+  if @parked.has(name) { return }
+  @heard_at[name] = @now
+  if @order?.vessel == name { @level_during_fill = level }
+  if @owed.has(name) and (@is_waiting(vessel) or @owed[name].is_bad_news(level, @now)) {
+    @owed[name].read(level, @now)
   }
 
-  watch = @plant.watches.get(title) else return
-  owed = @owed.get(title) else {
-    @watched.get_or_insert(title, Owed(flask, 0, level, @now)).read(level, @now)
+  watch = @site.watches.get(name) else return
+  owed = @owed.get(name) else {
+    @watched.get_or_insert(name, Owed(vessel, 0, level, @now)).read(level, @now)
     return
   }
 
   is_needed = owed.is_wanted_by_person or not owed.got_enough or @is_urgent(owed)
-  if @is_waiting(flask) and not is_needed and level - watch.refill_at >= 2 {
-    @leave(title)
-    @watch_news.push("{title} is no longer waiting")
+  if @is_waiting(vessel) and not is_needed and level - watch.refill_at >= 2 {
+    @leave(name)
+    @watch_news.push("{name} is no longer waiting")
     @withdrawal_count += 1
   }
 }
 
 fn Auditor.expect_joins(edit self) {
-  for title in @watched.keys().sorted() {
-    owed = @watched[title]
+  for name in @watched.keys().sorted() {
+    owed = @watched[name]
     if not @belongs_in_queue(owed) { continue }
-    @watch_news.push("{title} joins the queue for {owed.flask.capacity - owed.level} L")
-    @join(title, is_wanted_by_person: false)
+    @watch_news.push("{name} joins the queue for {owed.vessel.capacity - owed.level} L")
+    @join(name, is_wanted_by_person: false)
     @join_count += 1
   }
 }
 
 fn Auditor.catch_up(edit self, edit news: List<Notice>) {
-  if @cold_since is some(since) and (@now < since or @now >= since + @plant.stays_cold) {
+  if @cold_since is some(since) and (@now < since or @now >= since + @site.stays_cold) {
     @cold_since = none
   }
 
   @expect_joins()
-  news.append(@state.request_watched(@site, @now))
+  news.append(@state.request_watched(@real_site, @now))
 }
 
-fn Auditor.answer_to_fill(self, flask: Flask) -> Text {
-  if @order?.vessel == flask.title { return "that vessel is being filled" }
-  owed = @owed.get(flask.title) else return "that vessel isn't waiting"
-  room = flask.capacity - owed.level
+fn Auditor.answer_to_fill(self, vessel: ModelVessel) -> Text {
+  if @order?.vessel == vessel.name { return "that vessel is being filled" }
+  owed = @owed.get(vessel.name) else return "that vessel isn't waiting"
+  room = vessel.capacity - owed.level
   if room == 0 { return "that vessel is full" }
   if @is_stopped { return "the pump is stopped" }
   if @order is not none { return "the pump is busy" }
-  if @owed_order() is some(order) and order.vessel != flask.title {
+  if @owed_order() is some(order) and order.vessel != vessel.name {
     other = @owed[order.vessel]
-    if other.flask.is_magnet and @is_urgent(other) { return "the pump is busy" }
+    if other.vessel.is_magnet and @is_urgent(other) { return "the pump is busy" }
   }
 
-  boiled = @plant.flash(room) + if @cold_since is none { @plant.cooling_loss } else { 0 }
-  kept = if flask.is_magnet { 0 } else { @plant.reserve }
-  if not (flask.is_magnet or @is_tank_known()) { return "the tank has no recent reading" }
+  boiled = @site.flash(room) + if @cold_since is none { @site.cooling_loss } else { 0 }
+  kept = if vessel.is_magnet { 0 } else { @site.reserve }
+  if not (vessel.is_magnet or @is_tank_known()) { return "the tank has no recent reading" }
   if @tank - room - boiled < kept {
     return if kept > 0 { "its fill would draw on the reserve" } else { "the tank has too little" }
   }
 
   if not @is_bag_known() { return "the bag has no recent reading" }
-  if @is_paused or @bag >= @plant.pause_at { return "the bag is nearly full" }
-  if @bag + boiled * 750 > @plant.bag_capacity { return "its gas wouldn't fit in the bag" }
+  if @is_paused or @bag >= @site.pause_at { return "the bag is nearly full" }
+  if @bag + boiled * 750 > @site.bag_capacity { return "its gas wouldn't fit in the bag" }
   "ok"
 }
 
 // Sends `fill`, and returns the order that it has to give, or none if it has to be refused.
-fn Auditor.fill(edit self, flask: Flask, edit news: List<Notice>) -> Order? {
-  answer = @answer_to_fill(flask)
+fn Auditor.fill(edit self, vessel: ModelVessel, edit news: List<Notice>) -> Order? {
+  answer = @answer_to_fill(vessel)
   before = copy @state
-  notices = @state.apply(@site, messages.parse("fill {flask.title}"), @now) catch refusal {
+  notices = @state.apply(@real_site, messages.parse("fill {vessel.name}"), @now) catch refusal {
     expect "{refusal}" == answer and @state == before
     return none
   }
 
   expect answer == "ok"
-  expect notices.any(notice => "{notice}".ends_with("begins: {flask.title} was started by hand"))
+  expect notices.any(notice => "{notice}".ends_with("begins: {vessel.name} was started by hand"))
     == (@cold_since is none)
   news.append(notices)
   @by_hand_count += 1
-  edit owed = @owed[flask.title]
+  edit owed = @owed[vessel.name]
   (owed.was_short, owed.is_wanted_by_person) = (false, true)
-  Order { number: @order_count + 1, vessel: flask.title, litres: flask.capacity - owed.level }
+  Order { number: @order_count + 1, vessel: vessel.name, litres: vessel.capacity - owed.level }
 }
 
 fn Auditor.take_step(edit self, step: Step) {
@@ -311,63 +311,63 @@ fn Auditor.take_step(edit self, step: Step) {
   var news = List<Notice>(), by_hand: Order? = none
   match step {
     :request(slot, tenths) => {
-      flask = @plant.flasks[slot]
-      level = flask.capacity * tenths / 10
-      is_fair = tenths < 10 and @order?.vessel != flask.title
-      expect @send("request {flask.title} {level}", edit news) == is_fair
+      vessel = @site.vessels[slot]
+      level = vessel.capacity * tenths / 10
+      is_fair = tenths < 10 and @order?.vessel != vessel.name
+      expect @send("request {vessel.name} {level}", edit news) == is_fair
       if is_fair {
-        @unpark(flask.title)
-        @join(flask.title, is_wanted_by_person: true)
-        @owed.get_or_insert(flask.title, Owed(flask, @step_count, level, @now)).read(level, @now)
-        @owed[flask.title].was_short = false
-        @owed[flask.title].is_wanted_by_person = true
-        @heard_at[flask.title] = @now
+        @unpark(vessel.name)
+        @join(vessel.name, is_wanted_by_person: true)
+        @owed.get_or_insert(vessel.name, Owed(vessel, @step_count, level, @now)).read(level, @now)
+        @owed[vessel.name].was_short = false
+        @owed[vessel.name].is_wanted_by_person = true
+        @heard_at[vessel.name] = @now
       }
     }
     :level(slot, tenths) => {
-      flask = @plant.flasks[slot]
-      level = flask.capacity * tenths / 10
-      expect @send("level {flask.title} {level}", edit news) == (level <= flask.capacity)
-      if level <= flask.capacity { @hear_level(flask, level) }
+      vessel = @site.vessels[slot]
+      level = vessel.capacity * tenths / 10
+      expect @send("level {vessel.name} {level}", edit news) == (level <= vessel.capacity)
+      if level <= vessel.capacity { @hear_level(vessel, level) }
     }
-    :fill(slot) => by_hand = @fill(@plant.flasks[slot], edit news)
+    :fill(slot) => by_hand = @fill(@site.vessels[slot], edit news)
     :fill_after(gap, slot) => {
       @now = @now + gap.length
       @catch_up(edit news)
-      by_hand = @fill(@plant.flasks[slot], edit news)
+      by_hand = @fill(@site.vessels[slot], edit news)
     }
     :cancel(slot) => {
-      flask = @plant.flasks[slot]
-      is_fair = @is_waiting(flask) and not @belongs_in_queue(@owed[flask.title])
-      expect @send("cancel {flask.title}", edit news) == is_fair
+      vessel = @site.vessels[slot]
+      is_fair = @is_waiting(vessel) and not @belongs_in_queue(@owed[vessel.name])
+      expect @send("cancel {vessel.name}", edit news) == is_fair
       if is_fair {
-        @leave(flask.title)
-        @watch_news.push("{flask.title} is no longer waiting")
+        @leave(vessel.name)
+        @watch_news.push("{vessel.name} is no longer waiting")
       }
     }
     :park(slot) => {
-      title = @plant.flasks[slot].title
-      is_fair = @plant.watches.has(title) and @order?.vessel != title
-      expect @send("park {title}", edit news) == is_fair
-      if is_fair and @parked.add(title) {
-        _ = (@owed.swap_remove(title), @watched.swap_remove(title), @heard_at.swap_remove(title))
-        @watch_news.push("{title} is parked")
+      name = @site.vessels[slot].name
+      is_fair = @site.watches.has(name) and @order?.vessel != name
+      expect @send("park {name}", edit news) == is_fair
+      if is_fair and @parked.add(name) {
+        _ = (@owed.swap_remove(name), @watched.swap_remove(name), @heard_at.swap_remove(name))
+        @watch_news.push("{name} is parked")
       }
     }
     :unpark(slot) => {
-      title = @plant.flasks[slot].title
-      expect @send("unpark {title}", edit news) == @plant.watches.has(title)
-      @unpark(title)
+      name = @site.vessels[slot].name
+      expect @send("unpark {name}", edit news) == @site.watches.has(name)
+      @unpark(name)
     }
     :tank(litres) => {
       expect @send("tank {litres}", edit news)
       (@tank, @tank_read_at) = (litres, @now)
     }
     :bag(fortieths) => {
-      (@bag, @bag_read_at) = (@plant.bag_capacity * fortieths / 40, @now)
+      (@bag, @bag_read_at) = (@site.bag_capacity * fortieths / 40, @now)
       expect @send("bag {@bag}", edit news)
-      if @bag >= @plant.pause_at { @is_paused = true }
-      if @bag <= @plant.resume_at { @is_paused = false }
+      if @bag >= @site.pause_at { @is_paused = true }
+      if @bag <= @site.resume_at { @is_paused = false }
     }
     :done(tenths) => @confirm(true, tenths, edit news)
     :failed(tenths) => @confirm(false, tenths, edit news)
@@ -381,15 +381,15 @@ fn Auditor.take_step(edit self, step: Step) {
     }
     :restart => {
       @state = json.decode_saved<Station>(json.encode(@state))
-      @state.adopt(@site)
+      @state.adopt(@real_site)
     }
     :lose_watches => {
-      @state.adopt(Plant { ..@plant, watches: Map() }.site())
-      @state.adopt(@site)
+      @state.adopt(ModelSite { ..@site, watches: Map() }.to_site())
+      @state.adopt(@real_site)
       (@watched, @parked, @heard_at) = (Map(), Set(), Map())
-      for title, edit owed in @owed {
+      for name, edit owed in @owed {
         owed.is_wanted_by_person = true
-        @heard_at[title] = owed.read_at
+        @heard_at[name] = owed.read_at
       }
     }
     :wait(gap) => @now = @now + gap.length
@@ -402,7 +402,7 @@ fn Auditor.take_step(edit self, step: Step) {
       .map(notice => "{notice}")
 
   owed_order = by_hand else @owed_order()
-  news.append(@state.advance(@site, @now))
+  news.append(@state.advance(@real_site, @now))
   expect news.filter_map(notice => if notice is :order(order) { order } else { none }).first()
     == owed_order
   for notice in news { @hear(notice) }
@@ -412,17 +412,17 @@ fn Auditor.take_step(edit self, step: Step) {
 }
 
 fn Auditor.is_due(self, owed: Owed) -> Bool {
-  @is_urgent(owed) or @now - owed.asked_at >= @plant.longest_wait
+  @is_urgent(owed) or @now - owed.asked_at >= @site.longest_wait
 }
 
 fn Auditor.turn(self, owed: Owed) -> (Int, Moment, Int) {
-  overdue_at = owed.asked_at + @plant.longest_wait
+  overdue_at = owed.asked_at + @site.longest_wait
   low_at = owed.low_at() else return (4, overdue_at, owed.place)
   if not @is_urgent(owed) {
-    return (4, min(overdue_at, low_at - @plant.urgent_within), owed.place)
+    return (4, min(overdue_at, low_at - @site.urgent_within), owed.place)
   }
 
-  rank = match (owed.flask.is_magnet, owed.is_low(@now)) {
+  rank = match (owed.vessel.is_magnet, owed.is_low(@now)) {
     (true, true) => 0
     (true, false) => 1
     (false, true) => 2
@@ -435,24 +435,24 @@ fn Auditor.turn(self, owed: Owed) -> (Int, Moment, Int) {
 // Returns the orders that could be given back to back. Each size is found by trying them all.
 fn Auditor.possible_orders(self) -> List<Order> {
   var orders = List<Order>(), tank = @tank, bag = @bag
-  var cooling = if @cold_since is none { @plant.cooling_loss } else { 0 }
+  var cooling = if @cold_since is none { @site.cooling_loss } else { 0 }
   for owed in @owed.values().sorted_by(each => @turn(each)) {
-    if bag >= @plant.pause_at { break }
-    if @is_held(owed) or not (owed.flask.is_magnet or @is_tank_known()) { continue }
-    room = owed.flask.capacity - owed.level
-    kept = if owed.flask.is_magnet { 0 } else { @plant.reserve }
+    if bag >= @site.pause_at { break }
+    if @is_held(owed) or not (owed.vessel.is_magnet or @is_tank_known()) { continue }
+    room = owed.vessel.capacity - owed.level
+    kept = if owed.vessel.is_magnet { 0 } else { @site.reserve }
     var is_in_tank = false, largest = 0
     for litres in 1..=room {
-      if litres < room and not (owed.flask.is_magnet and @is_urgent(owed)) { continue }
-      boiled = cooling + @plant.flash(litres)
+      if litres < room and not (owed.vessel.is_magnet and @is_urgent(owed)) { continue }
+      boiled = cooling + @site.flash(litres)
       if tank - litres - boiled < kept { continue }
       is_in_tank = true
-      if bag + boiled * 750 <= @plant.bag_capacity { largest = litres }
+      if bag + boiled * 750 <= @site.bag_capacity { largest = litres }
     }
 
     if largest > 0 {
-      orders.push(Order { number: @order_count + 1, vessel: owed.flask.title, litres: largest })
-      boiled = cooling + @plant.flash(largest)
+      orders.push(Order { number: @order_count + 1, vessel: owed.vessel.name, litres: largest })
+      boiled = cooling + @site.flash(largest)
       (tank, bag, cooling) = (tank - largest - boiled, bag + boiled * 750, 0)
     } else if is_in_tank and @is_due(owed) {
       break
@@ -468,50 +468,50 @@ fn Auditor.owed_order(self) -> Order? {
   orders = @possible_orders()
   first = try orders.first()
   is_worth_it =
-    @cold_since is not none or @is_due(@owed[first.vessel]) or orders.size >= @plant.batch_size
+    @cold_since is not none or @is_due(@owed[first.vessel]) or orders.size >= @site.batch_size
   if is_worth_it { first } else { none }
 }
 
-fn Auditor.is_waiting(self, flask: Flask) -> Bool {
-  @owed.has(flask.title) and @order?.vessel != flask.title
+fn Auditor.is_waiting(self, vessel: ModelVessel) -> Bool {
+  @owed.has(vessel.name) and @order?.vessel != vessel.name
 }
 
 fn Auditor.confirm(edit self, says_done: Bool, tenths: Int, edit news: List<Notice>) {
   order = @order.take() else return
-  flask = @owed[order.vessel].flask
-  litres = min(order.litres * tenths / 10, flask.capacity)
+  vessel = @owed[order.vessel].vessel
+  litres = min(order.litres * tenths / 10, vessel.capacity)
   expect @send("{if says_done { "done" } else { "failed" }} {order.number} {litres}", edit news)
 
-  level = @owed[flask.title].level
-  @owed[flask.title].pour(litres)
+  level = @owed[vessel.name].level
+  @owed[vessel.name].pour(litres)
   standing = min(@level_during_fill else 0, @level_before_fill + litres)
-  if standing > @owed[flask.title].level {
-    @owed[flask.title].rise_to(standing)
+  if standing > @owed[vessel.name].level {
+    @owed[vessel.name].rise_to(standing)
     @rise_count += 1
   }
 
-  is_urgent = @is_urgent(@owed[flask.title])
+  is_urgent = @is_urgent(@owed[vessel.name])
   is_done = says_done and not (is_urgent and litres * 10 < order.litres * 9)
   expect (news[0] is :done(_, _)) == is_done
   @is_stopped = not is_done
-  @owed[flask.title].place = -@step_count
+  @owed[vessel.name].place = -@step_count
   is_short = litres * 10 < order.litres * 9
-  @owed[flask.title].was_short = is_done and is_short
-  @owed[flask.title].got_enough = not is_short
+  @owed[vessel.name].was_short = is_done and is_short
+  @owed[vessel.name].got_enough = not is_short
 
-  boiled = @plant.flash(litres) + @cooling
+  boiled = @site.flash(litres) + @cooling
   @tank = max(@tank - litres - boiled, 0)
   @bag += boiled * 750
-  edit use = @used.get_or_insert(@account(flask.group), Use {})
+  edit use = @used.get_or_insert(@account(vessel.group), Use {})
   use.fills += 1
   use.delivered += litres
-  use.flash += @plant.flash(litres)
-  @in_run.get_or_insert(flask.group, 0) += litres
-  @cold_since = if is_done and @now - @ordered_at <= @plant.longest_fill { @now } else { none }
+  use.flash += @site.flash(litres)
+  @in_run.get_or_insert(vessel.group, 0) += litres
+  @cold_since = if is_done and @now - @ordered_at <= @site.longest_fill { @now } else { none }
 
-  is_full = @owed[flask.title].level == flask.capacity
-  is_served = is_full or (is_done and level + order.litres == flask.capacity)
-  if is_served and not is_urgent and not is_short { @leave(flask.title) }
+  is_full = @owed[vessel.name].level == vessel.capacity
+  is_served = is_full or (is_done and level + order.litres == vessel.capacity)
+  if is_served and not is_urgent and not is_short { @leave(vessel.name) }
 }
 
 fn Auditor.hear(edit self, notice: Notice) {
@@ -519,26 +519,26 @@ fn Auditor.hear(edit self, notice: Notice) {
     expect "{notice}" == "ORDER {order.number}: pump {order.litres} L into {order.vessel}"
     expect @order is none and order.number == @order_count + 1
     expect not @parked.has(order.vessel)
-    flask = @owed[order.vessel].flask
-    @cooling = if @cold_since is none { @plant.cooling_loss } else { 0 }
-    gas = @plant.flash(order.litres) + @cooling
-    expect @tank - order.litres - gas >= if flask.is_magnet { 0 } else { @plant.reserve }
-    expect flask.is_magnet or @is_tank_known()
-    expect @bag + gas * 750 <= @plant.bag_capacity and @bag < @plant.pause_at and not @is_paused
-    expect @bag_read_at <= @now <= @bag_read_at + @plant.reading_lasts
-    owed = @owed[flask.title]
-    room = flask.capacity - owed.level
-    expect order.litres == room or (flask.is_magnet and @is_urgent(owed) and order.litres < room)
+    vessel = @owed[order.vessel].vessel
+    @cooling = if @cold_since is none { @site.cooling_loss } else { 0 }
+    gas = @site.flash(order.litres) + @cooling
+    expect @tank - order.litres - gas >= if vessel.is_magnet { 0 } else { @site.reserve }
+    expect vessel.is_magnet or @is_tank_known()
+    expect @bag + gas * 750 <= @site.bag_capacity and @bag < @site.pause_at and not @is_paused
+    expect @bag_read_at <= @now <= @bag_read_at + @site.bag_reading_lasts
+    owed = @owed[vessel.name]
+    room = vessel.capacity - owed.level
+    expect order.litres == room or (vessel.is_magnet and @is_urgent(owed) and order.litres < room)
     (@order, @ordered_at, @order_count, @cold_since) = (order, @now, order.number, none)
     (@level_before_fill, @level_during_fill) = (owed.level, none)
   }
 
   if notice is :run_ended(_, _, shares) {
-    expect shares.sum(share => share.litres) == @plant.cooling_loss and shares.size == @in_run.size
+    expect shares.sum(share => share.litres) == @site.cooling_loss and shares.size == @in_run.size
     total = @in_run.values().sum()
     for share in shares {
       if total > 0 {
-        expect (share.litres * total - @plant.cooling_loss * @in_run[share.group]).abs() < total
+        expect (share.litres * total - @site.cooling_loss * @in_run[share.group]).abs() < total
       }
     }
 
@@ -548,7 +548,7 @@ fn Auditor.hear(edit self, notice: Notice) {
       @used.get_or_insert(@account(group), Use {}).cooling += litres
     }
 
-    expect "{notice}".ends_with("loss of {@plant.cooling_loss} L goes to {parts.join(", ")}")
+    expect "{notice}".ends_with("loss of {@site.cooling_loss} L goes to {parts.join(", ")}")
     @in_run.clear()
   }
 }
@@ -563,10 +563,10 @@ fn Auditor.cooling_shares(self) -> Map<Text, Int> {
   is_even = @in_run.values().sum() == 0
   weights: List<Int> = @in_run.values().map(litres => if is_even { 1 } else { litres })
   var shares = Map.of(groups, group => (group, 0))
-  for _ in 0..@plant.cooling_loss {
+  for _ in 0..@site.cooling_loss {
     surplus = List.filled_by(
       groups.size,
-      at => shares[groups[at]] * weights.sum() - @plant.cooling_loss * weights[at],
+      at => shares[groups[at]] * weights.sum() - @site.cooling_loss * weights[at],
     )
     at = surplus.find_min_by(each => each) else panic("a run has a group")
     shares[groups[at]] += 1
@@ -580,14 +580,14 @@ fn Auditor.check_books(self) {
   expect @in_run.is_empty() or @order is not none or @cold_since is not none
 
   // Nobody drops out of the queue or is in it twice, and a due vessel is never left in silence.
-  waiting = @plant.flasks.filter(flask => @is_waiting(flask))
+  waiting = @site.vessels.filter(vessel => @is_waiting(vessel))
   expect @state.waiting.map(request => request.name).sorted()
-    == waiting.map(flask => "{flask.title}").sorted()
-  raised = alarms.current(@site, @state, @now).map(alarm => "{alarm}")
-  is_pump_working = @order is not none and @now - @ordered_at <= @plant.longest_fill
-  for flask in waiting {
-    owed = @owed[flask.title]
-    alarm = raised.first_where(line => line.starts_with("ALARM: {flask.title} is "))
+    == waiting.map(vessel => "{vessel.name}").sorted()
+  raised = alarms.current(@real_site, @state, @now).map(alarm => "{alarm}")
+  is_pump_working = @order is not none and @now - @ordered_at <= @site.longest_fill
+  for vessel in waiting {
+    owed = @owed[vessel.name]
+    alarm = raised.first_where(line => line.starts_with("ALARM: {vessel.name} is "))
     stage = if owed.is_low(@now) {
       "at or below"
     } else if @is_urgent(owed) {
@@ -600,7 +600,7 @@ fn Auditor.check_books(self) {
 
     if owed.is_low(@now) or (@is_due(owed) and not is_pump_working) { expect alarm is not none }
     if alarm is some(line) {
-      expect (@is_due(owed) or @is_held(owed)) and line.contains("{flask.title} is {stage}")
+      expect (@is_due(owed) or @is_held(owed)) and line.contains("{vessel.name} is {stage}")
       expect not line.contains(if @belongs_in_queue(owed) { "cancel" } else { "park" })
     }
 
@@ -613,23 +613,23 @@ fn Auditor.check_books(self) {
 
 fn Auditor.check_watches(self) {
   var lines = List<Text>(), silences = List<Text>()
-  for title in @plant.watches.keys().sorted() {
+  for name in @site.watches.keys().sorted() {
     is_heard =
-      @heard_at.get(title) is some(at) and at <= @now <= at + @plant.watches[title].reading_lasts
-    if @parked.has(title) {
-      lines.push("watching {title}: parked")
+      @heard_at.get(name) is some(at) and at <= @now <= at + @site.watches[name].reading_lasts
+    if @parked.has(name) {
+      lines.push("watching {name}: parked")
       continue
     }
 
-    if not is_heard { silences.push("ALARM: {title} has no recent level") }
-    if @watched.get(title) is some(owed) {
-      lines.push("watching {title}: {owed.level} L, {owed.outlook(@now)}")
-    } else if not @owed.has(title) {
-      lines.push("watching {title}: no level")
+    if not is_heard { silences.push("ALARM: {name} has no recent level") }
+    if @watched.get(name) is some(owed) {
+      lines.push("watching {name}: {owed.level} L, {owed.outlook(@now)}")
+    } else if not @owed.has(name) {
+      lines.push("watching {name}: no level")
     }
   }
 
-  shown = status.describe(@site, @state, @now)
+  shown = status.describe(@real_site, @state, @now)
   expect shown.lines().filter(line => line.starts_with("watching ")).join("\n") == lines.join("\n")
   expect shown.count("has no recent level") == silences.size
   expect silences.is_empty() or shown.ends_with("{silences.join("\n")}\n")
@@ -637,9 +637,9 @@ fn Auditor.check_watches(self) {
 
 // The status's table has every waiting vessel, in the order of their turns.
 fn Auditor.check_turns(self) {
-  line = @owed.values().filter(owed => @is_waiting(owed.flask)).sorted_by(owed => @turn(owed))
-  shown = status.describe(@site, @state, @now).lines().map(row => "{row.cut(' ').0}")
-  expect shown.filter(word => @owed.has(word)) == line.map(owed => "{owed.flask.title}")
+  line = @owed.values().filter(owed => @is_waiting(owed.vessel)).sorted_by(owed => @turn(owed))
+  shown = status.describe(@real_site, @state, @now).lines().map(row => "{row.cut(' ').0}")
+  expect shown.filter(word => @owed.has(word)) == line.map(owed => "{owed.vessel.name}")
 }
 
 fn Owed.outlook(self, now: Moment) -> Text {
@@ -652,16 +652,16 @@ fn Owed.outlook(self, now: Moment) -> Text {
   }
 }
 
-fn supplied(plant: Plant) -> Auditor {
-  var auditor = Auditor { plant, site: plant.site() }
+fn supplied(model: ModelSite) -> Auditor {
+  var auditor = Auditor { site: model, real_site: model.to_site() }
   for step in [Step.tank(600), :bag(0)] { auditor.take_step(step) }
   auditor
 }
 
 fn Auditor.play(edit self, count: Int, edit rng: random.Rng) {
   for _ in 0..count {
-    slot = rng.below(flask_count)
-    if not @plant.watches.is_empty() and rng.below(3) == 0 {
+    slot = rng.below(vessel_count)
+    if not @site.watches.is_empty() and rng.below(3) == 0 {
       @take_step(match rng.below(30) {
         0 => :lose_watches
         1 | 2 => :park(slot)
@@ -670,7 +670,7 @@ fn Auditor.play(edit self, count: Int, edit rng: random.Rng) {
       })
     }
 
-    if @plant.flasks.find_where(flask => @order?.vessel == flask.title) is some(filling) {
+    if @site.vessels.find_where(vessel => @order?.vessel == vessel.name) is some(filling) {
       if rng.below(4) == 0 { @take_step(:level(filling, rng.below(12))) }
     }
 
@@ -696,24 +696,24 @@ fn Auditor.play(edit self, count: Int, edit rng: random.Rng) {
   }
 }
 
-expect plants.example().site() == fixtures.example()
-expect plants.unwatched().site() == fixtures.unwatched()
+expect model_sites.example().to_site() == fixtures.example()
+expect model_sites.unwatched().to_site() == fixtures.unwatched()
 
 test "the rules hold whatever happens" (steps: List<Step>) {
-  for plant in [plants.unwatched(), plants.example()] {
-    var auditor = supplied(plant)
+  for model in [model_sites.unwatched(), model_sites.example()] {
+    var auditor = supplied(model)
     for step in steps { auditor.take_step(step) }
   }
 }
 
 test "the rules hold over a long and busy stretch" {
-  var auditor = supplied(plants.unwatched()), rng = random.new(1)
+  var auditor = supplied(model_sites.unwatched()), rng = random.new(1)
   auditor.play(3000, edit rng)
   expect auditor.order_count > 100
 }
 
 test "the rules hold over a long and busy stretch with watched magnets" {
-  var auditor = supplied(plants.example()), rng = random.new(1)
+  var auditor = supplied(model_sites.example()), rng = random.new(1)
   auditor.play(20_000, edit rng)
   expect auditor.order_count > 100 and auditor.join_count > 100 and auditor.withdrawal_count > 10
   expect auditor.by_hand_count > 10 and auditor.rise_count > 10
@@ -721,13 +721,13 @@ test "the rules hold over a long and busy stretch with watched magnets" {
 
 test "the rules hold at any site" (seed: u32) {
   var rng = random.new(seed)
-  var auditor = supplied(plants.generated(edit rng))
+  var auditor = supplied(model_sites.generated(edit rng))
   auditor.play(300, edit rng)
 }
 
 test "the rules hold at any site that watches vessels" (seed: u32) {
-  var rng = random.new(seed), plant = plants.generated(edit rng)
-  plant.add_watches(edit rng)
-  var auditor = supplied(plant)
+  var rng = random.new(seed), model = model_sites.generated(edit rng)
+  model.add_watches(edit rng)
+  var auditor = supplied(model)
   auditor.play(300, edit rng)
 }

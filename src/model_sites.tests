@@ -3,8 +3,8 @@
 import random
 import ./site { Site }
 
-pub data Flask {
-  title: Text,
+pub data ModelVessel {
+  name: Text,
   group: Text,
   is_magnet: Bool,
   capacity: Int,
@@ -12,15 +12,15 @@ pub data Flask {
   ml_per_hour: Int,
 }
 
-pub data Watch { refill_at: Int, reading_lasts: Duration }
+pub data ModelWatch { refill_at: Int, reading_lasts: Duration }
 
-pub data Plant {
+pub data ModelSite {
   reserve: Int = 300,
   tank_reading_lasts: Duration = 24h,
   bag_capacity: Int = 40_000,
   pause_at: Int = 36_000,
   resume_at: Int = 24_000,
-  reading_lasts: Duration = 30m,
+  bag_reading_lasts: Duration = 30m,
   cooling_loss: Int = 7,
   flash_percent: Int = 10,
   stays_cold: Duration = 15m,
@@ -28,13 +28,13 @@ pub data Plant {
   batch_size: Int = 3,
   longest_wait: Duration = 24h,
   urgent_within: Duration = 4h,
-  flasks: List<Flask>,
-  watches: Map<Text, Watch> = Map(),
+  vessels: List<ModelVessel>,
+  watches: Map<Text, ModelWatch> = Map(),
 }
 
-pub const flask_count = 5
+pub const vessel_count = 5
 
-pub fn unwatched() -> Plant {
+pub fn unwatched() -> ModelSite {
   rows = [
     ("nmr-600", "nmr", true, 120, 40, 250),
     ("squid", "spins", true, 60, 20, 500),
@@ -43,9 +43,9 @@ pub fn unwatched() -> Plant {
     ("dewar-3", "spins", false, 50, 0, 0),
   ]
 
-  Plant {
-    flasks: rows.map(((title, group, is_magnet, capacity, minimum, ml_per_hour)) => Flask {
-      title,
+  ModelSite {
+    vessels: rows.map(((name, group, is_magnet, capacity, minimum, ml_per_hour)) => ModelVessel {
+      name,
       group,
       is_magnet,
       capacity,
@@ -55,22 +55,22 @@ pub fn unwatched() -> Plant {
   }
 }
 
-pub fn example() -> Plant {
-  var plant = unwatched()
-  plant.watches["nmr-600"] = Watch { refill_at: 60, reading_lasts: 6h }
-  plant.watches["squid"] = Watch { refill_at: 40, reading_lasts: 6h }
-  plant
+pub fn example() -> ModelSite {
+  var model = unwatched()
+  model.watches["nmr-600"] = ModelWatch { refill_at: 60, reading_lasts: 6h }
+  model.watches["squid"] = ModelWatch { refill_at: 40, reading_lasts: 6h }
+  model
 }
 
 fn pick<T: Copy>(edit rng: random.Rng, choices: [T]) -> T { choices[rng.below(choices.size)] }
 
 // The choices include the ends of each setting's range, and vessels that are urgent even when full.
-pub fn generated(edit rng: random.Rng) -> Plant {
-  var flasks = List<Flask>()
-  for at in 0..flask_count {
+pub fn generated(edit rng: random.Rng) -> ModelSite {
+  var vessels = List<ModelVessel>()
+  for at in 0..vessel_count {
     capacity = pick(edit rng, [1, 10, 50, 60, 100, 137])
-    flasks.push(Flask {
-      title: "flask-{at}",
+    vessels.push(ModelVessel {
+      name: "vessel-{at}",
       group: "group-{rng.below(3)}",
       is_magnet: rng.below(2) == 0,
       capacity,
@@ -81,17 +81,17 @@ pub fn generated(edit rng: random.Rng) -> Plant {
 
   cooling_loss = pick(edit rng, [0, 1, 7, 20])
   flash_percent = pick(edit rng, [0, 1, 10, 33, 100])
-  largest = flasks.map(flask => flask.capacity).max() else panic("there are five")
+  largest = vessels.map(vessel => vessel.capacity).max() else panic("there are five")
   most_gas = (cooling_loss + (largest * flash_percent + 99) / 100) * 750
   fortieth = max(most_gas, 1).ceil_div(40) * pick(edit rng, [1, 2, 5])
   pause = pick(edit rng, [20, 36, 40])
-  Plant {
+  ModelSite {
     reserve: pick(edit rng, [0, 1, 150, 300, 550]),
     tank_reading_lasts: pick(edit rng, [15m, 24h, 100h, 100_000h]),
     bag_capacity: fortieth * 40,
     pause_at: fortieth * pause,
     resume_at: fortieth * pick(edit rng, [0, 15, pause - 1]),
-    reading_lasts: pick(edit rng, [5m, 30m, 48h]),
+    bag_reading_lasts: pick(edit rng, [5m, 30m, 48h]),
     cooling_loss,
     flash_percent,
     stays_cold: pick(edit rng, [5m, 15m, 2h]),
@@ -99,48 +99,48 @@ pub fn generated(edit rng: random.Rng) -> Plant {
     batch_size: 1 + rng.below(6),
     longest_wait: pick(edit rng, [90m, 24h, 1000h]),
     urgent_within: pick(edit rng, [5m, 4h, 30h]),
-    flasks,
+    vessels,
   }
 }
 
 // Watches most of the vessels that have room for a refill_at, which may be at either end of that.
-pub fn Plant.add_watches(edit self, edit rng: random.Rng) {
-  for flask in @flasks {
-    choices = flask.capacity - flask.minimum - 1
+pub fn ModelSite.add_watches(edit self, edit rng: random.Rng) {
+  for vessel in @vessels {
+    choices = vessel.capacity - vessel.minimum - 1
     if choices == 0 or rng.below(4) == 0 { continue }
-    @watches[flask.title] = Watch {
-      refill_at: flask.minimum + pick(edit rng, [1, choices, 1 + rng.below(choices)]),
+    @watches[vessel.name] = ModelWatch {
+      refill_at: vessel.minimum + pick(edit rng, [1, choices, 1 + rng.below(choices)]),
       reading_lasts: pick(edit rng, [15m, 6h, 100h]),
     }
   }
 }
 
-fn Plant.watch_json(self, flask: Flask) -> Text {
-  watch = @watches.get(flask.title) else return ""
+fn ModelSite.watch_json(self, vessel: ModelVessel) -> Text {
+  watch = @watches.get(vessel.name) else return ""
   ", \"watch\": \{ \"refill_at\": {watch.refill_at}, \"reading_lasts\": \"{watch.reading_lasts}\" }"
 }
 
 // What's lost to the bag while `litres` are delivered.
-pub fn Plant.flash(self, litres: Int) -> Int { (litres * @flash_percent + 99) / 100 }
+pub fn ModelSite.flash(self, litres: Int) -> Int { (litres * @flash_percent + 99) / 100 }
 
-pub fn Plant.site(self) -> Site {
-  vessels = @flasks.map(flask => """
-    "{flask.title}": \{ "group": "{flask.group}", "capacity": {flask.capacity},
-      "kind": "{if flask.is_magnet { "magnet" } else { "routine" }}", "minimum": {flask.minimum},
-      "boil_off_ml_per_hour": {flask.ml_per_hour}{@watch_json(flask)} }
+pub fn ModelSite.to_site(self) -> Site {
+  members = @vessels.map(vessel => """
+    "{vessel.name}": \{ "group": "{vessel.group}", "capacity": {vessel.capacity},
+      "kind": "{if vessel.is_magnet { "magnet" } else { "routine" }}", "minimum": {vessel.minimum},
+      "boil_off_ml_per_hour": {vessel.ml_per_hour}{@watch_json(vessel)} }
     """)
   source = """
     \{
       "tank": \{ "capacity": 2000, "reserve": {@reserve},
         "reading_lasts": "{@tank_reading_lasts}" },
       "bag": \{ "capacity": {@bag_capacity}, "pause_at": {@pause_at}, "resume_at": {@resume_at},
-        "reading_lasts": "{@reading_lasts}" },
+        "reading_lasts": "{@bag_reading_lasts}" },
       "transfer": \{ "cooling_loss": {@cooling_loss}, "flash_percent": {@flash_percent},
         "stays_cold": "{@stays_cold}", "longest_fill": "{@longest_fill}" },
       "runs": \{ "batch_size": {@batch_size}, "longest_wait": "{@longest_wait}",
         "urgent_within": "{@urgent_within}" },
-      "vessels": \{ {vessels.join(", ")} }
+      "vessels": \{ {members.join(", ")} }
     }
     """
-  site.parse(source) catch e { panic("every plant is valid: {e}") }
+  site.parse(source) catch e { panic("every model is valid: {e}") }
 }
