@@ -8,105 +8,21 @@ import ./alarms
 import ./fixtures { start }
 import ./messages
 import ./notices { Notice, Order }
+import ./model_forecasts { ModelForecast }
 import ./model_sites { ModelVessel, ModelSite, vessel_count }
 import ./site { Site }
 import ./station { Station }
 import ./status
 import ./usage { Account, Use }
 
-// A vessel that's owed a fill, with the auditor's own forecast of it.
+// A vessel that's owed a fill, whether it's waiting or at the pump.
 type Owed {
-  vessel: ModelVessel,
+  forecast: ModelForecast,
   asked_at: Moment,
   place: Int,  // The lowest wins a tie.
-  level: Int,
-  read_at: Moment,
-  got_low_at: Moment?,  // It has one for as long as `level` is at or below the minimum.
-  peak: Int,
-  peak_at: Moment,
-  seen_ml_per_hour: Int = 0,
-  stretch_at: Moment,
-  lost_in_stretch: Int = 0,
-  recent_ml_per_hour: Int = 0,
+  is_wanted_by_person: Bool,
   was_short: Bool = false,
-  is_wanted_by_person: Bool = true,
   got_enough: Bool = true,  // From its last fill, if it has had one in this wait.
-}
-
-fn Owed.new(vessel: ModelVessel, place: Int, level: Int, now: Moment) -> Owed {
-  Owed {
-    vessel,
-    asked_at: now,
-    place,
-    level,
-    read_at: now,
-    got_low_at: if level <= vessel.minimum { now } else { none },
-    peak: level,
-    peak_at: now,
-    stretch_at: now,
-  }
-}
-
-fn Owed.read(edit self, level: Int, now: Moment) {
-  if level > @vessel.minimum {
-    @got_low_at = none
-  } else if @got_low_at is none {
-    @got_low_at = min(@low_at() else now, now)
-  }
-
-  @lost_in_stretch += @level - level
-  length = (now - @stretch_at) / 1m
-  if length >= 60 {
-    @recent_ml_per_hour = max(@lost_in_stretch - 1, 0) * 60_000 / length
-  }
-
-  if length >= 60 or now < @stretch_at { (@stretch_at, @lost_in_stretch) = (now, 0) }
-
-  is_rise = level > @peak or (level > @level and @read_at >= @peak_at + 1h)
-  if is_rise or now < @peak_at { (@peak, @peak_at) = (level, now) }
-  (@level, @read_at) = (level, now)
-  minutes = (now - @peak_at) / 1m
-  if minutes >= 60 {
-    @seen_ml_per_hour = max(@peak - level - 1, 0) * 60_000 / minutes
-  }
-}
-
-fn Owed.rate(self) -> Int {
-  max(max(@vessel.ml_per_hour, @seen_ml_per_hour), @recent_ml_per_hour)
-}
-
-// Whether a reading is more than a litre below both the last one and the forecast.
-fn Owed.is_bad_news(self, level: Int, now: Moment) -> Bool {
-  minutes = max((now - @read_at) / 1m, 0)
-  (level + 1) * 60_000 < @level * 60_000 - @rate() * minutes
-}
-
-fn Owed.pour(edit self, litres: Int) {
-  added = min(litres, @vessel.capacity - @level)
-  @level += added
-  if @level > @vessel.minimum { @got_low_at = none }
-  @peak += added
-  @lost_in_stretch += litres - added
-  if @read_at >= @peak_at + 1h { (@peak, @peak_at) = (@level, @read_at) }
-}
-
-// A higher level stands. It's a rise like any other, except that it measures no rate.
-fn Owed.rise_to(edit self, level: Int) {
-  @lost_in_stretch -= level - @level
-  @level = level
-  if level > @vessel.minimum { @got_low_at = none }
-  if level > @peak { (@peak, @peak_at) = (level, @read_at) }
-}
-
-fn Owed.low_at(self) -> Moment? {
-  spare_ml = (@level - @vessel.minimum) * 1000
-  rate = @rate()
-  if spare_ml <= 0 { return @read_at }
-  if rate == 0 { none } else { @read_at + 1ms * (spare_ml * (1h / 1ms) / rate) }
-}
-
-fn Owed.is_low(self, by: Moment) -> Bool {
-  @level <= @vessel.minimum or (@low_at() is some(at) and at <= by)
 }
 
 type Slot = Int where 0 <= it < vessel_count
@@ -153,7 +69,7 @@ type Auditor {
   bag_read_at: Moment = start,
   is_paused: Bool = false,
   owed: Map<Text, Owed> = Map(),
-  watched: Map<Text, Owed> = Map(),  // Those out of the queue, whose forecasts go on.
+  watched: Map<Text, ModelForecast> = Map(),  // Those out of the queue, whose forecasts go on.
   parked: Set<Text> = Set(),
   heard_at: Map<Text, Moment> = Map(),
   watch_news: List<Text> = [],  // What this step has to say of joining, leaving and parking.
@@ -173,7 +89,9 @@ type Auditor {
   used: Map<Account, Use> = Map(),
 }
 
-fn Auditor.is_urgent(self, owed: Owed) -> Bool { owed.is_low(@now + @site.urgent_within) }
+fn Auditor.is_urgent(self, forecast: ModelForecast) -> Bool {
+  forecast.is_low(@now + @site.urgent_within)
+}
 
 fn Auditor.is_tank_known(self) -> Bool {
   @tank_read_at <= @now <= @tank_read_at + @site.tank_reading_lasts
@@ -183,7 +101,7 @@ fn Auditor.is_bag_known(self) -> Bool {
   @bag_read_at <= @now <= @bag_read_at + @site.bag_reading_lasts
 }
 
-fn Auditor.is_held(self, owed: Owed) -> Bool { owed.was_short and not @is_urgent(owed) }
+fn Auditor.is_held(self, owed: Owed) -> Bool { owed.was_short and not @is_urgent(owed.forecast) }
 
 // Returns whether the message was accepted.
 fn Auditor.send(edit self, line: Str, edit news: List<Notice>) -> Bool {
@@ -191,27 +109,21 @@ fn Auditor.send(edit self, line: Str, edit news: List<Notice>) -> Bool {
   true
 }
 
-fn Auditor.belongs_in_queue(self, owed: Owed) -> Bool {
-  @site.watches.get(owed.vessel.name) is some(watch)
-    and (owed.level <= watch.refill_at or @is_urgent(owed))
+fn Auditor.belongs_in_queue(self, forecast: ModelForecast) -> Bool {
+  @site.watches.get(forecast.vessel.name) is some(watch)
+    and (forecast.level <= watch.refill_at or @is_urgent(forecast))
 }
 
-fn Auditor.join(edit self, name: Str, is_wanted_by_person: Bool) {
-  owed = @watched.swap_remove(name) else return
+fn Auditor.join(edit self, take forecast: ModelForecast, is_wanted_by_person: Bool) {
+  name = copy forecast.vessel.name
+  _ = @watched.swap_remove(name)
   @step_count += 1
-  @owed[name] = Owed {
-    ..owed,
-    asked_at: @now,
-    place: @step_count,
-    was_short: false,
-    got_enough: true,
-    is_wanted_by_person,
-  }
+  @owed[name] = Owed { forecast, asked_at: @now, place: @step_count, is_wanted_by_person }
 }
 
 fn Auditor.leave(edit self, name: Str) {
   owed = @owed.swap_remove(name) else panic("it's in the queue")
-  if @site.watches.has(name) { @watched[name] = owed }
+  if @site.watches.has(name) { @watched[name] = owed.forecast }
 }
 
 fn Auditor.unpark(edit self, name: Str) {
@@ -224,17 +136,17 @@ fn Auditor.hear_level(edit self, vessel: ModelVessel, level: Int) {
   if @parked.has(name) { return }
   @heard_at[name] = @now
   if @order?.vessel == name { @level_during_fill = level }
-  if @owed.has(name) and (@is_waiting(vessel) or @owed[name].is_bad_news(level, @now)) {
-    @owed[name].read(level, @now)
+  if @owed.has(name) and (@is_waiting(vessel) or @owed[name].forecast.is_bad_news(level, @now)) {
+    @owed[name].forecast.read(level, @now)
   }
 
   watch = @site.watches.get(name) else return
   owed = @owed.get(name) else {
-    @watched.get_or_insert(name, Owed(vessel, 0, level, @now)).read(level, @now)
+    @watched.get_or_insert(name, ModelForecast(vessel, level, @now)).read(level, @now)
     return
   }
 
-  is_needed = owed.is_wanted_by_person or not owed.got_enough or @is_urgent(owed)
+  is_needed = owed.is_wanted_by_person or not owed.got_enough or @is_urgent(owed.forecast)
   if @is_waiting(vessel) and not is_needed and level - watch.refill_at >= 2 {
     @leave(name)
     @watch_news.push("{name} is no longer waiting")
@@ -244,10 +156,10 @@ fn Auditor.hear_level(edit self, vessel: ModelVessel, level: Int) {
 
 fn Auditor.expect_joins(edit self) {
   for name in @watched.keys().sorted() {
-    owed = @watched[name]
-    if not @belongs_in_queue(owed) { continue }
-    @watch_news.push("{name} joins the queue for {owed.vessel.capacity - owed.level} L")
-    @join(name, is_wanted_by_person: false)
+    forecast = @watched[name]
+    if not @belongs_in_queue(forecast) { continue }
+    @watch_news.push("{name} joins the queue for {forecast.room()} L")
+    @join(forecast, is_wanted_by_person: false)
     @join_count += 1
   }
 }
@@ -264,13 +176,13 @@ fn Auditor.catch_up(edit self, edit news: List<Notice>) {
 fn Auditor.answer_to_fill(self, vessel: ModelVessel) -> Text {
   if @order?.vessel == vessel.name { return "that vessel is being filled" }
   owed = @owed.get(vessel.name) else return "that vessel isn't waiting"
-  room = vessel.capacity - owed.level
+  room = owed.forecast.room()
   if room == 0 { return "that vessel is full" }
   if @is_stopped { return "the pump is stopped" }
   if @order is not none { return "the pump is busy" }
   if @owed_order() is some(order) and order.vessel != vessel.name {
     other = @owed[order.vessel]
-    if other.vessel.is_magnet and @is_urgent(other) { return "the pump is busy" }
+    if other.forecast.vessel.is_magnet and @is_urgent(other.forecast) { return "the pump is busy" }
   }
 
   boiled = @site.flash(room) + if @cold_since is none { @site.cooling_loss } else { 0 }
@@ -302,7 +214,7 @@ fn Auditor.fill(edit self, vessel: ModelVessel, edit news: List<Notice>) -> Orde
   @by_hand_count += 1
   edit owed = @owed[vessel.name]
   (owed.was_short, owed.is_wanted_by_person) = (false, true)
-  Order { number: @order_count + 1, vessel: vessel.name, litres: vessel.capacity - owed.level }
+  Order { number: @order_count + 1, vessel: vessel.name, litres: owed.forecast.room() }
 }
 
 fn Auditor.take_step(edit self, step: Step) {
@@ -317,8 +229,12 @@ fn Auditor.take_step(edit self, step: Step) {
       expect @send("request {vessel.name} {level}", edit news) == is_fair
       if is_fair {
         @unpark(vessel.name)
-        @join(vessel.name, is_wanted_by_person: true)
-        @owed.get_or_insert(vessel.name, Owed(vessel, @step_count, level, @now)).read(level, @now)
+        if not @owed.has(vessel.name) {
+          forecast = @watched.get(vessel.name) else ModelForecast(vessel, level, @now)
+          @join(forecast, is_wanted_by_person: true)
+        }
+
+        @owed[vessel.name].forecast.read(level, @now)
         @owed[vessel.name].was_short = false
         @owed[vessel.name].is_wanted_by_person = true
         @heard_at[vessel.name] = @now
@@ -338,7 +254,7 @@ fn Auditor.take_step(edit self, step: Step) {
     }
     :cancel(slot) => {
       vessel = @site.vessels[slot]
-      is_fair = @is_waiting(vessel) and not @belongs_in_queue(@owed[vessel.name])
+      is_fair = @is_waiting(vessel) and not @belongs_in_queue(@owed[vessel.name].forecast)
       expect @send("cancel {vessel.name}", edit news) == is_fair
       if is_fair {
         @leave(vessel.name)
@@ -389,7 +305,7 @@ fn Auditor.take_step(edit self, step: Step) {
       (@watched, @parked, @heard_at) = (Map(), Set(), Map())
       for name, edit owed in @owed {
         owed.is_wanted_by_person = true
-        @heard_at[name] = owed.read_at
+        @heard_at[name] = owed.forecast.read_at
       }
     }
     :wait(gap) => @now = @now + gap.length
@@ -412,24 +328,24 @@ fn Auditor.take_step(edit self, step: Step) {
 }
 
 fn Auditor.is_due(self, owed: Owed) -> Bool {
-  @is_urgent(owed) or @now - owed.asked_at >= @site.longest_wait
+  @is_urgent(owed.forecast) or @now - owed.asked_at >= @site.longest_wait
 }
 
 fn Auditor.turn(self, owed: Owed) -> (Int, Moment, Int) {
   overdue_at = owed.asked_at + @site.longest_wait
-  low_at = owed.low_at() else return (4, overdue_at, owed.place)
-  if not @is_urgent(owed) {
+  low_at = owed.forecast.low_at() else return (4, overdue_at, owed.place)
+  if not @is_urgent(owed.forecast) {
     return (4, min(overdue_at, low_at - @site.urgent_within), owed.place)
   }
 
-  rank = match (owed.vessel.is_magnet, owed.is_low(@now)) {
+  rank = match (owed.forecast.vessel.is_magnet, owed.forecast.is_low(@now)) {
     (true, true) => 0
     (true, false) => 1
     (false, true) => 2
     (false, false) => 3
   }
 
-  (rank, owed.got_low_at else low_at, owed.place)
+  (rank, owed.forecast.got_low_at else low_at, owed.place)
 }
 
 // Returns the orders that could be given back to back. Each size is found by trying them all.
@@ -438,12 +354,15 @@ fn Auditor.possible_orders(self) -> List<Order> {
   var cooling = if @cold_since is none { @site.cooling_loss } else { 0 }
   for owed in @owed.values().sorted_by(each => @turn(each)) {
     if bag >= @site.pause_at { break }
-    if @is_held(owed) or not (owed.vessel.is_magnet or @is_tank_known()) { continue }
-    room = owed.vessel.capacity - owed.level
-    kept = if owed.vessel.is_magnet { 0 } else { @site.reserve }
+    if @is_held(owed) or not (owed.forecast.vessel.is_magnet or @is_tank_known()) { continue }
+    room = owed.forecast.room()
+    kept = if owed.forecast.vessel.is_magnet { 0 } else { @site.reserve }
     var is_in_tank = false, largest = 0
     for litres in 1..=room {
-      if litres < room and not (owed.vessel.is_magnet and @is_urgent(owed)) { continue }
+      if litres < room and not (owed.forecast.vessel.is_magnet and @is_urgent(owed.forecast)) {
+        continue
+      }
+
       boiled = cooling + @site.flash(litres)
       if tank - litres - boiled < kept { continue }
       is_in_tank = true
@@ -451,7 +370,12 @@ fn Auditor.possible_orders(self) -> List<Order> {
     }
 
     if largest > 0 {
-      orders.push(Order { number: @order_count + 1, vessel: owed.vessel.name, litres: largest })
+      orders.push(Order {
+        number: @order_count + 1,
+        vessel: owed.forecast.vessel.name,
+        litres: largest,
+      })
+
       boiled = cooling + @site.flash(largest)
       (tank, bag, cooling) = (tank - largest - boiled, bag + boiled * 750, 0)
     } else if is_in_tank and @is_due(owed) {
@@ -478,19 +402,19 @@ fn Auditor.is_waiting(self, vessel: ModelVessel) -> Bool {
 
 fn Auditor.confirm(edit self, says_done: Bool, tenths: Int, edit news: List<Notice>) {
   order = @order.take() else return
-  vessel = @owed[order.vessel].vessel
+  vessel = @owed[order.vessel].forecast.vessel
   litres = min(order.litres * tenths / 10, vessel.capacity)
   expect @send("{if says_done { "done" } else { "failed" }} {order.number} {litres}", edit news)
 
-  level = @owed[vessel.name].level
-  @owed[vessel.name].pour(litres)
+  level = @owed[vessel.name].forecast.level
+  @owed[vessel.name].forecast.pour(litres)
   standing = min(@level_during_fill else 0, @level_before_fill + litres)
-  if standing > @owed[vessel.name].level {
-    @owed[vessel.name].rise_to(standing)
+  if standing > @owed[vessel.name].forecast.level {
+    @owed[vessel.name].forecast.rise_to(standing)
     @rise_count += 1
   }
 
-  is_urgent = @is_urgent(@owed[vessel.name])
+  is_urgent = @is_urgent(@owed[vessel.name].forecast)
   is_done = says_done and not (is_urgent and litres * 10 < order.litres * 9)
   expect (news[0] is :done(_, _)) == is_done
   @is_stopped = not is_done
@@ -509,7 +433,7 @@ fn Auditor.confirm(edit self, says_done: Bool, tenths: Int, edit news: List<Noti
   @in_run.get_or_insert(vessel.group, 0) += litres
   @cold_since = if is_done and @now - @ordered_at <= @site.longest_fill { @now } else { none }
 
-  is_full = @owed[vessel.name].level == vessel.capacity
+  is_full = @owed[vessel.name].forecast.level == vessel.capacity
   is_served = is_full or (is_done and level + order.litres == vessel.capacity)
   if is_served and not is_urgent and not is_short { @leave(vessel.name) }
 }
@@ -519,7 +443,7 @@ fn Auditor.hear(edit self, notice: Notice) {
     expect "{notice}" == "ORDER {order.number}: pump {order.litres} L into {order.vessel}"
     expect @order is none and order.number == @order_count + 1
     expect not @parked.has(order.vessel)
-    vessel = @owed[order.vessel].vessel
+    vessel = @owed[order.vessel].forecast.vessel
     @cooling = if @cold_since is none { @site.cooling_loss } else { 0 }
     gas = @site.flash(order.litres) + @cooling
     expect @tank - order.litres - gas >= if vessel.is_magnet { 0 } else { @site.reserve }
@@ -527,10 +451,11 @@ fn Auditor.hear(edit self, notice: Notice) {
     expect @bag + gas * 750 <= @site.bag_capacity and @bag < @site.pause_at and not @is_paused
     expect @bag_read_at <= @now <= @bag_read_at + @site.bag_reading_lasts
     owed = @owed[vessel.name]
-    room = vessel.capacity - owed.level
-    expect order.litres == room or (vessel.is_magnet and @is_urgent(owed) and order.litres < room)
+    room = owed.forecast.room()
+    expect order.litres == room
+      or (vessel.is_magnet and @is_urgent(owed.forecast) and order.litres < room)
     (@order, @ordered_at, @order_count, @cold_since) = (order, @now, order.number, none)
-    (@level_before_fill, @level_during_fill) = (owed.level, none)
+    (@level_before_fill, @level_during_fill) = (owed.forecast.level, none)
   }
 
   if notice is :run_ended(_, _, shares) {
@@ -588,9 +513,9 @@ fn Auditor.check_books(self) {
   for vessel in waiting {
     owed = @owed[vessel.name]
     alarm = raised.first_where(line => line.starts_with("ALARM: {vessel.name} is "))
-    stage = if owed.is_low(@now) {
+    stage = if owed.forecast.is_low(@now) {
       "at or below"
-    } else if @is_urgent(owed) {
+    } else if @is_urgent(owed.forecast) {
       "urgent"
     } else if @is_due(owed) {
       "overdue"
@@ -598,10 +523,13 @@ fn Auditor.check_books(self) {
       "waiting"
     }
 
-    if owed.is_low(@now) or (@is_due(owed) and not is_pump_working) { expect alarm is not none }
+    if owed.forecast.is_low(@now) or (@is_due(owed) and not is_pump_working) {
+      expect alarm is not none
+    }
+
     if alarm is some(line) {
       expect (@is_due(owed) or @is_held(owed)) and line.contains("{vessel.name} is {stage}")
-      expect not line.contains(if @belongs_in_queue(owed) { "cancel" } else { "park" })
+      expect not line.contains(if @belongs_in_queue(owed.forecast) { "cancel" } else { "park" })
     }
 
     expect @is_held(owed) == (alarm is some(line) and line.contains("it got a short fill"))
@@ -622,8 +550,8 @@ fn Auditor.check_watches(self) {
     }
 
     if not is_heard { silences.push("ALARM: {name} has no recent level") }
-    if @watched.get(name) is some(owed) {
-      lines.push("watching {name}: {owed.level} L, {owed.outlook(@now)}")
+    if @watched.get(name) is some(forecast) {
+      lines.push("watching {name}: {forecast.level} L, {forecast.outlook(@now)}")
     } else if not @owed.has(name) {
       lines.push("watching {name}: no level")
     }
@@ -637,19 +565,10 @@ fn Auditor.check_watches(self) {
 
 // The status's table has every waiting vessel, in the order of their turns.
 fn Auditor.check_turns(self) {
-  line = @owed.values().filter(owed => @is_waiting(owed.vessel)).sorted_by(owed => @turn(owed))
+  line =
+    @owed.values().filter(owed => @is_waiting(owed.forecast.vessel)).sorted_by(owed => @turn(owed))
   shown = status.describe(@real_site, @state, @now).lines().map(row => "{row.cut(' ').0}")
-  expect shown.filter(word => @owed.has(word)) == line.map(owed => "{owed.vessel.name}")
-}
-
-fn Owed.outlook(self, now: Moment) -> Text {
-  low_at = @low_at() else return "not falling"
-  minutes = (low_at - now) / 1m
-  if minutes < 60 {
-    "low in {minutes}m"
-  } else {
-    "low in {minutes / 60}h{(minutes % 60).zero_pad(2)}m"
-  }
+  expect shown.filter(word => @owed.has(word)) == line.map(owed => "{owed.forecast.vessel.name}")
 }
 
 fn supplied(model: ModelSite) -> Auditor {
