@@ -57,12 +57,19 @@ type Step =
   | lose_watches
   | wait(Gap)
 
+// What has been announced since the last step began, and what has to be.
+type Turn {
+  news: List<Notice> = [],
+  watch_lines: List<Text> = [],  // What it has to say of joining, leaving and parking.
+  order_by_hand: Order? = none,
+}
+
 type Auditor {
   site: ModelSite,
   real_site: Site,  // What the station is given. The auditor never reads it.
   state: Station = Station.new(),
   now: Moment = start,
-  step_count: Int = 0,
+  last_place: Int = 0,
   tank: Int = 0,
   tank_read_at: Moment = start,
   bag: Int = 0,
@@ -72,7 +79,7 @@ type Auditor {
   watched: Map<Text, ModelForecast> = Map(),  // Those out of the queue, whose forecasts go on.
   parked: Set<Text> = Set(),
   heard_at: Map<Text, Moment> = Map(),
-  watch_news: List<Text> = [],  // What this step has to say of joining, leaving and parking.
+  turn: Turn = Turn {},
   join_count: Int = 0,
   withdrawal_count: Int = 0,
   by_hand_count: Int = 0,
@@ -104,8 +111,8 @@ fn Auditor.is_bag_known(self) -> Bool {
 fn Auditor.is_held(self, owed: Owed) -> Bool { owed.was_short and not @is_urgent(owed.forecast) }
 
 // Returns whether the message was accepted.
-fn Auditor.send(edit self, line: Str, edit news: List<Notice>) -> Bool {
-  news.append(@state.apply(@real_site, messages.parse(line), @now) catch _ { return false })
+fn Auditor.send(edit self, line: Str) -> Bool {
+  @turn.news.append(@state.apply(@real_site, messages.parse(line), @now) catch _ { return false })
   true
 }
 
@@ -117,8 +124,8 @@ fn Auditor.belongs_in_queue(self, forecast: ModelForecast) -> Bool {
 fn Auditor.join(edit self, take forecast: ModelForecast, is_wanted_by_person: Bool) {
   name = copy forecast.vessel.name
   _ = @watched.swap_remove(name)
-  @step_count += 1
-  @owed[name] = Owed { forecast, asked_at: @now, place: @step_count, is_wanted_by_person }
+  @last_place += 1
+  @owed[name] = Owed { forecast, asked_at: @now, place: @last_place, is_wanted_by_person }
 }
 
 fn Auditor.leave(edit self, name: Str) {
@@ -126,8 +133,8 @@ fn Auditor.leave(edit self, name: Str) {
   if @site.watches.has(name) { @watched[name] = owed.forecast }
 }
 
-fn Auditor.unpark(edit self, name: Str) {
-  if @parked.has(name) { @watch_news.push("{name} is watched again") }
+fn Auditor.end_parking(edit self, name: Str) {
+  if @parked.has(name) { @turn.watch_lines.push("{name} is watched again") }
   _ = @parked.swap_remove(name)
 }
 
@@ -149,7 +156,7 @@ fn Auditor.hear_level(edit self, vessel: ModelVessel, level: Int) {
   is_needed = owed.is_wanted_by_person or not owed.got_enough or @is_urgent(owed.forecast)
   if @is_waiting(vessel) and not is_needed and level - watch.refill_at >= 2 {
     @leave(name)
-    @watch_news.push("{name} is no longer waiting")
+    @turn.watch_lines.push("{name} is no longer waiting")
     @withdrawal_count += 1
   }
 }
@@ -158,19 +165,19 @@ fn Auditor.expect_joins(edit self) {
   for name in @watched.keys().sorted() {
     forecast = @watched[name]
     if not @belongs_in_queue(forecast) { continue }
-    @watch_news.push("{name} joins the queue for {forecast.room()} L")
+    @turn.watch_lines.push("{name} joins the queue for {forecast.room()} L")
     @join(forecast, is_wanted_by_person: false)
     @join_count += 1
   }
 }
 
-fn Auditor.catch_up(edit self, edit news: List<Notice>) {
+fn Auditor.catch_up(edit self) {
   if @cold_since is some(since) and (@now < since or @now >= since + @site.stays_cold) {
     @cold_since = none
   }
 
   @expect_joins()
-  news.append(@state.request_watched(@real_site, @now))
+  @turn.news.append(@state.request_watched(@real_site, @now))
 }
 
 fn Auditor.answer_to_fill(self, vessel: ModelVessel) -> Text {
@@ -198,127 +205,157 @@ fn Auditor.answer_to_fill(self, vessel: ModelVessel) -> Text {
   "ok"
 }
 
-// Sends `fill`, and returns the order that it has to give, or none if it has to be refused.
-fn Auditor.fill(edit self, vessel: ModelVessel, edit news: List<Notice>) -> Order? {
+fn Auditor.fill(edit self, vessel: ModelVessel) {
   answer = @answer_to_fill(vessel)
   before = copy @state
   notices = @state.apply(@real_site, messages.parse("fill {vessel.name}"), @now) catch refusal {
     expect "{refusal}" == answer and @state == before
-    return none
+    return
   }
 
   expect answer == "ok"
   expect notices.any(notice => "{notice}".ends_with("begins: {vessel.name} was started by hand"))
     == (@cold_since is none)
-  news.append(notices)
+  @turn.news.append(notices)
   @by_hand_count += 1
   edit owed = @owed[vessel.name]
   (owed.was_short, owed.is_wanted_by_person) = (false, true)
-  Order { number: @order_count + 1, vessel: vessel.name, litres: owed.forecast.room() }
+  @turn.order_by_hand = Order {
+    number: @order_count + 1,
+    vessel: vessel.name,
+    litres: owed.forecast.room(),
+  }
 }
 
-fn Auditor.take_step(edit self, step: Step) {
-  @step_count += 1
-  @watch_news.clear()
-  var news = List<Notice>(), by_hand: Order? = none
-  match step {
-    :request(slot, tenths) => {
-      vessel = @site.vessels[slot]
-      level = vessel.capacity * tenths / 10
-      is_fair = tenths < 10 and @order?.vessel != vessel.name
-      expect @send("request {vessel.name} {level}", edit news) == is_fair
-      if is_fair {
-        @unpark(vessel.name)
-        if not @owed.has(vessel.name) {
-          forecast = @watched.get(vessel.name) else ModelForecast(vessel, level, @now)
-          @join(forecast, is_wanted_by_person: true)
-        }
+fn Auditor.request(edit self, vessel: ModelVessel, tenths: Int) {
+  name = vessel.name
+  level = vessel.capacity * tenths / 10
+  is_fair = tenths < 10 and @order?.vessel != name
+  expect @send("request {name} {level}") == is_fair
+  if not is_fair { return }
 
-        @owed[vessel.name].forecast.read(level, @now)
-        @owed[vessel.name].was_short = false
-        @owed[vessel.name].is_wanted_by_person = true
-        @heard_at[vessel.name] = @now
-      }
-    }
-    :level(slot, tenths) => {
-      vessel = @site.vessels[slot]
-      level = vessel.capacity * tenths / 10
-      expect @send("level {vessel.name} {level}", edit news) == (level <= vessel.capacity)
-      if level <= vessel.capacity { @hear_level(vessel, level) }
-    }
-    :fill(slot) => by_hand = @fill(@site.vessels[slot], edit news)
-    :fill_after(gap, slot) => {
-      @now = @now + gap.length
-      @catch_up(edit news)
-      by_hand = @fill(@site.vessels[slot], edit news)
-    }
-    :cancel(slot) => {
-      vessel = @site.vessels[slot]
-      is_fair = @is_waiting(vessel) and not @belongs_in_queue(@owed[vessel.name].forecast)
-      expect @send("cancel {vessel.name}", edit news) == is_fair
-      if is_fair {
-        @leave(vessel.name)
-        @watch_news.push("{vessel.name} is no longer waiting")
-      }
-    }
-    :park(slot) => {
-      name = @site.vessels[slot].name
-      is_fair = @site.watches.has(name) and @order?.vessel != name
-      expect @send("park {name}", edit news) == is_fair
-      if is_fair and @parked.add(name) {
-        _ = (@owed.swap_remove(name), @watched.swap_remove(name), @heard_at.swap_remove(name))
-        @watch_news.push("{name} is parked")
-      }
-    }
-    :unpark(slot) => {
-      name = @site.vessels[slot].name
-      expect @send("unpark {name}", edit news) == @site.watches.has(name)
-      @unpark(name)
-    }
-    :tank(litres) => {
-      expect @send("tank {litres}", edit news)
-      (@tank, @tank_read_at) = (litres, @now)
-    }
-    :bag(fortieths) => {
-      (@bag, @bag_read_at) = (@site.bag_capacity * fortieths / 40, @now)
-      expect @send("bag {@bag}", edit news)
-      if @bag >= @site.pause_at { @is_paused = true }
-      if @bag <= @site.resume_at { @is_paused = false }
-    }
-    :done(tenths) => @confirm(true, tenths, edit news)
-    :failed(tenths) => @confirm(false, tenths, edit news)
-    :done_again => {
-      confirmed = if @order is none { @order_count } else { @order_count - 1 }
-      expect not @send("done {confirmed} 1", edit news)
-    }
-    :ready => {
-      expect @send("ready", edit news) == @is_stopped
-      @is_stopped = false
-    }
-    :restart => {
-      @state = json.decode_saved<Station>(json.encode(@state))
-      @state.adopt(@real_site)
-    }
-    :lose_watches => {
-      @state.adopt(ModelSite { ..@site, watches: Map() }.to_site())
-      @state.adopt(@real_site)
-      (@watched, @parked, @heard_at) = (Map(), Set(), Map())
-      for name, edit owed in @owed {
-        owed.is_wanted_by_person = true
-        @heard_at[name] = owed.forecast.read_at
-      }
-    }
-    :wait(gap) => @now = @now + gap.length
+  @end_parking(name)
+  if not @owed.has(name) {
+    forecast = @watched.get(name) else ModelForecast(vessel, level, @now)
+    @join(forecast, is_wanted_by_person: true)
   }
 
-  @catch_up(edit news)
-  expect @watch_news
-    == news
+  @heard_at[name] = @now
+  edit owed = @owed[name]
+  owed.forecast.read(level, @now)
+  (owed.was_short, owed.is_wanted_by_person) = (false, true)
+}
+
+fn Auditor.report_level(edit self, vessel: ModelVessel, tenths: Int) {
+  level = vessel.capacity * tenths / 10
+  expect @send("level {vessel.name} {level}") == (level <= vessel.capacity)
+  if level <= vessel.capacity { @hear_level(vessel, level) }
+}
+
+fn Auditor.cancel(edit self, vessel: ModelVessel) {
+  is_fair = @is_waiting(vessel) and not @belongs_in_queue(@owed[vessel.name].forecast)
+  expect @send("cancel {vessel.name}") == is_fair
+  if not is_fair { return }
+
+  @leave(vessel.name)
+  @turn.watch_lines.push("{vessel.name} is no longer waiting")
+}
+
+fn Auditor.park(edit self, vessel: ModelVessel) {
+  name = vessel.name
+  is_fair = @site.watches.has(name) and @order?.vessel != name
+  expect @send("park {name}") == is_fair
+  if is_fair and @parked.add(name) {
+    _ = (@owed.swap_remove(name), @watched.swap_remove(name), @heard_at.swap_remove(name))
+    @turn.watch_lines.push("{name} is parked")
+  }
+}
+
+fn Auditor.unpark(edit self, vessel: ModelVessel) {
+  expect @send("unpark {vessel.name}") == @site.watches.has(vessel.name)
+  @end_parking(vessel.name)
+}
+
+fn Auditor.read_tank(edit self, litres: Int) {
+  expect @send("tank {litres}")
+  (@tank, @tank_read_at) = (litres, @now)
+}
+
+fn Auditor.read_bag(edit self, fortieths: Int) {
+  litres = @site.bag_capacity * fortieths / 40
+  expect @send("bag {litres}")
+  (@bag, @bag_read_at) = (litres, @now)
+  if litres >= @site.pause_at { @is_paused = true }
+  if litres <= @site.resume_at { @is_paused = false }
+}
+
+fn Auditor.confirm_again(edit self) {
+  confirmed = if @order is none { @order_count } else { @order_count - 1 }
+  expect not @send("done {confirmed} 1")
+}
+
+fn Auditor.say_ready(edit self) {
+  expect @send("ready") == @is_stopped
+  @is_stopped = false
+}
+
+fn Auditor.restart(edit self) {
+  @state = json.decode_saved<Station>(json.encode(@state))
+  @state.adopt(@real_site)
+}
+
+// Restarts with every watch removed from site.json, and again with them put back.
+fn Auditor.lose_watches(edit self) {
+  @state.adopt(ModelSite { ..@site, watches: Map() }.to_site())
+  @state.adopt(@real_site)
+  (@watched, @parked, @heard_at) = (Map(), Set(), Map())
+  for name, edit owed in @owed {
+    owed.is_wanted_by_person = true
+    @heard_at[name] = owed.forecast.read_at
+  }
+}
+
+fn Auditor.wait(edit self, time: Duration) { @now = @now + time }
+
+fn Auditor.take_step(edit self, step: Step) {
+  vessels = copy @site.vessels
+  match step {
+    :request(slot, tenths) => @request(vessels[slot], tenths)
+    :level(slot, tenths) => @report_level(vessels[slot], tenths)
+    :fill(slot) => @fill(vessels[slot])
+    :fill_after(gap, slot) => {
+      @wait(gap.length)
+      @catch_up()
+      @fill(vessels[slot])
+    }
+    :cancel(slot) => @cancel(vessels[slot])
+    :park(slot) => @park(vessels[slot])
+    :unpark(slot) => @unpark(vessels[slot])
+    :tank(litres) => @read_tank(litres)
+    :bag(fortieths) => @read_bag(fortieths)
+    :done(tenths) => @confirm(says_done: true, tenths)
+    :failed(tenths) => @confirm(says_done: false, tenths)
+    :done_again => @confirm_again()
+    :ready => @say_ready()
+    :restart => @restart()
+    :lose_watches => @lose_watches()
+    :wait(gap) => @wait(gap.length)
+  }
+
+  @end_turn()
+}
+
+// Lets the station do what's due, and checks all that it has announced and all that it shows.
+fn Auditor.end_turn(edit self) {
+  @catch_up()
+  Turn { news: heard, watch_lines, order_by_hand } = replace(edit @turn, Turn {})
+  expect watch_lines
+    == heard
       .filter(notice => notice is :joined(_, _) | :canceled(_) | :parked(_) | :unparked(_))
       .map(notice => "{notice}")
 
-  owed_order = by_hand else @owed_order()
-  news.append(@state.advance(@real_site, @now))
+  owed_order = order_by_hand else @owed_order()
+  news = heard + @state.advance(@real_site, @now)
   expect news.filter_map(notice => if notice is :order(order) { order } else { none }).first()
     == owed_order
   for notice in news { @hear(notice) }
@@ -331,28 +368,28 @@ fn Auditor.is_due(self, owed: Owed) -> Bool {
   @is_urgent(owed.forecast) or @now - owed.asked_at >= @site.longest_wait
 }
 
-fn Auditor.turn(self, owed: Owed) -> (Int, Moment, Int) {
+fn Auditor.rank(self, owed: Owed) -> (Int, Moment, Int) {
   overdue_at = owed.asked_at + @site.longest_wait
   low_at = owed.forecast.low_at() else return (4, overdue_at, owed.place)
   if not @is_urgent(owed.forecast) {
     return (4, min(overdue_at, low_at - @site.urgent_within), owed.place)
   }
 
-  rank = match (owed.forecast.vessel.is_magnet, owed.forecast.is_low(@now)) {
+  tier = match (owed.forecast.vessel.is_magnet, owed.forecast.is_low(@now)) {
     (true, true) => 0
     (true, false) => 1
     (false, true) => 2
     (false, false) => 3
   }
 
-  (rank, owed.forecast.got_low_at else low_at, owed.place)
+  (tier, owed.forecast.got_low_at else low_at, owed.place)
 }
 
 // Returns the orders that could be given back to back. Each size is found by trying them all.
 fn Auditor.possible_orders(self) -> List<Order> {
   var orders = List<Order>(), tank = @tank, bag = @bag
   var cooling = if @cold_since is none { @site.cooling_loss } else { 0 }
-  for owed in @owed.values().sorted_by(each => @turn(each)) {
+  for owed in @owed.values().sorted_by(each => @rank(each)) {
     if bag >= @site.pause_at { break }
     if @is_held(owed) or not (owed.forecast.vessel.is_magnet or @is_tank_known()) { continue }
     room = owed.forecast.room()
@@ -400,11 +437,11 @@ fn Auditor.is_waiting(self, vessel: ModelVessel) -> Bool {
   @owed.has(vessel.name) and @order?.vessel != vessel.name
 }
 
-fn Auditor.confirm(edit self, says_done: Bool, tenths: Int, edit news: List<Notice>) {
+fn Auditor.confirm(edit self, says_done: Bool, tenths: Int) {
   order = @order.take() else return
   vessel = @owed[order.vessel].forecast.vessel
   litres = min(order.litres * tenths / 10, vessel.capacity)
-  expect @send("{if says_done { "done" } else { "failed" }} {order.number} {litres}", edit news)
+  expect @send("{if says_done { "done" } else { "failed" }} {order.number} {litres}")
 
   level = @owed[vessel.name].forecast.level
   @owed[vessel.name].forecast.pour(litres)
@@ -416,9 +453,10 @@ fn Auditor.confirm(edit self, says_done: Bool, tenths: Int, edit news: List<Noti
 
   is_urgent = @is_urgent(@owed[vessel.name].forecast)
   is_done = says_done and not (is_urgent and litres * 10 < order.litres * 9)
-  expect (news[0] is :done(_, _)) == is_done
+  expect (@turn.news[0] is :done(_, _)) == is_done
   @is_stopped = not is_done
-  @owed[vessel.name].place = -@step_count
+  @last_place += 1
+  @owed[vessel.name].place = -@last_place
   is_short = litres * 10 < order.litres * 9
   @owed[vessel.name].was_short = is_done and is_short
   @owed[vessel.name].got_enough = not is_short
@@ -566,7 +604,7 @@ fn Auditor.check_watches(self) {
 // The status's table has every waiting vessel, in the order of their turns.
 fn Auditor.check_turns(self) {
   line =
-    @owed.values().filter(owed => @is_waiting(owed.forecast.vessel)).sorted_by(owed => @turn(owed))
+    @owed.values().filter(owed => @is_waiting(owed.forecast.vessel)).sorted_by(owed => @rank(owed))
   shown = status.describe(@real_site, @state, @now).lines().map(row => "{row.cut(' ').0}")
   expect shown.filter(word => @owed.has(word)) == line.map(owed => "{owed.forecast.vessel.name}")
 }
