@@ -1,4 +1,4 @@
-// Sites as the auditor in world.tests knows them. They're plain numbers, which reach the station
+// Sites as the auditor knows them. They're plain numbers, which reach the station
 // only by way of site.json.
 import random
 import ./site { Site }
