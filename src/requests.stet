@@ -5,6 +5,9 @@ import ./site { Litres, Name, Runs, Vessel }
 // Levels are whole litres, so two that are closer together than this say little about the rate.
 const shortest_trend = 1h
 
+// A stretch is no longer than it has to be to give a rate, so that a sudden fall shows soon.
+const shortest_stretch = 1h
+
 const ms_per_hour = 3_600_000
 
 pub data Reading { litres: Litres, at: Moment }
@@ -36,6 +39,9 @@ pub table Stage | words: Str {
   urgent        | "urgent"
   low           | "at or below its minimum"
 }
+
+// These are in the order of their turns.
+type Rank = low_magnet | urgent_magnet | low_routine | urgent_routine | not_urgent
 
 // The forecast, stated apart from the code: whether a vessel that held `litres` at its last report
 // is down to its minimum `micros` after `now`, by its usual rate or either measured one.
@@ -188,7 +194,7 @@ pub fn Request.report(edit self, reading: Reading) {
 
 // Returns millilitres an hour. One litre of the fall may be only rounding.
 fn rate_of_fall(from: Size, to: Litres, elapsed: Duration) -> Size {
-  require elapsed >= shortest_trend
+  require elapsed >= min(shortest_trend, shortest_stretch)
 
   Int(i128(max(from - to - 1, 0)) * 1000 * ms_per_hour / elapsed.ms())
 }
@@ -201,11 +207,11 @@ fn Request.open_stretch(self) -> Stretch {
 fn Request.measure_stretch(edit self, reading: Reading) {
   open = @open_stretch()
   elapsed = reading.at - open.began_at
-  if elapsed >= shortest_trend {
+  if elapsed >= shortest_stretch {
     @stretch_ml_per_hour = rate_of_fall(open.litres, reading.litres, elapsed)
   }
 
-  goes_on = 0s <= elapsed < shortest_trend
+  goes_on = 0s <= elapsed < shortest_stretch
   @stretch = if goes_on { open } else { Stretch { litres: reading.litres, began_at: reading.at } }
 }
 
@@ -247,6 +253,10 @@ pub fn Request.top_up(edit self, litres: Litres, at_least: Litres = 0) {
   filled = min(@latest.litres + litres, @vessel.capacity)
   @latest.litres = min(max(filled, at_least), @vessel.capacity)
   if @latest.litres > @vessel.minimum { @low_since = none }
+
+  // A trend that hasn't given a rate yet goes on, from a `peak` that keeps its fall so far. But a
+  // level that stands can be above that, and is then a rise, which begins a new trend as it does in
+  // `report`. So does a peak that's too large to keep as a reading.
   if not @has_measured_trend()
       and Litres.of(filled + fall) is some(peak)
       and peak >= @latest.litres {
@@ -364,14 +374,23 @@ pub fn Request.stage(self, runs: Runs, now: Moment) -> Stage {
   if @is_due(runs, now) { :overdue } else { :waiting }
 }
 
-// The lowest goes first. Urgent magnets lead, and then other urgent vessels, each by when they
-// got low, and then by when they will. The rest follow by when they're due.
+// The lowest goes first.
 pub fn Request.priority(self, runs: Runs, now: Moment) -> (Int, Moment) {
-  if not @is_urgent(runs, now) { return (4, @due_at(runs)) }
-  rank = if @vessel.kind is :magnet { 0 } else { 2 }
-  if @got_low_at(now) is some(since) { return (rank, since) }
+  (rank, time) = @ranking(runs, now)
+  (Int(rank), time)
+}
+
+// Within a rank, a vessel goes by when it got low, by when it will if it's only urgent, or else by
+// when it's due.
+fn Request.ranking(self, runs: Runs, now: Moment) -> (Rank, Moment) {
+  if not @is_urgent(runs, now) { return (:not_urgent, @due_at(runs)) }
+  is_magnet = @vessel.kind is :magnet
+  if @got_low_at(now) is some(since) {
+    return (if is_magnet { :low_magnet } else { :low_routine }, since)
+  }
+
   low_at = @low_at() else panic("a vessel that isn't falling is urgent only if it's low")
-  (rank + 1, low_at)
+  (if is_magnet { :urgent_magnet } else { :urgent_routine }, low_at)
 }
 
 // Reporting a level at or below the minimum never sets a vessel back, and if it was already there,
