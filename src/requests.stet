@@ -1,5 +1,6 @@
 // A vessel that's waiting for a fill: how fast it's falling, and how soon it needs its turn. A
 // watched vessel keeps its last request between fills, for the sake of the forecast.
+import json { Json }
 import ./site { Litres, Name, Runs, Vessel }
 
 // Levels are whole litres, so two that are closer together than this say little about the rate.
@@ -23,13 +24,19 @@ pub data Request {
   latest: Reading,
   trend_from: Reading,  // Where the average begins, plus any fills since.
   measured_ml_per_hour: Size = 0,
-  stretch: Stretch? = none,  // The open one. If it's none, that begins at `latest`.
+  stretch: Stretch? = none,       // The open one. If it's none, that begins at `latest`.
   stretch_ml_per_hour: Size = 0,  // The fall in the last one that finished.
-  got_short_fill: Bool = false,  // Its last fill was done far short, and it hasn't asked again.
+  // Its last fill was `done` far short, and nobody has asked since.
+  is_held_unless_urgent: Bool = false,
   is_automatic: Bool = false,  // The worker made it, and no person has asked since.
-  is_underfilled: Bool = false,  // Its last fill ended far short, even if that didn't hold it.
+  is_withdrawal_barred: Bool = false,  // Its last fill ended far short, by `done` or `failed`.
   ignored_level_at: Moment? = none,  // A watched vessel's last level, if the forecast ignored it.
   low_since: Moment? = none,  // When it got to its minimum, if `latest` found it still there.
+}
+
+pub Request is Json {
+  is_held_unless_urgent as "got_short_fill"
+  is_withdrawal_barred as "is_underfilled"
 }
 
 // A request is due from `overdue` on, and is then worth a run of its own.
@@ -75,9 +82,9 @@ pub spec fn Request.is_after_report(self, was: Request, litres: Int, now: Moment
   elapsed = now - @trend_from.at
   fall = max(@trend_from.litres - litres - 1, 0)
   (@name, @vessel, @asked_at) == (was.name, was.vessel, was.asked_at)
-    and @got_short_fill == was.got_short_fill
+    and @is_held_unless_urgent == was.is_held_unless_urgent
     and @is_automatic == was.is_automatic
-    and @is_underfilled == was.is_underfilled
+    and @is_withdrawal_barred == was.is_withdrawal_barred
     and @ignored_level_at is none
     and @low_since == (if litres <= @vessel.minimum { was.got_low_at(now) } else { none })
     and @latest.litres == litres
@@ -126,7 +133,13 @@ pub spec fn Request.is_after_fill(self, was: Request, litres: Int, at_least: Int
 
 // The same level and rates, at the start of a new wait.
 pub spec fn Request.asked_again(self, now: Moment, is_automatic: Bool) -> Request {
-  Request { ..self, asked_at: now, is_automatic, got_short_fill: false, is_underfilled: false }
+  Request {
+    ..self,
+    asked_at: now,
+    is_automatic,
+    is_held_unless_urgent: false,
+    is_withdrawal_barred: false,
+  }
 }
 
 // Only what site.json says of the vessel differs, and what's forgotten with a watch.
@@ -143,7 +156,7 @@ pub spec fn Request.belongs_in_queue(self, runs: Runs, now: Moment) -> Bool {
 pub spec fn Request.is_needless(self, runs: Runs, now: Moment) -> Bool {
   @vessel.watch is some(watch)
     and @latest.litres - watch.refill_at >= 2
-    and not (@is_urgent(runs, now) or @is_underfilled)
+    and not (@is_urgent(runs, now) or @is_withdrawal_barred)
     and @is_automatic
 }
 
@@ -160,11 +173,17 @@ pub fn Request.new(name: Name, vessel: Vessel, reading: Reading) -> Request {
 
 // Begins another wait for a watched vessel, with the level and rates that it has.
 pub fn Request.renewed(take self, now: Moment, is_automatic: Bool) -> Request {
-  Request { ..self, asked_at: now, is_automatic, got_short_fill: false, is_underfilled: false }
+  Request {
+    ..self,
+    asked_at: now,
+    is_automatic,
+    is_held_unless_urgent: false,
+    is_withdrawal_barred: false,
+  }
 }
 
 // A person has asked for the fill, which ends any hold and makes the request theirs.
-pub fn Request.take_over(edit self) { (@got_short_fill, @is_automatic) = (false, false) }
+pub fn Request.take_over(edit self) { (@is_held_unless_urgent, @is_automatic) = (false, false) }
 
 // Describes the vessel as site.json now does. Without a watch, a request is like any person's.
 pub fn Request.adopt(edit self, vessel: Vessel) {
@@ -336,7 +355,7 @@ pub fn Request.may_be_withdrawn(self, runs: Runs, now: Moment) -> Bool {
 
   watch = @vessel.watch else return false
   @is_automatic
-    and not @is_underfilled
+    and not @is_withdrawal_barred
     and @latest.litres > watch.refill_at + 1
     and not @is_urgent(runs, now)
 }
@@ -344,12 +363,12 @@ pub fn Request.may_be_withdrawn(self, runs: Runs, now: Moment) -> Bool {
 // A vessel that got a short fill may really be full, so only urgency is worth another try.
 pub fn Request.is_on_hold(self, runs: Runs, now: Moment) -> Bool {
   claim if result {
-    @got_short_fill and not @is_in_danger(@latest.litres, runs, now)
+    @is_held_unless_urgent and not @is_in_danger(@latest.litres, runs, now)
   }
 
-  claim if @got_short_fill { result != @is_urgent(runs, now) }
+  claim if @is_held_unless_urgent { result != @is_urgent(runs, now) }
 
-  @got_short_fill and not @is_urgent(runs, now)
+  @is_held_unless_urgent and not @is_urgent(runs, now)
 }
 
 // Returns when the vessel turns urgent or has waited for as long as it should, whichever is first.

@@ -441,8 +441,8 @@ fn Station.confirm(
   is_urgent = rest.is_urgent(site.runs, now)
   is_far_short = delivered * 10 < fill.litres * 9
   has_failed = not is_done or (is_far_short and is_urgent)
-  rest.got_short_fill = is_far_short and not has_failed
-  rest.is_underfilled = is_far_short
+  rest.is_held_unless_urgent = is_far_short and not has_failed
+  rest.is_withdrawal_barred = is_far_short
 
   // An order is also only part of a fill if a lower level has come since it was given.
   is_part_fill = fill.litres < fill.request.room()
@@ -574,7 +574,7 @@ pub fn Station.advance(edit self, site: Site, now: Moment) -> List<Notice> {
 
   // A vessel that got a short fill gets no other unless it's urgent.
   claim if was_free and @pump is :filling(_, fill) {
-    not fill.request.got_short_fill or fill.request.is_urgent(site.runs, now)
+    not fill.request.is_held_unless_urgent or fill.request.is_urgent(site.runs, now)
   }
 
   // A parked vessel gets no order.

@@ -93,7 +93,7 @@ spec fn Station.cooling_needed(self, site: Site, now: Moment) -> Int {
 // Neither a hold nor its turn stands in a vessel's way, but an urgent magnet's order does.
 spec fn Station.may_fill_by_hand(self, site: Site, name: Name, now: Moment) -> Bool {
   at = @waiting.find_where(request => request.name == name) else return false
-  unheld = Request { ..@waiting[at], got_short_fill: false }
+  unheld = Request { ..@waiting[at], is_held_unless_urgent: false }
   hose: Hose = if @is_hose_cold(site, now) { :cold } else { :warm }
   site.vessels.has(name)
     and @pump is :idle | :resting(_, _)
@@ -251,7 +251,7 @@ spec fn Station.lets_go(
     :cancel(canceled) | :park(canceled) => canceled == name
     :level(reported, litres) => reported == name
       and (any request in @waiting {
-        request.name == name and request.is_automatic and not request.is_underfilled
+        request.name == name and request.is_automatic and not request.is_withdrawal_barred
       })
       and after.entry(name) is some(:known(left))
       and not left.is_in_danger(litres, site.runs, now)
@@ -280,10 +280,11 @@ spec fn first_request(site: Site, name: Name, litres: Litres, now: Moment) -> Re
 // What's kept of a vessel's request when its fill ends, whether or not it stays in the queue.
 spec fn is_rest_of(rest: Request, fill: Fill, site: Site, message: Message, now: Moment) -> Bool {
   :done(_, litres) | :failed(_, litres) = message else return false
-  is_underfilled = litres * 10 < fill.litres * 9
-  got_short_fill = message is :done(_, _) and is_underfilled and not rest.is_urgent(site.runs, now)
+  is_far_short = litres * 10 < fill.litres * 9
+  is_held_unless_urgent =
+    message is :done(_, _) and is_far_short and not rest.is_urgent(site.runs, now)
   rest.is_after_fill(
-    Request { ..fill.request, got_short_fill, is_underfilled },
+    Request { ..fill.request, is_held_unless_urgent, is_withdrawal_barred: is_far_short },
     litres,
     fill.standing_level(litres),
   )
@@ -301,7 +302,7 @@ spec fn keeps_queue(
   after = next.waiting
   match message {
     :request(name, litres) if was.is_waiting(name) => any at, request in line {
-      asked = Request { ..request, got_short_fill: false, is_automatic: false }
+      asked = Request { ..request, is_held_unless_urgent: false, is_automatic: false }
       request.name == name
         and after.size == line.size
         and after[at].is_after_report(asked, litres, now)
@@ -331,7 +332,7 @@ spec fn keeps_queue(
     }
     :fill(name) => next.pump is :filling(_, fill) and any at, request in line {
       request.name == name
-        and fill.request == Request { ..request, got_short_fill: false, is_automatic: false }
+        and fill.request == Request { ..request, is_held_unless_urgent: false, is_automatic: false }
         and after == line.without(at)
     }
     :park(name) if was.has_parked(name) or not was.is_waiting(name) => after == line
