@@ -60,7 +60,7 @@ fn vessel_alarm(site: Site, state: Station, request: Request, now: Moment) -> Al
   // Waiting for the fills ahead is normal, unless the vessel is already low.
   is_on_time = state.pump is :filling(_, fill) and not fill.is_late(site, now)
   if is_on_time and cause is :pump_busy and stage is not :low { return none }
-  :vessel(request.name, stage, cause)
+  :vessel(request.name(), stage, cause)
 }
 
 fn pump_alarms(site: Site, state: Station, now: Moment) -> List<Alarm> {
@@ -79,7 +79,7 @@ fn pump_alarms(site: Site, state: Station, now: Moment) -> List<Alarm> {
 // Returns the watched vessels that aren't parked and haven't been heard from, in order of name.
 fn silent_vessels(site: Site, state: Station, now: Moment) -> List<Name> {
   heard = Set.of(state.queued().filter_map(request => {
-    if request.has_recent_level(now) { copy request.name } else { none }
+    if request.forecast.has_recent_level(now) { copy request.name() } else { none }
   }))
 
   site.watched().filter(
@@ -92,18 +92,18 @@ fn silent_vessels(site: Site, state: Station, now: Moment) -> List<Name> {
 pub fn current(site: Site, state: Station, now: Moment) -> List<Alarm> {
   // An urgent vessel has an alarm of its own, unless a fill is under way and on time.
   claim every request in state.waiting {
-    if request.is_urgent(site.runs, now)
-        or request.is_in_danger(request.latest.litres, site.runs, now) {
+    if request.forecast.is_urgent(site.runs, now)
+        or request.forecast.is_in_danger(request.forecast.latest.litres, site.runs, now) {
       (state.pump is :filling(_, fill)
           and now - fill.ordered_at <= site.transfer.longest_fill.duration())
-        or any alarm in result { alarm is :vessel(name, _, _) and name == request.name }
+        or any alarm in result { alarm is :vessel(name, _, _) and name == request.name() }
     }
   }
 
   // No fill excuses silence about a vessel that's already low.
   claim every request in state.waiting {
-    if request.runs_low(request.latest.litres, now, 0) {
-      any alarm in result { alarm is :vessel(name, :low, _) and name == request.name }
+    if request.forecast.runs_low(request.forecast.latest.litres, now, 0) {
+      any alarm in result { alarm is :vessel(name, :low, _) and name == request.name() }
     }
   }
 
@@ -111,7 +111,8 @@ pub fn current(site: Site, state: Station, now: Moment) -> List<Alarm> {
   claim every request in state.waiting {
     if request.is_on_hold(site.runs, now) {
       any alarm in result {
-        alarm is :vessel(name, _, :supply(:short_fill | :short_fill_park)) and name == request.name
+        alarm is :vessel(name, _, :supply(:short_fill | :short_fill_park))
+          and name == request.name()
       }
     }
   }
@@ -120,7 +121,7 @@ pub fn current(site: Site, state: Station, now: Moment) -> List<Alarm> {
   claim if state.pump is :filling(_, fill)
       and now - fill.ordered_at > site.transfer.longest_fill.duration() {
     any alarm in result {
-      alarm is :unconfirmed(order) and order.vessel == fill.request.name
+      alarm is :unconfirmed(order) and order.vessel == fill.request.name()
     }
   }
 

@@ -344,7 +344,7 @@ fn Auditor.check_books(self) {
 // Nobody drops out of the queue or is in it twice, and a due vessel is never left in silence.
 fn Auditor.check_queue(self) {
   waiting = @model.site.vessels.filter(vessel => @model.is_waiting(vessel))
-  expect @station.waiting.map(request => request.name).sorted()
+  expect @station.waiting.map(request => request.forecast.name).sorted()
     == waiting.map(vessel => "{vessel.name}").sorted()
   raised = alarms.current(@site, @station, @model.now).map(alarm => "{alarm}")
   is_pump_working = @model.is_pump_on_time()

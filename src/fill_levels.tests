@@ -96,8 +96,8 @@ test "whatever a meter says during a fill, its true last word leaves the true le
   truth = min(before + pumped, 120)
   bench.tell(["level nmr-600 {truth}", "{if has_failed { "failed" } else { "done" }} 1 {pumped}"])
   if bench.station.waiting.first() is some(rest) {
-    expect rest.latest.litres == truth and truth < 120
+    expect rest.forecast.latest.litres == truth and truth < 120
   } else {
-    expect bench.station.watchlist.level_of("nmr-600")?.latest.litres == truth
+    expect bench.station.watchlist.forecast_of("nmr-600")?.latest.litres == truth
   }
 }

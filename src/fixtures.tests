@@ -1,6 +1,7 @@
 // What the tests of several modules share.
 import json
-import ./requests { Reading, Request }
+import ./forecasts { Forecast, Reading }
+import ./requests { Request }
 import ./site { Litres, Name, Site }
 
 pub const example_json: Str = embed "../example/site.json"
@@ -42,7 +43,12 @@ pub fn unwatched() -> Site {
   site.parse(unwatched_json) catch _ { panic("the example is valid without its watches") }
 }
 
-// Returns a request for one of the example's vessels.
+// Returns the forecast of one of the example's vessels, after its first report.
+pub fn reported(name: Name, level: Litres, at: Moment = start) -> Forecast {
+  Forecast.new(name, example().vessels[name], Reading { litres: level, at })
+}
+
+// Returns a person's request for one of the example's vessels.
 pub fn asked(name: Name, level: Litres, at: Moment = start) -> Request {
-  Request.new(name, example().vessels[name], Reading { litres: level, at })
+  Request { forecast: reported(name, level, at), asked_at: at }
 }

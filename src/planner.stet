@@ -43,9 +43,9 @@ pub fn choose(site: Site, supply: Supply, waiting: [Request], hose: Hose, now: M
 
   // If an urgent magnet can be given anything, then one is filled now.
   claim every request in waiting {
-    if request.is_urgent_magnet(site.runs, now)
+    if request.forecast.is_urgent_magnet(site.runs, now)
         and supply.offer(site, request, hose.cooling(site), now) is :fill(_) {
-      result is some(choice) and waiting[choice.position].is_urgent_magnet(site.runs, now)
+      result is some(choice) and waiting[choice.position].forecast.is_urgent_magnet(site.runs, now)
     }
   }
 
@@ -62,7 +62,8 @@ pub fn choose(site: Site, supply: Supply, waiting: [Request], hose: Hose, now: M
     if result is some(choice) and supply.allows_whole_fill(site, request, cooling, now) {
       chosen = waiting[choice.position]
       (chosen.is_due(site.runs, now) or not request.is_due(site.runs, now))
-        and (chosen.is_urgent(site.runs, now) or not request.is_urgent(site.runs, now))
+        and (chosen.forecast.is_urgent(site.runs, now)
+          or not request.forecast.is_urgent(site.runs, now))
     }
   }
 

@@ -5,7 +5,7 @@ fn chosen(waiting: [Request], hose: Hose, tank: Litres = 2000, bag: Litres = 0) 
   var stock = Supply { tank, tank_read_at: start }
   stock.read_bag(example(), bag, start)
   choice = choose(example(), stock, waiting, hose, start) else return "wait"
-  "{waiting[choice.position].name} {choice.litres}"
+  "{waiting[choice.position].name()} {choice.litres}"
 }
 
 fn three() -> List<Request> {

@@ -5,10 +5,11 @@ part station_rules
 
 import json { Json }
 import time
+import ./forecasts { Forecast, Reading }
 import ./messages { Message, Refusal }
 import ./notices { Cause, Notice, Order }
 import ./planner { Hose }
-import ./requests { Reading, Request }
+import ./requests { Request }
 import ./site { Litres, Name, Site }
 import ./supply { Supply }
 import ./usage { Account, Ledger, Received, Use }
@@ -102,8 +103,8 @@ pub fn Station.adopt(edit self, site: Site) {
   }
 
   @watchlist.adopt(site)
-  for edit request in @waiting { request.adopt(described(site, request.name)) }
-  if edit @pump is :filling(_, fill) { fill.request.adopt(described(site, fill.request.name)) }
+  for edit request in @waiting { request.adopt(described(site, request.name())) }
+  if edit @pump is :filling(_, fill) { fill.request.adopt(described(site, fill.request.name())) }
 }
 
 fn described(site: Site, name: Name) -> site.Vessel {
@@ -111,7 +112,7 @@ fn described(site: Site, name: Name) -> site.Vessel {
 }
 
 pub fn Fill.order(self) -> Order {
-  Order { number: @number, vessel: @request.name, litres: @litres }
+  Order { number: @number, vessel: @request.name(), litres: @litres }
 }
 
 pub fn Fill.is_late(self, site: Site, now: Moment) -> Bool {
@@ -119,9 +120,9 @@ pub fn Fill.is_late(self, site: Site, now: Moment) -> Bool {
 }
 
 fn Fill.report(edit self, reading: Reading) {
-  level_before = @dip?.level_before else @request.latest.litres
-  @request.report_during_fill(reading)
-  if @dip is not none or @request.latest.litres < level_before {
+  level_before = @dip?.level_before else @request.forecast.latest.litres
+  @request.forecast.report_during_fill(reading)
+  if @dip is not none or @request.forecast.latest.litres < level_before {
     @dip = Dip { level_before, last_level: reading.litres }
   }
 }
@@ -185,7 +186,7 @@ pub fn Station.apply(edit self, site: Site, message: Message, now: Moment) -> Li
   claim if succeeds
       and message is :done(_, litres) | :failed(_, litres)
       and old @pump is :filling(_, fill) {
-    litres * 10 >= fill.litres * 9 or @is_waiting(fill.request.name)
+    litres * 10 >= fill.litres * 9 or @is_waiting(fill.request.name())
   }
 
   // Wherever a vessel is, it isn't thought to hold over a litre more than it reports.
@@ -230,7 +231,7 @@ pub fn Station.apply(edit self, site: Site, message: Message, now: Moment) -> Li
   claim if succeeds
       and message is :done(_, litres) | :failed(_, litres)
       and old @pump is :filling(begun, fill) {
-    group = fill.request.vessel.group
+    group = fill.request.vessel().group
     run = begun.after_fill(group, litres)
     (if @pump is :resting(open, _) {
       open == run and ended_runs(result) == 0
@@ -272,7 +273,7 @@ pub fn Station.queued(self) -> List<read Request> {
 }
 
 fn Station.is_filling(self, name: Name) -> Bool {
-  @pump is :filling(_, fill) and fill.request.name == name
+  @pump is :filling(_, fill) and fill.request.name() == name
 }
 
 fn measured_vessel(site: Site, name: Name, reading: Reading) -> site.Vessel {
@@ -289,12 +290,15 @@ fn Station.request(edit self, site: Site, name: Name, reading: Reading) -> List<
   if reading.litres == vessel.capacity { fail Refusal.already_full }
 
   news: List<Notice> = if @watchlist.unpark(name) { [:unparked(name)] } else { [] }
-  match @waiting.find_where(request => request.name == name) {
+  match @waiting.find_where(request => request.name() == name) {
     some(at) => {
       @waiting[at].take_over()
-      @waiting[at].report(reading)
+      @waiting[at].forecast.report(reading)
     }
-    none => @waiting.push(@watchlist.request(name, vessel, reading))
+    none => {
+      forecast = @watchlist.release_with(name, vessel, reading)
+      @waiting.push(Request { forecast, asked_at: reading.at })
+    }
   }
 
   news + [:queued(name, vessel.capacity - reading.litres)]
@@ -303,10 +307,10 @@ fn Station.request(edit self, site: Site, name: Name, reading: Reading) -> List<
 // A meter can't know whether its vessel is waiting, so the others' reports aren't refused.
 fn Station.report_level(edit self, site: Site, name: Name, reading: Reading) -> List<Notice> {
   vessel = measured_vessel(site, name, reading)
-  if edit @pump is :filling(_, fill) and fill.request.name == name { fill.report(reading) }
+  if edit @pump is :filling(_, fill) and fill.request.name() == name { fill.report(reading) }
 
-  if @waiting.find_where(request => request.name == name) is some(at) {
-    @waiting[at].report(reading)
+  if @waiting.find_where(request => request.name() == name) is some(at) {
+    @waiting[at].forecast.report(reading)
     if @waiting[at].may_be_withdrawn(site.runs, reading.at) { return [@leave_queue(at)] }
   } else if not @is_filling(name) {
     @watchlist.report(name, vessel, reading)
@@ -320,16 +324,16 @@ fn Station.fill_by_hand(edit self, site: Site, name: Name, now: Moment) -> List<
   // While an urgent magnet could safely have a litre, the pump goes to no other kind of vessel.
   claim every request in old @waiting {
     if succeeds
-        and request.is_urgent_magnet(site.runs, now)
+        and request.forecast.is_urgent_magnet(site.runs, now)
         and (old @supply).allows_a_litre(site, request, (old self).cooling_needed(site, now), now) {
-      @pump is :filling(_, fill) and fill.request.is_urgent_magnet(site.runs, now)
+      @pump is :filling(_, fill) and fill.request.forecast.is_urgent_magnet(site.runs, now)
     }
   }
 
   if not site.vessels.has(name) { fail Refusal.unknown_vessel }
   if @is_filling(name) { fail Refusal.being_filled }
-  at = @waiting.find_where(request => request.name == name) else fail Refusal.not_waiting
-  room = @waiting[at].room()
+  at = @waiting.find_where(request => request.name() == name) else fail Refusal.not_waiting
+  room = @waiting[at].forecast.room()
   if room == 0 { fail Refusal.already_full }
   if @pump is :stopped { fail Refusal.pump_stopped }
   if @pump is :filling(_, _) { fail Refusal.pump_busy }
@@ -337,12 +341,12 @@ fn Station.fill_by_hand(edit self, site: Site, name: Name, now: Moment) -> List<
   hose = @hose(site, now)
   if planner.choose(site, @supply, @waiting, hose, now) is some(next)
       and next.position != at
-      and @waiting[next.position].is_urgent_magnet(site.runs, now) {
+      and @waiting[next.position].forecast.is_urgent_magnet(site.runs, now) {
     fail Refusal.pump_busy
   }
 
   cooling = hose.cooling(site)
-  kind = @waiting[at].vessel.kind
+  kind = @waiting[at].vessel().kind
   if @supply.largest_fill(site, kind, least: room, most: room, cooling, now) is :held(hold) {
     fail messages.refusal_for(hold)
   }
@@ -355,15 +359,15 @@ fn Station.fill_by_hand(edit self, site: Site, name: Name, now: Moment) -> List<
 
 fn Station.cancel(edit self, site: Site, name: Name, now: Moment) -> List<Notice> {
   if @is_filling(name) { fail Refusal.being_filled }
-  at = @waiting.find_where(request => request.name == name) else fail Refusal.not_waiting
-  if @waiting[at].needs_refill(site.runs, now) { fail Refusal.would_rejoin }
+  at = @waiting.find_where(request => request.name() == name) else fail Refusal.not_waiting
+  if @waiting[at].forecast.needs_refill(site.runs, now) { fail Refusal.would_rejoin }
   [@leave_queue(at)]
 }
 
 fn Station.leave_queue(edit self, at: Size) -> Notice {
   request = @waiting.remove(at)
-  @watchlist.keep(request)
-  :canceled(request.name)
+  @watchlist.keep(request.forecast)
+  :canceled(request.name())
 }
 
 fn require_watch(site: Site, name: Name) {
@@ -376,7 +380,7 @@ fn Station.park(edit self, site: Site, name: Name) -> List<Notice> {
   if @is_filling(name) { fail Refusal.being_filled }
   if @watchlist.is_parked(name) { return [] }
 
-  if @waiting.find_where(request => request.name == name) is some(at) { _ = @waiting.remove(at) }
+  if @waiting.find_where(request => request.name() == name) is some(at) { _ = @waiting.remove(at) }
   @watchlist.park(name)
   [:parked(name)]
 }
@@ -418,7 +422,7 @@ fn Station.confirm(
   // This part of `apply`'s claims is only quick to prove here.
   claim if succeeds and old @pump is :filling(_, fill) {
     every account: Account {
-      is_owner = account == usage.account_of(fill.request.vessel.group, now)
+      is_owner = account == usage.account_of(fill.request.vessel().group, now)
       is_booked((old @ledger).use_of(account), @ledger.use_of(account), is_owner, delivered, site)
         and is_charged(old @ledger, @ledger, account, result, now)
     }
@@ -426,7 +430,7 @@ fn Station.confirm(
 
   :filling(begun, fill) = copy @pump else fail Refusal.not_under_way
   if fill.number != number { fail Refusal.not_under_way }
-  vessel = fill.request.vessel
+  vessel = fill.request.vessel()
   if delivered > max(vessel.capacity, fill.litres) { fail Refusal.above_capacity }
 
   @supply.draw(site, delivered, fill.cooling)
@@ -434,22 +438,22 @@ fn Station.confirm(
   run = begun.after_fill(vessel.group, delivered)
 
   var rest = copy fill.request
-  rest.top_up(delivered, at_least: fill.least_level(delivered))
+  rest.forecast.top_up(delivered, at_least: fill.least_level(delivered))
 
   // An urgent vessel mustn't leave the queue with little in it, whatever the pump calls that. Even
   // a whole order can be too little, if the level that it went by was old.
-  is_urgent = rest.is_urgent(site.runs, now)
+  is_urgent = rest.forecast.is_urgent(site.runs, now)
   is_far_short = delivered * 10 < fill.litres * 9
   has_failed = not is_done or (is_far_short and is_urgent)
   rest.is_held_unless_urgent = is_far_short and not has_failed
   rest.is_withdrawal_barred = is_far_short
 
   // An order is also only part of a fill if a lower level has come since it was given.
-  is_part_fill = fill.litres < fill.request.room()
-  if is_urgent or is_far_short or ((has_failed or is_part_fill) and rest.room() > 0) {
+  is_part_fill = fill.litres < fill.request.forecast.room()
+  if is_urgent or is_far_short or ((has_failed or is_part_fill) and rest.forecast.room() > 0) {
     @waiting.insert(0, rest)
   } else {
-    @watchlist.keep(rest)
+    @watchlist.keep(rest.forecast)
   }
 
   if has_failed {
@@ -491,7 +495,7 @@ pub fn Station.request_watched(edit self, site: Site, now: Moment) -> List<Notic
   // Each that belongs in the queue joins it, and no other does.
   claim every name: Name {
     if (old self).entry(name) is some(:known(known)) and known.belongs_in_queue(site.runs, now) {
-      @entry(name) is none and @waiting.has(known.asked_again(now, true))
+      @entry(name) is none and @waiting.has(automatic_request(known, now))
     } else {
       @entry(name) == (old self).entry(name) and @is_waiting(name) == (old self).is_waiting(name)
     }
@@ -504,16 +508,16 @@ pub fn Station.request_watched(edit self, site: Site, now: Moment) -> List<Notic
       if names[..at].has(other) {
         (old self).entry(other) is some(:known(known))
           and @entry(other) is none
-          and @waiting.has(known.asked_again(now, true))
+          and @waiting.has(automatic_request(known, now))
       } else {
         @entry(other) == (old self).entry(other)
           and @is_waiting(other) == (old self).is_waiting(other)
       }
     }
 
-    request = @watchlist.release(name, now)
-    notices.push(:joined(name, request.room()))
-    @waiting.push(request)
+    forecast = @watchlist.release(name)
+    notices.push(:joined(name, forecast.room()))
+    @waiting.push(Request { forecast, asked_at: now, is_automatic: true })
   }
 
   notices
@@ -531,7 +535,7 @@ pub fn Station.advance(edit self, site: Site, now: Moment) -> List<Notice> {
     if notice is :order(order) {
       was_free
         and @pump is :filling(_, fill)
-        and order == Order { number: fill.number, vessel: fill.request.name, litres: fill.litres }
+        and order == Order { number: fill.number, vessel: fill.request.name(), litres: fill.litres }
     }
   }
 
@@ -559,9 +563,9 @@ pub fn Station.advance(edit self, site: Site, now: Moment) -> List<Notice> {
 
   // A new fill leaves the reserve alone unless it's a magnet's, and its gas fits in the bag.
   claim if was_free and @pump is :filling(_, fill) {
-    (old @supply).can_spare(site, fill.request.vessel.kind, fill.litres, cooling)
+    (old @supply).can_spare(site, fill.request.vessel().kind, fill.litres, cooling)
       and (old @supply).can_recover(site, fill.litres, cooling, now)
-      and 0 < fill.litres <= fill.request.vessel.capacity - fill.request.latest.litres
+      and 0 < fill.litres <= fill.request.vessel().capacity - fill.request.forecast.latest.litres
       and (old @waiting).has(fill.request)
       and fill.cooling == cooling
       and fill.number == @fill_count == old @fill_count + 1
@@ -569,12 +573,12 @@ pub fn Station.advance(edit self, site: Site, now: Moment) -> List<Notice> {
 
   // No routine fill is ordered on a stale tank reading.
   claim if was_free and @pump is :filling(_, fill) {
-    fill.request.vessel.kind is :magnet or (old @supply).knows_tank(site, now)
+    fill.request.vessel().kind is :magnet or (old @supply).knows_tank(site, now)
   }
 
   // A vessel that got a short fill gets no other unless it's urgent.
   claim if was_free and @pump is :filling(_, fill) {
-    not fill.request.is_held_unless_urgent or fill.request.is_urgent(site.runs, now)
+    not fill.request.is_held_unless_urgent or fill.request.forecast.is_urgent(site.runs, now)
   }
 
   // A parked vessel gets no order.
@@ -607,9 +611,9 @@ pub fn Station.advance(edit self, site: Site, now: Moment) -> List<Notice> {
   // If an urgent magnet has room, and a single litre could safely go to it, then one is filled now.
   claim every request in old @waiting {
     if was_free
-        and request.is_urgent_magnet(site.runs, now)
+        and request.forecast.is_urgent_magnet(site.runs, now)
         and (old @supply).allows_a_litre(site, request, cooling, now) {
-      @pump is :filling(_, fill) and fill.request.is_urgent_magnet(site.runs, now)
+      @pump is :filling(_, fill) and fill.request.forecast.is_urgent_magnet(site.runs, now)
     }
   }
 
@@ -626,11 +630,12 @@ pub fn Station.advance(edit self, site: Site, now: Moment) -> List<Notice> {
   // It isn't kept waiting for one that's less pressed, and only an urgent magnet gets a part fill.
   claim if was_free and @pump is :filling(_, fill) {
     chosen = fill.request
-    (fill.litres == supply.room_in(chosen) or chosen.is_urgent_magnet(site.runs, now))
+    (fill.litres == supply.room_in(chosen) or chosen.forecast.is_urgent_magnet(site.runs, now))
       and every request in old @waiting {
         if (old @supply).allows_whole_fill(site, request, cooling, now) {
           (chosen.is_due(site.runs, now) or not request.is_due(site.runs, now))
-            and (chosen.is_urgent(site.runs, now) or not request.is_urgent(site.runs, now))
+            and (chosen.forecast.is_urgent(site.runs, now)
+              or not request.forecast.is_urgent(site.runs, now))
         }
       }
   }
@@ -692,7 +697,7 @@ fn Station.start_fill(
     open
   } else {
     @run_count += 1
-    notices.push(:run_began(@run_count, fill.request.name, cause))
+    notices.push(:run_began(@run_count, fill.request.name(), cause))
     Run { number: @run_count, cooling_loss: fill.cooling }
   }
 

@@ -3,11 +3,11 @@
 part of station
 
 spec fn Station.is_waiting(self, name: Name) -> Bool {
-  any request in @waiting { request.name == name }
+  any request in @waiting { request.name() == name }
 }
 
 spec fn Station.is_at_pump(self, name: Name) -> Bool {
-  @pump is :filling(_, fill) and fill.request.name == name
+  @pump is :filling(_, fill) and fill.request.name() == name
 }
 
 spec fn Station.owes(self, name: Name) -> Bool { @is_waiting(name) or @is_at_pump(name) }
@@ -21,40 +21,46 @@ spec fn Station.has_level(self, name: Name) -> Bool {
 }
 
 spec fn Station.expects_at_most(self, name: Name, litres: Int, now: Moment) -> Bool {
-  (any request in @waiting { request.name == name and request.is_down_to(litres, now) })
+  (any request in @waiting {
+    request.name() == name and request.forecast.is_down_to(litres, now)
+  })
     or (@pump is :filling(_, fill)
-      and fill.request.name == name
-      and fill.request.is_down_to(litres, now))
-    or (@entry(name) is some(:known(request)) and request.is_down_to(litres, now))
+      and fill.request.name() == name
+      and fill.request.forecast.is_down_to(litres, now))
+    or (@entry(name) is some(:known(forecast)) and forecast.is_down_to(litres, now))
 }
 
 pub spec fn Station.has_heard(self, name: Name, now: Moment) -> Bool {
-  (any request in @waiting { request.name == name and request.is_heard(now) })
-    or (@pump is :filling(_, fill) and fill.request.name == name and fill.request.is_heard(now))
-    or (@entry(name) is some(:known(request)) and request.is_heard(now))
+  (any request in @waiting { request.name() == name and request.forecast.is_heard(now) })
+    or (@pump is :filling(_, fill)
+      and fill.request.name() == name
+      and fill.request.forecast.is_heard(now))
+    or (@entry(name) is some(:known(forecast)) and forecast.is_heard(now))
 }
 
 spec fn Station.owes_person(self, name: Name) -> Bool {
-  (any request in @waiting { request.name == name and not request.is_automatic })
-    or (@pump is :filling(_, fill) and fill.request.name == name and not fill.request.is_automatic)
+  (any request in @waiting { request.name() == name and not request.is_automatic })
+    or (@pump is :filling(_, fill)
+      and fill.request.name() == name
+      and not fill.request.is_automatic)
 }
 
 // No vessel that's watched from outside the queue is in danger.
 pub spec fn Station.leaves_out_none_in_danger(self, site: Site, now: Moment) -> Bool {
   every name: Name {
-    if @entry(name) is some(:known(request)) {
-      not request.is_in_danger(request.latest.litres, site.runs, now)
+    if @entry(name) is some(:known(forecast)) {
+      not forecast.is_in_danger(forecast.latest.litres, site.runs, now)
     }
   }
 }
 
 // A vessel is in one place at most: the line, the pump or the watchlist.
 spec fn Station.has_each_once(self) -> Bool {
-  (@pump is not :filling(_, fill) or @entry(fill.request.name) is none)
+  (@pump is not :filling(_, fill) or @entry(fill.request.name()) is none)
     and every at, request in @waiting {
-      not @is_at_pump(request.name)
-        and @entry(request.name) is none
-        and every earlier in 0..at { @waiting[earlier].name != request.name }
+      not @is_at_pump(request.name())
+        and @entry(request.name()) is none
+        and every earlier in 0..at { @waiting[earlier].name() != request.name() }
     }
 }
 
@@ -68,8 +74,8 @@ spec fn Station.accepts(self, site: Site, message: Message, now: Moment) -> Bool
       site.vessels.get(name) is some(vessel) and litres < vessel.capacity and not @is_at_pump(name)
     :level(name, litres) => site.vessels.get(name) is some(vessel) and litres <= vessel.capacity
     :fill(name) => @may_fill_by_hand(site, name, now)
-    :cancel(name) => @waiting.find_where(request => request.name == name) is some(at)
-      and not @waiting[at].belongs_in_queue(site.runs, now)
+    :cancel(name) => @waiting.find_where(request => request.name() == name) is some(at)
+      and not @waiting[at].forecast.belongs_in_queue(site.runs, now)
       and not @is_at_pump(name)
     :park(name) => has_watch(site, name) and not @is_at_pump(name)
     :unpark(name) => has_watch(site, name)
@@ -77,7 +83,7 @@ spec fn Station.accepts(self, site: Site, message: Message, now: Moment) -> Bool
     :bag(_) => true
     :done(number, litres) | :failed(number, litres) => @pump is :filling(_, fill)
       and fill.number == number
-      and (litres <= fill.litres or litres <= fill.request.vessel.capacity)
+      and (litres <= fill.litres or litres <= fill.request.vessel().capacity)
     :ready => @pump is :stopped
   }
 }
@@ -92,7 +98,7 @@ spec fn Station.cooling_needed(self, site: Site, now: Moment) -> Int {
 
 // Neither a hold nor its turn stands in a vessel's way, but an urgent magnet's order does.
 spec fn Station.may_fill_by_hand(self, site: Site, name: Name, now: Moment) -> Bool {
-  at = @waiting.find_where(request => request.name == name) else return false
+  at = @waiting.find_where(request => request.name() == name) else return false
   unheld = Request { ..@waiting[at], is_held_unless_urgent: false }
   hose: Hose = if @is_hose_cold(site, now) { :cold } else { :warm }
   site.vessels.has(name)
@@ -100,14 +106,14 @@ spec fn Station.may_fill_by_hand(self, site: Site, name: Name, now: Moment) -> B
     and @supply.allows_whole_fill(site, unheld, @cooling_needed(site, now), now)
     and (planner.choose(site, @supply, @waiting, hose, now) is not some(next)
       or next.position == at
-      or not @waiting[next.position].is_urgent_magnet(site.runs, now))
+      or not @waiting[next.position].forecast.is_urgent_magnet(site.runs, now))
 }
 
 // A free pump gets one order, with the next number, for all the vessel's room.
 spec fn gives_order(was: Station, next: Station, name: Name, news: [Notice], now: Moment) -> Bool {
   :filling(_, fill) = next.pump else return false
   was.pump is :idle | :resting(_, _)
-    and fill.request.name == name
+    and fill.request.name() == name
     and fill.number == was.fill_count + 1
     and fill.litres == supply.room_in(fill.request)
     and fill.ordered_at == now
@@ -119,12 +125,12 @@ spec fn gives_order(was: Station, next: Station, name: Name, news: [Notice], now
 // The new fill keeps the rules on the reserve, the bag, a stale tank reading and parking.
 spec fn orders_safely(was: Station, next: Station, site: Site, now: Moment) -> Bool {
   :filling(_, fill) = next.pump else return false
-  kind = fill.request.vessel.kind
+  kind = fill.request.vessel().kind
   fill.cooling == was.cooling_needed(site, now)
     and was.supply.can_spare(site, kind, fill.litres, fill.cooling)
     and was.supply.can_recover(site, fill.litres, fill.cooling, now)
     and (kind is :magnet or was.supply.knows_tank(site, now))
-    and not (was.has_each_once() and was.has_parked(fill.request.name))
+    and not (was.has_each_once() and was.has_parked(fill.request.name()))
 }
 
 // The new fill joins the open run if the hose is cold. Otherwise that run ends, and is charged.
@@ -181,13 +187,14 @@ spec fn keeps_pump(was: Pump, after: Pump, site: Site, message: Message, now: Mo
       }
     }
     :failed(_, _) => after is :stopped
-    :fill(name) => after is :filling(_, fill) and fill.request.name == name
+    :fill(name) => after is :filling(_, fill) and fill.request.name() == name
     :ready => after is :idle
-    :level(name, litres) if was is :filling(_, fill) and fill.request.name == name => {
+    :level(name, litres) if was is :filling(_, fill) and fill.request.name() == name => {
       :filling(_, same) = after else return false
       dip = Dip { level_before: fill.level_before(), last_level: litres }
-      if fill.request.is_down_to(litres + 1, now) {
-        same.request.is_after_ignored_level(fill.request, now)
+      if fill.request.forecast.is_down_to(litres + 1, now) {
+        same.request.is_same_wait(fill.request)
+          and same.request.forecast.is_after_ignored_level(fill.request.forecast, now)
           and (if fill.dip is none { same.dip is none } else { same.dip == dip })
       } else {
         same.request.is_after_report(fill.request, litres, now) and same.dip == dip
@@ -200,11 +207,11 @@ spec fn keeps_pump(was: Pump, after: Pump, site: Site, message: Message, now: Mo
 
 spec fn is_same_order(fill: Fill, was: Fill) -> Bool {
   fill == Fill { ..was, request: fill.request, dip: fill.dip }
-    and fill.request.name == was.request.name
+    and fill.request.name() == was.request.name()
 }
 
 spec fn Fill.level_before(self) -> Litres {
-  if @dip is some(dip) { dip.level_before } else { @request.latest.litres }
+  if @dip is some(dip) { dip.level_before } else { @request.forecast.latest.litres }
 }
 
 // How much of the last level sent during a fill stands, once `litres` were delivered.
@@ -214,9 +221,9 @@ spec fn Fill.standing_level(self, litres: Int) -> Int {
 
 // Every vessel that's in the queue or the watchlist is as site.json describes it.
 pub spec fn Station.follows(self, site: Site) -> Bool {
-  (every request in @waiting { site.vessels.get(request.name) == request.vessel })
+  (every request in @waiting { site.vessels.get(request.name()) == request.vessel() })
     and (@pump is not :filling(_, fill)
-      or site.vessels.get(fill.request.name) == fill.request.vessel)
+      or site.vessels.get(fill.request.name()) == fill.request.vessel())
     and @watchlist.follows(site)
 }
 
@@ -251,43 +258,49 @@ spec fn Station.lets_go(
     :cancel(canceled) | :park(canceled) => canceled == name
     :level(reported, litres) => reported == name
       and (any request in @waiting {
-        request.name == name and request.is_automatic and not request.is_withdrawal_barred
+        request.name() == name and request.is_automatic and not request.is_withdrawal_barred
       })
       and after.entry(name) is some(:known(left))
       and not left.is_in_danger(litres, site.runs, now)
     :done(_, litres) | :failed(_, litres) => {
       :filling(_, fill) = @pump else return false
-      request = fill.request
-      room = request.vessel.capacity - request.latest.litres
+      forecast = fill.request.forecast
+      room = forecast.vessel.capacity - forecast.latest.litres
       level = min(
-        max(request.latest.litres + litres, fill.standing_level(litres)),
-        request.vessel.capacity,
+        max(forecast.latest.litres + litres, fill.standing_level(litres)),
+        forecast.vessel.capacity,
       )
-      request.name == name
-        and (level == request.vessel.capacity or (message is :done(_, _) and fill.litres >= room))
-        and not request.is_in_danger(level, site.runs, now)
+      forecast.name == name
+        and (level == forecast.vessel.capacity or (message is :done(_, _) and fill.litres >= room))
+        and not forecast.is_in_danger(level, site.runs, now)
     }
     else => false
   }
 }
 
-spec fn first_request(site: Site, name: Name, litres: Litres, now: Moment) -> Request? {
+spec fn first_forecast(site: Site, name: Name, litres: Litres, now: Moment) -> Forecast? {
   vessel = try site.vessels.get(name)
   latest = Reading { litres, at: now }
-  Request { name, vessel, asked_at: now, latest, trend_from: latest }
+  Forecast { name, vessel, latest, trend_from: latest }
 }
 
-// What's kept of a vessel's request when its fill ends, whether or not it stays in the queue.
+spec fn automatic_request(forecast: Forecast, now: Moment) -> Request {
+  Request { forecast, asked_at: now, is_automatic: true }
+}
+
+// A vessel's forecast when its fill ends, whether or not it stays in the queue.
+spec fn is_topped_up(forecast: Forecast, fill: Fill, litres: Int) -> Bool {
+  forecast.is_after_fill(fill.request.forecast, litres, fill.standing_level(litres))
+}
+
+// What's kept of a vessel's request if it stays in the queue when its fill ends.
 spec fn is_rest_of(rest: Request, fill: Fill, site: Site, message: Message, now: Moment) -> Bool {
   :done(_, litres) | :failed(_, litres) = message else return false
   is_far_short = litres * 10 < fill.litres * 9
   is_held_unless_urgent =
-    message is :done(_, _) and is_far_short and not rest.is_urgent(site.runs, now)
-  rest.is_after_fill(
-    Request { ..fill.request, is_held_unless_urgent, is_withdrawal_barred: is_far_short },
-    litres,
-    fill.standing_level(litres),
-  )
+    message is :done(_, _) and is_far_short and not rest.forecast.is_urgent(site.runs, now)
+  marked = Request { ..fill.request, is_held_unless_urgent, is_withdrawal_barred: is_far_short }
+  rest.is_same_wait(marked) and is_topped_up(rest.forecast, fill, litres)
 }
 
 // What each message does to the line of waiting vessels. The others keep their levels and places.
@@ -303,41 +316,42 @@ spec fn keeps_queue(
   match message {
     :request(name, litres) if was.is_waiting(name) => any at, request in line {
       asked = Request { ..request, is_held_unless_urgent: false, is_automatic: false }
-      request.name == name
+      request.name() == name
         and after.size == line.size
         and after[at].is_after_report(asked, litres, now)
         and after == line.with_item_at(at, after[at])
     }
     :level(name, litres) if was.is_waiting(name) => any at, request in line {
-      request.name == name
+      request.name() == name
         and if after.size == line.size {
           after[at].is_after_report(request, litres, now)
             and not after[at].is_needless(site.runs, now)
             and after == line.with_item_at(at, after[at])
         } else {
           next.entry(name) is some(:known(left))
-            and left.is_after_report(request, litres, now)
-            and left.is_needless(site.runs, now)
+            and left.is_after_report(request.forecast, litres, now)
+            and Request { ..request, forecast: left }.is_needless(site.runs, now)
             and after == line.without(at)
         }
     }
     :request(name, litres) => {
       added = after.last() else return false
       after == line + [added]
+        and added == Request { forecast: added.forecast, asked_at: now }
         and if was.entry(name) is some(:known(known)) {
-          added.is_after_report(known.asked_again(now, false), litres, now)
+          added.forecast.is_after_report(known, litres, now)
         } else {
-          added == first_request(site, name, litres, now)
+          added.forecast == first_forecast(site, name, litres, now)
         }
     }
     :fill(name) => next.pump is :filling(_, fill) and any at, request in line {
-      request.name == name
+      request.name() == name
         and fill.request == Request { ..request, is_held_unless_urgent: false, is_automatic: false }
         and after == line.without(at)
     }
     :park(name) if was.has_parked(name) or not was.is_waiting(name) => after == line
     :cancel(name) | :park(name) => any at, request in line {
-      request.name == name and after == line.without(at)
+      request.name() == name and after == line.without(at)
     }
     :done(_, _) | :failed(_, _) => {
       if after == line { return true }
@@ -370,20 +384,24 @@ spec fn keeps_entry(
     :level(vessel, litres) if vessel == name and not was.owes(name) => match before {
       some(:parked) => after == before
       some(:known(known)) =>
-        after is some(:known(request)) and request.is_after_report(known, litres, now)
+        after is some(:known(forecast)) and forecast.is_after_report(known, litres, now)
       none if has_watch(site, name) =>
-        after is some(:known(request)) and request == first_request(site, name, litres, now)
+        after is some(:known(forecast)) and forecast == first_forecast(site, name, litres, now)
       none => after is none
     }
     :cancel(vessel) if vessel == name => any request in was.waiting {
-      request.name == name
-        and if request.vessel.watch is none { after == before } else { after == :known(request) }
+      request.name() == name
+        and if request.vessel().watch is none {
+          after == before
+        } else {
+          after == :known(request.forecast)
+        }
     }
-    :done(_, _) | :failed(_, _)
+    :done(_, litres) | :failed(_, litres)
         if was.is_at_pump(name) and next.waiting.size == was.waiting.size => {
       :filling(_, fill) = was.pump else return false
-      if fill.request.vessel.watch is none { return after == before }
-      after is some(:known(rest)) and is_rest_of(rest, fill, site, message, now)
+      if fill.request.vessel().watch is none { return after == before }
+      after is some(:known(forecast)) and is_topped_up(forecast, fill, litres)
     }
     else => after == before
   }

@@ -1,6 +1,7 @@
 // A picture of the station for a person to read.
 import unicode
 import ./alarms
+import ./forecasts { Forecast }
 import ./requests { Request }
 import ./site { Name, Site }
 import ./station { Station }
@@ -20,7 +21,7 @@ pub fn describe(site: Site, state: Station, now: Moment) -> Text {
     text.add(unicode.format_table(rows, [:left, :left, :left, :right, :right, :right]))
   }
 
-  queued = Set.of(state.queued().map(request => copy request.name))
+  queued = Set.of(state.queued().map(request => copy request.name()))
   for name in site.watched() {
     if not queued.has(name) { text.add("watching {name}: {watched(state, name, now)}\n") }
   }
@@ -45,25 +46,25 @@ fn pump(state: Station) -> Text {
   match state.pump {
     :idle => "idle"
     :filling(run, fill) =>
-      "run {run.number}, fill {fill.number}: {fill.litres} L into {fill.request.name}"
+      "run {run.number}, fill {fill.number}: {fill.litres} L into {fill.request.name()}"
     :resting(run, _) => "run {run.number} is open, and the hose is cold"
     :stopped => "stopped"
   }
 }
 
-fn low_in(request: Request, now: Moment) -> Text? {
-  low_at = try request.low_at()
+fn low_in(forecast: Forecast, now: Moment) -> Text? {
+  low_at = try forecast.low_at()
   if low_at <= now { "now" } else { rounded(low_at - now) }
 }
 
 fn row(site: Site, state: Station, request: Request, now: Moment) -> List<Text> {
   [
-    request.name,
-    request.vessel.group,
-    request.vessel.kind.name,
-    "{request.latest.litres}",
-    "{request.room()}",
-    low_in(request, now) else "never",
+    request.name(),
+    request.vessel().group,
+    request.vessel().kind.name,
+    "{request.forecast.latest.litres}",
+    "{request.forecast.room()}",
+    low_in(request.forecast, now) else "never",
     request.stage(site.runs, now).name,
     alarms.obstacle(site, state, request, now).words(),
   ]
@@ -71,9 +72,9 @@ fn row(site: Site, state: Station, request: Request, now: Moment) -> List<Text> 
 
 fn watched(state: Station, name: Name, now: Moment) -> Text {
   if state.watchlist.is_parked(name) { return "parked" }
-  request = state.watchlist.level_of(name) else return "no level"
-  time = low_in(request, now) else return "{request.latest.litres} L, not falling"
-  "{request.latest.litres} L, low in {time}"
+  forecast = state.watchlist.forecast_of(name) else return "no level"
+  time = low_in(forecast, now) else return "{forecast.latest.litres} L, not falling"
+  "{forecast.latest.litres} L, low in {time}"
 }
 
 // Shows a length of time in whole minutes, such as 3h05m.

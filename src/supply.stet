@@ -60,7 +60,7 @@ pub spec fn Supply.knows_tank(self, site: Site, now: Moment) -> Bool {
 // Whether a vessel may have a fill at all, however much the tank and the bag could take.
 spec fn Supply.may_serve(self, site: Site, request: Request, now: Moment) -> Bool {
   not request.is_on_hold(site.runs, now)
-    and (request.vessel.kind is :magnet or @knows_tank(site, now))
+    and (request.vessel().kind is :magnet or @knows_tank(site, now))
 }
 
 // The flash of the smallest fill is counted as a whole litre.
@@ -71,8 +71,8 @@ pub spec fn Supply.allows_a_litre(
   cooling: Int,
   now: Moment,
 ) -> Bool {
-  request.latest.litres < request.vessel.capacity
-    and @can_spare(site, request.vessel.kind, 1, cooling)
+  request.forecast.latest.litres < request.vessel().capacity
+    and @can_spare(site, request.vessel().kind, 1, cooling)
     and @can_recover(site, 0, cooling + 1, now)
 }
 
@@ -80,7 +80,9 @@ pub spec fn flash_of(site: Site, litres: Int) -> Int {
   (litres * site.transfer.flash_percent + 99) / 100
 }
 
-pub spec fn room_in(request: Request) -> Int { request.vessel.capacity - request.latest.litres }
+pub spec fn room_in(request: Request) -> Int {
+  request.vessel().capacity - request.forecast.latest.litres
+}
 
 pub spec fn Supply.allows_whole_fill(
   self,
@@ -92,7 +94,7 @@ pub spec fn Supply.allows_whole_fill(
   room = room_in(request)
   room > 0
     and @may_serve(site, request, now)
-    and @can_spare(site, request.vessel.kind, room, cooling)
+    and @can_spare(site, request.vessel().kind, room, cooling)
     and @can_recover(site, 0, cooling + flash_of(site, room), now)
 }
 
@@ -106,7 +108,7 @@ pub spec fn Supply.allows_no_more(
   now: Moment,
 ) -> Bool {
   litres == room_in(request)
-    or not @can_spare(site, request.vessel.kind, litres + 1, cooling)
+    or not @can_spare(site, request.vessel().kind, litres + 1, cooling)
     or not @can_recover(site, 0, cooling + flash_of(site, litres + 1), now)
 }
 
@@ -118,10 +120,10 @@ pub spec fn Supply.lacks_only_bag_room(
   cooling: Int,
   now: Moment,
 ) -> Bool {
-  least = if request.is_urgent_magnet(site.runs, now) { 1 } else { room_in(request) }
+  least = if request.forecast.is_urgent_magnet(site.runs, now) { 1 } else { room_in(request) }
   room_in(request) > 0
     and @may_serve(site, request, now)
-    and @can_spare(site, request.vessel.kind, least, cooling)
+    and @can_spare(site, request.vessel().kind, least, cooling)
     and @can_recover(site, 0, 0, now)
     and not @can_recover(site, 0, cooling + flash_of(site, least), now)
 }
@@ -212,13 +214,13 @@ pub fn Supply.draw(edit self, site: Site, litres: Litres, cooling: Litres) {
 // vessel gets all that it has room for or nothing, but an urgent magnet gets whatever there is.
 pub fn Supply.offer(self, site: Site, request: Request, cooling: Litres, now: Moment) -> Offer {
   claim if result is :fill(litres) {
-    0 < litres <= request.vessel.capacity - request.latest.litres
-      and @can_spare(site, request.vessel.kind, litres, cooling)
+    0 < litres <= request.vessel().capacity - request.forecast.latest.litres
+      and @can_spare(site, request.vessel().kind, litres, cooling)
       and @can_recover(site, litres, cooling, now)
       and @may_serve(site, request, now)
   }
 
-  claim if request.is_urgent_magnet(site.runs, now)
+  claim if request.forecast.is_urgent_magnet(site.runs, now)
       and @allows_a_litre(site, request, cooling, now) {
     result is :fill(_)
   }
@@ -228,7 +230,7 @@ pub fn Supply.offer(self, site: Site, request: Request, cooling: Litres, now: Mo
   }
 
   claim if result is :fill(litres) {
-    litres == room_in(request) or request.is_urgent_magnet(site.runs, now)
+    litres == room_in(request) or request.forecast.is_urgent_magnet(site.runs, now)
   }
 
   claim if result is :fill(litres) { @allows_no_more(site, request, litres, cooling, now) }
@@ -236,22 +238,26 @@ pub fn Supply.offer(self, site: Site, request: Request, cooling: Litres, now: Mo
   claim (result is :held(:short_fill | :short_fill_park)) == request.is_on_hold(site.runs, now)
 
   // A cancel is never advised if it would be refused, and parking only if it would.
-  spec would_rejoin = request.belongs_in_queue(site.runs, now)
+  spec would_rejoin = request.forecast.belongs_in_queue(site.runs, now)
   claim if result is :held(:short_fill | :level_too_old | :vessel_full) { not would_rejoin }
   claim if result is :held(:short_fill_park | :level_too_old_park) { would_rejoin }
 
   if request.is_on_hold(site.runs, now) {
-    return :held(if request.needs_refill(site.runs, now) { :short_fill_park } else { :short_fill })
+    return :held(
+      if request.forecast.needs_refill(site.runs, now) { :short_fill_park } else { :short_fill }
+    )
   }
 
-  room = request.room()
+  room = request.forecast.room()
   if room == 0 {
-    if request.needs_refill(site.runs, now) { return :held(:level_too_old_park) }
-    return :held(if request.is_urgent(site.runs, now) { :level_too_old } else { :vessel_full })
+    if request.forecast.needs_refill(site.runs, now) { return :held(:level_too_old_park) }
+    return :held(
+      if request.forecast.is_urgent(site.runs, now) { :level_too_old } else { :vessel_full }
+    )
   }
 
-  least = if request.is_urgent_magnet(site.runs, now) { 1 } else { room }
-  @largest_fill(site, request.vessel.kind, least, most: room, cooling, now)
+  least = if request.forecast.is_urgent_magnet(site.runs, now) { 1 } else { room }
+  @largest_fill(site, request.vessel().kind, least, most: room, cooling, now)
 }
 
 // Returns the largest fill in that range that the tank and the bag allow, or which of them objects.

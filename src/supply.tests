@@ -95,7 +95,7 @@ test "the offer is the largest fill that a search finds" (
   var site = example()
   site.transfer.flash_percent = percent
   request = asked(if is_magnet { "nmr-600" } else { "dewar-1" }, level)
-  room = request.vessel.capacity - level
+  room = request.vessel().capacity - level
   var largest = 0
   for litres in 1..=room {
     boiled = cooling + (litres * percent + 99) / 100

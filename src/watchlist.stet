@@ -1,14 +1,13 @@
 // The watched vessels that are neither waiting nor being filled.
 import json { Json }
-import ./requests { Reading, Request }
+import ./forecasts { Forecast, Reading }
 import ./site { Name, Runs, Site, Vessel }
 
-// A vessel keeps its last request, which goes on holding its level and rates.
-pub type Entry = known(Request) | parked
+pub type Entry = known(Forecast) | parked
 
 // A vessel that has no level, and isn't parked, has no entry.
 pub type Watchlist { pub readonly entries: Map<Name, Entry> = Map() }
-  claim every name, entry in @entries { entry is not :known(request) or request.name == name }
+  claim every name, entry in @entries { entry is not :known(forecast) or forecast.name == name }
 
 pub Watchlist is Json
 
@@ -18,7 +17,7 @@ pub spec fn Watchlist.follows(self, site: Site) -> Bool {
   every name, entry in @entries {
     site.vessels.get(name) is some(vessel)
       and vessel.watch is not none
-      and (entry is not :known(request) or request.vessel == vessel)
+      and (entry is not :known(forecast) or forecast.vessel == vessel)
   }
 }
 
@@ -27,7 +26,7 @@ pub spec fn Watchlist.resumes(self, saved: Watchlist, site: Site) -> Bool {
     is_watched = site.vessels.get(name) is some(vessel) and vessel.watch is not none
     match saved.entries.get(name) {
       some(:known(was)) if is_watched =>
-        @entries.get(name) is some(:known(request)) and request.resumes(was)
+        @entries.get(name) is some(:known(forecast)) and forecast.resumes(was)
       some(:parked) if is_watched => @entries.get(name) is some(:parked)
       else => not @entries.has(name)
     }
@@ -43,20 +42,20 @@ pub fn Watchlist.adopt(edit self, site: Site) {
   for name, edit entry in @entries {
     invariant every other: Name {
       if kept.get(other) is some(:known(was)) and not _rest.has(other) {
-        @entries.get(other) is some(:known(request))
-          and request.resumes(was)
-          and site.vessels.get(other) == request.vessel
+        @entries.get(other) is some(:known(forecast))
+          and forecast.resumes(was)
+          and site.vessels.get(other) == forecast.vessel
       } else {
         @entries.get(other) == kept.get(other)
       }
     }
 
-    if edit entry is :known(request) { request.adopt(site.vessels[name]) }
+    if edit entry is :known(forecast) { forecast.adopt(site.vessels[name]) }
   }
 }
 
-pub fn Watchlist.level_of(self, name: Name) -> read Request? {
-  if @entries.get(name) is some(:known(request)) { request } else { none }
+pub fn Watchlist.forecast_of(self, name: Name) -> read Forecast? {
+  if @entries.get(name) is some(:known(forecast)) { forecast } else { none }
 }
 
 pub fn Watchlist.is_parked(self, name: Name) -> Bool { @entries.get(name) is some(:parked) }
@@ -71,45 +70,45 @@ pub fn Watchlist.unpark(edit self, name: Name) -> Bool {
 }
 
 pub fn Watchlist.has_recent_level(self, name: Name, now: Moment) -> Bool {
-  @level_of(name) is some(request) and request.has_recent_level(now)
+  @forecast_of(name) is some(forecast) and forecast.has_recent_level(now)
 }
 
 // Takes over a vessel that has left the queue, if it's watched.
-pub fn Watchlist.keep(edit self, take request: Request) {
-  if request.vessel.watch is not none { @entries.put(request.name, :known(request)) }
+pub fn Watchlist.keep(edit self, take forecast: Forecast) {
+  if forecast.vessel.watch is not none { @entries.put(forecast.name, :known(forecast)) }
 }
 
 pub fn Watchlist.report(edit self, name: Name, vessel: Vessel, reading: Reading) {
   match edit @entries.get(name) {
-    some(:known(request)) => request.report(reading)
+    some(:known(forecast)) => forecast.report(reading)
     some(:parked) => {}
-    none => @keep(Request.new(name, vessel, reading))
+    none => @keep(Forecast.new(name, vessel, reading))
   }
 }
 
 // Hands a vessel over to the queue, with the level that a person gave in asking for its fill.
-pub fn Watchlist.request(edit self, name: Name, vessel: Vessel, reading: Reading) -> Request {
-  some(:known(known)) = @entries.swap_remove(name) else return Request.new(name, vessel, reading)
-  var request = known
-  request.report(reading)
-  request.renewed(reading.at, is_automatic: false)
+pub fn Watchlist.release_with(edit self, name: Name, vessel: Vessel, reading: Reading) -> Forecast {
+  some(:known(known)) = @entries.swap_remove(name) else return Forecast.new(name, vessel, reading)
+  var forecast = known
+  forecast.report(reading)
+  forecast
 }
 
 // Returns the vessels that belong in the queue, in order of name.
 pub fn Watchlist.needing_refill(self, runs: Runs, now: Moment) -> List<Name> {
   claim every name: Name {
     result.has(name)
-      == (@entries.get(name) is some(:known(request)) and request.belongs_in_queue(runs, now))
+      == (@entries.get(name) is some(:known(forecast)) and forecast.belongs_in_queue(runs, now))
   }
 
   @entries.keys()
-    .filter(name => @level_of(name) is some(request) and request.needs_refill(runs, now))
+    .filter(name => @forecast_of(name) is some(forecast) and forecast.needs_refill(runs, now))
     .sorted()
 }
 
-// Hands a vessel over to the queue, at the worker's own request.
-pub fn Watchlist.release(edit self, name: Name, now: Moment) -> Request {
-  some(:known(request)) =
+// Hands a vessel that needs a refill over to the queue.
+pub fn Watchlist.release(edit self, name: Name) -> Forecast {
+  some(:known(forecast)) =
     @entries.swap_remove(name) else panic("it needs a refill, so it has a level")
-  request.renewed(now, is_automatic: true)
+  forecast
 }

@@ -115,7 +115,7 @@ fn Keeper.hear(edit self, message: Message, now: Moment, edit news: List<Notice>
   claim (old news).is_prefix_of(news)
   claim if result is none and message is :fill(name) {
     @state.pump is :filling(_, fill)
-      and fill.request.name == name
+      and fill.request.name() == name
       and news.has(:order(fill.order()))
   }
 
