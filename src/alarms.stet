@@ -1,13 +1,10 @@
 // What needs a person's attention. Alarms are worked out from the state, and never stored.
 import ./notices { Order }
+import ./obstacles { Obstacle }
 import ./planner { Hose }
 import ./requests { Request, Stage }
 import ./site { Name, Site }
 import ./station { Station }
-import ./supply { Hold }
-
-// What keeps a vessel from its fill.
-pub type Obstacle = supply(Hold) | pump_busy | pump_stopped | turn
 
 pub type Alarm =
   | vessel(Name, Stage, Obstacle)
@@ -16,19 +13,10 @@ pub type Alarm =
   | pump_stopped
   | no_recent_level(Name)
 
-pub fn Obstacle.words(self) -> Str {
-  match self {
-    :supply(hold) => hold.words
-    :pump_busy => "the pump is busy"
-    :pump_stopped => "the pump is stopped"
-    :turn => "it's waiting for its turn"
-  }
-}
-
 pub Alarm is Shown {
   fn text(self) -> Text {
     problem = match self {
-      :vessel(name, stage, obstacle) => "{name} is {stage.words}, but {obstacle.words()}"
+      :vessel(name, stage, obstacle) => "{name} is {stage.words}, but {obstacle}"
       :unconfirmed(order) => "fill {order.number} of {order.vessel} still isn't confirmed"
       :bag_full(order) => "the bag is full, so stop fill {order.number} of {order.vessel}"
       :pump_stopped => "the pump is stopped until someone says ready"
@@ -39,11 +27,18 @@ pub Alarm is Shown {
   }
 }
 
+// The hose as the next fill will find it. `Station.hose` judges it for a fill that starts now, and
+// this differs in two ways. A fill that's under way leaves the hose cold for the next. And a
+// resting pump isn't timed, since the worker ends a run that has warmed up before it looks for
+// alarms. With no worker, nothing ends that run, so the status can take a warm hose for cold.
+fn hose_for_next_fill(state: Station) -> Hose {
+  if state.pump is :idle | :stopped { :warm } else { :cold }
+}
+
+// Returns what keeps a waiting vessel from its fill.
 pub fn obstacle(site: Site, state: Station, request: Request, now: Moment) -> Obstacle {
-  hose: Hose = if state.pump is :idle | :stopped { :warm } else { :cold }
-  if state.supply.offer(site, request, hose.cooling(site), now) is :held(hold) {
-    return :supply(hold)
-  }
+  cooling = hose_for_next_fill(state).cooling(site)
+  if state.supply.offer(site, request, cooling, now) is :blocked(cause) { return cause }
 
   match state.pump {
     :filling(_, _) => :pump_busy
@@ -111,8 +106,7 @@ pub fn current(site: Site, state: Station, now: Moment) -> List<Alarm> {
   claim every request in state.waiting {
     if request.is_on_hold(site.runs, now) {
       any alarm in result {
-        alarm is :vessel(name, _, :supply(:short_fill | :short_fill_park))
-          and name == request.name()
+        alarm is :vessel(name, _, :on_hold(_)) and name == request.name()
       }
     }
   }

@@ -1,7 +1,7 @@
 // Fills that a person starts with `fill`.
 import ./benches { Bench, after_a_day_and, supplied }
 import ./fixtures { example }
-import ./messages { Refusal }
+import ./obstacles { Shortage }
 
 const by_hand = "run 1 begins: dewar-2 was started by hand; ORDER 1: pump 60 L into dewar-2"
 
@@ -43,8 +43,8 @@ test "a fill by hand is refused for the first reason that applies" {
 
 test "a fill by hand can't override the tank or the bag, and isn't remembered" {
   // It takes 73 L from the tank, and makes 9,750 L of gas.
-  for (readings, reason) in [
-    ("bag 0", Refusal.no_tank_reading),
+  for (readings, shortage) in [
+    ("bag 0", Shortage.no_tank_reading),
     ("tank 373", :no_bag_reading),
     ("tank 372,bag 0", :reserve),
     ("tank 373,bag 30251", :no_room_in_bag),
@@ -53,7 +53,7 @@ test "a fill by hand can't override the tank or the bag, and isn't remembered" {
     var bench = Bench {}
     bench.tell(readings.split(',').list())
     bench.tell(["request dewar-2 40"])
-    bench.expect_refusal("fill dewar-2", reason)
+    bench.expect_refusal("fill dewar-2", :supply(shortage))
     bench.tell(["tank 373", "bag 0", "bag 30250"])
     expect bench.say("fill dewar-2") == by_hand
   }
@@ -63,9 +63,9 @@ test "only a magnet is filled by hand on a stale tank reading, or from the reser
   var bench = supplied(tank: 73)
   _ = bench.wait(25h)
   bench.tell(["request dewar-2 40", "request nmr-600 60"])
-  bench.expect_refusal("fill nmr-600", :no_bag_reading)
+  bench.expect_refusal("fill nmr-600", :supply(:no_bag_reading))
   bench.tell(["bag 0"])
-  bench.expect_refusal("fill dewar-2", :tank_too_old)
+  bench.expect_refusal("fill dewar-2", :supply(:tank_too_old))
   expect bench.say("fill nmr-600").ends_with("ORDER 1: pump 60 L into nmr-600")
 }
 
@@ -73,11 +73,11 @@ test "a refused fill doesn't end a hold or a run, or take over the worker's requ
   var held = after_a_day_and("done 1 0")
   held.tell(["tank 80"])  // This would do if the hose were still cold.
   held.now = held.now + 15m
-  held.expect_refusal("fill nmr-600", :tank_low)
+  held.expect_refusal("fill nmr-600", :supply(:tank_low))
 
   var watched = supplied(example(), tank: 0)
   watched.tell(["level nmr-600 60"])
-  watched.expect_refusal("fill nmr-600", :tank_low)
+  watched.expect_refusal("fill nmr-600", :supply(:tank_low))
   expect watched.say("level nmr-600 62") == "nmr-600 is no longer waiting"
 }
 
@@ -92,7 +92,7 @@ test "a fill by hand gives way to an urgent magnet that's about to get its order
 test "an urgent magnet's own fill by hand is for all its room, or is refused" {
   var bench = supplied(tank: 50)
   bench.tell_in_one_turn(["request nmr-600 41", "request squid 20"])
-  bench.expect_refusal("fill squid", :tank_low)
+  bench.expect_refusal("fill squid", :supply(:tank_low))
   bench.tell_in_one_turn(["tank 51"])
   expect bench.say("fill squid")
     == "run 1 begins: squid was started by hand; ORDER 1: pump 40 L into squid"

@@ -1,6 +1,6 @@
 // The lines that laboratories, meters and the pump send, and the reasons for refusing one.
+import ./obstacles { Shortage }
 import ./site { Litres, Name }
-import ./supply { Hold }
 
 pub type Message =
   | request(vessel: Name, level: Litres)
@@ -15,47 +15,44 @@ pub type Message =
   | failed(fill: Size, delivered: Litres)
   | ready
 
-pub table Refusal | words: Str {
-  not_a_message   | "expected request VESSEL LEVEL, level VESSEL LEVEL, fill VESSEL, cancel VESSEL, park VESSEL, unpark VESSEL, tank LITRES, bag LITRES, done FILL LITRES, failed FILL LITRES or ready"
-  cut_off         | "it doesn't end with a newline"
-  too_long        | "it's longer than 64 KB"
-  bad_litres      | "litres must be a whole number from 0 to 1000000000"
-  unknown_vessel  | "site.json has no such vessel"
-  above_capacity  | "that's more than it can hold"
-  already_full    | "that vessel is full"
-  being_filled    | "that vessel is being filled"
-  not_waiting     | "that vessel isn't waiting"
-  would_rejoin    | "that vessel is watched, so park it instead"
-  not_watched     | "that vessel isn't watched"
-  not_under_way   | "that fill isn't under way"
-  not_stopped     | "the pump isn't stopped"
-  pump_stopped    | "the pump is stopped"
-  pump_busy       | "the pump is busy"
-  no_tank_reading | Hold.no_tank_reading.words
-  tank_too_old    | Hold.tank_too_old.words
-  no_bag_reading  | Hold.no_bag_reading.words
-  reserve         | Hold.reserve.words
-  tank_low        | Hold.tank_low.words
-  bag_nearly_full | Hold.bag_nearly_full.words
-  no_room_in_bag  | Hold.no_room_in_bag.words
-}
+pub type Refusal =
+  | not_a_message
+  | cut_off
+  | too_long
+  | bad_litres
+  | unknown_vessel
+  | above_capacity
+  | already_full
+  | being_filled
+  | not_waiting
+  | would_rejoin
+  | not_watched
+  | not_under_way
+  | not_stopped
+  | pump_stopped
+  | pump_busy
+  | supply(Shortage)
 
 pub Refusal is Shown {
-  fn text(self) -> Text { @words }
-}
-
-// The refusal of a fill that the tank or the bag doesn't allow.
-pub fn refusal_for(hold: Hold) -> Refusal {
-  match hold {
-    :no_tank_reading => :no_tank_reading
-    :tank_too_old => :tank_too_old
-    :no_bag_reading => :no_bag_reading
-    :reserve => :reserve
-    :tank_low => :tank_low
-    :bag_nearly_full => :bag_nearly_full
-    :no_room_in_bag => :no_room_in_bag
-    :short_fill | :short_fill_park | :vessel_full | :level_too_old | :level_too_old_park =>
-      panic("only the tank and the bag were asked")
+  fn text(self) -> Text {
+    match self {
+      :not_a_message => "expected request VESSEL LEVEL, level VESSEL LEVEL, fill VESSEL, cancel VESSEL, park VESSEL, unpark VESSEL, tank LITRES, bag LITRES, done FILL LITRES, failed FILL LITRES or ready"
+      :cut_off => "it doesn't end with a newline"
+      :too_long => "it's longer than 64 KB"
+      :bad_litres => "litres must be a whole number from 0 to 1000000000"
+      :unknown_vessel => "site.json has no such vessel"
+      :above_capacity => "that's more than it can hold"
+      :already_full => "that vessel is full"
+      :being_filled => "that vessel is being filled"
+      :not_waiting => "that vessel isn't waiting"
+      :would_rejoin => "that vessel is watched, so park it instead"
+      :not_watched => "that vessel isn't watched"
+      :not_under_way => "that fill isn't under way"
+      :not_stopped => "the pump isn't stopped"
+      :pump_stopped => "the pump is stopped"
+      :pump_busy => "the pump is busy"
+      :supply(shortage) => shortage.words
+    }
   }
 }
 

@@ -93,7 +93,7 @@ fn holds_its_turn(
 ) -> Bool {
   match supply.offer(site, request, cooling, now) {
     :fill(_) => true
-    :held(hold) => hold is :no_room_in_bag and request.is_due(site.runs, now)
+    :blocked(obstacle) => obstacle is :supply(:no_room_in_bag) and request.is_due(site.runs, now)
   }
 }
 

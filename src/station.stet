@@ -347,8 +347,8 @@ fn Station.fill_by_hand(edit self, site: Site, name: Name, now: Moment) -> List<
 
   cooling = hose.cooling(site)
   kind = @waiting[at].vessel().kind
-  if @supply.largest_fill(site, kind, least: room, most: room, cooling, now) is :held(hold) {
-    fail messages.refusal_for(hold)
+  _ = @supply.largest_fill(site, kind, least: room, most: room, cooling, now) catch shortage {
+    fail Refusal.supply(shortage)
   }
 
   notices = @end_run_if_warm(hose, now)

@@ -66,7 +66,7 @@ fn row(site: Site, state: Station, request: Request, now: Moment) -> List<Text> 
     "{request.forecast.room()}",
     low_in(request.forecast, now) else "never",
     request.stage(site.runs, now).name,
-    alarms.obstacle(site, state, request, now).words(),
+    "{alarms.obstacle(site, state, request, now)}",
   ]
 }
 

@@ -1,4 +1,5 @@
 // What's known of the tank and the recovery bag, and how large a fill they allow.
+import ./obstacles { Obstacle, Shortage, WayOut }
 import ./requests { Request }
 import ./site { Kind, Litres, Site, gas_per_litre, is_stale }
 
@@ -12,23 +13,7 @@ pub data Supply {
   bag: BagLevel? = none,
 }
 
-// Why a vessel can't be filled now. Those that advise parking are for one that can't be canceled.
-pub table Hold       | words: Str {
-  short_fill         | "it got a short fill, so request it again or cancel"
-  short_fill_park    | "it got a short fill, so request it again or park it"
-  vessel_full        | "it's reported full, so cancel its request or correct its level"
-  level_too_old      | "its last level leaves no room, so send a new one or cancel"
-  level_too_old_park | "its last level leaves no room, so send a new one or park it"
-  no_tank_reading    | "the tank has no reading"
-  tank_too_old       | "the tank has no recent reading"
-  no_bag_reading     | "the bag has no recent reading"
-  reserve            | "its fill would draw on the reserve"
-  tank_low           | "the tank has too little"
-  bag_nearly_full    | "the bag is nearly full"
-  no_room_in_bag     | "its gas wouldn't fit in the bag"
-}
-
-pub type Offer = fill(Litres) | held(Hold)
+pub type Offer = fill(Litres) | blocked(Obstacle)
 
 // The next three state the rules apart from the code. They count in hundredths of a litre, so that
 // no rounding can hide anything.
@@ -234,33 +219,43 @@ pub fn Supply.offer(self, site: Site, request: Request, cooling: Litres, now: Mo
   }
 
   claim if result is :fill(litres) { @allows_no_more(site, request, litres, cooling, now) }
-  claim if result == :held(:no_room_in_bag) { @lacks_only_bag_room(site, request, cooling, now) }
-  claim (result is :held(:short_fill | :short_fill_park)) == request.is_on_hold(site.runs, now)
+  claim if result == :blocked(:supply(:no_room_in_bag)) {
+    @lacks_only_bag_room(site, request, cooling, now)
+  }
+
+  claim (result is :blocked(:on_hold(_))) == request.is_on_hold(site.runs, now)
 
   // A cancel is never advised if it would be refused, and parking only if it would.
   spec would_rejoin = request.forecast.belongs_in_queue(site.runs, now)
-  claim if result is :held(:short_fill | :level_too_old | :vessel_full) { not would_rejoin }
-  claim if result is :held(:short_fill_park | :level_too_old_park) { would_rejoin }
-
-  if request.is_on_hold(site.runs, now) {
-    return :held(
-      if request.forecast.needs_refill(site.runs, now) { :short_fill_park } else { :short_fill }
-    )
+  claim if result is :blocked(:reported_full) { not would_rejoin }
+  claim if result is :blocked(:on_hold(advised) | :level_too_old(advised)) {
+    (advised is :park) == would_rejoin
   }
+
+  if request.is_on_hold(site.runs, now) { return :blocked(:on_hold(way_out(site, request, now))) }
 
   room = request.forecast.room()
   if room == 0 {
-    if request.forecast.needs_refill(site.runs, now) { return :held(:level_too_old_park) }
-    return :held(
-      if request.forecast.is_urgent(site.runs, now) { :level_too_old } else { :vessel_full }
-    )
+    advised = way_out(site, request, now)
+    wants_helium = advised is :park or request.forecast.is_urgent(site.runs, now)
+    return :blocked(if wants_helium { :level_too_old(advised) } else { :reported_full })
   }
 
   least = if request.forecast.is_urgent_magnet(site.runs, now) { 1 } else { room }
-  @largest_fill(site, request.vessel().kind, least, most: room, cooling, now)
+  kind = request.vessel().kind
+  litres = @largest_fill(site, kind, least, most: room, cooling, now) catch shortage {
+    return :blocked(:supply(shortage))
+  }
+
+  :fill(litres)
 }
 
-// Returns the largest fill in that range that the tank and the bag allow, or which of them objects.
+fn way_out(site: Site, request: Request, now: Moment) -> WayOut {
+  if request.forecast.needs_refill(site.runs, now) { :park } else { :cancel }
+}
+
+// Returns the largest fill in that range that the tank and the bag allow, or fails with why none
+// is.
 pub fn Supply.largest_fill(
   self,
   site: Site,
@@ -269,23 +264,23 @@ pub fn Supply.largest_fill(
   most: Litres,
   cooling: Litres,
   now: Moment,
-) -> Offer {
-  tank = @tank else return :held(:no_tank_reading)
-  if kind is :routine and @is_tank_stale(site, now) { return :held(:tank_too_old) }
+) -> Litres {
+  tank = @tank else fail Shortage.no_tank_reading
+  if kind is :routine and @is_tank_stale(site, now) { fail Shortage.tank_too_old }
   kept = if kind is :routine { site.tank.reserve } else { 0 }
   percent = site.transfer.flash_percent
   tank_allows = (tank - kept - cooling) * 100 / (100 + percent)
   if tank_allows < least {
-    return :held(if kept > 0 { :reserve } else { :tank_low })
+    fail if kept > 0 { Shortage.reserve } else { Shortage.tank_low }
   }
 
-  bag = @bag else return :held(:no_bag_reading)
-  if is_stale(bag.read_at, site.bag.reading_lasts, now) { return :held(:no_bag_reading) }
-  if bag.is_paused or bag.litres >= site.bag.pause_at { return :held(:bag_nearly_full) }
+  bag = @bag else fail Shortage.no_bag_reading
+  if is_stale(bag.read_at, site.bag.reading_lasts, now) { fail Shortage.no_bag_reading }
+  if bag.is_paused or bag.litres >= site.bag.pause_at { fail Shortage.bag_nearly_full }
   may_flash = (site.bag.capacity - bag.litres) / gas_per_litre - cooling
-  if may_flash < 0 { return :held(:no_room_in_bag) }
+  if may_flash < 0 { fail Shortage.no_room_in_bag }
   bag_allows = if percent == 0 { most } else { may_flash * 100 / percent }
-  if bag_allows < least { return :held(:no_room_in_bag) }
+  if bag_allows < least { fail Shortage.no_room_in_bag }
 
-  :fill(min(most, min(tank_allows, bag_allows)))
+  min(most, min(tank_allows, bag_allows))
 }

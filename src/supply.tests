@@ -11,49 +11,51 @@ fn offered(tank: Litres, bag: Litres, request: Request, now: Moment = start) -> 
   supply_of(tank, bag).offer(example(), request, 7, now)
 }
 
+fn blocked_by(shortage: Shortage) -> Offer { :blocked(:supply(shortage)) }
+
 test "a routine fill may take the tank down to the reserve, and no further" {
   // 60 L, 6 L of flash and 7 L of cooling.
   expect offered(373, 0, asked("dewar-1", 40)) == :fill(60)
-  expect offered(372, 0, asked("dewar-1", 40)) == :held(:reserve)
-  expect offered(372, 0, asked("dewar-1", 0)) == :held(:reserve)
+  expect offered(372, 0, asked("dewar-1", 40)) == blocked_by(:reserve)
+  expect offered(372, 0, asked("dewar-1", 0)) == blocked_by(:reserve)
 }
 
 test "a magnet may empty the tank" {
   expect offered(73, 0, asked("nmr-600", 60)) == :fill(60)
-  expect offered(72, 0, asked("nmr-600", 60)) == :held(:tank_low)
+  expect offered(72, 0, asked("nmr-600", 60)) == blocked_by(:tank_low)
 }
 
 test "a fill's gas may fill the bag, and no more" {
   // 13 L of liquid make 9,750 L of gas.
   expect offered(2000, 30_250, asked("dewar-1", 40)) == :fill(60)
-  expect offered(2000, 30_251, asked("dewar-1", 40)) == :held(:no_room_in_bag)
+  expect offered(2000, 30_251, asked("dewar-1", 40)) == blocked_by(:no_room_in_bag)
 }
 
 test "an urgent magnet gets whatever the tank and the bag allow" {
   expect offered(29, 0, asked("nmr-600", 40)) == :fill(20)
-  expect offered(8, 0, asked("nmr-600", 40)) == :held(:tank_low)
+  expect offered(8, 0, asked("nmr-600", 40)) == blocked_by(:tank_low)
   expect offered(2000, 34_000, asked("nmr-600", 40)) == :fill(10)
-  expect offered(2000, 34_001, asked("nmr-600", 40)) == :held(:no_room_in_bag)
+  expect offered(2000, 34_001, asked("nmr-600", 40)) == blocked_by(:no_room_in_bag)
 }
 
 test "nothing is offered without readings to go by" {
   magnet = asked("nmr-600", 40)
-  expect Supply {}.offer(example(), magnet, 7, start) == :held(:no_tank_reading)
-  expect Supply { tank: 2000 }.offer(example(), magnet, 7, start) == :held(:no_bag_reading)
+  expect Supply {}.offer(example(), magnet, 7, start) == blocked_by(:no_tank_reading)
+  expect Supply { tank: 2000 }.offer(example(), magnet, 7, start) == blocked_by(:no_bag_reading)
   expect offered(2000, 0, magnet, start + 30m) == :fill(80)
-  expect offered(2000, 0, magnet, start + 30m + 1ms) == :held(:no_bag_reading)
-  expect offered(2000, 0, magnet, start - 1ms) == :held(:no_bag_reading)
-  expect offered(2000, 0, asked("squid", 60)) == :held(:vessel_full)
+  expect offered(2000, 0, magnet, start + 30m + 1ms) == blocked_by(:no_bag_reading)
+  expect offered(2000, 0, magnet, start - 1ms) == blocked_by(:no_bag_reading)
+  expect offered(2000, 0, asked("squid", 60)) == :blocked(:reported_full)
 }
 
 test "a stale tank reading holds back a routine vessel, ahead of the reserve and the bag" {
   dewar = asked("dewar-1", 0)
-  expect offered(2000, 0, dewar, start + 24h) == :held(:no_bag_reading)
+  expect offered(2000, 0, dewar, start + 24h) == blocked_by(:no_bag_reading)
   for now in [start + 24h + 1ms, start - 1ms] {
-    expect offered(each(2000, 0), 0, dewar, now) == :held(:tank_too_old)
+    expect offered(each(2000, 0), 0, dewar, now) == blocked_by(:tank_too_old)
   }
 
-  expect Supply {}.offer(example(), dewar, 7, start) == :held(:no_tank_reading)
+  expect Supply {}.offer(example(), dewar, 7, start) == blocked_by(:no_tank_reading)
 }
 
 test "a magnet is filled by the old figure" {
@@ -74,7 +76,7 @@ test "a fill's gas counts until the next reading, but doesn't begin a pause" {
   var supply = supply_of(1000, 27_000)
   supply.draw(example(), 60, 7)
   expect supply.tank == 927 and supply.bag?.litres == 36_750
-  expect supply.offer(example(), asked("dewar-3", 49), 0, start) == :held(:bag_nearly_full)
+  expect supply.offer(example(), asked("dewar-3", 49), 0, start) == blocked_by(:bag_nearly_full)
   supply.read_bag(example(), 35_000, start)
   expect supply.offer(example(), asked("dewar-3", 49), 0, start) == :fill(1)
 }
@@ -108,6 +110,6 @@ test "the offer is the largest fill that a search finds" (
 
   expect match supply_of(tank, bag).offer(site, request, cooling, start) {
     :fill(litres) => litres == largest
-    :held(_) => largest == 0
+    :blocked(_) => largest == 0
   }
 }
