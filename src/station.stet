@@ -31,6 +31,14 @@ pub data Fill {
 // Fills that follow each other closely enough to share one cooling of the hose.
 pub data Run { number: Size, cooling_loss: Litres, groups: List<Received> = [] }
 
+// How a fill ended. It's short if it delivered under nine tenths of its order.
+table Outcome  | is_short: Bool | stops_pump: Bool {
+  done         | false          | false
+  done_short   | true           | false
+  failed       | false          | true
+  failed_short | true           | true
+}
+
 pub type Pump =
   | idle
   | filling(Run, Fill)
@@ -129,9 +137,38 @@ fn Fill.report(edit self, reading: Reading) {
 
 // The last level sent during the fill stands, as far as the litres delivered can explain it. With
 // no dip, adding those litres already gives as much.
-fn Fill.least_level(self, delivered: Litres) -> Litres {
-  dip = @dip else return 0
-  min(dip.last_level, dip.level_before + delivered)
+fn Fill.forecast_after(self, delivered: Litres) -> Forecast {
+  at_least = if @dip is some(dip) { min(dip.last_level, dip.level_before + delivered) } else { 0 }
+  var forecast = copy @request.forecast
+  forecast.top_up(delivered, at_least)
+  forecast
+}
+
+// A short fill that leaves its vessel urgent has failed, whatever the pump calls it.
+fn Fill.outcome(self, delivered: Litres, is_done: Bool, is_still_urgent: Bool) -> Outcome {
+  if delivered * 10 >= @litres * 9 {
+    return if is_done { :done } else { :failed }
+  }
+
+  if is_done and not is_still_urgent { :done_short } else { :failed_short }
+}
+
+// An order is only part of a fill if it was cut down, or a lower level has come since it was given.
+fn Fill.is_unfinished(self, outcome: Outcome, after: Forecast) -> Bool {
+  match outcome {
+    :done => @litres < @request.forecast.room() and after.room() > 0
+    :failed => after.room() > 0
+    :done_short | :failed_short => true
+  }
+}
+
+fn Fill.rest_of_request(self, take forecast: Forecast, outcome: Outcome) -> Request {
+  Request {
+    ..@request,
+    forecast,
+    is_held_unless_urgent: outcome is :done_short,
+    is_withdrawal_barred: outcome.is_short,
+  }
 }
 
 // The cooling loss of every run so far: what the groups have been charged, and the open run's.
@@ -272,6 +309,10 @@ pub fn Station.queued(self) -> List<read Request> {
   queued
 }
 
+fn Station.position_of(self, name: Name) -> Size? {
+  @waiting.find_where(request => request.name() == name)
+}
+
 fn Station.is_filling(self, name: Name) -> Bool {
   @pump is :filling(_, fill) and fill.request.name() == name
 }
@@ -290,7 +331,7 @@ fn Station.request(edit self, site: Site, name: Name, reading: Reading) -> List<
   if reading.litres == vessel.capacity { fail Refusal.already_full }
 
   news: List<Notice> = if @watchlist.unpark(name) { [:unparked(name)] } else { [] }
-  match @waiting.find_where(request => request.name() == name) {
+  match @position_of(name) {
     some(at) => {
       @waiting[at].take_over()
       @waiting[at].forecast.report(reading)
@@ -309,7 +350,7 @@ fn Station.report_level(edit self, site: Site, name: Name, reading: Reading) -> 
   vessel = measured_vessel(site, name, reading)
   if edit @pump is :filling(_, fill) and fill.request.name() == name { fill.report(reading) }
 
-  if @waiting.find_where(request => request.name() == name) is some(at) {
+  if @position_of(name) is some(at) {
     @waiting[at].forecast.report(reading)
     if @waiting[at].may_be_withdrawn(site.runs, reading.at) { return [@leave_queue(at)] }
   } else if not @is_filling(name) {
@@ -332,7 +373,7 @@ fn Station.fill_by_hand(edit self, site: Site, name: Name, now: Moment) -> List<
 
   if not site.vessels.has(name) { fail Refusal.unknown_vessel }
   if @is_filling(name) { fail Refusal.being_filled }
-  at = @waiting.find_where(request => request.name() == name) else fail Refusal.not_waiting
+  at = @position_of(name) else fail Refusal.not_waiting
   room = @waiting[at].forecast.room()
   if room == 0 { fail Refusal.already_full }
   if @pump is :stopped { fail Refusal.pump_stopped }
@@ -359,7 +400,7 @@ fn Station.fill_by_hand(edit self, site: Site, name: Name, now: Moment) -> List<
 
 fn Station.cancel(edit self, site: Site, name: Name, now: Moment) -> List<Notice> {
   if @is_filling(name) { fail Refusal.being_filled }
-  at = @waiting.find_where(request => request.name() == name) else fail Refusal.not_waiting
+  at = @position_of(name) else fail Refusal.not_waiting
   if @waiting[at].forecast.needs_refill(site.runs, now) { fail Refusal.would_rejoin }
   [@leave_queue(at)]
 }
@@ -380,7 +421,7 @@ fn Station.park(edit self, site: Site, name: Name) -> List<Notice> {
   if @is_filling(name) { fail Refusal.being_filled }
   if @watchlist.is_parked(name) { return [] }
 
-  if @waiting.find_where(request => request.name() == name) is some(at) { _ = @waiting.remove(at) }
+  if @position_of(name) is some(at) { _ = @waiting.remove(at) }
   @watchlist.park(name)
   [:parked(name)]
 }
@@ -430,33 +471,54 @@ fn Station.confirm(
 
   :filling(begun, fill) = copy @pump else fail Refusal.not_under_way
   if fill.number != number { fail Refusal.not_under_way }
-  vessel = fill.request.vessel()
-  if delivered > max(vessel.capacity, fill.litres) { fail Refusal.above_capacity }
+  if delivered > max(fill.request.vessel().capacity, fill.litres) { fail Refusal.above_capacity }
 
-  @supply.draw(site, delivered, fill.cooling)
-  @ledger.book_fill(usage.account_of(vessel.group, now), delivered, site.transfer.flash(delivered))
-  run = begun.after_fill(vessel.group, delivered)
+  run = @book(site, begun, fill, delivered, now)
+  outcome = @return_vessel(site, fill, delivered, is_done, now)
+  @move_pump_on(site, run, fill, delivered, outcome, now)
+}
 
-  var rest = copy fill.request
-  rest.forecast.top_up(delivered, at_least: fill.least_level(delivered))
+// Takes a fill off the supply, charges its group, and returns the run with the fill in its tally.
+fn Station.book(edit self, site: Site, run: Run, fill: Fill, litres: Litres, now: Moment) -> Run {
+  group = fill.request.vessel().group
+  @supply.draw(site, litres, fill.cooling)
+  @ledger.book_fill(usage.account_of(group, now), litres, site.transfer.flash(litres))
+  run.after_fill(group, litres)
+}
 
-  // An urgent vessel mustn't leave the queue with little in it, whatever the pump calls that. Even
-  // a whole order can be too little, if the level that it went by was old.
-  is_urgent = rest.forecast.is_urgent(site.runs, now)
-  is_far_short = delivered * 10 < fill.litres * 9
-  has_failed = not is_done or (is_far_short and is_urgent)
-  rest.is_held_unless_urgent = is_far_short and not has_failed
-  rest.is_withdrawal_barred = is_far_short
-
-  // An order is also only part of a fill if a lower level has come since it was given.
-  is_part_fill = fill.litres < fill.request.forecast.room()
-  if is_urgent or is_far_short or ((has_failed or is_part_fill) and rest.forecast.room() > 0) {
-    @waiting.insert(0, rest)
+// Puts the vessel back at the head of the line, or lets it go. One that's still urgent always
+// stays, since even a whole order can be too little if the level that it went by was old.
+fn Station.return_vessel(
+  edit self,
+  site: Site,
+  fill: Fill,
+  delivered: Litres,
+  is_done: Bool,
+  now: Moment,
+) -> Outcome {
+  forecast = fill.forecast_after(delivered)
+  is_urgent = forecast.is_urgent(site.runs, now)
+  outcome = fill.outcome(delivered, is_done, is_urgent)
+  if is_urgent or fill.is_unfinished(outcome, forecast) {
+    @waiting.insert(0, fill.rest_of_request(forecast, outcome))
   } else {
-    @watchlist.keep(rest.forecast)
+    @watchlist.keep(forecast)
   }
 
-  if has_failed {
+  outcome
+}
+
+// Stops the pump, or rests it for the next fill, and announces how this one ended.
+fn Station.move_pump_on(
+  edit self,
+  site: Site,
+  take run: Run,
+  fill: Fill,
+  delivered: Litres,
+  outcome: Outcome,
+  now: Moment,
+) -> List<Notice> {
+  if outcome.stops_pump {
     @pump = :stopped
     return [:failed(fill.order(), delivered), run.end(edit @ledger, now)]
   }
