@@ -244,11 +244,12 @@ pub fn Station.apply(edit self, site: Site, message: Message, now: Moment) -> Li
     old @pump is :filling(same_run, was) and run == same_run and is_same_order(fill, was)
   }
 
-  // An accepted `fill` gives its vessel's order, which is as safe as any other and booked the same.
+  // An accepted `fill` orders all its vessel's room, by the same rules as a planned order.
   claim if succeeds and message is :fill(name) {
-    gives_order(old self, self, name, result, now)
-      and orders_safely(old self, self, site, now)
-      and joins_or_begins_run(old self, self, result, site, now)
+    keeps_order_rules(old self, self, result, site, now)
+      and @pump is :filling(_, fill)
+      and fill.request.name() == name
+      and fill.litres == supply.room_in(fill.request)
   }
 
   // Only a confirmation of the fill that's under way is booked, and that ends the fill.
@@ -362,15 +363,6 @@ fn Station.report_level(edit self, site: Site, name: Name, reading: Reading) -> 
 
 // The order is given here, and not left to `advance`, so that no later message can prevent it.
 fn Station.fill_by_hand(edit self, site: Site, name: Name, now: Moment) -> List<Notice> {
-  // While an urgent magnet could safely have a litre, the pump goes to no other kind of vessel.
-  claim every request in old @waiting {
-    if succeeds
-        and request.forecast.is_urgent_magnet(site.runs, now)
-        and (old @supply).allows_a_litre(site, request, (old self).cooling_needed(site, now), now) {
-      @pump is :filling(_, fill) and fill.request.forecast.is_urgent_magnet(site.runs, now)
-    }
-  }
-
   if not site.vessels.has(name) { fail Refusal.unknown_vessel }
   if @is_filling(name) { fail Refusal.being_filled }
   at = @position_of(name) else fail Refusal.not_waiting
@@ -588,136 +580,26 @@ pub fn Station.request_watched(edit self, site: Site, now: Moment) -> List<Notic
 // Does what's due by `now`: ends a run whose hose has warmed up, and orders the next fill.
 pub fn Station.advance(edit self, site: Site, now: Moment) -> List<Notice> {
   spec was_free = old @pump is :idle | :resting(_, _)
-  spec was_cold = (old self).is_hose_cold(site, now)
-  spec cooling = (old self).cooling_needed(site, now)
 
-  // An order is only given to a free pump, has a new number, and is the fill that's then under way.
-  claim result.count(notice => notice is :order(_)) <= 1
-  claim every notice in result {
-    if notice is :order(order) {
-      was_free
-        and @pump is :filling(_, fill)
-        and order == Order { number: fill.number, vessel: fill.request.name(), litres: fill.litres }
-    }
+  claim if was_free and @pump is :filling(_, _) {
+    keeps_order_rules(old self, self, result, site, now)
+      and takes_one_from_line(old self, self)
+      and chooses_rightly(old self, self, site, now)
   }
 
-  claim if was_free and @pump is :filling(_, fill) {
-    fill.ordered_at == now and fill.dip is none and result.any(notice => notice is :order(_))
+  claim if was_free and @pump is not :filling(_, _) {
+    (old self).may_stay_free(site, now) and only_lets_hose_warm(old self, self, result, site, now)
   }
 
-  claim if not was_free { identical(self, old self) }
-  claim @fill_count >= old @fill_count
+  claim if not was_free { identical(self, old self) and result.is_empty() }
+  claim identical(@watchlist, old @watchlist)
   claim if (old self).follows(site) { @follows(site) }
 
-  // A run stays open for as long as its hose is cold, and no longer.
-  claim if was_free and @pump is not :filling(_, _) {
-    @pump == if was_cold { old @pump } else { :idle }
-  }
-
-  // The vessel that goes to the pump is all that leaves the line.
-  claim if was_free and @pump is :filling(_, fill) {
-    any at, request in old @waiting {
-      request == fill.request and @waiting == (old @waiting).without(at)
-    }
-  } else {
-    @waiting == old @waiting
-  }
-
-  // A new fill leaves the reserve alone unless it's a magnet's, and its gas fits in the bag.
-  claim if was_free and @pump is :filling(_, fill) {
-    (old @supply).can_spare(site, fill.request.vessel().kind, fill.litres, cooling)
-      and (old @supply).can_recover(site, fill.litres, cooling, now)
-      and 0 < fill.litres <= fill.request.vessel().capacity - fill.request.forecast.latest.litres
-      and (old @waiting).has(fill.request)
-      and fill.cooling == cooling
-      and fill.number == @fill_count == old @fill_count + 1
-  }
-
-  // No routine fill is ordered on a stale tank reading.
-  claim if was_free and @pump is :filling(_, fill) {
-    fill.request.vessel().kind is :magnet or (old @supply).knows_tank(site, now)
-  }
-
-  // A vessel that got a short fill gets no other unless it's urgent.
-  claim if was_free and @pump is :filling(_, fill) {
-    not fill.request.is_held_unless_urgent or fill.request.forecast.is_urgent(site.runs, now)
-  }
-
-  // A parked vessel gets no order.
-  claim identical(@watchlist, old @watchlist)
-  claim every notice in result {
-    if notice is :order(order) and (old self).has_each_once() { not @has_parked(order.vessel) }
-  }
-
   // No cooling loss is dropped or charged twice.
+  spec cooling = (old self).cooling_needed(site, now)
   claim @cooling_lost()
     == (old self).cooling_lost() + if was_free and @pump is :filling(_, _) { cooling } else { 0 }
   claim @ledger.total_delivered() == (old @ledger).total_delivered()
-
-  // A run keeps its tally until it ends, and then each group is charged the share that's announced.
-  claim if old @pump is :resting(run, _) and not was_cold {
-    run.is_ended_by(result)
-  } else {
-    ended_runs(result) == 0
-  }
-
-  claim if was_free and @pump is :filling(run, _) {
-    if was_cold { old @pump is :resting(open, _) and run == open } else { run.groups.is_empty() }
-  }
-
-  claim every account: Account {
-    is_booked((old @ledger).use_of(account), @ledger.use_of(account), false, 0, site)
-      and is_charged(old @ledger, @ledger, account, result, now)
-  }
-
-  // If an urgent magnet has room, and a single litre could safely go to it, then one is filled now.
-  claim every request in old @waiting {
-    if was_free
-        and request.forecast.is_urgent_magnet(site.runs, now)
-        and (old @supply).allows_a_litre(site, request, cooling, now) {
-      @pump is :filling(_, fill) and fill.request.forecast.is_urgent_magnet(site.runs, now)
-    }
-  }
-
-  // A vessel that can have its whole fill gets the pump going, if it's due or the hose is cold.
-  claim every request in old @waiting {
-    if was_free
-        and (was_cold or request.is_due(site.runs, now))
-        and (old @supply).allows_whole_fill(site, request, cooling, now) {
-      @pump is :filling(_, _)
-        or planner.is_behind_bag_wait(site, old @supply, old @waiting, request, cooling, now)
-    }
-  }
-
-  // It isn't kept waiting for one that's less pressed, and only an urgent magnet gets a part fill.
-  claim if was_free and @pump is :filling(_, fill) {
-    chosen = fill.request
-    (fill.litres == supply.room_in(chosen) or chosen.forecast.is_urgent_magnet(site.runs, now))
-      and every request in old @waiting {
-        if (old @supply).allows_whole_fill(site, request, cooling, now) {
-          (chosen.is_due(site.runs, now) or not request.is_due(site.runs, now))
-            and (chosen.forecast.is_urgent(site.runs, now)
-              or not request.forecast.is_urgent(site.runs, now))
-        }
-      }
-  }
-
-  // A part fill is all that can safely be given.
-  claim if was_free and @pump is :filling(_, fill) {
-    (old @supply).allows_no_more(site, fill.request, fill.litres, cooling, now)
-  }
-
-  // A batch gets the pump going too, and a warm hose is cooled for nothing less.
-  spec has_enough = (old @waiting).size >= site.runs.batch_size
-  claim if was_free and has_enough and (old @supply).allows_all(site, old @waiting, cooling, now) {
-    @pump is :filling(_, _)
-  }
-
-  claim if was_free and @pump is :filling(_, fill) {
-    was_cold
-      or planner.count_not_on_hold(site, old @waiting, now) >= site.runs.batch_size
-      or fill.request.is_due(site.runs, now)
-  }
 
   if @pump is :filling(_, _) | :stopped { return [] }
   hose = @hose(site, now)

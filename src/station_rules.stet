@@ -109,16 +109,30 @@ spec fn Station.may_fill_by_hand(self, site: Site, name: Name, now: Moment) -> B
       or not @waiting[next.position].forecast.is_urgent_magnet(site.runs, now))
 }
 
-// A free pump gets one order, with the next number, for all the vessel's room.
-spec fn gives_order(was: Station, next: Station, name: Name, news: [Notice], now: Moment) -> Bool {
+// What holds of every order, whether it's planned or started by hand.
+spec fn keeps_order_rules(
+  was: Station,
+  next: Station,
+  news: [Notice],
+  site: Site,
+  now: Moment,
+) -> Bool {
+  gives_order(was, next, news, now)
+    and orders_safely(was, next, site, now)
+    and joins_or_begins_run(was, next, news, site, now)
+    and puts_urgent_magnet_first(was, next, site, now)
+}
+
+// A free pump gets one order, with the next number, for no more than the vessel has room for.
+spec fn gives_order(was: Station, next: Station, news: [Notice], now: Moment) -> Bool {
   :filling(_, fill) = next.pump else return false
+  order = Order { number: fill.number, vessel: fill.request.name(), litres: fill.litres }
   was.pump is :idle | :resting(_, _)
-    and fill.request.name() == name
-    and fill.number == was.fill_count + 1
-    and fill.litres == supply.room_in(fill.request)
+    and fill.number == next.fill_count == was.fill_count + 1
+    and 0 < fill.litres <= supply.room_in(fill.request)
     and fill.ordered_at == now
     and fill.dip is none
-    and news.last() == :order(Order { number: fill.number, vessel: name, litres: fill.litres })
+    and news.last() == :order(order)
     and news.count(notice => notice is :order(_)) == 1
 }
 
@@ -133,7 +147,7 @@ spec fn orders_safely(was: Station, next: Station, site: Site, now: Moment) -> B
     and not (was.has_each_once() and was.has_parked(fill.request.name()))
 }
 
-// The new fill joins the open run if the hose is cold. Otherwise that run ends, and is charged.
+// The new fill joins the open run if the hose is cold, and otherwise begins one.
 spec fn joins_or_begins_run(
   was: Station,
   next: Station,
@@ -143,15 +157,111 @@ spec fn joins_or_begins_run(
 ) -> Bool {
   :filling(run, _) = next.pump else return false
   is_right_run = match was.pump {
-    :resting(open, _) if was.is_hose_cold(site, now) => run == open and ended_runs(news) == 0
-    :resting(ended, _) => run.groups.is_empty() and ended.is_ended_by(news)
-    else => run.groups.is_empty() and ended_runs(news) == 0
+    :resting(open, _) if was.is_hose_cold(site, now) => run == open
+    else => run.groups.is_empty()
   }
 
-  is_right_run and every account: Account {
+  is_right_run and ends_run_if_warm(was, next, news, site, now)
+}
+
+// A run ends just if its hose has warmed up. Each group is then charged the share that's announced,
+// and nothing else is booked.
+spec fn ends_run_if_warm(
+  was: Station,
+  next: Station,
+  news: [Notice],
+  site: Site,
+  now: Moment,
+) -> Bool {
+  is_announced = match was.pump {
+    :resting(run, _) if not was.is_hose_cold(site, now) => run.is_ended_by(news)
+    else => ended_runs(news) == 0
+  }
+
+  is_announced and every account: Account {
     is_booked(was.ledger.use_of(account), next.ledger.use_of(account), false, 0, site)
       and is_charged(was.ledger, next.ledger, account, news, now)
   }
+}
+
+// Whether an urgent magnet is waiting that has room, and could safely have a single litre.
+spec fn Station.can_help_urgent_magnet(self, site: Site, now: Moment) -> Bool {
+  any request in @waiting {
+    request.forecast.is_urgent_magnet(site.runs, now)
+      and @supply.allows_a_litre(site, request, @cooling_needed(site, now), now)
+  }
+}
+
+spec fn puts_urgent_magnet_first(was: Station, next: Station, site: Site, now: Moment) -> Bool {
+  :filling(_, fill) = next.pump else return false
+  fill.request.forecast.is_urgent_magnet(site.runs, now)
+    or not was.can_help_urgent_magnet(site, now)
+}
+
+// The vessel that goes to the pump is all that leaves the line.
+spec fn takes_one_from_line(was: Station, next: Station) -> Bool {
+  :filling(_, fill) = next.pump else return false
+  any at, request in was.waiting {
+    request == fill.request and next.waiting == was.waiting.without(at)
+  }
+}
+
+// What a planned order keeps to, beyond the rules of every order.
+spec fn chooses_rightly(was: Station, next: Station, site: Site, now: Moment) -> Bool {
+  :filling(_, fill) = next.pump else return false
+  chosen = fill.request
+  cooling = was.cooling_needed(site, now)
+  is_due = chosen.is_due(site.runs, now)
+  is_urgent = chosen.forecast.is_urgent(site.runs, now)
+
+  // A vessel that got a short fill gets no other unless it's urgent.
+  respects_hold = is_urgent or not chosen.is_held_unless_urgent
+
+  // Only an urgent magnet gets a part fill, and that's all that can safely be given.
+  is_whole = fill.litres == supply.room_in(chosen)
+  is_enough = (is_whole or chosen.forecast.is_urgent_magnet(site.runs, now))
+    and was.supply.allows_no_more(site, chosen, fill.litres, cooling, now)
+
+  // A warm hose is cooled for nothing less than a batch or a vessel that's due.
+  is_worth_it = was.is_hose_cold(site, now)
+    or planner.count_not_on_hold(site, was.waiting, now) >= site.runs.batch_size
+    or is_due
+
+  // A vessel that can have its whole fill isn't kept waiting for one that's less pressed.
+  respects_hold and is_enough and is_worth_it and every request in was.waiting {
+    if was.supply.allows_whole_fill(site, request, cooling, now) {
+      (is_due or not request.is_due(site.runs, now))
+        and (is_urgent or not request.forecast.is_urgent(site.runs, now))
+    }
+  }
+}
+
+// An urgent magnet gets a free pump going, and so does a batch. So does a vessel that can have its
+// whole fill, if it's due or the hose is cold, unless one ahead of it is waiting for the bag.
+spec fn Station.may_stay_free(self, site: Site, now: Moment) -> Bool {
+  cooling = @cooling_needed(site, now)
+  has_batch =
+    @waiting.size >= site.runs.batch_size and @supply.allows_all(site, @waiting, cooling, now)
+  not @can_help_urgent_magnet(site, now) and not has_batch and every request in @waiting {
+    if (@is_hose_cold(site, now) or request.is_due(site.runs, now))
+        and @supply.allows_whole_fill(site, request, cooling, now) {
+      planner.is_behind_bag_wait(site, @supply, @waiting, request, cooling, now)
+    }
+  }
+}
+
+// No order is given, and a run stays open for as long as its hose is cold, and no longer.
+spec fn only_lets_hose_warm(
+  was: Station,
+  next: Station,
+  news: [Notice],
+  site: Site,
+  now: Moment,
+) -> Bool {
+  news.all(notice => notice is not :order(_))
+    and (next.waiting, next.fill_count) == (was.waiting, was.fill_count)
+    and next.pump == (if was.is_hose_cold(site, now) { was.pump } else { :idle })
+    and ends_run_if_warm(was, next, news, site, now)
 }
 
 // A reading replaces its figure, a confirmation is taken off both, and nothing else touches them.
