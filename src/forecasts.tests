@@ -118,7 +118,7 @@ test "the measured rate finds the true one, whatever fills and flickers come bet
 type SteadyMinutes = Int where 0 <= it <= 48 * 60
 type ReportGap = Int where 1 <= it <= 150
 
-// This plays the vessel too. The delay is the one that README.md gives.
+// This plays the vessel too. The delay is the one that NOTES.md gives.
 test "a change of rate shows in the forecast in time, however long the wait before it" (
   earlier_rate: LitresPerHour,
   later_rate: LitresPerHour,
