@@ -71,17 +71,29 @@ fn pump_alarms(site: Site, state: Station, now: Moment) -> List<Alarm> {
   alarms
 }
 
-// Returns the watched vessels that aren't parked and haven't been heard from, in order of name.
-fn silent_vessels(site: Site, state: Station, now: Moment) -> List<Name> {
-  heard = Set.of(state.queued().filter_map(request => {
+fn heard_in_queue(state: Station, now: Moment) -> Set<Name> {
+  claim every name: Name { result.has(name) == state.has_heard_in_queue(name, now) }
+
+  Set.of(state.queued().filter_map(request => {
     if request.forecast.has_recent_level(now) { copy request.name() } else { none }
   }))
+}
 
-  site.watched().filter(
-    name => not heard.has(name)
-      and not state.watchlist.is_parked(name)
-      and not state.watchlist.has_recent_level(name, now)
-  )
+// Returns the watched vessels that aren't parked and haven't been heard from, in order of name.
+fn silent_vessels(site: Site, state: Station, now: Moment) -> List<Name> {
+  claim every name: Name {
+    result.has(name)
+      == (site.is_watched(name) and not state.has_parked(name) and not state.has_heard(name, now))
+  }
+
+  heard = heard_in_queue(state, now)
+  site.watched()
+    .filter(
+      name => not heard.has(name)
+        and not state.watchlist.is_parked(name)
+        and not state.watchlist.has_recent_level(name, now)
+    )
+    .sorted()
 }
 
 pub fn current(site: Site, state: Station, now: Moment) -> List<Alarm> {

@@ -69,11 +69,10 @@ pub fn Site.is_watched(self, name: Name) -> Bool {
   @vessels.get(name) is some(vessel) and vessel.watch is not none
 }
 
-// Returns the names of the watched vessels, in order.
 pub fn Site.watched(self) -> List<Name> {
-  @vessels
-    .filter_map((name, vessel) => if vessel.watch is none { none } else { copy name })
-    .sorted()
+  claim every name: Name { result.has(name) == @is_watched(name) }
+
+  @vessels.filter_map((name, vessel) => if vessel.watch is none { none } else { copy name })
 }
 
 // Returns the liquid that boils away while `litres` are delivered, rounded up.

@@ -30,11 +30,15 @@ spec fn Station.expects_at_most(self, name: Name, litres: Int, now: Moment) -> B
     or (@entry(name) is some(:known(forecast)) and forecast.is_down_to(litres, now))
 }
 
-pub spec fn Station.has_heard(self, name: Name, now: Moment) -> Bool {
+pub spec fn Station.has_heard_in_queue(self, name: Name, now: Moment) -> Bool {
   (any request in @waiting { request.name() == name and request.forecast.is_heard(now) })
     or (@pump is :filling(_, fill)
       and fill.request.name() == name
       and fill.request.forecast.is_heard(now))
+}
+
+pub spec fn Station.has_heard(self, name: Name, now: Moment) -> Bool {
+  @has_heard_in_queue(name, now)
     or (@entry(name) is some(:known(forecast)) and forecast.is_heard(now))
 }
 

@@ -22,7 +22,7 @@ pub fn describe(site: Site, state: Station, now: Moment) -> Text {
   }
 
   queued = Set.of(state.queued().map(request => copy request.name()))
-  for name in site.watched() {
+  for name in site.watched().sorted() {
     if not queued.has(name) { text.add("watching {name}: {watched(state, name, now)}\n") }
   }
 
